@@ -1,0 +1,97 @@
+// Exact plane geometry. Every length is in millimetres, x runs to the right and y runs up.
+
+pub data Point { x: Int, y: Int }
+
+pub fn point(x: Int, y: Int) -> Point { Point { x, y } }
+pub fn Point.plus(self, other: Point) -> Point { point(@x + other.x, @y + other.y) }
+pub fn Point.minus(self, other: Point) -> Point { point(@x - other.x, @y - other.y) }
+pub fn Point.dot(self, other: Point) -> Int { @x * other.x + @y * other.y }
+pub fn Point.cross(self, other: Point) -> Int { @x * other.y - @y * other.x }
+pub fn Point.turned_left(self) -> Point { point(-@y, @x) }
+
+// The distance, rounded down.
+pub fn Point.distance_to(self, other: Point) -> Int {
+  step = other.minus(self)
+  step.dot(step).isqrt()
+}
+
+// An upright rectangle, which includes its edges.
+pub data Bounds { low: Point, high: Point }
+
+pub fn Bounds.of(points: [Point]) -> Bounds {
+  var low = points[0], high = points[0]
+  for corner in points {
+    low = point(min(low.x, corner.x), min(low.y, corner.y))
+    high = point(max(high.x, corner.x), max(high.y, corner.y))
+  }
+
+  Bounds { low, high }
+}
+
+pub fn Bounds.extent(self) -> Point { @high.minus(@low) }
+pub fn Bounds.centre(self) -> Point { point((@low.x + @high.x) / 2, (@low.y + @high.y) / 2) }
+
+pub fn Bounds.grown(self, by: Int) -> Bounds {
+  Bounds { low: @low.minus(point(by, by)), high: @high.plus(point(by, by)) }
+}
+
+// Everything within `radius` of a convex quadrilateral, whose corners are in order around it.
+// Corners may coincide, so this one type is also a disc, a wall and a straight piece of walkway.
+pub data Shape { corners: [Point; 4], radius: Int = 0 }
+
+pub fn disc(centre: Point, radius: Int) -> Shape { Shape { corners: [centre; 4], radius } }
+pub fn line(from: Point, to: Point) -> Shape { Shape { corners: [from, to, to, from] } }
+
+pub fn rectangle(centre: Point, extent: Point) -> Shape {
+  half = point(extent.x.ceil_div(2), extent.y.ceil_div(2))
+  low = centre.minus(half)
+  high = centre.plus(half)
+  Shape { corners: [low, point(high.x, low.y), high, point(low.x, high.y)] }
+}
+
+pub fn Shape.bounds(self) -> Bounds { Bounds.of(@corners).grown(@radius) }
+
+// Whether a strip at least `width` wide, at right angles to `direction`, lies between the corners
+// of the two shapes.
+inline fn is_strip_between(a: Shape, b: Shape, direction: Point, width: Int) -> Bool {
+  (a_low, a_high) = shadow(a, direction)
+  (b_low, b_high) = shadow(b, direction)
+
+  // This is the strip's width times the direction's length, so comparing squares needs no root.
+  space = i128(max(b_low - a_high, a_low - b_high))
+  length_squared = i128(direction.dot(direction))
+  length_squared > 0 and space >= 0 and space * space >= i128(width * width) * length_squared
+}
+
+// The least and the greatest position of a shape's corners along a direction.
+inline fn shadow(shape: Shape, direction: Point) -> (Int, Int) {
+  first = shape.corners[0].dot(direction)
+  second = shape.corners[1].dot(direction)
+  third = shape.corners[2].dot(direction)
+  fourth = shape.corners[3].dot(direction)
+  (min(min(first, second), min(third, fourth)), max(max(first, second), max(third, fourth)))
+}
+
+// Whether there's at least `gap` between two shapes. With a gap of 0, they may touch.
+pub fn are_apart(a: Shape, b: Shape, gap: Int) -> Bool {
+  width = a.radius + b.radius + gap
+
+  // The two axes settle most pairs at once.
+  if is_strip_between(a, b, point(1, 0), width) { return true }
+  if is_strip_between(a, b, point(0, 1), width) { return true }
+
+  // The shortest way between convex shapes joins two corners, or is at right angles to an edge.
+  for i in 0..4 {
+    if is_strip_between(a, b, edge_normal(a, i), width) { return true }
+    if is_strip_between(a, b, edge_normal(b, i), width) { return true }
+    for j in 0..4 {
+      if is_strip_between(a, b, b.corners[j].minus(a.corners[i]), width) { return true }
+    }
+  }
+
+  false
+}
+
+fn edge_normal(shape: Shape, edge: Int) -> Point {
+  shape.corners[(edge + 1) % 4].minus(shape.corners[edge]).turned_left()
+}
