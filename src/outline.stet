@@ -1,0 +1,106 @@
+// The walls of a room, and the doors in them.
+import ./geometry { Bounds, Point, Shape, are_apart, line, point }
+
+// How far from a wall a door may be given, since a slanted wall has few points that can be typed.
+const door_tolerance = 50
+
+// A polygon that doesn't touch itself. Its corners run anticlockwise, so the room is on the left
+// of each wall.
+pub type Outline { pub readonly corners: List<Point> }
+
+pub table OutlineError | message: Str {
+  too_few_corners      | "needs at least three corners that aren't in one line"
+  walls_meet           | "has walls that cross or touch"
+}
+
+// Takes the corners in either direction, and the first may be repeated at the end.
+pub fn Outline.new(given: [Point]) -> Outline {
+  var outline = Outline { corners: true_corners(given) }
+  count = outline.corners.size
+  if count < 3 { fail OutlineError.too_few_corners }
+
+  var twice_area = 0
+  for i, corner in outline.corners {
+    twice_area += corner.cross(outline.wall_end(i))
+    if outline.along(i).cross(outline.along((i + 1) % count)) == 0 { fail OutlineError.walls_meet }
+    for j in 0..i - 1 {
+      are_neighbours = j == 0 and i == count - 1
+      if not are_neighbours and not are_apart(outline.wall(i), outline.wall(j), 1) {
+        fail OutlineError.walls_meet
+      }
+    }
+  }
+
+  if twice_area < 0 { outline.corners.reverse() }
+  outline
+}
+
+// Leaves out repeated points, and those where a wall goes straight on.
+fn true_corners(given: [Point]) -> List<Point> {
+  var points = copy given
+  points.dedup()
+  if points.size > 1 and points[0] == points[points.size - 1] { _ = points.pop() }
+
+  var corners = List<Point>()
+  for i, corner in points {
+    before = corner.minus(points[(i + points.size - 1) % points.size])
+    after = points[(i + 1) % points.size].minus(corner)
+    if before.cross(after) != 0 or before.dot(after) < 0 { corners.push(corner) }
+  }
+
+  corners
+}
+
+pub fn Outline.wall_end(self, index: Int) -> Point { @corners[(index + 1) % @corners.size] }
+pub fn Outline.wall(self, index: Int) -> Shape { line(@corners[index], @wall_end(index)) }
+pub fn Outline.walls(self) -> List<Shape> { List.filled_by(@corners.size, index => @wall(index)) }
+pub fn Outline.bounds(self) -> Bounds { Bounds.of(@corners) }
+fn Outline.along(self, index: Int) -> Point { @wall_end(index).minus(@corners[index]) }
+
+// A point that's exactly on a wall may count as inside or outside.
+pub fn Outline.contains(self, at: Point) -> Bool {
+  var is_inside = false
+  for index, from in @corners {
+    to = @wall_end(index)
+    is_level = (from.y > at.y) != (to.y > at.y)
+    is_to_the_right = (@along(index).cross(at.minus(from)) > 0) == (to.y > from.y)
+    if is_level and is_to_the_right { is_inside = not is_inside }
+  }
+
+  is_inside
+}
+
+// An opening in the wall with this index. `along` is that wall's direction.
+pub data Door { wall: Size, centre: Point, width: Int, along: Point }
+
+// Returns none unless a wall passes through `centre`, and has room there for the whole width.
+pub fn Outline.door_at(self, centre: Point, width: Int) -> Door? {
+  var best: (Int, Door)? = none
+  for wall, from in @corners {
+    along = @along(wall)
+    length = length_of(along)
+    position = F64(along.dot(centre.minus(from))) / length
+    on_wall = from.plus(scaled(along, position / length))
+    miss = on_wall.distance_to(centre)
+    fits = F64(width) / 2.0 <= min(position, length - position)
+    if fits and miss <= door_tolerance and (best is not some((least, _)) or miss < least) {
+      best = (miss, Door { wall, centre: on_wall, width, along })
+    }
+  }
+
+  best.map(((_, door)) => door)
+}
+
+// The point that's `sideways` from the door's middle along its wall, and `inward` into the room.
+pub fn Door.offset(self, sideways: Int, inward: Int) -> Point {
+  step = scaled(@along, F64(sideways) / length_of(@along))
+  @centre.plus(step).plus(scaled(@along.turned_left(), F64(inward) / length_of(@along)))
+}
+
+fn length_of(step: Point) -> F64 { F64(step.dot(step)).sqrt() }
+
+fn scaled(step: Point, factor: F64) -> Point {
+  point(nearest(F64(step.x) * factor), nearest(F64(step.y) * factor))
+}
+
+fn nearest(length: F64) -> Int { length.round().to_int() else panic("no wall has length 0") }
