@@ -1,0 +1,55 @@
+import ./samples { event_with }
+
+fn refusal(name: Str, value: Str) -> Text {
+  _ = event_with([(name, value)]) catch e { return e.message }
+  "accepted"
+}
+
+test "metres become millimetres, and settings have defaults" {
+  event = event_with([
+    ("pillars", `[{"at": [3, 2.5], "diameter": 0.45}]`),
+    ("dance_floor", `{"at": [6, 6], "size": [3, 4]}`),
+    ("tables", `[{"size": [0.76, 1.83], "seats": 6, "count": 9}]`),
+  ])
+
+  expect event.pillars == [disc(point(3000, 2500), 225)]
+  expect event.dance_floor == rectangle(point(6000, 6000), point(3000, 4000))
+  expect event.storage == [TableKind { top: :long(1830, 760), seats: 6, owned: 9 }]
+  expect (event.walkway, event.chair_depth, event.door_clearance) == (900, 750, 1500)
+}
+
+test "a room that makes no sense is refused, with the place and the reason" {
+  expect refusal("outline", "[[0, 0], [12, 8], [12, 0], [0, 8]]")
+    == `"outline": has walls that cross or touch`
+  expect refusal("exits", "[]") == `"exits": needs at least one exit`
+  expect refusal("kitchen", `{"at": [1, 4], "width": 1}`)
+    == `"kitchen": isn't all in one wall ("at" is its middle)`
+  expect refusal("pillars", `[{"at": [13, 4], "diameter": 1}]`)
+    == `"pillars[0]": is outside the room`
+  expect refusal("pillars", `[{"at": [12, 2], "diameter": 1}]`) == "accepted"
+  expect refusal("pillars", `[{"at": [3, 4]}]`)
+    == `"pillars[0]": needs either a "diameter" or a "size"`
+  expect refusal("dance_floor", `{"at": [1, 4], "size": [3, 3]}`)
+    == `"dance_floor": isn't all inside the room ("at" is its centre)`
+}
+
+test "a table can't have more seats than fit around it" {
+  expect refusal("tables", `[{"diameter": 1.5, "seats": 12, "count": 1}]`)
+    == `"tables[0]": has room for at most 11 seats`
+  expect refusal("tables", `[{"size": [1.8, 0.8], "seats": 9, "count": 1}]`)
+    == `"tables[0]": has room for at most 8 seats`
+}
+
+test "a number that's out of range or too exact, or a misspelled name, is refused" {
+  expect refusal("guests", "0") == `"guests": must be 1 to 10000`
+  expect refusal("walkway", "90") == `"walkway": must be from 0.5 to 10 metres`
+  expect refusal("walkway", "0.905").starts_with(`"walkway": `)
+  expect refusal("walk_way", "1.2").contains("walk_way")
+}
+
+test "a damaged file is read or refused, and never crashes the reader" (at: u16, byte: u8?) {
+  var source = samples.file_with([("pillars", `[{"at": [3, 2], "size": [1, 1]}]`)]).into_bytes()
+  index = Int(at) % source.size
+  if byte is some(new) { source[index] = new } else { _ = source.remove(index) }
+  _ = parse(source) catch e { expect not e.message.is_empty() }
+}
