@@ -1,0 +1,81 @@
+// The search shouldn't ever propose a bad arrangement, so these are made by hand.
+import ./geometry { point }
+import ./samples { event_with }
+
+fn round_at(x: Int, y: Int) -> Table { Table { kind: 0, centre: point(x, y) } }
+
+// One straight path from the door to a stop for each table.
+fn straight_to(stops: [Point]) -> Walkways {
+  Walkways {
+    waypoints: stops.map(at => Waypoint { at, next: :door(0) }),
+    stops: List.filled_by(stops.size, index => index),
+  }
+}
+
+// Two tables on either side of an aisle from the kitchen to the exit. Their chairs reach 1.5 m
+// from their centres.
+fn across_an_aisle(width: Int) -> Proposal {
+  ways = straight_to([point(6000, 4000), point(6000, 4000)])
+  Proposal {
+    tables: [round_at(6000, 2500 - width / 2), round_at(6000, 5500 + width / 2)],
+    to_kitchen: ways,
+    to_exits: ways,
+  }
+}
+
+test "a plan seats the guests exactly, or states the shortfall" {
+  fits = accept(event_with([("guests", "15")]), across_an_aisle(900))
+  expect fits.chairs == [8, 7] and fits.shortfall == 0
+  short = accept(event_with([("guests", "19")]), across_an_aisle(900))
+  expect short.chairs == [8, 8] and short.shortfall == 3
+}
+
+test "tables that the hotel doesn't own are refused" {
+  tables = each(`[{"diameter": 1.5, "seats": 8, "count": 1}]`, "[]")
+  expect accept(event_with([("tables", tables)]), across_an_aisle(900)) fails :not_in_storage
+}
+
+test "a table is refused if its chairs touch anything, or it's outside the room" {
+  event = event_with([
+    ("pillars", `[{"at": [11, 1], "diameter": 0.4}]`),
+    ("dance_floor", `{"at": [1, 7], "size": [2, 2]}`),
+  ])
+
+  expect are_all_clear(event, [round_at(6000, 1560), round_at(6000, 4620)])
+  expect not are_all_clear(event, [round_at(6000, 1560), round_at(6000, 4619)])
+  expect not are_all_clear(event, [round_at(6000, 1559)])  // a wall
+  expect not are_all_clear(event, [round_at(9500, 1600)])  // the pillar
+  expect not are_all_clear(event, [round_at(3500, 6400)])  // the dance floor
+  expect not are_all_clear(event, [round_at(3000, 4000)])  // the kitchen door
+  expect not are_all_clear(event, [round_at(9000, 4000)])  // the exit
+  expect not are_all_clear(event, [round_at(20_000, 4000)])
+}
+
+test "an aisle that's too narrow, or that doesn't come up to the chairs, is refused" {
+  expect accept(event_with([]), across_an_aisle(each(898, 1020))) fails :no_way_to_kitchen
+}
+
+test "a path is refused if anything stands in the middle of it" {
+  pillar = event_with([("pillars", `[{"at": [3, 4.5], "diameter": 0.2}]`)])
+  expect accept(pillar, across_an_aisle(900)) fails :no_way_to_kitchen
+  floor = event_with([("dance_floor", `{"at": [9, 4], "size": [1, 1]}`)])
+  expect accept(floor, across_an_aisle(900)) fails :no_way_out
+}
+
+test "a path through a door that's too narrow is refused" {
+  event = event_with([("exits", `[{"at": [12, 4], "width": 0.89}]`)])
+  expect accept(event, across_an_aisle(900)) fails :no_way_out
+}
+
+test "a path that's missing, goes in a circle or ends at no door is refused" {
+  at = point(6000, 4000)
+  to_exits = each(
+    Walkways {},
+    straight_to([at]),
+    Walkways { waypoints: [], stops: [0, 0] },
+    Walkways { waypoints: [Waypoint { at, next: :waypoint(0) }], stops: [0, 0] },
+    Walkways { waypoints: [Waypoint { at, next: :door(1) }], stops: [0, 0] },
+  )
+
+  expect accept(event_with([]), Proposal { ..across_an_aisle(900), to_exits }) fails :no_way_out
+}
