@@ -1,0 +1,41 @@
+import ./geometry { point }
+import ./samples { event_with }
+
+fn round_at(x: Int, y: Int) -> Table { Table { kind: 0, centre: point(x, y) } }
+
+fn added(event: Event, tables: [Table]) -> List<Table> {
+  var access = Access.of_empty_room(event) else panic("the empty room has a way through")
+  access.add_each(event, tables)
+  access.tables
+}
+
+test "a table is turned away if it would wall off the exit" {
+  (low, high) = (round_at(6000, 2000), round_at(6000, 5900))
+  expect added(event_with([]), [low, high]) == [low]
+  expect added(event_with([]), [high, low]) == [high]
+}
+
+test "an aisle with the slack to spare is found, wherever the grid falls" {
+  y = 1560 + each(0..cell_size)
+  tables = [round_at(6000, y), round_at(6000, y + 3000 + 900 + aisle_slack)]
+  expect added(event_with([]), tables) == tables
+}
+
+test "a table is turned away if it would shut in an earlier one, or can't be reached itself" {
+  // The alcove at the top has room for two tables, one behind the other.
+  outline = "[[0, 0], [12, 0], [12, 8], [8, 8], [8, 15], [4.5, 15], [4.5, 8], [0, 8]]"
+  event = event_with([("outline", outline)])
+  (back, front) = (round_at(6250, 13_000), round_at(6250, 9000))
+  expect added(event, [back, front]) == [back]
+  expect added(event, [front, back]) == [front]
+}
+
+test "a room has no access if a door is too narrow, or the dance floor splits it" {
+  change: (Str, Str) = each(
+    ("kitchen", `{"at": [0, 4], "width": 0.8}`),
+    ("exits", `[{"at": [12, 4], "width": 0.8}]`),
+    ("dance_floor", `{"at": [6, 4], "size": [2, 6.4]}`),
+  )
+
+  expect Access.of_empty_room(event_with([change])) is none
+}
