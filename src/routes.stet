@@ -1,0 +1,160 @@
+// Finds the paths from each table to the kitchen and to its nearest exit.
+import ./access { Access, Entrance }
+import ./event { Event }
+import ./floor { Cell, Floor, Patch }
+import ./geometry { Point, Shape, are_apart, disc, line }
+import ./plan { Proposal, Walkways, Waypoint }
+
+// A step costs more the nearer it is to anything, up to this many cells away. That keeps paths to
+// the middle of the aisles, where they merge.
+const comfortable_cells = 14
+
+// How far a straightened path may stray from the cells that it was found on.
+const straightening = 150
+
+// The access has to have the plan's tables, in the order of their numbers.
+pub fn propose(event: Event, access: Access) -> Proposal {
+  grid = Grid(access.floor)
+  obstacles = event.obstacles() + access.tables.map(table => table.zone(event))
+  router = Router { floor: access.floor, grid, obstacles, half_width: event.walkway.ceil_div(2) }
+  open_exits = access.exits.filter(exit => access.floor.is_open(exit.cell))
+  Proposal {
+    tables: access.tables,
+    to_kitchen: router.walkways([access.kitchen], access.stops),
+    to_exits: router.walkways(open_exits, access.stops),
+  }
+}
+
+// The floor's cells in one list. Each holds its distance in cells from the nearest blocked one.
+// The outermost cells are all blocked, since they're at or beyond a wall.
+data Grid { columns: Int, room_around: List<u8> }
+
+fn Grid.new(floor: Floor) -> Grid {
+  columns = floor.columns
+  var room = List.filled(columns * floor.rows.size, u8(0))
+  for row, runs in floor.rows {
+    for run in runs {
+      for at in row * columns + run.from..row * columns + run.to {
+        room[at] = min(min(room[at - 1], room[at - columns]) + 1, comfortable_cells)
+      }
+    }
+  }
+
+  for at in reverse 0..room.size {
+    if room[at] > 0 {
+      room[at] = min(room[at], min(room[at + 1], room[at + columns]) + 1)
+    }
+  }
+
+  Grid { columns, room_around: room }
+}
+
+fn Grid.index(self, cell: Cell) -> Int { cell.row * @columns + cell.column }
+fn Grid.cell(self, index: Int) -> Cell { Cell { column: index % @columns, row: index / @columns } }
+
+// For each cell, the cost of its cheapest path to a door, and the next cell on that path. A door's
+// own cell is its own next.
+data Paths { cost: List<u32>, next: List<u32> }
+
+// This is Dijkstra's algorithm.
+fn Grid.paths_to(self, doors: [Entrance]) -> Paths {
+  var cost = List.filled(@room_around.size, u32.max_value())
+  var next = List.filled(@room_around.size, u32(0)), queue = Heap<(Int, Int)>()
+  for door in doors {
+    at = @index(door.cell)
+    cost[at] = 0
+    next[at] = u32(at)
+    queue.push((0, at), (a, b) => a < b)
+  }
+
+  // Each step has an offset and a length. A diagonal is about 7/5 of a side.
+  up = @columns
+  steps = [(1, 5), (-1, 5), (up, 5), (-up, 5), (up + 1, 7), (up - 1, 7), (1 - up, 7), (-1 - up, 7)]
+  while queue.pop((a, b) => a < b) is some((so_far, at)) {
+    if so_far > cost[at] { continue }
+    for (offset, length) in steps {
+      room = Int(@room_around[at + offset])
+      total = so_far + length * (2 * comfortable_cells - room)
+      if room > 0 and total < cost[at + offset] {
+        cost[at + offset] = u32(total)
+        next[at + offset] = u32(at)
+        queue.push((total, at + offset), (a, b) => a < b)
+      }
+    }
+  }
+
+  Paths { cost, next }
+}
+
+fn Grid.cheapest_in(self, patch: Patch, paths: Paths) -> Int {
+  var cells = List<Int>()
+  for index, run in patch.runs {
+    for column in run.from..run.to {
+      cells.push(@index(Cell { column, row: patch.first_row + index }))
+    }
+  }
+
+  cells.min_by(at => paths.cost[at]) else panic("every table has somewhere to be served from")
+}
+
+data Router { floor: Floor, grid: Grid, obstacles: List<Shape>, half_width: Int }
+
+fn Router.position(self, index: Int) -> Point { @floor.position(@grid.cell(index)) }
+
+fn Router.walkways(self, doors: [Entrance], table_stops: [Patch]) -> Walkways {
+  paths = @grid.paths_to(doors)
+  stops = table_stops.map(patch => @grid.cheapest_in(patch, paths))
+
+  // A branch runs from a door or an earlier branch to a stop.
+  var branches = List<List<Int>>(), used = Set.of(doors.map(door => @grid.index(door.cell)))
+  for stop in stops {
+    var branch: List<Int> = [stop], at = stop
+    while not used.has(at) {
+      used.add(at)
+      at = paths.next[at]
+      branch.push(at)
+    }
+
+    branches.push(branch.reversed())
+  }
+
+  var waypoints = List<Waypoint>(), waypoint_at = Map<Int, Size>()
+  for door in doors {
+    waypoint_at[@grid.index(door.cell)] = waypoints.size
+    waypoints.push(Waypoint { at: @floor.position(door.cell), next: :door(door.door) })
+  }
+
+  // A branch is straightened only between forks, so that the others still meet it.
+  forks = Set.of(branches.map(branch => branch[0]))
+  for branch in branches {
+    var last = waypoint_at[branch[0]], start = 0
+    for end in 1..branch.size {
+      if end < branch.size - 1 and not forks.has(branch[end]) { continue }
+      for at in @straightened(branch[start..end + 1].map(index => @position(index))) {
+        waypoints.push(Waypoint { at, next: :waypoint(last) })
+        last = waypoints.size - 1
+      }
+
+      waypoint_at[branch[end]] = last
+      start = end
+    }
+  }
+
+  Walkways { waypoints, stops: stops.map(stop => waypoint_at[stop]) }
+}
+
+// The points after the first at which a path has to turn or end.
+fn Router.straightened(self, path: [Point]) -> List<Point> {
+  (first, last) = (path[0], path[path.size - 1])
+  leg = line(first, last)
+  if path.size == 2 { return [last] }
+  is_near = path.all(at => not are_apart(disc(at, 0), leg, straightening))
+  if is_near and @obstacles.all(other => are_apart(leg, other, @half_width)) { return [last] }
+
+  // The path is split where it's farthest from the straight line.
+  inner = path[1..path.size - 1]
+  farthest = inner.find_max_by(at => last.minus(first).cross(at.minus(first)).abs())
+    else panic("the path has an inner point")
+
+  @straightened(path[..farthest + 2]) + @straightened(path[farthest + 1..])
+}
