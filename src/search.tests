@@ -1,0 +1,60 @@
+import ./samples { event_with }
+
+const hall = ("outline", "[[0, 0], [12, 0], [12, 20], [0, 20]]")
+const many_rounds = ("tables", `[{"diameter": 1.5, "seats": 8, "count": 99}]`)
+
+test "a small party gets a walkway between all tables, and no more tables than it needs" {
+  outcome = arrange(event_with([hall, ("guests", "22")]))
+  expect outcome.plan.chairs == [8, 7, 7] and outcome.plan.shortfall == 0
+  expect outcome.chosen?.spacing == :roomy
+  expect outcome.attempts.map(attempt => attempt.pattern) == [:straight, :staggered]
+}
+
+test "the kind that's listed first is used up before the next" {
+  plan = arrange(event_with([hall, ("guests", "35")])).plan
+  expect plan.tables.map(table => table.kind).sorted() == [0, 0, 0, 0, 1]
+  expect plan.shortfall == 0
+}
+
+test "if the storage runs out, all of it is used and the rest is the shortfall" {
+  plan = arrange(event_with([hall, ("guests", "50")])).plan
+  expect plan.tables.size == 6 and plan.shortfall == 6
+}
+
+test "tables are crowded together only when that seats more guests" {
+  full = arrange(event_with([hall, many_rounds, ("guests", "500")]))
+  roomy = full.attempts.filter(each => each.spacing == :roomy).map(each => each.seated).max() else 0
+  seated = full.plan.chairs.sum()
+  expect 96 <= roomy < seated and full.chosen?.seated == seated
+
+  expect arrange(event_with([hall, many_rounds, ("guests", "{roomy}")])).chosen?.spacing == :roomy
+  expect arrange(event_with([hall, many_rounds, ("guests", "{seated}")])).plan.shortfall == 0
+}
+
+test "a later kind is used if the first is too big for the room" {
+  tables = `[{"diameter": 7, "seats": 40, "count": 1}, {"size": [2, 0.8], "seats": 6, "count": 9}]`
+  plan = arrange(event_with([("tables", tables)])).plan
+  expect plan.tables.all(table => table.kind == 1) and plan.shortfall == 0
+}
+
+test "no table goes in a wing that a server can't get into" {
+  // A passage of this width leads to a second room on top, which is 12 by 8 m as well.
+  (width, is_used) = each(("0.8", false), ("1.0", true))
+  outline = "[[0, 0], [12, 0], [12, 8], [{width}, 8], [{width}, 9], [12, 9], [12, 17], [0, 17]]"
+  plan = arrange(event_with([("outline", outline), many_rounds, ("guests", "200")])).plan
+  expect plan.tables.any(table => table.centre.y > 9000) == is_used
+}
+
+test "with no tables, or no way out, nobody is seated" {
+  change: (Str, Str) = each(("tables", "[]"), ("exits", `[{"at": [12, 4], "width": 0.8}]`))
+  outcome = arrange(event_with([change]))
+  expect outcome.plan.shortfall == 20 and outcome.chosen is none
+}
+
+test "tables are numbered row by row from the top left" {
+  centres =
+    [(5, 1), (1, 1), (9, 9), (1, 8), (4, 5)].map(((x, y)) => geometry.point(x * 1000, y * 1000))
+  ordered = in_reading_order(centres.map(centre => Table { kind: 0, centre }))
+  expect ordered.map(table => table.centre)
+    == [centres[3], centres[2], centres[4], centres[1], centres[0]]
+}
