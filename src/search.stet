@@ -118,8 +118,9 @@ fn best_lattice(
   var candidates = List<List<Table>>()
   for each in lattice.lattices(event, style, kind) {
     for placements in each.placements(event, keepouts) {
-      best = placements.min_by(places => promise(event, style, places, wanted))
-      candidates.push(best else panic("a lattice has several offsets"))
+      if placements.min_by(places => promise(event, style, places, wanted)) is some(places) {
+        candidates.push(places)
+      }
     }
   }
 
