@@ -5,15 +5,17 @@ import system
 import ./event_file
 import ./report
 import ./search
+import ./sheet
 
 // Fits tables into a function room, with a walkway from each to the kitchen and to an exit.
 // Exits with 0 if every guest is seated, and with 1 if there's a shortfall.
 data Options {
   // a JSON file with the room, the guests and the tables, or - for standard input
   event: cli.FileOrDash,
+  out: cli.File?,  // save the drawing to this SVG file
 }
 
-Options is cli.Cli { event as "EVENT" }
+Options is cli.Cli { event as "EVENT", out as "-o --out FILE" }
 
 const exit_fits = 0
 const exit_shortfall = 1
@@ -24,14 +26,33 @@ fn complain(exit_code: u8, message: Str) -> u8 {
   io.report(exit_code, "banquet: {system.unquoted_line(message)}")
 }
 
+fn overwrites_input(options: Options) -> Bool {
+  options.event.path() is some(input)
+    and options.out is some(out)
+    and io.is_same_file(input, out.path())
+}
+
+fn deliver(outcome: search.Outcome, out: cli.File?) {
+  if out is some(file) {
+    io.save_or_print(file.path(), add => add(sheet.svg(outcome)))
+  }
+
+  io.write_stdout(report.summary(outcome))
+}
+
 fn main() -> u8 {
   options = cli.read<Options>("banquet") catch e { return cli.report(e) }
   source = io.reader_or_stdin(options.event.path()).read_all() catch e {
     return complain(exit_bad_input, "{e}")
   }
 
+  would_overwrite = overwrites_input(options) catch e { return complain(exit_output_lost, "{e}") }
+  if would_overwrite {
+    return complain(exit_bad_input, "--out would overwrite the event file")
+  }
+
   event = event_file.parse(source) catch e { return complain(exit_bad_input, e.message) }
   outcome = search.arrange(event)
-  io.write_stdout(report.summary(outcome)) catch e { return complain(exit_output_lost, "{e}") }
+  deliver(outcome, options.out) catch e { return complain(exit_output_lost, "{e}") }
   if outcome.plan.shortfall == 0 { exit_fits } else { exit_shortfall }
 }

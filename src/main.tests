@@ -1,5 +1,5 @@
 // These tests run the real main on a simulated machine.
-import server/scenarios { CommandResult, run_command }
+import server/scenarios { CommandResult, read_file, run_command }
 import ./samples { file_with }
 
 // Runs a test's commands on a machine that has the bare room in event.json.
@@ -80,5 +80,24 @@ test "bad input gets a message, and exit code 2" with scenarios {
       == CommandResult { exit_code: 2, stderr: "banquet: \"exits\": needs at least one exit\n" }
     expect run_command("").exit_code == 2
     expect run_command("--help").stdout.contains("usage")
+  })
+}
+
+test "the drawing is saved, even with a shortfall" with scenarios {
+  with_tool(() => {
+    expect run_command("event.json --out plan.svg").exit_code == 0
+    expect (read_file("plan.svg") else "").contains("Fits: 20 guests at 3 tables.")
+    expect run_command("- -o plan.svg", input: file_with([("tables", "[]")])).exit_code == 1
+    expect (read_file("plan.svg") else "").contains("Short by 20 seats")
+  })
+}
+
+test "the drawing never replaces the event, and one that can't be saved gets exit code 3"
+    with scenarios {
+  with_tool(() => {
+    expect run_command("event.json --out ./event.json")
+      == CommandResult { exit_code: 2, stderr: "banquet: --out would overwrite the event file\n" }
+    expect read_file("event.json") == file_with([])
+    expect run_command("event.json --out missing/plan.svg").exit_code == 3
   })
 }

@@ -1,0 +1,156 @@
+// Draws the room and what's in it. The SVG units here are the room's own millimetres, with y
+// negated so that it runs up the page. `scale` is how many of them make a millimetre of paper.
+import markup
+import math { tau }
+import ./event { Event }
+import ./furniture { Table }
+import ./geometry { Point, Shape, point }
+import ./outline { Door }
+import ./plan { Plan, Walkways }
+
+pub const ink = "#27303a"
+pub const faint_ink = "#6b7480"
+pub const kitchen_colour = "#c9661a"
+pub const exit_colour = "#1d8a52"
+pub const walkway_colour = "#dfeaf4"
+pub const chair_zone_colour = "#f6eedd"
+pub const door_zone_colour = "#f7dcd7"
+
+const wall_thickness = 200
+const chair_size = 380
+
+pub fn room(plan: Plan, scale: Int) -> Html {
+  event = plan.event
+  corners = point_list(event.outline.corners)
+  door_zones = event.doors().map(door => shape(event.door_zone(door)))
+  kitchen_paths = path_data(event, plan.to_kitchen, [event.kitchen])
+  exit_paths = path_data(event, plan.to_exits, event.exits)
+  tables = List.filled_by(plan.tables.size, index => table(plan, index, scale))
+
+  // The floor covers the inner half of the walls' stroke, so the room keeps its true size.
+  """
+    <clipPath id="room"><polygon points="{corners}"/></clipPath>
+    <pattern id="metres" x="{event.outline.bounds().low.x}" y="{-event.outline.bounds().low.y}" width="1000" height="1000" patternUnits="userSpaceOnUse">
+    <rect width="1000" height="1000" fill="none" stroke="{ink}" stroke-opacity="0.13" stroke-width="{scale / 5}"/></pattern>
+    <polygon points="{corners}" fill="none" stroke="{ink}" stroke-width="{2 * wall_thickness}"/>
+    <polygon points="{corners}" fill="white"/>
+    <g clip-path="url(#room)">
+    <path d="{kitchen_paths} {exit_paths}" fill="none" stroke="{walkway_colour}" stroke-width="{event.walkway}" stroke-linecap="round" stroke-linejoin="round"/>
+    <g fill="{door_zone_colour}" fill-opacity="0.75">{door_zones}</g>
+    <polygon points="{corners}" fill="url(#metres)"/>
+    <g fill="{ink}">{event.pillars.map(shape)}</g>
+    </g>
+    {dance_floor(event, scale)}
+    <g fill="none" stroke-linejoin="round">
+    <path id="kitchen-paths" d="{kitchen_paths}" stroke="{kitchen_colour}" stroke-width="{scale * 3 / 10}"/>
+    <path id="exit-paths" d="{exit_paths}" stroke="{exit_colour}" stroke-width="{scale * 4 / 10}" stroke-dasharray="{scale} {scale}"/>
+    </g>
+    {doors(event, scale)}
+    {tables}
+    """
+}
+
+pub fn coordinates(at: Point) -> Text { "{at.x},{-at.y}" }
+fn point_list(points: [Point]) -> Text { points.map(coordinates).join(" ") }
+
+// Everything that's drawn is either a disc or a polygon with sharp corners.
+fn shape(drawn: Shape) -> Html {
+  if drawn.radius == 0 { return "<polygon points='{point_list(drawn.corners)}'/>" }
+  "<circle cx='{drawn.corners[0].x}' cy='{-drawn.corners[0].y}' r='{drawn.radius}'/>"
+}
+
+// Text that's centred on a point, and runs in the given direction or its opposite, whichever
+// isn't upside down.
+pub fn label(text: Str, at: Point, size: Int, along: Point = point(1, 0)) -> Html {
+  is_upright = along.x > 0 or (along.x == 0 and along.y > 0)
+  forward = if is_upright { along } else { point(-along.x, -along.y) }
+  degrees = F64(-forward.y).atan2(F64(forward.x)).to_degrees().to_fixed(1)
+  """
+    <text transform="translate({coordinates(at)}) rotate({degrees})" y="{size * 35 / 100}" font-size="{size}" text-anchor="middle">{text}</text>
+    """
+}
+
+fn path_data(event: Event, ways: Walkways, through: [Door]) -> Text {
+  var data = ""
+  for index, waypoint in ways.waypoints {
+    match waypoint.next {
+      :door(door) =>
+        data += "M{coordinates(through[door].centre)}L{coordinates(event.doorstep(through[door]))}"
+
+      // A leg that goes on from the last one is joined to it, so that dashes flow around the bend.
+      :waypoint(next) => if next != index - 1 { data += "M{coordinates(ways.waypoints[next].at)}" }
+    }
+
+    data += "L{coordinates(waypoint.at)}"
+  }
+
+  data
+}
+
+fn dance_floor(event: Event, scale: Int) -> Html {
+  floor = event.dance_floor else return ""
+  size = min(4 * scale, floor.bounds().extent().x / 8)
+  """
+    <g fill="#e9dff2" stroke="#8668a6" stroke-width="{scale * 3 / 10}">{shape(floor)}</g>
+    <g fill="#654a82">{label("Dance floor", floor.bounds().centre(), size)}</g>
+    """
+}
+
+fn doors(event: Event, scale: Int) -> List<Html> {
+  var drawn: List<Html> = [door(event.kitchen, "KITCHEN", kitchen_colour, scale)]
+  for index, exit in event.exits {
+    drawn.push(door(exit, "EXIT {index + 1}", exit_colour, scale))
+  }
+
+  drawn
+}
+
+fn door(opening: Door, name: Str, colour: Str, scale: Int) -> Html {
+  half = opening.width / 2
+  leaf = [(-half, 0), (half, 0), (half, -wall_thickness - 20), (-half, -wall_thickness - 20)]
+  corners = leaf.map(((sideways, inward)) => opening.offset(sideways, inward))
+  caption =
+    label(name, opening.offset(0, -wall_thickness - 5 * scale / 2), 3 * scale, opening.along)
+  "<g fill='{colour}' font-weight='bold'><polygon points='{point_list(corners)}'/>{caption}</g>\n"
+}
+
+fn table(plan: Plan, index: Int, scale: Int) -> Html {
+  placed = plan.tables[index]
+  top = placed.top(plan.event)
+  extent = top.bounds().extent()
+  number_size = min(min(extent.x / 2, extent.y * 3 / 4), 650)
+  """
+    <g id="table-{index + 1}" stroke="{ink}" stroke-width="{scale / 5}">
+    <g fill="{chair_zone_colour}" stroke="#cdbb94">{shape(placed.zone(plan.event))}</g>
+    <g fill="#b89b6a" stroke="none">{chairs(plan.event, placed, plan.chairs[index])}</g>
+    <g fill="white">{shape(top)}</g>
+    <g stroke="none" font-weight="bold">{label("{index + 1}", placed.centre, number_size)}</g>
+    </g>
+
+    """
+}
+
+// Each chair is drawn in the middle of the space that it has to be pulled out in.
+fn chairs(event: Event, placed: Table, count: Int) -> List<Html> {
+  match event.storage[placed.kind].top {
+    :round(diameter) => List.filled_by(count, index => {
+      degrees = (tau * F64(index) / F64(count)).to_degrees()
+      chair(placed, degrees, 0, (diameter + event.chair_depth) / 2)
+    })
+
+    :long(length, width) => List.filled_by(count, index => {
+      side = index % 2
+      on_this_side = (count + 1 - side) / 2
+      sideways = length * (2 * (index / 2) + 1) / (2 * on_this_side) - length / 2
+      degrees = 180 * side + if placed.is_turned { 90 } else { 0 }
+      chair(placed, F64(degrees), sideways, (width + event.chair_depth) / 2)
+    })
+  }
+}
+
+fn chair(placed: Table, degrees: F64, sideways: Int, outward: Int) -> Html {
+  half = chair_size / 2
+  """
+    <rect class="chair" transform="translate({coordinates(placed.centre)}) rotate({degrees.to_fixed(1)})" x="{sideways - half}" y="{-outward - half}" width="{chair_size}" height="{chair_size}" rx="90"/>
+    """
+}

@@ -1,0 +1,60 @@
+import ./samples { event_with }
+import ./search
+
+fn between(text: Str, before: Str, after: Str) -> Str {
+  (text.cut_text(before).1 else panic("there's no {before}")).cut_text(after).0
+}
+
+fn numbers(text: Str) -> List<Int> {
+  text.replace(",", " ").words().map(word => word.to_int() else panic("{word} isn't a number"))
+}
+
+const hall = ("outline", "[[0, 0], [12, 0], [12, 20], [0, 20]]")
+
+test "each table is drawn in its place, at its size, with its number and its chairs" {
+  outcome = search.arrange(event_with([hall, ("guests", "41")]))
+  drawing = svg(outcome)
+  expect drawing.count(`id="table-`) == 6 and drawing.count(`class="chair"`) == 41
+  for index, table in outcome.plan.tables {
+    group = between(drawing, "id=\"table-{index + 1}\"", "\n</g>")
+    top = between(group, `<g fill="white">`, "</g>")
+    (x, y) = (table.centre.x, -table.centre.y)
+    if table.kind == 0 {
+      expect top == "<circle cx='{x}' cy='{y}' r='750'/>"
+    } else {
+      (w, h) = if table.is_turned { (400, 1000) } else { (1000, 400) }
+      expect numbers(between(top, "'", "'"))
+        == [x - w, y + h, x + w, y + h, x + w, y - h, x - w, y - h]
+    }
+
+    expect group.contains(">{index + 1}</text>")
+    expect group.count(`class="chair"`) == outcome.plan.chairs[index]
+  }
+}
+
+test "the drawing is at the scale that it states, and the whole room is in view" {
+  (width, height, stated) =
+    each((12, 8, "1:50 on A3"), (12, 30, "1:175 on A3"), (100, 70, "1:150 on A1"))
+  outline = "[[0, 0], [{width}, 0], [{width}, {height}], [0, {height}]]"
+  exits = "[\{\"at\": [{width}, 4], \"width\": 1.6}]"
+  drawing = svg(search.arrange(event_with([("outline", outline), ("exits", exits)])))
+  expect between(drawing, "Scale ", ".") == stated
+
+  // A unit of the outer SVG is a millimetre of paper.
+  paper = numbers(between(drawing, `viewBox="`, `"`))
+  expect drawing.contains("width=\"{paper[2]}mm\" height=\"{paper[3]}mm\"")
+
+  inner = between(drawing, "<svg x=", ">")
+  scale = numbers(between(stated, ":", " "))[0]
+  view = numbers(between(inner, `viewBox="`, `"`))
+  expect view[2] == numbers(between(inner, `width="`, `"`))[0] * scale
+  expect view[3] == numbers(between(inner, `height="`, `"`))[0] * scale
+  expect view[0] < 0 and view[0] + view[2] > width * 1000
+  expect view[1] < -height * 1000 and view[1] + view[3] > 0
+}
+
+test "a title can't put markup in the drawing" {
+  drawing = svg(search.arrange(event_with([("title", `"Inês & <b>Tiago"`)])))
+  expect drawing.contains("<title>Inês &amp; &lt;b&gt;Tiago</title>")
+    and not drawing.contains("<b>")
+}
