@@ -16,7 +16,7 @@ pub const walkway_colour = "#dfeaf4"
 pub const chair_zone_colour = "#f6eedd"
 pub const door_zone_colour = "#f7dcd7"
 
-const wall_thickness = 200
+pub const wall_thickness = 200
 const chair_size = 380
 
 pub fn room(plan: Plan, scale: Int) -> Html {

@@ -2,6 +2,7 @@
 // paper.
 import markup
 import ./geometry { Point, point }
+import ./measurements
 import ./picture { faint_ink, ink }
 import ./report
 import ./search { Outcome }
@@ -14,7 +15,7 @@ const heading_height = 22
 const footer_height = 12
 
 // The space on each side of the room, for the doors' names and the measurements.
-const border = 24
+const border = 28
 
 // `doublings` counts up from A3.
 data Paper { doublings: Int = 0, extent: Point = point(420, 297) }
@@ -71,6 +72,7 @@ pub fn svg(outcome: Outcome) -> Text {
     <path d="M{margin},{margin + 18}H{width - margin}" stroke="{ink}" stroke-width="0.3"/>
     <svg x="{margin}" y="{margin + heading_height}" width="{area.x}" height="{area.y}" viewBox="{corner.x} {-corner.y} {view.x} {view.y}">
     {picture.room(plan, scale)}
+    {measurements.dimensions(plan, scale)}
     </svg>
     {scale_bar(paper, scale)}
     </svg>

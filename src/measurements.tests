@@ -1,0 +1,29 @@
+import ./samples { event_with }
+import ./search
+
+test "a tape runs to the nearest real wall, and not to the room's bounds" {
+  corners = [(0, 0), (12, 0), (12, 4), (8, 10), (4, 10), (4, 6), (0, 6)]
+  outline = Outline(corners.map(((x, y)) => point(x * 1000, y * 1000)))
+  expect tapes(outline, point(2000, 4500))
+    == (Tape { side: :left, length: 2000 }, Tape { side: :top, length: 1500 })
+  expect tapes(outline, point(5500, 8000))
+    == (Tape { side: :left, length: 1500 }, Tape { side: :top, length: 2000 })
+  expect tapes(outline, point(9000, 7000))
+    == (Tape { side: :right, length: 1000 }, Tape { side: :top, length: 1500 })
+  expect tapes(outline, point(9000, 1000))
+    == (Tape { side: :right, length: 3000 }, Tape { side: :bottom, length: 1000 })
+}
+
+test "the walls' lengths are drawn, and a table's centre is marked from the room's corner" {
+  plan = search.arrange(event_with([
+    ("guests", "8"),
+    ("outline", "[[5, 1], [17.5, 1], [17.5, 9], [5, 9]]"),
+    ("kitchen", `{"at": [5, 4], "width": 1}`),
+    ("exits", `[{"at": [17.5, 4], "width": 1}]`),
+  ])).plan
+
+  expect plan.tables[0].centre == point(11_250, 5000)
+  drawn = dimensions(plan, 100)
+  expect [">12.50<", ">8.00<", ">6.25<", ">4.00<"].map(text => drawn.text().count(text))
+    == [2, 2, 1, 1]
+}
