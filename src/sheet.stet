@@ -3,6 +3,7 @@
 import markup
 import ./geometry { Point, point }
 import ./measurements
+import ./panel { Panel }
 import ./picture { faint_ink, ink }
 import ./report
 import ./search { Outcome }
@@ -37,16 +38,18 @@ fn Paper.name(self) -> Text {
 fn Paper.body_height(self) -> Int { @extent.y - 2 * margin - heading_height - footer_height }
 
 // `area` is the size of the part that's left for the room.
-data Page { paper: Paper, scale: Int, area: Point }
+data Page { paper: Paper, scale: Int, area: Point, columns: List<List<Html>> }
 
 // The smallest paper that will do, and the largest scale that fits on it.
-fn choose_page(room: Point) -> Page {
+fn choose_page(room: Point, text: Panel) -> Page {
   var paper = Paper {}
   loop {
-    area = point(paper.extent.x - 2 * margin, paper.body_height())
+    columns = text.columns(paper.body_height())
+    area =
+      point(paper.extent.x - 2 * margin - columns.size * panel.column_width, paper.body_height())
     for scale in scales {
       fits = room.x <= (area.x - 2 * border) * scale and room.y <= (area.y - 2 * border) * scale
-      if fits { return Page { paper, scale, area } }
+      if fits { return Page { paper, scale, area, columns } }
     }
 
     paper = paper.larger()
@@ -56,8 +59,11 @@ fn choose_page(room: Point) -> Page {
 pub fn svg(outcome: Outcome) -> Text {
   plan = outcome.plan
   bounds = plan.event.outline.bounds()
-  Page { paper, scale, area } = choose_page(bounds.extent())
+  Page { paper, scale, area, columns } = choose_page(bounds.extent(), Panel(outcome))
   (width, height) = (paper.extent.x, paper.extent.y)
+
+  // A long title is shrunk to fit. A letter is about 0.6 of the font's size wide.
+  title_size = min(7.0, F64(width - 2 * margin) / (0.6 * F64(plan.event.title.char_count() + 1)))
   verdict_colour = if plan.shortfall == 0 { picture.exit_colour } else { "#c0271d" }
 
   // The inner view shows `area` times the scale, in the room's millimetres, around its centre.
@@ -67,13 +73,14 @@ pub fn svg(outcome: Outcome) -> Text {
     <svg xmlns="http://www.w3.org/2000/svg" width="{width}mm" height="{height}mm" viewBox="0 0 {width} {height}" font-family="Helvetica, Arial, sans-serif" fill="{ink}">
     <title>{plan.event.title}</title>
     <rect width="{width}" height="{height}" fill="white"/>
-    <text x="{margin}" y="{margin + 6}" font-size="7" font-weight="bold">{plan.event.title}</text>
+    <text x="{margin}" y="{margin + 6}" font-size="{title_size.to_fixed(1)}" font-weight="bold">{plan.event.title}</text>
     <text x="{margin}" y="{margin + 14}" font-size="5" font-weight="bold" fill="{verdict_colour}">{report.verdict(plan)}</text>
     <path d="M{margin},{margin + 18}H{width - margin}" stroke="{ink}" stroke-width="0.3"/>
     <svg x="{margin}" y="{margin + heading_height}" width="{area.x}" height="{area.y}" viewBox="{corner.x} {-corner.y} {view.x} {view.y}">
     {picture.room(plan, scale)}
     {measurements.dimensions(plan, scale)}
     </svg>
+    {panel.draw(columns, margin + area.x, margin + heading_height)}
     {scale_bar(paper, scale)}
     </svg>
 

@@ -34,7 +34,7 @@ test "each table is drawn in its place, at its size, with its number and its cha
 
 test "the drawing is at the scale that it states, and the whole room is in view" {
   (width, height, stated) =
-    each((12, 8, "1:50 on A3"), (12, 30, "1:175 on A3"), (100, 70, "1:150 on A1"))
+    each((12, 8, "1:75 on A3"), (12, 30, "1:175 on A3"), (100, 70, "1:175 on A1"))
   outline = "[[0, 0], [{width}, 0], [{width}, {height}], [0, {height}]]"
   exits = "[\{\"at\": [{width}, 4], \"width\": 1.6}]"
   drawing = svg(search.arrange(event_with([("outline", outline), ("exits", exits)])))

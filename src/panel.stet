@@ -1,0 +1,135 @@
+// The text beside the drawing: the remarks, the furniture count, a key, and a schedule of where
+// each table goes. It's a list of equally high rows that flow down columns. The units are
+// millimetres of paper.
+import markup
+import unicode/wrapping
+import ./measurements { Tape }
+import ./picture { faint_ink }
+import ./plan { Plan }
+import ./report { metres }
+import ./search { Outcome }
+
+pub const column_width = 112
+const gutter = 6
+const text_width = column_width - gutter
+const row_height = 5
+const characters_per_row = 68.0
+
+// Each row is drawn with its baseline at 0.
+pub type Panel { notes: List<Html>, schedule: List<Html> }
+
+pub fn Panel.new(outcome: Outcome) -> Panel {
+  plan = outcome.plan
+  var notes = List<Html>()
+  for remark in report.remarks(outcome) { notes += paragraph(remark) }
+  notes += heading("Furniture")
+  for (count, what) in report.furniture(plan) {
+    notes.push("<g font-weight='bold'>{number(8, count.with_commas())}</g>{words(11, what)}")
+  }
+
+  notes += heading("Key") + key(plan)
+  if not plan.tables.is_empty() {
+    notes += heading("Where each table goes") + paragraph(
+      "Measure to the table's centre: x and y from the 0.00 marks, or by tape from the nearest walls, named as they're drawn."
+    )
+  }
+
+  Panel { notes, schedule: List.filled_by(plan.tables.size, index => schedule_row(plan, index)) }
+}
+
+// Splits the rows into columns of this height. The schedule's header is repeated in each.
+pub fn Panel.columns(self, height: Int) -> List<List<Html>> {
+  capacity = height / row_height
+  var columns = List<List<Html>>()
+  for rows in @notes.chunks(capacity) { columns.push(copy rows) }
+  for index, row in @schedule {
+    rows_needed = if index == 0 { 2 } else { 1 }
+    is_full = columns[columns.size - 1].size + rows_needed > capacity
+    if is_full { columns.push([]) }
+    edit column = columns[columns.size - 1]
+    if is_full or index == 0 { column.push(schedule_header()) }
+    column.push(row)
+  }
+
+  columns
+}
+
+pub fn draw(columns: [List<Html>], left: Int, top: Int) -> Html {
+  var placed = List<Html>()
+  for across, column in columns {
+    for down, row in column {
+      (x, y) = (left + gutter + across * column_width, top + (down + 1) * row_height - 1)
+      placed.push("<g transform='translate({x},{y})'>{row}</g>\n")
+    }
+  }
+
+  "<g font-size='3'>\n{placed}</g>"
+}
+
+fn words(x: Int, text: Str) -> Html { "<text x='{x}'>{text}</text>" }
+fn number(right: Int, text: Str) -> Html { "<text x='{right}' text-anchor='end'>{text}</text>" }
+
+fn paragraph(text: Str) -> List<Html> {
+  lines = wrapping.at_spaces(text, characters_per_row, line => F64(line.char_count()))
+  lines.map(line => words(0, line))
+}
+
+fn heading(text: Str) -> List<Html> {
+  ["", "<text font-size='3.8' font-weight='bold'>{text}</text>"]
+}
+
+fn key(plan: Plan) -> List<Html> {
+  event = plan.event
+  [
+    key_area(picture.chair_zone_colour, "Chairs, pulled out {metres(event.chair_depth)} m"),
+    key_area(picture.walkway_colour, "Walkway, {metres(event.walkway)} m wide"),
+    key_area(picture.door_zone_colour, "Kept clear at a door"),
+    key_line(picture.kitchen_colour, "none", "Path from the kitchen"),
+    key_line(picture.exit_colour, "1 1", "Path to an exit"),
+  ]
+}
+
+fn key_area(colour: Str, meaning: Str) -> Html {
+  "<rect y='-2.8' width='8' height='3.4' fill='{colour}'/>{words(11, meaning)}"
+}
+
+fn key_line(colour: Str, dashes: Str, meaning: Str) -> Html {
+  "<path d='M0,-1H8' stroke='{colour}' stroke-width='0.4' stroke-dasharray='{dashes}'/>{words(11, meaning)}"
+}
+
+fn schedule_header() -> Html {
+  cells = [
+    number(7, "No."),
+    words(9, "Table"),
+    number(44, "Chairs"),
+    number(55, "x"),
+    number(66, "y"),
+    words(72, "Tape from the walls"),
+  ]
+
+  """
+    <g font-weight="bold">{cells}</g><path d="M0,1.3H{text_width}" stroke="{faint_ink}" stroke-width="0.2"/>
+    """
+}
+
+fn schedule_row(plan: Plan, index: Int) -> Html {
+  table = plan.tables[index]
+  at = measurements.position(plan.event.outline, table.centre)
+  (across, up) = measurements.tapes(plan.event.outline, table.centre)
+  cells = [
+    number(7, "{index + 1}"),
+    words(9, report.kind_name(plan.event.storage[table.kind])),
+    number(44, "{plan.chairs[index]}"),
+    number(55, metres(at.x)),
+    number(66, metres(at.y)),
+    tape(78, across),
+    tape(95, up),
+  ]
+
+  stripe = if index % 2 == 1 { "#f1f3f5" } else { "none" }
+  "<rect y='-3.6' width='{text_width}' height='{row_height}' fill='{stripe}'/>{cells}"
+}
+
+fn tape(right: Int, measured: Tape) -> Html {
+  "{number(right, metres(measured.length))}{words(right + 1, measured.side.name)}"
+}
