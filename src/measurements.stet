@@ -77,16 +77,25 @@ fn outside(along: Point, distance: Int) -> Point {
   point(along.y * distance / length, -along.x * distance / length)
 }
 
-// `axis` is a unit step along the ruler. A mark whose number would run into the last one's is left
-// out, since the schedule has them all.
+// Zero, and as many marks as have `spacing` for their numbers. Where two are too close, the one
+// that more tables share is kept. The schedule has them all.
+fn legible(marks: [Int], spacing: Int) -> List<Int> {
+  var counts = Map<Int, Int>(), kept: List<Int> = [0]
+  for mark in marks { counts.increment(mark) }
+  for entry in counts.entry_list().sorted_by(entry => -entry.value) {
+    if kept.all(other => (entry.key - other).abs() >= spacing) { kept.push(entry.key) }
+  }
+
+  kept
+}
+
+// `axis` is a unit step along the ruler.
 fn ruler(origin: Point, axis: Point, marks: [Int], length: Int, scale: Int) -> Html {
   sideways = point(axis.y, axis.x)
   var strokes =
     segment(ruler_point(origin, axis, 0, 13 * scale), ruler_point(origin, axis, length, 13 * scale))
-  var labels = List<Html>(), free_from = 0
-  for mark in ([0] + marks).sorted() {
-    if mark < free_from { continue }
-    free_from = mark + 3 * scale
+  var labels = List<Html>()
+  for mark in legible(marks, 3 * scale) {
     strokes += segment(
       ruler_point(origin, axis, mark, 23 * scale / 2),
       ruler_point(origin, axis, mark, 14 * scale),

@@ -27,3 +27,7 @@ test "the walls' lengths are drawn, and a table's centre is marked from the room
   expect [">12.50<", ">8.00<", ">6.25<", ">4.00<"].map(text => drawn.text().count(text))
     == [2, 2, 1, 1]
 }
+
+test "a stray table's mark doesn't take the place of a whole row's" {
+  expect legible([4620, 4780, 4780, 8470], 375) == [0, 4780, 8470]
+}
