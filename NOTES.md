@@ -7,7 +7,8 @@
 - **Does a door that's narrower than the walkway count?** We assume not. It's still kept clear.
 - **Must a server get all the way around a table?** We assume that one place is enough. Plans with
   a walkway between all tables are still preferred.
-- **Must every exit be reachable?** The spec asks for "an exit", so one is enough.
+- **Must every exit be reachable?** The spec only asks for "an exit". We go further, and never let
+  tables shut off an exit, or the dance floor, that could be reached in the empty room.
 - **Should the plan be in Portuguese?** It's in English, as the spec is. Names may have accents.
 
 ## Rules that must always hold

@@ -1,5 +1,5 @@
 // Keeps track of where a server can walk while tables are added, and turns away any table that
-// would cut off itself, another table or the last exit.
+// would cut off itself, another table, an exit or the dance floor.
 import ./event { Event }
 import ./floor { Cell, Floor, Patch, cell_size }
 import ./furniture { Table, elbow_room }
@@ -22,6 +22,7 @@ pub type Access {
   pub readonly floor: Floor,  // only what can be reached from the kitchen is open
   pub readonly kitchen: Entrance,
   pub readonly exits: List<Entrance>,
+  dance_floor: Patch?,  // the cells at its edge, if any could be reached in the empty room
   pub readonly tables: List<Table> = [],
   pub readonly stops: List<Patch> = [],  // for each table, the cells that it can be served from
 }
@@ -45,7 +46,16 @@ pub fn Access.of_empty_room(event: Event) -> Access? {
     }
   }
 
-  if exits.is_empty() { none } else { Access { floor, kitchen, exits } }
+  if exits.is_empty() { return none }
+
+  edge = event.dance_floor.map(shape => beside(event, floor, shape))
+  dance_floor = if edge is some(cells) and floor.has_open_cell_in(cells) { edge } else { none }
+  Access { floor, kitchen, exits, dance_floor }
+}
+
+// The cells from which a walkway comes up to a shape.
+fn beside(event: Event, floor: Floor, shape: Shape) -> Patch {
+  floor.patch(shape, half_width(event) + elbow_room - 1)
 }
 
 // An open cell beside the doorstep. It's well inside the door's zone, so no table can block it.
@@ -73,7 +83,7 @@ pub fn Access.add_each(edit self, event: Event, tables: [Table]) {
   footprints = tables.map(table => Footprint {
     table,
     blocked: @floor.patch(table.zone(event), half_width(event) + step_margin),
-    stops: @floor.patch(table.zone(event), half_width(event) + elbow_room - 1),
+    stops: beside(event, @floor, table.zone(event)),
   })
 
   @add_by_halves(footprints.filter(each => @floor.has_open_cell_in(each.stops)))
@@ -91,7 +101,8 @@ fn Access.add_together(edit self, group: [Footprint]) -> Bool {
   var floor = copy @floor
   for each in group { floor.block(each.blocked) }
   floor.keep_reachable(@kitchen.cell)
-  is_connected = @exits.any(exit => floor.is_open(exit.cell))
+  is_connected = @exits.all(exit => floor.is_open(exit.cell))
+    and (@dance_floor is not some(edge) or floor.has_open_cell_in(edge))
     and group.all(each => floor.has_open_cell_in(each.stops))
     and @stops.all(stops => floor.has_open_cell_in(stops))
 

@@ -39,3 +39,14 @@ test "a room has no access if a door is too narrow, or the dance floor splits it
 
   expect Access.of_empty_room(event_with([change])) is none
 }
+
+test "a table is turned away if it would wall off one of two exits, or the dance floor" {
+  alcove = ("outline", "[[0, 0], [12, 0], [12, 8], [8, 8], [8, 15], [4.5, 15], [4.5, 8], [0, 8]]")
+  at_the_back: (Str, Str) = each(
+    ("exits", `[{"at": [12, 4], "width": 1}, {"at": [6, 15], "width": 1}]`),
+    ("dance_floor", `{"at": [6.25, 13.5], "size": [3, 3]}`),
+  )
+
+  expect added(event_with([alcove]), [round_at(6250, 9000)]).size == 1
+  expect added(event_with([alcove, at_the_back]), [round_at(6250, 9000)]).is_empty()
+}

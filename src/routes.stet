@@ -17,11 +17,10 @@ pub fn propose(event: Event, access: Access) -> Proposal {
   grid = Grid(access.floor)
   obstacles = event.obstacles() + access.tables.map(table => table.zone(event))
   router = Router { floor: access.floor, grid, obstacles, half_width: event.walkway.ceil_div(2) }
-  open_exits = access.exits.filter(exit => access.floor.is_open(exit.cell))
   Proposal {
     tables: access.tables,
     to_kitchen: router.walkways([access.kitchen], access.stops),
-    to_exits: router.walkways(open_exits, access.stops),
+    to_exits: router.walkways(access.exits, access.stops),
   }
 }
 
