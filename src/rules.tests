@@ -203,3 +203,36 @@ test "in any room, the plan keeps the rules and can be drawn" (room: Room) {
     }
   }
 }
+
+// A coordinator who's told that so many can be seated may quote for that many, or for fewer.
+test "a room seats the same number, whatever the guest count" (room: Room) {
+  set_time_limit(120s)
+  capacity = seated(Room { ..room, guests: 300 })
+  expect seated(room) == min(room.guests, capacity)
+  if capacity > 0 { expect seated(Room { ..room, guests: capacity }) == capacity }
+}
+
+fn seated(room: Room) -> Int {
+  search.arrange(event_file.parse(room.file())).plan.chairs.sum()
+}
+
+test "a room that seats 40 of 300 guests seats 40 of 40" {
+  room = Room {
+    form: :partition,
+    width: 1964,
+    height: 600,
+    kitchen: 26,
+    exit: 0,
+    pillars: [Pillar { x: 23, y: 11, size: 2, is_round: false }],
+    has_dance_floor: true,
+    kinds: (
+      Kind { is_round: false, size: 80, owned: 0 },
+      Kind { is_round: false, size: 95, owned: 13 },
+    ),
+    guests: 300,
+    walkway: 99,
+    chair_depth: 72,
+  }
+
+  expect seated(room) == 40 and seated(Room { ..room, guests: 40 }) == 40
+}

@@ -88,9 +88,20 @@ fn fill_room(event: Event, empty_room: Access, style: Style, first_kind: Size) -
     stored = event.storage[kind]
     var left = Int(stored.owned)
     while seats < event.guests and left > 0 {
-      wanted = min(left, (event.guests - seats).ceil_div(stored.seats))
-      tables = best_lattice(event, access, style, kind, wanted)
+      // The guest count only decides when to stop, and how the last lattice looks. If it steered
+      // the choice, a room that seats 40 of 50 guests might not seat 40 of 40.
+      var tables = best_lattice(event, access, style, kind, left)
       if tables.is_empty() { break }
+      needed = (event.guests - seats).ceil_div(stored.seats)
+      if tables.size > needed {
+        gathered = best_lattice(event, access, style, kind, needed)
+        tables = if gathered.size == needed {
+          gathered
+        } else {
+          most_central(event, tables, needed)
+        }
+      }
+
       access.add_each(event, tables)
       left -= tables.size
       seats += tables.size * stored.seats
