@@ -58,9 +58,16 @@ fn Arrangement.attempt(self) -> Attempt {
   Attempt { pattern: @style.pattern, spacing: @style.spacing, seated: @seated }
 }
 
-// The arrangement with the least rank is the best.
-fn Arrangement.rank(self, event: Event) -> (Int, Int, Int, Int, Int) {
-  (-@seated, Int(@style.spacing), @first_kind, @lattice_count, spread(event, @tables))
+// The arrangement with the least rank is the best. Straight rows are the easier to set out.
+fn Arrangement.rank(self, event: Event) -> (Int, Int, Int, Int, Int, Int) {
+  (
+    -@seated,
+    Int(@style.spacing),
+    @first_kind,
+    @lattice_count,
+    Int(@style.pattern),
+    spread(event, @tables),
+  )
 }
 
 fn best_of_each_pattern(event: Event, empty_room: Access, spacing: Spacing) -> List<Arrangement> {

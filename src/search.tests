@@ -58,3 +58,8 @@ test "tables are numbered row by row from the top left" {
   expect ordered.map(table => table.centre)
     == [centres[3], centres[2], centres[4], centres[1], centres[0]]
 }
+
+test "rows are straight unless staggering them gains something" {
+  expect arrange(event_with([hall, many_rounds, ("guests", "{each(1..=4) * 8}")])).chosen?.pattern
+    == :straight
+}
