@@ -35,7 +35,7 @@ pub type Lattice {
   style: Style,
   sample: Table,
   centres: Bounds,      // where a centre can be, going by the room's bounds alone
-  depth: Int,           // of a row
+  zone: Point,          // the size of a table with its chairs
   pitch: Int,           // from one table to the next in its row
   row_steps: [Int; 2],  // from an even row to the next, and from an odd one
 }
@@ -80,7 +80,7 @@ fn Lattice.new(event: Event, style: Style, sample: Table) -> Lattice {
     high: style.flipped(room.high).minus(inset),
   }
 
-  Lattice { style, sample, centres, depth: zone.y, pitch, row_steps }
+  Lattice { style, sample, centres, zone, pitch, row_steps }
 }
 
 // The step between rows whose tables are to be `distance` apart. Staggered round tables nest into
@@ -101,31 +101,40 @@ fn offsets(span: Int, period: Int) -> List<Int> {
 // A shape that a table's chairs have to stay `gap` away from.
 pub data Keepout { shape: Shape, gap: Int }
 
+// A keepout can only be in the way of a table whose centre is within `reach`.
+data Nearby { keepout: Keepout, reach: Bounds }
+
 // A row of a lattice, and what's near enough to be in its way.
-data Row { y: Int, shift: Int, keepouts: List<Keepout> }
+data Row { y: Int, shift: Int, nearby: List<Nearby> }
 
 // Slides the lattice across its rows and along them. The result has a list for each offset across,
 // which has the free places for each offset along.
 pub fn Lattice.placements(self, event: Event, keepouts: [Keepout]) -> List<List<List<Table>>> {
   span = @centres.extent()
   period = if @style.spacing == :paired { @row_steps.sum() } else { @row_steps[0] }
+  nearby = keepouts.map(keepout => Nearby { keepout, reach: @reach_of(keepout) })
   offsets(span.y, period).map(across => {
-    rows = @rows_from(@centres.low.y + across - period, keepouts)
+    rows = @rows_from(@centres.low.y + across - period, nearby)
     offsets(span.x, @pitch).map(along => @free_places(event, rows, along))
   })
 }
 
-fn Lattice.rows_from(self, first_y: Int, keepouts: [Keepout]) -> List<Row> {
+fn Lattice.reach_of(self, keepout: Keepout) -> Bounds {
+  bounds = keepout.shape.bounds().grown(keepout.gap)
+  half = point(@zone.x / 2, @zone.y / 2)
+  Bounds {
+    low: @style.flipped(bounds.low).minus(half),
+    high: @style.flipped(bounds.high).plus(half),
+  }
+}
+
+fn Lattice.rows_from(self, first_y: Int, all: [Nearby]) -> List<Row> {
   var rows = List<Row>(), y = first_y, parity = 0
   while y <= @centres.high.y {
     if y >= @centres.low.y {
-      near = keepouts.filter(keepout => {
-        bounds = keepout.shape.bounds().grown(keepout.gap + @depth / 2)
-        @style.flipped(bounds.low).y <= y <= @style.flipped(bounds.high).y
-      })
-
+      nearby = all.filter(each => each.reach.low.y <= y <= each.reach.high.y)
       shift = if @style.pattern == :staggered { parity * @pitch / 2 } else { 0 }
-      rows.push(Row { y, shift, keepouts: near })
+      rows.push(Row { y, shift, nearby })
     }
 
     y += @row_steps[parity]
@@ -142,7 +151,11 @@ fn Lattice.free_places(self, event: Event, rows: [Row], along: Int) -> List<Tabl
     while x <= @centres.high.x {
       table = Table { ..@sample, centre: @style.flipped(point(x, row.y)) }
       zone = table.zone(event)
-      is_free = row.keepouts.all(keepout => are_apart(zone, keepout.shape, keepout.gap))
+      is_free = row.nearby.all(each => {
+        not (each.reach.low.x <= x <= each.reach.high.x)
+          or are_apart(zone, each.keepout.shape, each.keepout.gap)
+      })
+
       if is_free and event.outline.contains(table.centre) { places.push(table) }
       x += @pitch
     }
