@@ -1,4 +1,5 @@
 // Exact plane geometry. Every length is in millimetres, x runs to the right and y runs up.
+part proofs/geometry
 
 pub data Point { x: Int, y: Int }
 
@@ -51,16 +52,62 @@ pub fn rectangle(centre: Point, extent: Point) -> Shape {
 
 pub fn Shape.bounds(self) -> Bounds { Bounds.of(@corners).grown(@radius) }
 
+// A point of a quadrilateral is a weighted mean of its corners.
+pub spec data Weights { first: Int, second: Int, third: Int, fourth: Int }
+
+pub spec fn Weights.total(self) -> Int { @first + @second + @third + @fourth }
+
+pub spec fn Weights.are_valid(self) -> Bool {
+  @first >= 0 and @second >= 0 and @third >= 0 and @fourth >= 0
+}
+
+spec fn Weights.mix(self, a: Int, b: Int, c: Int, d: Int) -> Int {
+  @first * a + @second * b + @third * c + @fourth * d
+}
+
+// That point's coordinates, multiplied by the total weight so that they're whole.
+pub spec fn Weights.x(self, shape: Shape) -> Int {
+  @mix(shape.corners[0].x, shape.corners[1].x, shape.corners[2].x, shape.corners[3].x)
+}
+
+pub spec fn Weights.y(self, shape: Shape) -> Int {
+  @mix(shape.corners[0].y, shape.corners[1].y, shape.corners[2].y, shape.corners[3].y)
+}
+
+pub spec fn square(n: Int) -> Int { n * n }
+
+// Whether every point of one quadrilateral is at least `distance` from every point of the other.
+pub spec fn keep_distance(a: Shape, b: Shape, distance: Int) -> Bool {
+  every u: Weights, v: Weights {
+    if u.are_valid() and v.are_valid() and u.total() == v.total() {
+      square(v.x(b) - u.x(a)) + square(v.y(b) - u.y(a)) >= square(distance * u.total())
+    }
+  }
+}
+
+// Whether nothing of one shape is within `gap` of the other.
+pub spec fn keep_gap(a: Shape, b: Shape, gap: Int) -> Bool {
+  keep_distance(a, b, a.radius + b.radius + gap)
+}
+
 // Whether a strip at least `width` wide, at right angles to `direction`, lies between the corners
 // of the two shapes.
 inline fn is_strip_between(a: Shape, b: Shape, direction: Point, width: Int) -> Bool {
+  claim if result { keep_distance(a, b, width) }
+
   (a_low, a_high) = shadow(a, direction)
   (b_low, b_high) = shadow(b, direction)
 
   // This is the strip's width times the direction's length, so comparing squares needs no root.
   space = i128(max(b_low - a_high, a_low - b_high))
   length_squared = i128(direction.dot(direction))
-  length_squared > 0 and space >= 0 and space * space >= i128(width * width) * length_squared
+  is_wide_enough =
+    length_squared > 0 and space >= 0 and space * space >= i128(width * width) * length_squared
+  prove if is_wide_enough { keep_distance(a, b, width) } by {
+    strip_keeps_distance(a, b, direction, width, a_low, a_high, b_low, b_high, space)
+  }
+
+  is_wide_enough
 }
 
 // The least and the greatest position of a shape's corners along a direction.
@@ -74,6 +121,8 @@ inline fn shadow(shape: Shape, direction: Point) -> (Int, Int) {
 
 // Whether there's at least `gap` between two shapes. With a gap of 0, they may touch.
 pub fn are_apart(a: Shape, b: Shape, gap: Int) -> Bool {
+  claim if result { keep_gap(a, b, gap) }
+
   width = a.radius + b.radius + gap
 
   // The two axes settle most pairs at once.
