@@ -2,7 +2,7 @@
 // nothing is reported or drawn until `accept` has made a Plan of them.
 import ./event { Event }
 import ./furniture { Table, elbow_room }
-import ./geometry { Point, are_apart, disc, line }
+import ./geometry { Point, Shape, are_apart, disc, keep_gap, line }
 import ./outline { Door }
 import ./seating
 
@@ -73,42 +73,104 @@ pub fn accept(event: Event, proposal: Proposal) -> Plan {
   }
 }
 
+spec fn clears_all(shape: Shape, others: [Shape], gap: Int) -> Bool {
+  every other in others { keep_gap(shape, other, gap) }
+}
+
+fn is_apart_from_all(shape: Shape, others: [Shape], gap: Int) -> Bool {
+  claim if result { clears_all(shape, others, gap) }
+
+  others.all(other => are_apart(shape, other, gap))
+}
+
 // Whether every table is in the room, and its chairs are clear of all that's there.
 fn are_all_clear(event: Event, tables: [Table]) -> Bool {
-  var taken = event.no_table_zones()
-  for table in tables {
-    zone = table.zone(event)
-    if not event.outline.contains(table.centre) { return false }
-    if not taken.all(other => are_apart(zone, other, elbow_room)) { return false }
-    taken.push(zone)
+  claim if result {
+    every i in 0..tables.size {
+      clears_all(tables[i].zone(event), event.no_table_zones(), elbow_room) and every j in 0..i {
+        keep_gap(tables[i].zone(event), tables[j].zone(event), elbow_room)
+      }
+    }
+  }
+
+  fixed = event.no_table_zones()
+  zones = tables.map(table => table.zone(event))
+  for index, zone in zones {
+    if not event.outline.contains(tables[index].centre) { return false }
+    if not is_apart_from_all(zone, fixed, elbow_room) { return false }
+    if not is_apart_from_all(zone, zones[..index], elbow_room) { return false }
   }
 
   true
 }
 
-// Whether the walkways lead from every table out through one of the doors, and keep half of their
-// width from everything on both sides.
-fn serves_every_table(event: Event, tables: [Table], ways: Walkways, doors: [Door]) -> Bool {
-  obstacles = event.obstacles() + tables.map(table => table.zone(event))
+// What a walkway has to avoid once the tables are set out.
+pub fn in_the_way(event: Event, tables: [Table]) -> List<Shape> {
+  event.obstacles() + tables.map(table => table.zone(event))
+}
+
+// The path from this waypoint goes to a door that's wide enough, or to an earlier waypoint, so it
+// can't go in a circle. On the way it keeps half of its width from every obstacle.
+spec fn leads_on(
+  event: Event,
+  points: [Waypoint],
+  index: Int,
+  doors: [Door],
+  obstacles: [Shape],
+) -> Bool {
   half_width = event.walkway.ceil_div(2)
-  for index, waypoint in ways.waypoints {
-    end = match waypoint.next {
-      :door(door) if door < doors.size and event.can_pass(doors[door], obstacles) =>
-        event.doorstep(doors[door])
+  match points[index].next {
+    :door(door) => door < doors.size
+      and doors[door].width >= event.walkway
+      and clears_all(line(points[index].at, event.doorstep(doors[door])), obstacles, half_width)
+    :waypoint(next) =>
+      next < index and clears_all(line(points[index].at, points[next].at), obstacles, half_width)
+  }
+}
 
-      // Since a path only leads to earlier waypoints, it can't go in a circle.
-      :waypoint(next) if next < index => ways.waypoints[next].at
-      else => return false
+fn has_clear_leg(
+  event: Event,
+  points: [Waypoint],
+  index: Size,
+  doors: [Door],
+  obstacles: [Shape],
+) -> Bool {
+  require index < points.size
+  claim if result { leads_on(event, points, index, doors, obstacles) }
+
+  end = match points[index].next {
+    :door(door) if door < doors.size and event.can_pass(doors[door], obstacles) =>
+      event.doorstep(doors[door])
+    :waypoint(next) if next < index => points[next].at
+    else => return false
+  }
+
+  is_apart_from_all(line(points[index].at, end), obstacles, event.walkway.ceil_div(2))
+}
+
+// Whether the walkways come up to every table, and lead from there out through one of the doors.
+fn serves_every_table(event: Event, tables: [Table], ways: Walkways, doors: [Door]) -> Bool {
+  claim if result {
+    ways.stops.size == tables.size and every stop in ways.stops { stop < ways.waypoints.size }
+  }
+
+  claim if result {
+    every i in 0..ways.waypoints.size {
+      leads_on(event, ways.waypoints, i, doors, in_the_way(event, tables))
     }
+  }
 
-    leg = line(waypoint.at, end)
-    if not obstacles.all(obstacle => are_apart(leg, obstacle, half_width)) { return false }
+  obstacles = in_the_way(event, tables)
+  for index in 0..ways.waypoints.size {
+    if not has_clear_leg(event, ways.waypoints, index, doors, obstacles) { return false }
   }
 
   if ways.stops.size != tables.size { return false }
   for index, table in tables {
     stop = ways.waypoints.get(ways.stops[index]) else return false
-    if are_apart(disc(stop.at, half_width), table.zone(event), elbow_room) { return false }
+    if are_apart(disc(stop.at, event.walkway.ceil_div(2)), table.zone(event), elbow_room) {
+      return false
+    }
   }
 
   true

@@ -15,7 +15,7 @@ const straightening = 150
 // The access has to have the plan's tables, in the order of their numbers.
 pub fn propose(event: Event, access: Access) -> Proposal {
   grid = Grid(access.floor)
-  obstacles = event.obstacles() + access.tables.map(table => table.zone(event))
+  obstacles = plan.in_the_way(event, access.tables)
   router = Router { floor: access.floor, grid, obstacles, half_width: event.walkway.ceil_div(2) }
   Proposal {
     tables: access.tables,
