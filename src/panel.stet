@@ -3,6 +3,7 @@
 // millimetres of paper.
 import markup
 import unicode/wrapping
+import ./event { Event }
 import ./measurements { Tape }
 import ./picture { faint_ink }
 import ./plan { Plan }
@@ -27,6 +28,7 @@ pub fn Panel.new(outcome: Outcome) -> Panel {
     notes.push("<g font-weight='bold'>{number(8, count.with_commas())}</g>{words(11, what)}")
   }
 
+  if dance_floor(plan.event) is some(text) { notes += heading("Dance floor") + paragraph(text) }
   notes += heading("Key") + key(plan)
   if not plan.tables.is_empty() {
     notes += heading("Where each table goes") + paragraph(
@@ -76,6 +78,20 @@ fn paragraph(text: Str) -> List<Html> {
 
 fn heading(text: Str) -> List<Html> {
   ["", "<text font-size='3.8' font-weight='bold'>{text}</text>"]
+}
+
+// The crew may have to lay the dance floor too.
+fn dance_floor(event: Event) -> Text? {
+  floor = try event.dance_floor
+  extent = floor.bounds().extent()
+  at = measurements.position(event.outline, floor.bounds().centre())
+  size = if floor.radius > 0 {
+    "Round {metres(extent.x)}"
+  } else {
+    "{metres(extent.x)} × {metres(extent.y)}"
+  }
+
+  "{size} m, centred at x {metres(at.x)} and y {metres(at.y)}."
 }
 
 fn key(plan: Plan) -> List<Html> {

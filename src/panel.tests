@@ -42,3 +42,10 @@ test "at any height, every table is listed once, in order, and under a header" {
     expect listed == List.filled_by(30, index => index + 1)
   }
 }
+
+test "the dance floor's size and place are given" {
+  expect dance_floor(event_with([("dance_floor", `{"at": [6, 6.5], "size": [4, 3]}`)]))
+    == "4.00 × 3.00 m, centred at x 6.00 and y 6.50."
+  expect dance_floor(event_with([("dance_floor", `{"at": [5, 4], "diameter": 3.5}`)]))
+    == "Round 3.50 m, centred at x 5.00 and y 4.00."
+}
