@@ -28,8 +28,9 @@ cat > event.json <<'END'
 }
 END
 
-expect_exit 0 "$PROGRAM" event.json
+expect_exit 0 "$PROGRAM" event.json --out plan.svg
 expect_text out 'Fits: 20 guests at 2 tables.'
+expect_text plan.svg 'id="table-2"'
 
 sed 's/"guests": 20/"guests": 23/' event.json > more.json
 expect_exit 1 "$PROGRAM" - < more.json
