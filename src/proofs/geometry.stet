@@ -20,12 +20,6 @@ proof fn points_lie_within(shape: Shape, direction: Point, low: Int, high: Int, 
   spec c = along(shape.corners[2], direction)
   spec d = along(shape.corners[3], direction)
   prove u.x(shape) * direction.x + u.y(shape) * direction.y == u.mix(a, b, c, d)
-  mix_lies_within(u, a, b, c, d, low, high)
-}
-
-proof fn mix_lies_within(u: Weights, a: Int, b: Int, c: Int, d: Int, low: Int, high: Int) {
-  require u.are_valid(), low <= a <= high, low <= b <= high, low <= c <= high, low <= d <= high
-  claim low * u.total() <= u.mix(a, b, c, d) <= high * u.total()
 }
 
 proof fn larger_square(n: Int, least: Int) {
@@ -42,6 +36,8 @@ proof fn step_spans_strip(x: Int, y: Int, dx: Int, dy: Int, space: Int, width: I
   claim square(x) + square(y) >= square(width * total)
 
   spec length_squared = dx * dx + dy * dy
+
+  // The step splits into a part along the direction and a part across it.
   prove (square(x) + square(y)) * length_squared
     == square(x * dx + y * dy) + square(x * dy - y * dx)
   prove square(x * dy - y * dx) >= 0
@@ -71,6 +67,7 @@ proof fn strip_keeps_distance(
       square(v.x(b) - u.x(a)) + square(v.y(b) - u.y(a)) >= square(width * u.total())
     }
   } by {
+    // Each point is on its own side of the strip, so the step between them crosses it.
     points_lie_within(a, direction, a_low, a_high, u)
     points_lie_within(b, direction, b_low, b_high, v)
     step_spans_strip(
