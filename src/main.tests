@@ -1,6 +1,6 @@
 // These tests run the real main on a simulated machine.
 import server/scenarios { CommandResult, read_file, run_command }
-import ./samples { file_with }
+import ./samples { file_with, longs, rounds, wedding }
 
 // Runs a test's commands on a machine that has the bare room in event.json.
 fn with_tool(scene: fn()) {
@@ -99,5 +99,110 @@ test "the drawing never replaces the event, and one that can't be saved gets exi
       == CommandResult { exit_code: 2, stderr: "banquet: --out would overwrite the event file\n" }
     expect read_file("event.json") == file_with([])
     expect run_command("event.json --out missing/plan.svg").exit_code == 3
+  })
+}
+
+test "the wedding fits, however many spare round tables there are" with scenarios {
+  set_time_limit(120s)
+  input = each(wedding(240, 20, 6), wedding(240, 21, 6), wedding(240, 30, 6), wedding(248, 30, 12))
+  with_tool(() => { expect run_command("-", input: input).exit_code == 0 })
+}
+
+test "round tables stay in storage to make room for long ones" with scenarios {
+  set_time_limit(120s)
+  input = file_with([
+    ("guests", "212"),
+    ("outline", "[[0, 0], [23, 0], [23, 16], [0, 16]]"),
+    ("kitchen", `{"at": [0, 13], "width": 1.4}`),
+    ("exits", `[{"at": [13, 0], "width": 2}, {"at": [23, 4], "width": 1.6}]`),
+    ("pillars", `[{"at": [7, 4], "diameter": 0.6}, {"at": [15, 4], "diameter": 0.6}]`),
+    ("dance_floor", `{"at": [11, 13.5], "size": [5, 5]}`),
+    ("tables", "[{rounds(30)}, {longs(10)}]"),
+  ])
+
+  with_tool(() => { expect run_command("-", input: input).exit_code == 0 })
+}
+
+test "round tables stay in storage to make room for smaller ones" with scenarios {
+  set_time_limit(120s)
+  smaller = `{"diameter": 1.5, "seats": 8, "count": 10}`
+  input = file_with([
+    ("guests", "268"),
+    ("outline", "[[0, 0], [28, 0], [28, 17], [0, 17]]"),
+    ("kitchen", `{"at": [0, 2], "width": 1.4}`),
+    ("exits", `[{"at": [11, 0], "width": 2}, {"at": [28, 10], "width": 1.6}]`),
+    ("pillars", `[{"at": [9, 4], "diameter": 0.6}, {"at": [18, 4], "diameter": 0.6}]`),
+    ("dance_floor", `{"at": [14, 14.5], "size": [5, 5]}`),
+    ("tables", "[{rounds(30)}, {smaller}]"),
+  ])
+
+  with_tool(() => { expect run_command("-", input: input).exit_code == 0 })
+}
+
+test "an event that fits with two kinds of table fits with a third in storage" with scenarios {
+  set_time_limit(120s)
+  larger = `{"diameter": 2.1, "seats": 12, "count": 2}`
+  input = file_with([
+    ("guests", "198"),
+    ("outline", "[[0, 0], [24, 0], [24, 14], [0, 14]]"),
+    ("kitchen", `{"at": [0, 12], "width": 1.4}`),
+    ("exits", `[{"at": [9, 0], "width": 2}, {"at": [24, 2], "width": 1.6}]`),
+    ("dance_floor", `{"at": [12, 11.5], "size": [5, 5]}`),
+    ("tables", "[{rounds(30)}, {longs(11)}, {larger}]"),
+  ])
+
+  with_tool(() => { expect run_command("-", input: input).exit_code == 0 })
+}
+
+test "the example wedding prints what README.md shows" with scenarios {
+  stdout = """
+    Casamento de Inês e Tiago, Salão Atlântico
+    Fits: 164 guests at 17 tables.
+    The layout is staggered, with a walkway between all tables.
+
+    Furniture
+        14  round 1.80 m, for 10 (of 14 in storage)
+         3  long 2.40 × 0.90 m, for 8 (of 6 in storage)
+       164  chairs
+
+    Guests seated by each layout that was tried
+       164  straight, with a walkway between all tables
+       164  staggered, with a walkway between all tables
+
+    """
+
+  with_tool(() => {
+    expect run_command("-", input: wedding(164, 14, 6)) == CommandResult { stdout }
+  })
+}
+
+test "once every table in storage is set out, no other layout is tried" with scenarios {
+  input = file_with([
+    ("guests", "30"),
+    ("outline", "[[0, 0], [20, 0], [20, 14], [0, 14]]"),
+    ("kitchen", `{"at": [0, 7], "width": 1.4}`),
+    ("exits", `[{"at": [20, 7], "width": 1.6}]`),
+    ("tables", "[{rounds(2)}, {longs(1)}]"),
+  ])
+
+  stdout = """
+    Banquet room setup plan
+    Short by 2 seats: 28 of 30 guests seated.
+    The layout is straight, with a walkway between all tables.
+    The tables in storage only seat 28.
+
+    Furniture
+         2  round 1.80 m, for 10 (of 2 in storage)
+         1  long 2.40 × 0.90 m, for 8 (of 1 in storage)
+        28  chairs
+
+    Guests seated by each layout that was tried
+        28  straight, with a walkway between all tables
+        28  staggered, with a walkway between all tables
+
+    """
+
+  with_tool(() => {
+    expect run_command("-", input: input) == CommandResult { exit_code: 1, stdout }
   })
 }

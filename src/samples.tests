@@ -22,3 +22,24 @@ pub fn file_with(changes: [(Str, Str)]) -> Text {
 }
 
 pub fn event_with(changes: [(Str, Str)]) -> Event { event_file.parse(file_with(changes)) }
+
+// The entries of "tables" for the hotel's usual kinds.
+pub fn rounds(count: Int) -> Text { "\{\"diameter\": 1.8, \"seats\": 10, \"count\": {count}}" }
+pub fn longs(count: Int) -> Text { "\{\"size\": [2.4, 0.9], \"seats\": 8, \"count\": {count}}" }
+
+// The file for the room of examples/wedding.json.
+pub fn wedding(guests: Int, round_count: Int, long_count: Int) -> Text {
+  file_with([
+    ("title", `"Casamento de Inês e Tiago, Salão Atlântico"`),
+    ("guests", "{guests}"),
+    ("outline", "[[0, 0], [27, 0], [27, 13], [23, 18], [8, 18], [8, 14], [0, 14]]"),
+    (
+      "pillars",
+      `[{"at": [8, 5], "diameter": 0.6}, {"at": [20, 5], "diameter": 0.6}, {"at": [20, 12], "size": [0.6, 0.6]}]`,
+    ),
+    ("dance_floor", `{"at": [14, 15], "size": [6, 6]}`),
+    ("kitchen", `{"at": [0, 11.5], "width": 1.4}`),
+    ("exits", `[{"at": [14, 0], "width": 2}, {"at": [25, 15.5], "width": 1.6}]`),
+    ("tables", "[{rounds(round_count)}, {longs(long_count)}]"),
+  ])
+}
