@@ -2,10 +2,10 @@
 // rules, but a person with time to spare may find room for another table.
 import parallel
 import ./access { Access }
+import ./draft { Draft, spread }
 import ./event { Event }
-import ./furniture { Table, elbow_room }
-import ./geometry { Point }
-import ./lattice { Keepout, Pattern, Spacing, Style }
+import ./furniture { Table }
+import ./lattice { Pattern, Spacing, Style }
 import ./plan { Plan, Proposal, Walkways }
 import ./routes
 
@@ -18,7 +18,6 @@ pub data Attempt { pattern: Pattern, spacing: Spacing, seated: Int }
 // There's no chosen attempt if the plan has no tables.
 pub data Outcome { plan: Plan, chosen: Attempt?, attempts: List<Attempt> }
 
-// `lattice_count` is how many lattices it was pieced together from. With fewer, it looks tidier.
 data Arrangement {
   style: Style,
   first_kind: Size,
@@ -54,6 +53,16 @@ fn checked(event: Event, proposal: Proposal) -> Plan {
   plan.accept(event, proposal) catch rule { panic("the search broke a rule: {rule}") }
 }
 
+fn Arrangement.new(event: Event, draft: Draft, first_kind: Size) -> Arrangement {
+  Arrangement {
+    style: draft.style,
+    first_kind,
+    tables: draft.access.tables,
+    seated: min(draft.seats, event.guests),
+    lattice_count: draft.lattice_count,
+  }
+}
+
 fn Arrangement.attempt(self) -> Attempt {
   Attempt { pattern: @style.pattern, spacing: @style.spacing, seated: @seated }
 }
@@ -86,99 +95,12 @@ fn best_of_each_pattern(event: Event, empty_room: Access, spacing: Spacing) -> L
   })
 }
 
-// Lays a lattice of the first kind, then others of that kind in the gaps that are left, and then
-// does the same with the remaining kinds, until every guest has a seat.
+// Sets out all that it can of the first kind, and then of the remaining kinds in their order.
 fn fill_room(event: Event, empty_room: Access, style: Style, first_kind: Size) -> Arrangement {
-  var access = copy empty_room, seats = 0, lattice_count = 0
+  var draft = Draft { style, access: empty_room }
   kinds = List.filled_by(event.storage.size, kind => kind).sorted_by(kind => kind != first_kind)
-  for kind in kinds {
-    stored = event.storage[kind]
-    var left = Int(stored.owned)
-    while seats < event.guests and left > 0 {
-      // The guest count only decides when to stop, and how the last lattice looks. If it steered
-      // the choice, a room that seats 40 of 50 guests might not seat 40 of 40.
-      var tables = best_lattice(event, access, style, kind, left)
-      if tables.is_empty() { break }
-      needed = (event.guests - seats).ceil_div(stored.seats)
-      if tables.size > needed {
-        gathered = best_lattice(event, access, style, kind, needed)
-        tables = if gathered.size == needed {
-          gathered
-        } else {
-          most_central(event, tables, needed)
-        }
-      }
-
-      access.add_each(event, tables)
-      left -= tables.size
-      seats += tables.size * stored.seats
-      lattice_count += 1
-    }
-  }
-
-  seated = min(seats, event.guests)
-  Arrangement { style, first_kind, tables: access.tables, seated, lattice_count }
-}
-
-// As many as possible of the `wanted` tables, all on one lattice, that can be added together.
-fn best_lattice(
-  event: Event,
-  access: Access,
-  style: Style,
-  kind: Size,
-  wanted: Int,
-) -> List<Table> {
-  gap = style.spacing.least_gap(event)
-  keepouts = event.no_table_zones().map(shape => Keepout { shape, gap: elbow_room })
-    + access.tables.map(table => Keepout { shape: table.zone(event), gap })
-
-  // Testing walkways is the slow part, so it's done for just the best offset along the rows.
-  var candidates = List<List<Table>>()
-  for each in lattice.lattices(event, style, kind) {
-    for placements in each.placements(event, keepouts) {
-      if placements.min_by(places => promise(event, style, places, wanted)) is some(places) {
-        candidates.push(places)
-      }
-    }
-  }
-
-  var best = List<Table>()
-  for places in candidates.sorted_by(places => promise(event, style, places, wanted)) {
-    if min(places.size, wanted) <= best.size { break }
-
-    // Filling from the back leaves a gap in any row that would shut off those behind it.
-    var trial = copy access
-    trial.add_each(
-      event,
-      places.sorted_by(table => -table.centre.distance_to(event.kitchen.centre)),
-    )
-    tables = most_central(event, trial.tables[access.tables.size..], wanted)
-    if tables.size > best.size { best = tables }
-  }
-
-  best
-}
-
-// Ranks a placement before its walkways are tested, with the best first. A crowded one will lose
-// some places to them, so there it's good to have more than are wanted.
-fn promise(event: Event, style: Style, places: [Table], wanted: Int) -> (Int, Int) {
-  useful = if style.spacing == :roomy { min(places.size, wanted) } else { places.size }
-  (-useful, spread(event, most_central(event, places, wanted)))
-}
-
-// Tables gather around the dance floor, or else the middle of the room.
-fn focus(event: Event) -> Point {
-  (event.dance_floor.map(floor => floor.bounds()) else event.outline.bounds()).centre()
-}
-
-fn most_central(event: Event, tables: [Table], count: Int) -> List<Table> {
-  centre = focus(event)
-  copy tables.sorted_by(table => table.centre.distance_to(centre)).first_items(count)
-}
-
-fn spread(event: Event, tables: [Table]) -> Int {
-  centre = focus(event)
-  tables.sum(table => table.centre.minus(centre).dot(table.centre.minus(centre)))
+  for kind in kinds { draft.fill_with(event, kind) }
+  Arrangement(event, draft, first_kind)
 }
 
 // Row by row from the top, and from left to right.

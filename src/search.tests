@@ -1,3 +1,4 @@
+import ./geometry
 import ./samples { event_with }
 
 const hall = ("outline", "[[0, 0], [12, 0], [12, 20], [0, 20]]")
