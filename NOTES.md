@@ -1,15 +1,7 @@
 # Notes
 
 ## Open questions about the spec
-- **How wide is "the required width", and how far is a chair pulled out?** The spec doesn't say, so
-  the event file does. The defaults are 0.90 m and 0.75 m. They aren't taken from any fire code.
-- **May a walkway cross the dance floor?** We assume not, since people will be dancing on it.
-- **Does a door that's narrower than the walkway count?** We assume not. It's still kept clear.
-- **Must a server get all the way around a table?** We assume that one place is enough. Plans with
-  a walkway between all tables are still preferred.
-- **Must every exit be reachable?** The spec only asks for "an exit". We go further, and never let
-  tables shut off an exit, or the dance floor, that could be reached in the empty room.
-- **Should the plan be in Portuguese?** It's in English, as the spec is. Names may have accents.
+None.
 
 ## Rules that must always hold
 1. Every guest has a chair, and no chair is spare, or else the plan says how many guests have none.
@@ -20,8 +12,19 @@
 5. Every table and its pulled-out chairs are in the room, and clear of the walls, the pillars, the
    dance floor, the doors and each other.
 6. The drawing is to scale, and its numbers and measurements are those of the plan that was checked.
+7. Tables never shut off an exit, or the dance floor, that could be reached in the empty room.
+8. A room seats the same number whatever the guest count: if it seats 180 of 200, it seats 180 or
+   fewer in full.
+9. In a room with up to 600 square metres of floor, and with one or two kinds of table, raising
+   either count never lowers the number seated. With more kinds, the plan seats at least as many as
+   any two of them would alone, listed in the same order.
 
 ## Other rules that a user would notice
+- The default walkway and chair depth aren't taken from any fire code.
+- A path doesn't cross the dance floor.
+- A door that's narrower than the walkway doesn't count. It's still kept clear.
+- One place of access to a table is enough.
+- The output is in English. Names may have accents.
 - Pulled-out chairs stay 6 cm from everything else. A walkway serves a table if it comes nearer than
   that to the chairs.
 - Paths are found on a 5 cm grid, so a gap may be missed unless it's 6 cm wider than the walkway.
@@ -31,12 +34,13 @@
   deeper than the walkway is wide.
 - A long table has chairs on its two long sides only. A table with under 40 cm of edge for each seat
   is refused as a mistake.
-- Of the plans that seat the most, the roomiest wins: a walkway between all tables, then between
+- Of the plans found that seat the most, the roomiest wins: a walkway between all tables, then between
   rows, then between pairs of rows. After that, the one that starts with the kind listed earliest,
   then the most regular, then straight before staggered, then the closest around the dance floor.
 - Tables that fill the gaps in a layout may be out of line with its rows.
-- A room seats the same number whatever the guest count: if it seats 180 of 200, it seats 180 or
-  fewer in full.
+- Tables are held back to make room for others only if that seats more guests, and never just for a
+  roomier layout. So a layout's line in the summary counts such a plan only if it beat the best
+  that had been found before its spacing was tried again.
 - Spare chairs are taken from the fullest tables, so the guests are spread evenly.
 - Tables are numbered row by row from the top left.
 - The sheet is the smallest, from A3 up, that holds the schedule and the room at 1:200 or larger.

@@ -45,6 +45,16 @@ pub fn Draft.gaps_for(self, event: Event, kind: Size) -> Gaps {
   Gaps { kind, placements: lattices.flat_map(each => each.placements(event, keepouts)) }
 }
 
+// The size of the largest placement. Every count from this one up gets the same next lattice.
+pub fn Gaps.most_places(self) -> Int {
+  var most = 0
+  for at_one_offset in @placements {
+    for places in at_one_offset { most = max(most, places.size) }
+  }
+
+  most
+}
+
 // The tables to add next, if `left` of their kind are still in storage.
 pub fn Draft.next_lattice(self, event: Event, edit gaps: Gaps, left: Int) -> List<Table> {
   // The guest count only decides when to stop, and how the last lattice looks. If it steered the

@@ -19,9 +19,7 @@ pub fn Outline.new(given: [Point]) -> Outline {
   count = outline.corners.size
   if count < 3 { fail OutlineError.too_few_corners }
 
-  var twice_area = 0
-  for i, corner in outline.corners {
-    twice_area += corner.cross(outline.wall_end(i))
+  for i in 0..count {
     if outline.along(i).cross(outline.along((i + 1) % count)) == 0 { fail OutlineError.walls_meet }
     for j in 0..i - 1 {
       are_neighbours = j == 0 and i == count - 1
@@ -31,7 +29,7 @@ pub fn Outline.new(given: [Point]) -> Outline {
     }
   }
 
-  if twice_area < 0 { outline.corners.reverse() }
+  if outline.twice_area() < 0 { outline.corners.reverse() }
   outline
 }
 
@@ -56,6 +54,14 @@ pub fn Outline.wall(self, index: Int) -> Shape { line(@corners[index], @wall_end
 pub fn Outline.walls(self) -> List<Shape> { List.filled_by(@corners.size, index => @wall(index)) }
 pub fn Outline.bounds(self) -> Bounds { Bounds.of(@corners) }
 fn Outline.along(self, index: Int) -> Point { @wall_end(index).minus(@corners[index]) }
+
+// In square millimetres, and doubled so that it's whole. It's negative for clockwise corners, which
+// only `new` can meet.
+pub fn Outline.twice_area(self) -> Int {
+  var total = 0
+  for index, corner in @corners { total += corner.cross(@wall_end(index)) }
+  total
+}
 
 // A point that's exactly on a wall may count as inside or outside.
 pub fn Outline.contains(self, at: Point) -> Bool {

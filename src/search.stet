@@ -2,6 +2,7 @@
 // rules, but a person with time to spare may find room for another table.
 import parallel
 import ./access { Access }
+import ./counts
 import ./draft { Draft, spread }
 import ./event { Event }
 import ./furniture { Table }
@@ -11,6 +12,9 @@ import ./routes
 
 // Tables whose centres are this close in y are numbered as one row.
 const row_tolerance = 1000
+
+// In a room with more floor than this, in square millimetres, smaller counts aren't tried.
+const most_area_for_all_counts = 600 * 1000 * 1000
 
 // How many guests the best arrangement of a pattern and a spacing could seat.
 pub data Attempt { pattern: Pattern, spacing: Spacing, seated: Int }
@@ -31,13 +35,7 @@ pub fn arrange(event: Event) -> Outcome {
   empty_room = Access.of_empty_room(event)
     else return Outcome { plan: checked(event, no_tables), chosen: none, attempts: [] }
 
-  // A more crowded spacing is only tried if it could seat more guests.
-  var finalists = List<Arrangement>()
-  for spacing in Spacing.all {
-    finalists += best_of_each_pattern(event, empty_room, spacing)
-    if finalists.any(each => each.seated == min(event.guests, event.seats_in_storage())) { break }
-  }
-
+  finalists = best_of_each_layout(event, empty_room)
   attempts = finalists.map(each => each.attempt())
   if finalists.min_by(each => each.rank(event)) is some(best) and best.seated > 0 {
     var access = copy empty_room
@@ -79,28 +77,104 @@ fn Arrangement.rank(self, event: Event) -> (Int, Int, Int, Int, Int, Int) {
   )
 }
 
-fn best_of_each_pattern(event: Event, empty_room: Access, spacing: Spacing) -> List<Arrangement> {
-  var trials = List<(Style, Size)>()
-  for pattern in Pattern.all {
-    for runs_up in [false, true] {
-      for kind, stored in event.storage {
-        if stored.owned > 0 { trials.push((Style { pattern, spacing, runs_up }, kind)) }
-      }
+// The best arrangement for each pattern and spacing that was tried. Nothing more is tried once
+// every guest is seated or every table is set out.
+fn best_of_each_layout(event: Event, empty_room: Access) -> List<Arrangement> {
+  goal = min(event.guests, event.seats_in_storage())
+  kinds = owned_kinds(event)
+  var finalists = List<Arrangement>()
+  for spacing in Spacing.all {
+    tried = parallel.map(
+      in_each_style(spacing, kinds),
+      ((style, kind)) => fill_room(event, empty_room, style, kind),
+    )
+    for each in tried { keep_if_best(event, edit finalists, each) }
+    if most_seated(finalists) == goal { return finalists }
+  }
+
+  // The room is full, but it may seat more if some tables stay in storage.
+  if event.outline.twice_area() > 2 * most_area_for_all_counts { return finalists }
+  for spacing in Spacing.all {
+    to_beat = most_seated(finalists)
+    if to_beat == goal { break }
+    tried = parallel.map(in_each_style(spacing, pairs_of(kinds)), ((style, pair)) => {
+      refill_room(event, empty_room, style, pair, to_beat)
+    })
+
+    for each in tried {
+      if each is some(better) { keep_if_best(event, edit finalists, better) }
     }
   }
 
-  tried = parallel.map(trials, ((style, kind)) => fill_room(event, empty_room, style, kind))
-  Pattern.all.filter_map(pattern => {
-    tried.filter(each => each.style.pattern == pattern).min_by(each => each.rank(event))
-  })
+  finalists
 }
+
+fn owned_kinds(event: Event) -> List<Size> {
+  List
+    .filled_by(event.storage.size, kind => Size(kind))
+    .filter(kind => event.storage[kind].owned > 0)
+}
+
+// Every two kinds in both orders, or the only kind by itself.
+fn pairs_of(kinds: [Size]) -> List<List<Size>> {
+  if kinds.size == 1 { return [copy kinds] }
+  var pairs = List<List<Size>>()
+  for first in kinds {
+    for second in kinds {
+      if first != second { pairs.push([first, second]) }
+    }
+  }
+
+  pairs
+}
+
+fn in_each_style<T: Copy>(spacing: Spacing, choices: [T]) -> List<(Style, T)> {
+  var trials = List<(Style, T)>()
+  for pattern in Pattern.all {
+    for runs_up in [false, true] {
+      for choice in choices { trials.push((Style { pattern, spacing, runs_up }, choice)) }
+    }
+  }
+
+  trials
+}
+
+fn keep_if_best(event: Event, edit finalists: List<Arrangement>, found: Arrangement) {
+  rival = finalists.find_where(each => {
+    each.style.pattern == found.style.pattern and each.style.spacing == found.style.spacing
+  })
+
+  match rival {
+    none => finalists.push(found)
+    some(at) => if found.rank(event) < finalists[at].rank(event) { finalists[at] = found }
+  }
+}
+
+fn most_seated(finalists: [Arrangement]) -> Int { finalists.map(each => each.seated).max() else 0 }
 
 // Sets out all that it can of the first kind, and then of the remaining kinds in their order.
 fn fill_room(event: Event, empty_room: Access, style: Style, first_kind: Size) -> Arrangement {
   var draft = Draft { style, access: empty_room }
-  kinds = List.filled_by(event.storage.size, kind => kind).sorted_by(kind => kind != first_kind)
+  kinds = owned_kinds(event).sorted_by(kind => kind != first_kind)
   for kind in kinds { draft.fill_with(event, kind) }
   Arrangement(event, draft, first_kind)
+}
+
+// Sets out the best counts of a pair of kinds, if they seat more than `to_beat`, and then puts any
+// other kinds in the gaps.
+fn refill_room(
+  event: Event,
+  empty_room: Access,
+  style: Style,
+  pair: [Size],
+  to_beat: Int,
+) -> Arrangement? {
+  var draft = try counts.best_filling(event, Draft { style, access: empty_room }, pair, to_beat)
+  for kind in owned_kinds(event) {
+    if not pair.has(kind) { draft.fill_with(event, kind) }
+  }
+
+  Arrangement(event, draft, draft.access.tables[0].kind)
 }
 
 // Row by row from the top, and from left to right.

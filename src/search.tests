@@ -1,5 +1,6 @@
+import ./event_file
 import ./geometry
-import ./samples { event_with }
+import ./samples { event_with, longs, rounds }
 
 const hall = ("outline", "[[0, 0], [12, 0], [12, 20], [0, 20]]")
 const many_rounds = ("tables", `[{"diameter": 1.5, "seats": 8, "count": 99}]`)
@@ -63,4 +64,48 @@ test "tables are numbered row by row from the top left" {
 test "rows are straight unless staggering them gains something" {
   expect arrange(event_with([hall, many_rounds, ("guests", "{each(1..=4) * 8}")])).chosen?.pattern
     == :straight
+}
+
+test "smaller counts are tried in up to 600 square metres of floor, whatever the room's bounds" {
+  set_time_limit(120s)
+
+  // With all of the round tables on offer, these rooms seat 408, 258 and 408.
+  (outline, seated) = each(
+    ("[[0, 0], [30, 0], [30, 20], [0, 20]]", 420),
+    ("[[0, 22], [10, 22], [10, 10], [32, 10], [32, 0], [0, 0]]", 268),
+    ("[[0, 0], [30.01, 0], [30.01, 20], [0, 20]]", 408),
+  )
+
+  event = event_with([
+    ("guests", "500"),
+    ("outline", outline),
+    ("exits", `[{"at": [13, 0], "width": 2}]`),
+    ("tables", "[{rounds(40)}, {longs(12)}]"),
+  ])
+
+  expect arrange(event).plan.chairs.sum() == seated
+}
+
+test "with only one kind, a smaller count can seat more than the largest there is" {
+  event = event_with([
+    ("guests", "168"),
+    ("outline", "[[0, 12], [0, 0], [19, 0], [19, 6], [9.5, 12]]"),
+    ("kitchen", `{"at": [0, 3], "width": 1.4}`),
+    ("exits", `[{"at": [7, 0], "width": 1.6}]`),
+    ("pillars", `[{"at": [3, 2], "size": [0.5, 0.73]}]`),
+    ("dance_floor", `{"at": [6, 4], "diameter": 3}`),
+    ("tables", `[{"size": [0.9, 0.9], "seats": 4, "count": 4294967295}]`),
+  ])
+
+  expect arrange(event).plan.shortfall == 0
+}
+
+test "a third kind fills the gaps that the best counts of two leave" {
+  set_time_limit(120s)
+  var event = event_file.parse(samples.wedding(250, 21, 6))
+  expect arrange(event).plan.shortfall == 2
+  event.storage += event_with([
+    ("tables", `[{"size": [0.6, 0.6], "seats": 2, "count": 1}]`),
+  ]).storage
+  expect arrange(event).plan.shortfall == 0
 }

@@ -1,5 +1,10 @@
 // Plans the same generated ballroom with more and with less in storage, and compares the numbers
 // seated. The rooms are small, so that they fill up, and so that the tests are quick.
+import ./access { Access }
+import ./counts
+import ./draft { Draft }
+import ./event { Event }
+import ./lattice { Style }
 import ./samples { event_with }
 import ./search
 
@@ -30,10 +35,10 @@ data Ballroom {
 
 const crowd = 1000
 
-fn Ballroom.seated(self, kinds: [Kind], guests: Int = crowd) -> Int {
+fn Ballroom.event(self, kinds: [Kind], guests: Int = crowd) -> Event {
   floor = "\{\"at\": [{@width - 2}, {@height - 2}], \"size\": [4, 4]}"
   tables = kinds.map(kind => "\{{kind.model.entry}, \"count\": {kind.count}}")
-  event = event_with([
+  event_with([
     ("guests", "{guests}"),
     ("outline", "[[0, 0], [{@width}, 0], [{@width}, {@height}], [0, {@height}]]"),
     ("kitchen", "\{\"at\": [0, {@kitchen}], \"width\": 1.4}"),
@@ -42,8 +47,10 @@ fn Ballroom.seated(self, kinds: [Kind], guests: Int = crowd) -> Int {
     ("dance_floor", if @has_dance_floor { floor } else { "null" }),
     ("tables", "[{tables.join(", ")}]"),
   ])
+}
 
-  search.arrange(event).plan.chairs.sum()
+fn Ballroom.seated(self, kinds: [Kind], guests: Int = crowd) -> Int {
+  search.arrange(@event(kinds, guests)).plan.chairs.sum()
 }
 
 type Step = Int where 1 <= it <= 6
@@ -82,4 +89,32 @@ test "three kinds seat as many as any two, and seat that many in full" (
 
   guests = seated - absent
   if guests > 0 { expect room.seated(kinds, guests) == guests }
+}
+
+// The slow way to be sure: understate the counts in every way, and fill the room afresh each time.
+test "the best counts seat as many as the best of all smaller storerooms" (
+  room: Ballroom,
+  kinds: [Kind; 2],
+  style: Style,
+) {
+  set_time_limit(300s)
+  event = room.event(kinds)
+  access = Access.of_empty_room(event) else panic("a ballroom has a way through")
+  empty = Draft { style, access }
+  var most = 0
+  for first in 0..=kinds[0].count {
+    for second in 0..=kinds[1].count {
+      understated =
+        room.event([Kind { ..kinds[0], count: first }, Kind { ..kinds[1], count: second }])
+      var filled = copy empty
+      for kind in 0..2 { filled.fill_with(understated, kind) }
+      most = max(most, filled.seats)
+    }
+  }
+
+  for to_beat in [-1, most - 1] {
+    expect counts.best_filling(event, empty, [0, 1], to_beat)?.seats == most
+  }
+
+  expect counts.best_filling(event, empty, [0, 1], most) is none
 }
