@@ -36,6 +36,13 @@ pub fn Bounds.grown(self, by: Int) -> Bounds {
   Bounds { low: @low.minus(point(by, by)), high: @high.plus(point(by, by)) }
 }
 
+// The square of the distance to a point, which is 0 inside.
+pub fn Bounds.square_distance_to(self, at: Point) -> Int {
+  step =
+    point(max(max(@low.x - at.x, at.x - @high.x), 0), max(max(@low.y - at.y, at.y - @high.y), 0))
+  step.dot(step)
+}
+
 // Everything within `radius` of a convex quadrilateral, whose corners are in order around it.
 // Corners may coincide, so this one type is also a disc, a wall and a straight piece of walkway.
 pub data Shape { corners: [Point; 4], radius: Int = 0 }
@@ -51,6 +58,16 @@ pub fn rectangle(centre: Point, extent: Point) -> Shape {
 }
 
 pub fn Shape.bounds(self) -> Bounds { Bounds.of(@corners).grown(@radius) }
+
+// Whether no side slants, so that the quadrilateral fills the bounds of its corners.
+pub fn Shape.is_upright(self) -> Bool {
+  for index, corner in @corners {
+    next = @corners[(index + 1) % 4]
+    if corner.x != next.x and corner.y != next.y { return false }
+  }
+
+  true
+}
 
 // A point of a quadrilateral is a weighted mean of its corners.
 pub spec data Weights { first: Int, second: Int, third: Int, fourth: Int }

@@ -101,8 +101,14 @@ fn offsets(span: Int, period: Int) -> List<Int> {
 // A shape that a table's chairs have to stay `gap` away from.
 pub data Keepout { shape: Shape, gap: Int }
 
-// A keepout can only be in the way of a table whose centre is within `reach`.
-data Nearby { keepout: Keepout, reach: Bounds }
+// A keepout can only be in the way of a table whose centre is nearer than `reach` to `core`. An
+// upright one always is then, which saves the slower test that any shape can take.
+data Nearby { keepout: Keepout, core: Bounds, reach: Int, is_upright: Bool }
+
+fn Nearby.reaches(self, centre: Point) -> Bool {
+  @core.low.x - @reach < centre.x < @core.high.x + @reach
+    and @core.square_distance_to(centre) < @reach * @reach
+}
 
 // A row of a lattice, and what's near enough to be in its way.
 data Row { y: Int, shift: Int, nearby: List<Nearby> }
@@ -112,27 +118,31 @@ data Row { y: Int, shift: Int, nearby: List<Nearby> }
 pub fn Lattice.placements(self, event: Event, keepouts: [Keepout]) -> List<List<List<Table>>> {
   span = @centres.extent()
   period = if @style.spacing == :paired { @row_steps.sum() } else { @row_steps[0] }
-  nearby = keepouts.map(keepout => Nearby { keepout, reach: @reach_of(keepout) })
+  nearby = keepouts.map(keepout => @nearby(event, keepout))
   offsets(span.y, period).map(across => {
     rows = @rows_from(@centres.low.y + across - period, nearby)
     offsets(span.x, @pitch).map(along => @free_places(event, rows, along))
   })
 }
 
-fn Lattice.reach_of(self, keepout: Keepout) -> Bounds {
-  bounds = keepout.shape.bounds().grown(keepout.gap)
-  half = point(@zone.x / 2, @zone.y / 2)
-  Bounds {
-    low: @style.flipped(bounds.low).minus(half),
-    high: @style.flipped(bounds.high).plus(half),
+fn Lattice.nearby(self, event: Event, keepout: Keepout) -> Nearby {
+  zone = @sample.zone(event)
+  half = Bounds.of(zone.corners).high
+  bounds = Bounds.of(keepout.shape.corners)
+  core = Bounds {
+    low: @style.flipped(bounds.low.minus(half)),
+    high: @style.flipped(bounds.high.plus(half)),
   }
+
+  reach = keepout.shape.radius + keepout.gap + zone.radius
+  Nearby { keepout, core, reach, is_upright: keepout.shape.is_upright() }
 }
 
 fn Lattice.rows_from(self, first_y: Int, all: [Nearby]) -> List<Row> {
   var rows = List<Row>(), y = first_y, parity = 0
   while y <= @centres.high.y {
     if y >= @centres.low.y {
-      nearby = all.filter(each => each.reach.low.y <= y <= each.reach.high.y)
+      nearby = all.filter(each => each.core.low.y - each.reach < y < each.core.high.y + each.reach)
       shift = if @style.pattern == :staggered { parity * @pitch / 2 } else { 0 }
       rows.push(Row { y, shift, nearby })
     }
@@ -150,10 +160,10 @@ fn Lattice.free_places(self, event: Event, rows: [Row], along: Int) -> List<Tabl
     var x = @centres.low.x + (along + row.shift) % @pitch
     while x <= @centres.high.x {
       table = Table { ..@sample, centre: @style.flipped(point(x, row.y)) }
-      zone = table.zone(event)
       is_free = row.nearby.all(each => {
-        not (each.reach.low.x <= x <= each.reach.high.x)
-          or are_apart(zone, each.keepout.shape, each.keepout.gap)
+        not each.reaches(point(x, row.y))
+          or (not each.is_upright
+            and are_apart(table.zone(event), each.keepout.shape, each.keepout.gap))
       })
 
       if is_free and event.outline.contains(table.centre) { places.push(table) }

@@ -57,3 +57,30 @@ test "staggered round tables get a third row into a room where straight ones hav
   outline = "[[0, 0], [23, 0], [23, 10], [0, 10]]"
   expect most_places(outline, :straight) < most_places(outline, :staggered)
 }
+
+type Position = Int where 0 <= it <= 800
+type Form = disc | line | rectangle
+
+test "a keepout takes away just the places that aren't apart from it" (
+  style: Style,
+  is_long: Bool,
+  form: Form,
+  numbers: [Position; 5],
+) {
+  event = event_with([])
+  (at, other) = (point(numbers[0] * 10, numbers[1] * 10), point(numbers[2] * 10, numbers[3] * 10))
+  shape = match form {
+    :disc => geometry.disc(at, numbers[2] * 5)
+    :line => geometry.line(at, other)
+    :rectangle => geometry.rectangle(at, other)
+  }
+
+  gap = elbow_room + numbers[4]
+  for lattice in lattices(event, style, Int(is_long)) {
+    expected = lattice.placements(event, []).map(at_one_offset => {
+      at_one_offset.map(places => places.filter(table => are_apart(table.zone(event), shape, gap)))
+    })
+
+    expect lattice.placements(event, [Keepout { shape, gap }]) == expected
+  }
+}
