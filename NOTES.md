@@ -34,13 +34,14 @@ None.
   deeper than the walkway is wide.
 - A long table has chairs on its two long sides only. A table with under 40 cm of edge for each seat
   is refused as a mistake.
-- Of the plans found that seat the most, the roomiest wins: a walkway between all tables, then between
-  rows, then between pairs of rows. After that, the one that starts with the kind listed earliest,
-  then the most regular, then straight before staggered, then the closest around the dance floor.
+- Of the plans found that seat the most, the roomiest wins: a walkway between all tables, then
+  between rows, then between pairs of rows. After that, the one that starts with the kind listed
+  earliest, then the most regular, then straight before staggered, then the closest around the dance
+  floor.
 - Tables that fill the gaps in a layout may be out of line with its rows.
-- Tables are held back to make room for others only if that seats more guests, and never just for a
-  roomier layout. So a layout's line in the summary counts such a plan only if it beat the best
-  that had been found before its spacing was tried again.
+- Tables are held back to make room for others only if that seats more guests, and never just to
+  get a roomier layout. So in the summary, a layout that lost may be listed with fewer guests than
+  it could seat with tables held back.
 - Spare chairs are taken from the fullest tables, so the guests are spread evenly.
 - Tables are numbered row by row from the top left.
 - The sheet is the smallest, from A3 up, that holds the schedule and the room at 1:200 or larger.

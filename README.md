@@ -44,6 +44,20 @@ each from 0 to 200. Long tables are set parallel to those axes.
 | `door_clearance` | How far in from a door the floor is kept clear. The default is 1.5. |
 | `title` | Optional. |
 
+## Spare tables
+Give the true counts. Tables stay in storage if more guests can be seated without them. In a room
+with up to 600 square metres of floor:
+- With one or two kinds of table, raising either count never lowers the number seated.
+- With more kinds, the plan seats at least as many as any two of them would alone, listed in the
+  same order.
+
+The floor is all that's inside the outline, including the pillars and the dance floor. Each entry in
+`tables` is a kind, unless its count is 0.
+
+**The promise stops there.** In a larger room, the search sets out all that it can of one kind before
+the next, and tries no smaller counts. With three or more kinds, it tries them for only two kinds at
+a time. In both cases, understating a count may still seat more guests.
+
 ## How far to trust it
 **Proved**
 - The chairs and the shortfall add up to the guest count. No table has more chairs than it seats, and
@@ -67,6 +81,11 @@ distance from every obstacle and leads on toward a door that's wide enough.
 - The drawing, its measurements and the printed summary.
 - The search, on generated rooms whose plans are measured by separate geometry. It's a heuristic, so
   a shortfall means that it found no better plan, and not that there is none.
+- The promise about spare tables, on generated ballrooms, and against a slow search that understates
+  the counts in every way.
 
-A wedding takes under a second. On four cores, 10,000 guests take about 4 s in a hall of 200 by 200 m,
-and 30 s crowded into one of 120 by 100 m. Ten thousand one-seat tables take over three minutes.
+On four cores, a wedding usually takes under a second, and a few seconds if it overfills a room of
+nearly 600 square metres. Trying every count is slow if such a room is overfilled with very small
+tables: two kinds of four-seat table, 300 of each, take about 25 s, and thousands of the smallest
+tables that the file allows take over five minutes. 10,000 guests take about 4 s in a hall of 200 by
+200 m, and 15 s crowded into one of 120 by 100 m. Ten thousand one-seat tables can take minutes.
