@@ -27,7 +27,7 @@ pub type Plan {
   claim @chairs.sum() + @shortfall == @event.guests
   claim every table in @tables { table.kind < @event.storage.size }
   claim @chairs.size == @tables.size
-    and every i in 0..@tables.size { @chairs[i] <= @event.storage[@tables[i].kind].seats }
+    and every i in 0..@tables.size { 1 <= @chairs[i] <= @event.storage[@tables[i].kind].seats }
   claim every kind in 0..@event.storage.size {
     @tables.count(table => table.kind == kind) <= @event.storage[kind].owned
   }
@@ -35,7 +35,7 @@ pub type Plan {
   claim serves_every_table(@event, @tables, @to_kitchen, [@event.kitchen])
   claim serves_every_table(@event, @tables, @to_exits, @event.exits)
 
-pub type BrokenRule = not_in_storage | not_clear | no_way_to_kitchen | no_way_out
+pub type BrokenRule = not_in_storage | empty_table | not_clear | no_way_to_kitchen | no_way_out
 
 pub fn accept(event: Event, proposal: Proposal) -> Plan {
   // A guest only goes without a chair if every seat at these tables is taken.
@@ -53,6 +53,7 @@ pub fn accept(event: Event, proposal: Proposal) -> Plan {
     if tables.count(table => table.kind == kind) > stored.owned { fail BrokenRule.not_in_storage }
   }
 
+  if tables.size > event.guests { fail BrokenRule.empty_table }
   if not are_all_clear(event, tables) { fail BrokenRule.not_clear }
   if not serves_every_table(event, tables, proposal.to_kitchen, [event.kitchen]) {
     fail BrokenRule.no_way_to_kitchen

@@ -30,6 +30,11 @@ test "a plan seats the guests exactly, or states the shortfall" {
   expect short.chairs == [8, 8] and short.shortfall == 3
 }
 
+test "a table that would have no guest is refused" {
+  expect accept(event_with([("guests", "2")]), across_an_aisle(900)).chairs == [1, 1]
+  expect accept(event_with([("guests", "1")]), across_an_aisle(900)) fails :empty_table
+}
+
 test "tables that the hotel doesn't own are refused" {
   tables = each(`[{"diameter": 1.5, "seats": 8, "count": 1}]`, "[]")
   expect accept(event_with([("tables", tables)]), across_an_aisle(900)) fails :not_in_storage

@@ -6,6 +6,11 @@ pub fn share_out(seats: [Size], guests: Size) -> List<Size> {
   claim result.sum() == min(guests, seats.sum())
   claim result.size == seats.size and every i in 0..seats.size { result[i] <= seats[i] }
 
+  // No table is left empty while there's a guest for each.
+  claim if seats.size <= guests and every count in seats { count >= 1 } {
+    every count in result { count >= 1 }
+  }
+
   var chairs = copy seats, total = seats.sum()
   while total > guests {
     // The list is reversed so that, of equally full tables, the last gives up a chair.
