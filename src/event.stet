@@ -34,13 +34,37 @@ pub fn Event.seats_in_storage(self) -> Int { @storage.sum(kind => kind.seats * k
 
 // What nobody can walk through, even in the empty room. The walls come first, in their own order.
 pub fn Event.obstacles(self) -> List<Shape> {
+  claim @is_listed_in(result)
+
   var obstacles = @outline.walls() + @pillars
   if @dance_floor is some(floor) { obstacles.push(floor) }
   obstacles
 }
 
+// The shapes begin with the walls in their order, and have every pillar and the dance floor.
+pub spec fn Event.is_listed_in(self, shapes: [Shape]) -> Bool {
+  corners = @outline.corners
+  corners.size <= shapes.size
+    and every i in 0..corners.size {
+      shapes[i].is_line(corners[i], corners[(i + 1) % corners.size])
+    }
+    and every pillar in @pillars { shapes.has(pillar) }
+    and (@dance_floor is not some(floor) or shapes.has(floor))
+}
+
 // The floor in front of a door, where people may walk but no furniture may stand.
 pub fn Event.door_zone(self, door: Door) -> Shape {
+  // It's 10 cm wider than the door on each side. It's as deep as the file asks, and at least 15 cm
+  // deeper than the walkway is wide.
+  // - `Door.offset`, which turns those lengths into points, is only tested.
+  spec half = door.width / 2 + 100
+  spec deep = max(@door_clearance, @walkway + 150)
+  claim result.radius == 0
+    and result.corners[0] == door.offset(-half, 0)
+    and result.corners[1] == door.offset(half, 0)
+    and result.corners[2] == door.offset(half, deep)
+    and result.corners[3] == door.offset(-half, deep)
+
   side = door.width / 2 + door_side_margin
   depth = max(@door_clearance, @walkway + door_front_margin)
   Shape {
@@ -55,6 +79,10 @@ pub fn Event.door_zone(self, door: Door) -> Shape {
 
 // Everything fixed that a table and its chairs have to keep clear of.
 pub fn Event.no_table_zones(self) -> List<Shape> {
+  claim @is_listed_in(result)
+  claim result.has(@door_zone(@kitchen))
+  claim every exit in @exits { result.has(@door_zone(exit)) }
+
   @obstacles() + @doors().map(door => @door_zone(door))
 }
 

@@ -14,7 +14,28 @@ pub fn Table.seats(self, event: Event) -> Size { event.storage[@kind].seats }
 pub fn Table.top(self, event: Event) -> Shape { @with_border(event, 0) }
 
 // The table with every chair pulled out, whether or not all of them are set.
-pub fn Table.zone(self, event: Event) -> Shape { @with_border(event, event.chair_depth) }
+pub fn Table.zone(self, event: Event) -> Shape {
+  claim @takes_up(event, result)
+
+  @with_border(event, event.chair_depth)
+}
+
+// Chairs reach out all around a round table, and from the two long sides of a long one.
+pub spec fn Table.takes_up(self, event: Event, zone: Shape) -> Bool {
+  if @kind >= event.storage.size { return false }
+  match event.storage[@kind].top {
+    :round(diameter) => zone.is_disc(@centre, diameter.ceil_div(2) + event.chair_depth)
+    :long(length, width) => {
+      to_end = length.ceil_div(2)
+      to_chair_back = width.ceil_div(2) + event.chair_depth
+      if @is_turned {
+        zone.is_rectangle(@centre, to_chair_back, to_end)
+      } else {
+        zone.is_rectangle(@centre, to_end, to_chair_back)
+      }
+    }
+  }
+}
 
 fn Table.with_border(self, event: Event, border: Int) -> Shape {
   match event.storage[@kind].top {

@@ -47,8 +47,40 @@ pub fn Bounds.square_distance_to(self, at: Point) -> Int {
 // Corners may coincide, so this one type is also a disc, a wall and a straight piece of walkway.
 pub data Shape { corners: [Point; 4], radius: Int = 0 }
 
-pub fn disc(centre: Point, radius: Int) -> Shape { Shape { corners: [centre; 4], radius } }
-pub fn line(from: Point, to: Point) -> Shape { Shape { corners: [from, to, to, from] } }
+// The next three say what a shape is without building one, so claims that use them share no code
+// with the functions that do.
+pub spec fn Shape.is_disc(self, centre: Point, radius: Int) -> Bool {
+  @radius == radius and every corner in @corners { corner == centre }
+}
+
+pub spec fn Shape.is_line(self, from: Point, to: Point) -> Bool {
+  @radius == 0
+    and @corners[0] == from
+    and @corners[1] == to
+    and @corners[2] == to
+    and @corners[3] == from
+}
+
+// An upright rectangle that reaches this far from its centre in x and in y.
+pub spec fn Shape.is_rectangle(self, centre: Point, x: Int, y: Int) -> Bool {
+  @radius == 0
+    and (@corners[0].x - centre.x, @corners[0].y - centre.y) == (-x, -y)
+    and (@corners[1].x - centre.x, @corners[1].y - centre.y) == (x, -y)
+    and (@corners[2].x - centre.x, @corners[2].y - centre.y) == (x, y)
+    and (@corners[3].x - centre.x, @corners[3].y - centre.y) == (-x, y)
+}
+
+pub fn disc(centre: Point, radius: Int) -> Shape {
+  claim result.is_disc(centre, radius)
+
+  Shape { corners: [centre; 4], radius }
+}
+
+pub fn line(from: Point, to: Point) -> Shape {
+  claim result.is_line(from, to)
+
+  Shape { corners: [from, to, to, from] }
+}
 
 pub fn rectangle(centre: Point, extent: Point) -> Shape {
   half = point(extent.x.ceil_div(2), extent.y.ceil_div(2))

@@ -28,6 +28,11 @@ pub type Plan {
   claim every table in @tables { table.kind < @event.storage.size }
   claim @chairs.size == @tables.size
     and every i in 0..@tables.size { 1 <= @chairs[i] <= @event.storage[@tables[i].kind].seats }
+  // A guest only goes without a chair if every seat at these tables is taken.
+  claim @chairs.size == @tables.size
+    and if @shortfall > 0 {
+      every i in 0..@tables.size { @chairs[i] == @event.storage[@tables[i].kind].seats }
+    }
   claim every kind in 0..@event.storage.size {
     @tables.count(table => table.kind == kind) <= @event.storage[kind].owned
   }
@@ -88,9 +93,8 @@ fn is_apart_from_all(shape: Shape, others: [Shape], gap: Int) -> Bool {
 fn are_all_clear(event: Event, tables: [Table]) -> Bool {
   claim if result {
     every i in 0..tables.size {
-      clears_all(tables[i].zone(event), event.no_table_zones(), elbow_room) and every j in 0..i {
-        keep_gap(tables[i].zone(event), tables[j].zone(event), elbow_room)
-      }
+      clears_all(tables[i].zone(event), event.no_table_zones(), 60)
+        and every j in 0..i { keep_gap(tables[i].zone(event), tables[j].zone(event), 60) }
     }
   }
 
@@ -107,6 +111,9 @@ fn are_all_clear(event: Event, tables: [Table]) -> Bool {
 
 // What a walkway has to avoid once the tables are set out.
 pub fn in_the_way(event: Event, tables: [Table]) -> List<Shape> {
+  claim event.is_listed_in(result)
+  claim every table in tables { result.has(table.zone(event)) }
+
   event.obstacles() + tables.map(table => table.zone(event))
 }
 

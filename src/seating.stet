@@ -5,6 +5,7 @@
 pub fn share_out(seats: [Size], guests: Size) -> List<Size> {
   claim result.sum() == min(guests, seats.sum())
   claim result.size == seats.size and every i in 0..seats.size { result[i] <= seats[i] }
+  claim if guests >= seats.sum() { result == seats }
 
   // No table is left empty while there's a guest for each.
   claim if seats.size <= guests and every count in seats { count >= 1 } {
