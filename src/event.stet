@@ -1,5 +1,5 @@
 // What the coordinator knows: the room, the guests and the furniture. Lengths are in millimetres.
-import ./geometry { Point, Shape, are_apart, line }
+import ./geometry { Point, Shape, are_apart, keep_gap, line }
 import ./outline { Door, Outline }
 
 pub type Guests = Int where 1 <= it <= 10_000
@@ -89,9 +89,19 @@ pub fn Event.no_table_zones(self) -> List<Shape> {
 // Where a path through this door has come far enough in to be clear of the door's wall.
 pub fn Event.doorstep(self, door: Door) -> Point { door.offset(0, @walkway / 2 + 10) }
 
+// The door is wide enough, and the step from its middle to its doorstep keeps half of the walkway's
+// width from everything but the wall that it goes through. `obstacles` begins with the walls.
+pub spec fn Event.is_clear_doorway(self, door: Door, obstacles: [Shape]) -> Bool {
+  door.width >= @walkway and every index, obstacle in obstacles {
+    index == door.wall
+      or keep_gap(line(door.centre, @doorstep(door)), obstacle, @walkway.ceil_div(2))
+  }
+}
+
 // Whether a path of the required width can come straight in through the middle of this door.
-// `obstacles` begins with the walls.
 pub fn Event.can_pass(self, door: Door, obstacles: [Shape]) -> Bool {
+  claim if result { @is_clear_doorway(door, obstacles) }
+
   if door.width < @walkway { return false }
   way_in = line(door.centre, @doorstep(door))
   for index, obstacle in obstacles {

@@ -101,6 +101,43 @@ pub fn Shape.is_upright(self) -> Bool {
   true
 }
 
+// Whether the corners are those of `rectangle`, or all in one place as those of `disc` are. The
+// shape's core is then the box between corners 0 and 2.
+pub fn Shape.is_box(self) -> Bool {
+  (low, high) = (@corners[0], @corners[2])
+  low.x <= high.x
+    and low.y <= high.y
+    and @corners[1] == point(high.x, low.y)
+    and @corners[3] == point(low.x, high.y)
+}
+
+pub spec fn Shape.has_in_core(self, at: Point) -> Bool {
+  @is_box() and @corners[0].x <= at.x <= @corners[2].x and @corners[0].y <= at.y <= @corners[2].y
+}
+
+pub spec fn square_distance(a: Point, b: Point) -> Int { square(a.x - b.x) + square(a.y - b.y) }
+
+// Whether some of the shape is nearer to the point than `distance`.
+pub spec fn Shape.comes_within(self, at: Point, distance: Int) -> Bool {
+  any inner: Point {
+    @has_in_core(inner) and square_distance(at, inner) < square(@radius + distance)
+  }
+}
+
+fn Shape.nearest_in_core(self, at: Point) -> Point {
+  require @is_box()
+  claim @has_in_core(result)
+
+  point(at.x.clamp(@corners[0].x, @corners[2].x), at.y.clamp(@corners[0].y, @corners[2].y))
+}
+
+pub fn Shape.is_near(self, at: Point, distance: Int) -> Bool {
+  claim if result { @comes_within(at, distance) }
+
+  step = at.minus(@nearest_in_core(at))
+  step.dot(step) < (@radius + distance) * (@radius + distance)
+}
+
 // A point of a quadrilateral is a weighted mean of its corners.
 pub spec data Weights { first: Int, second: Int, third: Int, fourth: Int }
 

@@ -47,3 +47,18 @@ test "are_apart agrees with the measured distance" (first: Sample, second: Sampl
   if just_under >= 0 { expect are_apart(a, b, just_under) }
   expect not are_apart(a, b, max(just_under + 2, 1))
 }
+
+test "is_near agrees with the measured distance" (
+  sample: Sample,
+  is_round: Bool,
+  x: Near,
+  y: Near,
+) {
+  scale = each(1, 5000)
+  shape = Sample { ..sample, form: if is_round { :disc } else { :rectangle } }.shape(scale)
+  at = point(x * scale, y * scale)
+  measured = max(model.gap_between(shape, disc(at, 0)), 0.0)
+  rounded_down = (measured + 1e-8).floor().to_int() else panic("the distance is finite")
+  expect shape.is_near(at, rounded_down + 1)
+  if rounded_down > 0 { expect not shape.is_near(at, rounded_down) }
+}

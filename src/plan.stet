@@ -2,7 +2,7 @@
 // nothing is reported or drawn until `accept` has made a Plan of them.
 import ./event { Event }
 import ./furniture { Table, elbow_room }
-import ./geometry { Point, Shape, are_apart, disc, keep_gap, line }
+import ./geometry { Point, Shape, are_apart, keep_gap, line }
 import ./outline { Door }
 import ./seating
 
@@ -37,8 +37,9 @@ pub type Plan {
     @tables.count(table => table.kind == kind) <= @event.storage[kind].owned
   }
   claim are_all_clear(@event, @tables)
-  claim serves_every_table(@event, @tables, @to_kitchen, [@event.kitchen])
-  claim serves_every_table(@event, @tables, @to_exits, @event.exits)
+  // Every table connects to the kitchen and to an exit by a path of the required width.
+  claim all_connect(@event, @tables, @to_kitchen, [@event.kitchen])
+  claim all_connect(@event, @tables, @to_exits, @event.exits)
 
 pub type BrokenRule = not_in_storage | empty_table | not_clear | no_way_to_kitchen | no_way_out
 
@@ -117,7 +118,7 @@ pub fn in_the_way(event: Event, tables: [Table]) -> List<Shape> {
   event.obstacles() + tables.map(table => table.zone(event))
 }
 
-// The path from this waypoint goes to a door that's wide enough, or to an earlier waypoint, so it
+// The path from this waypoint goes out through a clear doorway, or to an earlier waypoint, so it
 // can't go in a circle. On the way it keeps half of its width from every obstacle.
 spec fn leads_on(
   event: Event,
@@ -129,7 +130,7 @@ spec fn leads_on(
   half_width = event.walkway.ceil_div(2)
   match points[index].next {
     :door(door) => door < doors.size
-      and doors[door].width >= event.walkway
+      and event.is_clear_doorway(doors[door], obstacles)
       and clears_all(line(points[index].at, event.doorstep(doors[door])), obstacles, half_width)
     :waypoint(next) =>
       next < index and clears_all(line(points[index].at, points[next].at), obstacles, half_width)
@@ -156,17 +157,28 @@ fn has_clear_leg(
   is_apart_from_all(line(points[index].at, end), obstacles, event.walkway.ceil_div(2))
 }
 
-// Whether the walkways come up to every table, and lead from there out through one of the doors.
-fn serves_every_table(event: Event, tables: [Table], ways: Walkways, doors: [Door]) -> Bool {
-  claim if result {
-    ways.stops.size == tables.size and every stop in ways.stops { stop < ways.waypoints.size }
-  }
+// Whether a walkway with its middle at this point comes nearer to the shape than 6 cm.
+fn comes_up_to(event: Event, at: Point, shape: Shape) -> Bool {
+  claim if result { shape.comes_within(at, event.walkway.ceil_div(2) + 60) }
 
-  claim if result {
-    every i in 0..ways.waypoints.size {
+  shape.is_near(at, event.walkway.ceil_div(2) + elbow_room)
+}
+
+// Each table has a waypoint at its chairs, and from every waypoint a path leads out through a door.
+spec fn all_connect(event: Event, tables: [Table], ways: Walkways, doors: [Door]) -> Bool {
+  ways.stops.size == tables.size
+    and every i, stop in ways.stops {
+      stop < ways.waypoints.size
+        and tables[i].zone(event)
+          .comes_within(ways.waypoints[stop].at, event.walkway.ceil_div(2) + 60)
+    }
+    and every i in 0..ways.waypoints.size {
       leads_on(event, ways.waypoints, i, doors, in_the_way(event, tables))
     }
-  }
+}
+
+fn serves_every_table(event: Event, tables: [Table], ways: Walkways, doors: [Door]) -> Bool {
+  claim if result { all_connect(event, tables, ways, doors) }
 
   obstacles = in_the_way(event, tables)
   for index in 0..ways.waypoints.size {
@@ -176,9 +188,7 @@ fn serves_every_table(event: Event, tables: [Table], ways: Walkways, doors: [Doo
   if ways.stops.size != tables.size { return false }
   for index, table in tables {
     stop = ways.waypoints.get(ways.stops[index]) else return false
-    if are_apart(disc(stop.at, event.walkway.ceil_div(2)), table.zone(event), elbow_room) {
-      return false
-    }
+    if not comes_up_to(event, stop.at, table.zone(event)) { return false }
   }
 
   true

@@ -72,6 +72,24 @@ test "a path through a door that's too narrow is refused" {
   expect accept(event, across_an_aisle(900)) fails :no_way_out
 }
 
+test "a path is refused if only its step through the doorway is too narrow" {
+  // The post is 44 cm from the door's middle, and well clear of the doorstep.
+  at_kitchen = event_with([("pillars", `[{"at": [0, 4.45], "diameter": 0.02}]`)])
+  expect accept(at_kitchen, across_an_aisle(900)) fails :no_way_to_kitchen
+  at_exit = event_with([("pillars", `[{"at": [12, 4.45], "diameter": 0.02}]`)])
+  expect accept(at_exit, across_an_aisle(900)) fails :no_way_out
+}
+
+test "a path that comes up to another table doesn't count" {
+  event = event_with([])
+  (low, high) = (point(6000, 3950), point(6000, 4050))
+  (right, swapped) = (straight_to([low, high]), straight_to([high, low]))
+  proposal = Proposal { ..across_an_aisle(1000), to_kitchen: right, to_exits: right }
+  expect accept(event, proposal).tables.size == 2
+  expect accept(event, Proposal { ..proposal, to_kitchen: swapped }) fails :no_way_to_kitchen
+  expect accept(event, Proposal { ..proposal, to_exits: swapped }) fails :no_way_out
+}
+
 test "a path that's missing, goes in a circle or ends at no door is refused" {
   at = point(6000, 4000)
   to_exits = each(
