@@ -43,11 +43,7 @@ pub fn Event.obstacles(self) -> List<Shape> {
 
 // The shapes begin with the walls in their order, and have every pillar and the dance floor.
 pub spec fn Event.is_listed_in(self, shapes: [Shape]) -> Bool {
-  corners = @outline.corners
-  corners.size <= shapes.size
-    and every i in 0..corners.size {
-      shapes[i].is_line(corners[i], corners[(i + 1) % corners.size])
-    }
+  @outline.is_listed_in(shapes)
     and every pillar in @pillars { shapes.has(pillar) }
     and (@dance_floor is not some(floor) or shapes.has(floor))
 }

@@ -124,6 +124,17 @@ pub spec fn Shape.comes_within(self, at: Point, distance: Int) -> Bool {
   }
 }
 
+// How far a number is outside of a range.
+spec fn beyond(n: Int, low: Int, high: Int) -> Int { max(max(low - n, n - high), 0) }
+
+// Whether a point is part of a disc or an upright rectangle.
+pub spec fn Shape.covers(self, x: Int, y: Int) -> Bool {
+  (low, high) = (@corners[0], @corners[2])
+  @is_box()
+    and @radius >= 0
+    and square(beyond(x, low.x, high.x)) + square(beyond(y, low.y, high.y)) <= square(@radius)
+}
+
 fn Shape.nearest_in_core(self, at: Point) -> Point {
   require @is_box()
   claim @has_in_core(result)

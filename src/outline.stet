@@ -1,5 +1,7 @@
 // The walls of a room, and the doors in them.
-import ./geometry { Bounds, Point, Shape, are_apart, line, point }
+part proofs/outline
+
+import ./geometry { Bounds, Point, Shape, Weights, are_apart, keep_gap, line, point }
 
 // How far from a wall a door may be given, since a slanted wall has few points that can be typed.
 const door_tolerance = 50
@@ -63,10 +65,48 @@ pub fn Outline.twice_area(self) -> Int {
   total
 }
 
+// This is positive if (x, y) is on the left of a wall.
+spec fn leftness(from: Point, to: Point, x: Int, y: Int) -> Int {
+  (to.x - from.x) * (y - from.y) - (to.y - from.y) * (x - from.x)
+}
+
+// Whether a wall is crossed on the way from (x, y) straight to the right.
+spec fn is_crossed(from: Point, to: Point, x: Int, y: Int) -> Bool {
+  if leftness(from, to, x, y) > 0 { from.y <= y < to.y } else { to.y <= y < from.y }
+}
+
+// Whether an odd number of the first `count` walls are crossed on that way.
+spec fn Outline.crosses_odd(self, count: Int, x: Int, y: Int) -> Bool {
+  if count <= 0 or count > @corners.size { return false }
+  @crosses_odd(count - 1, x, y)
+    != is_crossed(@corners[count - 1], @corners[count % @corners.size], x, y)
+}
+
+// A point is in the room if a straight way out from it crosses an odd number of walls.
+pub spec fn Outline.encloses(self, x: Int, y: Int) -> Bool { @crosses_odd(@corners.size, x, y) }
+
+// Every point of the shape that's on whole millimetres is in the room.
+pub spec fn Outline.encloses_all(self, shape: Shape) -> Bool {
+  every at: Point {
+    if shape.covers(at.x, at.y) { @encloses(at.x, at.y) }
+  }
+}
+
+// The shapes begin with the walls, in their order.
+pub spec fn Outline.is_listed_in(self, shapes: [Shape]) -> Bool {
+  @corners.size <= shapes.size and every i in 0..@corners.size {
+    shapes[i].is_line(@corners[i], @corners[(i + 1) % @corners.size])
+  }
+}
+
 // A point that's exactly on a wall may count as inside or outside.
 pub fn Outline.contains(self, at: Point) -> Bool {
+  claim result == @encloses(at.x, at.y)
+
   var is_inside = false
   for index, from in @corners {
+    invariant is_inside == @crosses_odd(index, at.x, at.y)
+
     to = @wall_end(index)
     is_level = (from.y > at.y) != (to.y > at.y)
     is_to_the_right = (@along(index).cross(at.minus(from)) > 0) == (to.y > from.y)

@@ -36,7 +36,10 @@ pub type Plan {
   claim every kind in 0..@event.storage.size {
     @tables.count(table => table.kind == kind) <= @event.storage[kind].owned
   }
-  claim are_all_clear(@event, @tables)
+  // Every table and all of its chairs are in the room.
+  claim every table in @tables { is_in_room(@event, table) }
+  // The chairs are 6 cm from the walls, pillars, dance floor, door zones and other tables' chairs.
+  claim all_stand_clear(@event, @tables)
   // Every table connects to the kitchen and to an exit by a path of the required width.
   claim all_connect(@event, @tables, @to_kitchen, [@event.kitchen])
   claim all_connect(@event, @tables, @to_exits, @event.exits)
@@ -90,20 +93,42 @@ fn is_apart_from_all(shape: Shape, others: [Shape], gap: Int) -> Bool {
   others.all(other => are_apart(shape, other, gap))
 }
 
-// Whether every table is in the room, and its chairs are clear of all that's there.
+spec fn is_in_room(event: Event, table: Table) -> Bool {
+  event.outline.encloses(table.centre.x, table.centre.y)
+    and event.outline.encloses_all(table.zone(event))
+}
+
+spec fn all_stand_clear(event: Event, tables: [Table]) -> Bool {
+  every i in 0..tables.size {
+    clears_all(tables[i].zone(event), event.no_table_zones(), 60)
+      and every j in 0..i { keep_gap(tables[i].zone(event), tables[j].zone(event), 60) }
+  }
+}
+
+fn fits_empty_room(event: Event, table: Table, fixed: [Shape]) -> Bool {
+  proved require event.is_listed_in(fixed)
+  claim if result {
+    is_in_room(event, table) and clears_all(table.zone(event), fixed, 60)
+  }
+
+  zone = table.zone(event)
+  if not event.outline.contains(table.centre) { return false }
+  if not is_apart_from_all(zone, fixed, elbow_room) { return false }
+  proof outline.clear_shape_is_enclosed(event.outline, fixed, zone, table.centre)
+  true
+}
+
 fn are_all_clear(event: Event, tables: [Table]) -> Bool {
   claim if result {
-    every i in 0..tables.size {
-      clears_all(tables[i].zone(event), event.no_table_zones(), 60)
-        and every j in 0..i { keep_gap(tables[i].zone(event), tables[j].zone(event), 60) }
-    }
+    every table in tables { is_in_room(event, table) }
   }
+
+  claim if result { all_stand_clear(event, tables) }
 
   fixed = event.no_table_zones()
   zones = tables.map(table => table.zone(event))
   for index, zone in zones {
-    if not event.outline.contains(tables[index].centre) { return false }
-    if not is_apart_from_all(zone, fixed, elbow_room) { return false }
+    if not fits_empty_room(event, tables[index], fixed) { return false }
     if not is_apart_from_all(zone, zones[..index], elbow_room) { return false }
   }
 

@@ -1,4 +1,5 @@
-// Why a strip between two shapes' corners keeps all of their points apart.
+// Why a strip between two shapes' corners keeps all of their points apart, and what that means for
+// the points that a disc or a rectangle covers.
 part of geometry
 
 spec fn along(at: Point, direction: Point) -> Int { at.x * direction.x + at.y * direction.y }
@@ -80,4 +81,116 @@ proof fn strip_keeps_distance(
       u.total(),
     )
   }
+}
+
+// Weights that make a point of a box's core from its corners.
+spec fn Shape.weights_of(self, at: Point) -> Weights {
+  require @has_in_core(at)
+  claim result.are_valid() and result.total() > 0
+  claim result.x(self) == at.x * result.total() and result.y(self) == at.y * result.total()
+
+  (low, high) = (@corners[0], @corners[2])
+  (left, right) = (if low.x == high.x { 1 } else { high.x - at.x }, at.x - low.x)
+  (lower, upper) = (if low.y == high.y { 1 } else { high.y - at.y }, at.y - low.y)
+  Weights { first: left * lower, second: right * lower, third: right * upper, fourth: left * upper }
+}
+
+spec fn Weights.times(self, n: Int) -> Weights {
+  Weights { first: @first * n, second: @second * n, third: @third * n, fourth: @fourth * n }
+}
+
+// Scaling the weights doesn't move the point.
+proof fn scaled_weights(u: Weights, n: Int, shape: Shape) {
+  require u.are_valid(), n >= 0
+  claim u.times(n).are_valid() and u.times(n).total() == u.total() * n
+  claim u.times(n).x(shape) == u.x(shape) * n and u.times(n).y(shape) == u.y(shape) * n
+}
+
+proof fn scale_cancels(x: Int, y: Int, length: Int, n: Int) {
+  require n > 0, square(x * n) + square(y * n) >= square(length * n)
+  claim square(x) + square(y) >= square(length)
+}
+
+proof fn core_keeps_distance(a: Shape, b: Shape, distance: Int, inner: Point, v: Weights) {
+  require keep_distance(a, b, distance), a.has_in_core(inner), v.are_valid()
+  claim square(v.x(b) - inner.x * v.total()) + square(v.y(b) - inner.y * v.total())
+    >= square(distance * v.total())
+
+  // Each point's weights are scaled by the other's total, so that the totals are equal.
+  spec u = a.weights_of(inner)
+  scaled_weights(u, v.total(), a)
+  scaled_weights(v, u.total(), b)
+  spec from = u.times(v.total())
+  spec to = v.times(u.total())
+  prove square(to.x(b) - from.x(a)) + square(to.y(b) - from.y(a)) >= square(distance * from.total())
+  prove to.x(b) - from.x(a) == (v.x(b) - inner.x * v.total()) * u.total()
+  prove to.y(b) - from.y(a) == (v.y(b) - inner.y * v.total()) * u.total()
+  prove distance * from.total() == distance * v.total() * u.total()
+  scale_cancels(
+    v.x(b) - inner.x * v.total(),
+    v.y(b) - inner.y * v.total(),
+    distance * v.total(),
+    u.total(),
+  )
+}
+
+// Adding up to 1 to each side of a step adds less than 2 to its length. x and y are scaled by n.
+proof fn nudged_step(x: Int, y: Int, n: Int, dx: Int, dy: Int, length: Int, gap: Int) {
+  require n > 0, dx >= 0, dy >= 0, length >= 0, gap >= 2, square(dx) + square(dy) <= square(length)
+  require -(dx + 1) * n <= x <= (dx + 1) * n, -(dy + 1) * n <= y <= (dy + 1) * n
+  claim square(x) + square(y) < square((length + gap) * n)
+
+  prove dx <= length and dy <= length
+  prove square(dx + 1) + square(dy + 1) < square(length + gap)
+
+  larger_square((dx + 1) * n, max(x, -x))
+  larger_square((dy + 1) * n, max(y, -y))
+  prove (square(dx + 1) + square(dy + 1)) * square(n) < square(length + gap) * square(n)
+}
+
+// Whether the point with these weights is within a millimetre of (x, y), both in x and in y.
+pub spec fn Weights.is_beside(self, shape: Shape, x: Int, y: Int) -> Bool {
+  @are_valid()
+    and @total() > 0
+    and (x - 1) * @total() <= @x(shape) <= (x + 1) * @total()
+    and (y - 1) * @total() <= @y(shape) <= (y + 1) * @total()
+}
+
+// If two shapes keep a gap, no point of one is beside a point of the other.
+pub proof fn nothing_is_beside(a: Shape, b: Shape, gap: Int, x: Int, y: Int, v: Weights) {
+  require keep_gap(a, b, gap), gap >= 2, b.radius >= 0, a.covers(x, y)
+  claim not v.is_beside(b, x, y)
+
+  if v.is_beside(b, x, y) {
+    spec (low, high) = (a.corners[0], a.corners[2])
+    spec inner = Point { x: min(max(x, low.x), high.x), y: min(max(y, low.y), high.y) }
+    core_keeps_distance(a, b, a.radius + b.radius + gap, inner, v)
+    nudged_step(
+      v.x(b) - inner.x * v.total(),
+      v.y(b) - inner.y * v.total(),
+      v.total(),
+      beyond(x, low.x, high.x),
+      beyond(y, low.y, high.y),
+      a.radius,
+      b.radius + gap,
+    )
+  }
+}
+
+// A shape covers the way from any of its points to its core.
+pub proof fn covers_the_way_in(
+  shape: Shape,
+  inner: Point,
+  x: Int,
+  y: Int,
+  next_x: Int,
+  next_y: Int,
+) {
+  require shape.covers(x, y), shape.has_in_core(inner)
+  require min(x, inner.x) <= next_x <= max(x, inner.x), min(y, inner.y) <= next_y <= max(y, inner.y)
+  claim shape.covers(next_x, next_y)
+
+  spec (low, high) = (shape.corners[0], shape.corners[2])
+  larger_square(beyond(x, low.x, high.x), beyond(next_x, low.x, high.x))
+  larger_square(beyond(y, low.y, high.y), beyond(next_y, low.y, high.y))
 }
