@@ -1,0 +1,113 @@
+// Rooms for the tests to generate. Each is written out as an event file, and read as a user's is.
+import ./event { Event }
+import ./event_file
+import ./search
+
+// Lengths are in centimetres, and places in hundredths of the room's width and height.
+pub type Side = Int where 600 <= it <= 2200
+pub type Share = Int where 0 <= it <= 100
+pub type Thickness = Int where 1 <= it <= 250
+pub type WalkwayWidth = Int where 50 <= it <= 160
+pub type ChairDepth = Int where 40 <= it <= 100
+pub type DoorWidth = Int where 70 <= it <= 240
+pub type Clearance = Int where 0 <= it <= 300
+pub type TopSize = Int where 80 <= it <= 300
+pub type Party = Int where 1 <= it <= 300
+pub type Owned = Int where 0 <= it <= 40
+
+// A partition is a wall, 1 cm thick, that comes part of the way down from the top.
+pub type Form = rectangle | l_shape | cut_corner | partition
+pub data Pillar { x: Share, y: Share, size: Thickness, is_round: Bool }
+pub data Kind { is_round: Bool, size: TopSize, owned: Owned }
+
+// The width of the kitchen door and the first exit. A tight one is just as wide as the walkway.
+pub type Doors = usual | tight | double
+
+// The back is the upper left quarter of the room, which tables can easily shut off. A dance floor
+// there touches the partition, if there is one.
+pub type DanceFloor = middle | round | at_the_back
+pub data BackExit { x: Share, width: DoorWidth }
+
+pub data Room {
+  form: Form,
+  width: Side,
+  height: Side,
+  kitchen: Share,
+  exit: Share,
+  doors: Doors = :usual,
+  back_exit: BackExit? = none,
+  door_clearance: Clearance = 150,
+  pillars: List<Pillar>,
+  dance_floor: DanceFloor?,
+  kinds: (Kind, Kind),
+  guests: Party,
+  walkway: WalkwayWidth,
+  chair_depth: ChairDepth,
+}
+
+fn m(centimetres: Int) -> Text { "{centimetres / 100}.{(centimetres % 100).zero_pad(2)}" }
+fn pair(x: Int, y: Int) -> Text { "[{m(x)}, {m(y)}]" }
+
+fn sized(is_round: Bool, length: Int, width: Int) -> Text {
+  if is_round { "\"diameter\": {m(length)}" } else { "\"size\": {pair(length, width)}" }
+}
+
+fn fixture(x: Int, y: Int, size: Str) -> Text { "\{\"at\": {pair(x, y)}, {size}}" }
+fn door(x: Int, y: Int, width: Int) -> Text { "\{\"at\": {pair(x, y)}, \"width\": {m(width)}}" }
+
+// The middle of a door in a wall of this length. Its sides stay 5 cm from the corners.
+fn door_place(length: Int, width: Int, share: Share) -> Int {
+  margin = width / 2 + 5
+  margin + (length - 2 * margin) * share / 100
+}
+
+fn Room.file(self) -> Text {
+  (w, h) = (@width, @height)
+  top_right: List<(Int, Int)> = match @form {
+    :rectangle => [(w, h)]
+    :l_shape => [(w, h / 2), (w / 2, h / 2), (w / 2, h)]
+    :cut_corner => [(w, h / 2), (w / 2, h)]
+    :partition => [(w, h), (w / 2 + 1, h), (w / 2 + 1, h / 2), (w / 2, h / 2), (w / 2, h)]
+  }
+
+  corners = [(0, h), (0, 0), (w, 0)] + top_right
+  door_width: Int = match @doors {
+    :usual => 150
+    :tight => @walkway
+    :double => 240
+  }
+
+  kitchen = door(0, door_place(h, door_width, @kitchen), door_width)
+  var exits: List<Text> = [door(door_place(w, door_width, @exit), 0, door_width)]
+  if @form == :cut_corner { exits.push(door(w * 3 / 4, h * 3 / 4, door_width)) }
+  if @back_exit is some(back) {
+    exits.push(door(door_place(w / 2, back.width, back.x), h, back.width))
+  }
+
+  // These stay in the lower half, which every form has.
+  pillars = @pillars.first_items(5).map(each => {
+    (x, y) = (1 + (w - 2) * each.x / 100, 1 + (h / 2 - 2) * each.y / 100)
+    fixture(x, y, sized(each.is_round, each.size, each.size))
+  })
+
+  floor: Text = match @dance_floor {
+    none => "null"
+    some(:middle) => fixture(w / 3, h / 3, sized(false, w / 4, h / 4))
+    some(:round) => fixture(w / 3, h / 3, sized(true, min(w, h) / 3, 0))
+    some(:at_the_back) => fixture(w / 2 - 100, h - 100, sized(false, 200, 200))
+  }
+
+  tables = [@kinds.0, @kinds.1].map(each => {
+    "\{{sized(each.is_round, each.size, 75)}, \"seats\": {each.size / 40 * 2}, \"count\": {each.owned}}"
+  })
+
+  """
+    \{"guests": {@guests}, "walkway": {m(@walkway)}, "chair_depth": {m(@chair_depth)},
+    "outline": [{corners.map(((x, y)) => pair(x, y)).join(", ")}],
+    "kitchen": {kitchen}, "exits": [{exits.join(", ")}], "door_clearance": {m(@door_clearance)},
+    "pillars": [{pillars.join(", ")}], "dance_floor": {floor}, "tables": [{tables.join(", ")}]}
+    """
+}
+
+pub fn Room.event(self) -> Event { event_file.parse(@file()) }
+pub fn Room.seated(self) -> Int { search.arrange(@event()).plan.chairs.sum() }
