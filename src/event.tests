@@ -1,4 +1,5 @@
 import ./geometry { Bounds, point }
+import ./model
 import ./samples { event_with }
 
 test "the floor is kept clear in front of a door, and for at least the width of a walkway" {
@@ -20,4 +21,36 @@ test "a door can be passed if it's as wide as the walkway, and nothing is in the
   expect not can_leave_kitchen("walkway", "1.21")
   expect can_leave_kitchen("pillars", `[{"at": [0, 4.55], "size": [0.2, 0.2]}]`)
   expect not can_leave_kitchen("pillars", `[{"at": [0, 4.54], "size": [0.2, 0.2]}]`)
+}
+
+// Lengths are in centimetres.
+type Run = Int where 300 <= it <= 20_000
+type Rise = Int where -20_000 <= it <= 20_000
+type Breadth = Int where 50 <= it <= 290
+
+fn is_same_place(a: Point, b: Point) -> Bool { (a.x - b.x).abs() <= 1 and (a.y - b.y).abs() <= 1 }
+
+test "in a wall at any slant, a door's clear floor and its doorstep are square to the wall" (
+  run: Run,
+  rise: Rise,
+  width: Breadth,
+  walkway: Breadth,
+  clearance: Breadth,
+) {
+  var event = Event { ..event_with([]), walkway: walkway * 10, door_clearance: clearance * 10 }
+
+  // The room is a square, so each of its walls faces another way.
+  (origin, side) = (point(0, 0), point(run * 10, rise * 10))
+  square: List<Point> = [origin, side, side.plus(side.turned_left()), side.turned_left()]
+  for corners in [square, square.reversed()] {
+    event.outline = Outline(corners)
+    for wall in event.outline.walls() {
+      door = event.outline.door_at(wall.bounds().centre(), width * 10) else panic("the door fits")
+      (zone, expected) = (event.door_zone(door), model.clear_floor(event, door))
+      for i in 0..4 { expect is_same_place(zone.corners[i], expected.corners[i]) }
+      expect event.doorstep(door)
+        == model.from_door(corners, door.centre, 0, event.walkway / 2 + 10)
+      expect event.can_pass(door, event.obstacles()) == (width >= walkway)
+    }
+  }
 }

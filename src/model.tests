@@ -1,6 +1,10 @@
 // Slow and obvious geometry in floats, which the tests compare the exact code with. It reads the
 // program's types, but calls none of its functions.
+import arrays
+import math { pi }
+import ./event { Event }
 import ./geometry { Point, Shape }
+import ./outline { Door }
 
 pub fn distance_to_segment(at: Point, from: Point, to: Point) -> F64 {
   (x, y) = (F64(at.x - from.x), F64(at.y - from.y))
@@ -39,4 +43,29 @@ pub fn gap_between(a: Shape, b: Shape) -> F64 {
 
   if is_inside(a.corners[0], b.corners) or is_inside(b.corners[0], a.corners) { least = 0.0 }
   least - F64(a.radius + b.radius)
+}
+
+// The point that's `sideways` from the middle of a door, along its wall, and `inward` into the
+// room. It finds the wall, and which side of it the room is on, for itself.
+pub fn from_door(corners: [Point], middle: Point, sideways: Int, inward: Int) -> Point {
+  walls = List.filled_by(corners.size, i => (corners[i], corners[(i + 1) % corners.size]))
+  (from, to) =
+    walls.min_by(((a, b)) => distance_to_segment(middle, a, b)) else panic("a room has walls")
+  is_anticlockwise = walls.sum(((a, b)) => (a.x - b.x) * (a.y + b.y)) > 0
+  angle = F64(to.y - from.y).atan2(F64(to.x - from.x)) + if is_anticlockwise { 0.0 } else { pi }
+  Point {
+    x: middle.x + rounded(F64(sideways) * angle.cos() - F64(inward) * angle.sin()),
+    y: middle.y + rounded(F64(sideways) * angle.sin() + F64(inward) * angle.cos()),
+  }
+}
+
+fn rounded(length: F64) -> Int { length.round().to_int() else panic("a length is finite") }
+
+// The floor that NOTES.md says is kept clear at a door.
+pub fn clear_floor(event: Event, door: Door) -> Shape {
+  (half, depth) = (door.width / 2 + 100, max(event.door_clearance, event.walkway + 150))
+  steps = [(-half, 0), (half, 0), (half, depth), (-half, depth)]
+  Shape {
+    corners: arrays.map(steps, ((x, y)) => from_door(event.outline.corners, door.centre, x, y)),
+  }
 }

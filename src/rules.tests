@@ -62,11 +62,29 @@ fn expect_clear_tables(plan: Plan) {
       other => gap_between(zone, other) > 59.999
     )
 
-    // The doors are 1.5 m wide, and so is the floor that's kept clear in front of them.
-    for each in [event.kitchen] + event.exits {
-      expect gap_between(zone, stroke(each.centre, each.centre)) > 750.0
+    for door in [event.kitchen] + event.exits {
+      // On a slant, the two sets of corners may be rounded a millimetre apart in x and in y.
+      rounding = if door.along.x == 0 or door.along.y == 0 { 0.001 } else { 1.42 }
+      expect gap_between(zone, model.clear_floor(event, door)) > 60.0 - rounding
     }
   }
+}
+
+// Walks from a point to the front of a door, and straight out through its middle.
+fn expect_way_through(event: Event, obstacles: [Shape], at: Point, door: Door) {
+  half_width = F64(event.walkway) / 2.0
+  expect door.width >= event.walkway
+  expect model.distance_to_segment(door.centre, at, at) < half_width + 120.0
+
+  // event.tests compares the doorstep with the model's.
+  front = event.doorstep(door)
+  expect obstacles.all(other => gap_between(stroke(at, front), other) > half_width - 0.001)
+
+  // All that's in the way is the wall that the door is in.
+  met = obstacles.filter(
+    other => gap_between(stroke(front, door.centre), other) < half_width - 0.001
+  )
+  expect met.size == 1 and gap_between(stroke(door.centre, door.centre), met[0]) < 1.0
 }
 
 // Walks from each table to its door.
@@ -98,10 +116,7 @@ fn expect_walkways(plan: Plan, ways: Walkways, doors: [Door]) {
           expect next < number
           number = next
         }
-        :door(which) => {
-          expect doors[which].width >= event.walkway
-          expect model.distance_to_segment(doors[which].centre, at, at) < half_width + 120.0
-        }
+        :door(which) => expect_way_through(event, obstacles, at, doors[which])
       }
     }
   }
