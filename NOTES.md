@@ -21,7 +21,8 @@ None.
 
 ## Other rules that a user would notice
 - The default walkway and chair depth aren't taken from any fire code.
-- A path doesn't cross the dance floor.
+- A path doesn't cross the dance floor. It reaches it by coming nearer than 6 cm, with no wall or
+  pillar in between.
 - A door that's narrower than the walkway doesn't count. It's still kept clear.
 - One place of access to a table is enough.
 - The output is in English. Names may have accents.

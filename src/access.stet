@@ -22,7 +22,7 @@ pub type Access {
   pub readonly floor: Floor,  // only what can be reached from the kitchen is open
   pub readonly kitchen: Entrance,
   pub readonly exits: List<Entrance>,
-  dance_floor: Patch?,  // the cells at its edge, if any could be reached in the empty room
+  dance_floor: List<Cell>,  // the cells that it could be stepped onto from, in the empty room
   pub readonly tables: List<Table> = [],
   pub readonly stops: List<Patch> = [],  // for each table, the cells that it can be served from
 }
@@ -48,8 +48,9 @@ pub fn Access.of_empty_room(event: Event) -> Access? {
 
   if exits.is_empty() { return none }
 
-  edge = event.dance_floor.map(shape => beside(event, floor, shape))
-  dance_floor = if edge is some(cells) and floor.has_open_cell_in(cells) { edge } else { none }
+  edge = event.dance_floor.map(shape => beside(event, floor, shape).cells()) else []
+  dance_floor =
+    edge.filter(cell => floor.is_open(cell) and event.faces_dance_floor(floor.position(cell)))
   Access { floor, kitchen, exits, dance_floor }
 }
 
@@ -102,7 +103,7 @@ fn Access.add_together(edit self, group: [Footprint]) -> Bool {
   for each in group { floor.block(each.blocked) }
   floor.keep_reachable(@kitchen.cell)
   is_connected = @exits.all(exit => floor.is_open(exit.cell))
-    and (@dance_floor is not some(edge) or floor.has_open_cell_in(edge))
+    and (@dance_floor.is_empty() or @dance_floor.any(cell => floor.is_open(cell)))
     and group.all(each => floor.has_open_cell_in(each.stops))
     and @stops.all(stops => floor.has_open_cell_in(stops))
 

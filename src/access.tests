@@ -50,3 +50,17 @@ test "a table is turned away if it would wall off one of two exits, or the dance
   expect added(event_with([alcove]), [round_at(6250, 9000)]).size == 1
   expect added(event_with([alcove, at_the_back]), [round_at(6250, 9000)]).is_empty()
 }
+
+test "the dance floor isn't reached through a thin partition or screen that it touches" {
+  // The floor is at the back of a bay, 3.5 m wide, and the rest of the room is open.
+  outline = "[[0, 0], [12, 0], [12, 15], [0, 15]]"
+  (walls, pillars): (Str, Str) = each(
+    ("[[0, 0], [12, 0], [12, 15], [3.51, 15], [3.51, 8], [3.5, 8], [3.5, 15], [0, 15]]", "[]"),
+    (outline, `[{"at": [3.51, 11.5], "size": [0.02, 7]}]`),
+  )
+
+  floor = `{"at": [1.75, 13.5], "size": [3.5, 3]}`
+  event = event_with([("outline", walls), ("pillars", pillars), ("dance_floor", floor)])
+  (in_the_bay, behind_it) = (round_at(1810, 10_140), round_at(5100, 13_400))
+  expect added(event, [in_the_bay, behind_it]) == [behind_it]
+}

@@ -106,3 +106,11 @@ pub fn Event.can_pass(self, door: Door, obstacles: [Shape]) -> Bool {
 
   true
 }
+
+// Whether no wall or pillar is between a point and the nearest part of the dance floor. Unlike a
+// table, that may touch a thin partition, so being near it isn't enough.
+pub fn Event.faces_dance_floor(self, at: Point) -> Bool {
+  floor = @dance_floor else return false
+  step = line(at, floor.nearest_to(at))
+  (@outline.walls() + @pillars).all(other => are_apart(step, other, 1))
+}

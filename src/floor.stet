@@ -12,6 +12,15 @@ pub data Run { from: Int, to: Int }
 // The cells that a convex shape covers: a run, which may be empty, for each of some rows.
 pub data Patch { first_row: Int, runs: List<Run> }
 
+pub fn Patch.cells(self) -> List<Cell> {
+  var cells = List<Cell>()
+  for index, run in @runs {
+    for column in run.from..run.to { cells.push(Cell { column, row: @first_row + index }) }
+  }
+
+  cells
+}
+
 pub type Floor {
   origin: Point,
   pub readonly columns: Int,

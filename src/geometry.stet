@@ -142,6 +142,22 @@ fn Shape.nearest_in_core(self, at: Point) -> Point {
   point(at.x.clamp(@corners[0].x, @corners[2].x), at.y.clamp(@corners[0].y, @corners[2].y))
 }
 
+// The point of a disc or an upright rectangle that's nearest to another, rounded toward its core.
+pub fn Shape.nearest_to(self, at: Point) -> Point {
+  claim if @radius >= 0 { @covers(result.x, result.y) }
+
+  inner = @nearest_in_core(at)
+  step = at.minus(inner)
+  length = max(inner.distance_to(at) + 1, @radius)
+  to_edge = point(step.x * @radius / length, step.y * @radius / length)
+  proof {
+    shortened_step(step.x, step.y, length, @radius)
+    covers_short_step(self, inner, to_edge.x, to_edge.y)
+  }
+
+  inner.plus(to_edge)
+}
+
 pub fn Shape.is_near(self, at: Point, distance: Int) -> Bool {
   claim if result { @comes_within(at, distance) }
 

@@ -48,7 +48,7 @@ test "are_apart agrees with the measured distance" (first: Sample, second: Sampl
   expect not are_apart(a, b, max(just_under + 2, 1))
 }
 
-test "is_near agrees with the measured distance" (
+test "is_near and nearest_to agree with the measured distance" (
   sample: Sample,
   is_round: Bool,
   x: Near,
@@ -61,4 +61,9 @@ test "is_near agrees with the measured distance" (
   rounded_down = (measured + 1e-8).floor().to_int() else panic("the distance is finite")
   expect shape.is_near(at, rounded_down + 1)
   if rounded_down > 0 { expect not shape.is_near(at, rounded_down) }
+
+  // Rounding can add a millimetre to the length, and one in each of x and y.
+  expect measured - 1e-8
+    <= model.distance_to_segment(shape.nearest_to(at), at, at)
+    < measured + 2.42
 }

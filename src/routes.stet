@@ -86,13 +86,7 @@ fn Grid.paths_to(self, doors: [Entrance]) -> Paths {
 }
 
 fn Grid.cheapest_in(self, patch: Patch, paths: Paths) -> Int {
-  var cells = List<Int>()
-  for index, run in patch.runs {
-    for column in run.from..run.to {
-      cells.push(@index(Cell { column, row: patch.first_row + index }))
-    }
-  }
-
+  cells = patch.cells().map(cell => @index(cell))
   cells.min_by(at => paths.cost[at]) else panic("every table has somewhere to be served from")
 }
 

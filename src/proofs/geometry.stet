@@ -194,3 +194,32 @@ pub proof fn covers_the_way_in(
   larger_square(beyond(x, low.x, high.x), beyond(next_x, low.x, high.x))
   larger_square(beyond(y, low.y, high.y), beyond(next_y, low.y, high.y))
 }
+
+proof fn rounds_inward(n: Int, divisor: Int) {
+  require divisor > 0
+  claim square(n / divisor) * square(divisor) <= square(n)
+
+  spec multiple = n / divisor * divisor
+  larger_square(max(n, -n), max(multiple, -multiple))
+}
+
+// A step of at most `length` that's scaled by `radius / length` is at most `radius` long.
+proof fn shortened_step(x: Int, y: Int, length: Int, radius: Int) {
+  require length > 0, square(x) + square(y) <= square(length)
+  claim square(x * radius / length) + square(y * radius / length) <= square(radius)
+
+  rounds_inward(x * radius, length)
+  rounds_inward(y * radius, length)
+  prove (square(x) + square(y)) * square(radius) <= square(length) * square(radius)
+  prove (square(x * radius / length) + square(y * radius / length)) * square(length)
+    <= square(radius) * square(length)
+}
+
+proof fn covers_short_step(shape: Shape, inner: Point, x: Int, y: Int) {
+  require shape.has_in_core(inner), square(x) + square(y) <= square(shape.radius)
+  claim if shape.radius >= 0 { shape.covers(inner.x + x, inner.y + y) }
+
+  spec (low, high) = (shape.corners[0], shape.corners[2])
+  larger_square(x, beyond(inner.x + x, low.x, high.x))
+  larger_square(y, beyond(inner.y + y, low.y, high.y))
+}
