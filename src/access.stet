@@ -22,7 +22,7 @@ pub type Access {
   pub readonly floor: Floor,  // only what can be reached from the kitchen is open
   pub readonly kitchen: Entrance,
   pub readonly exits: List<Entrance>,
-  dance_floor: List<Cell>,  // the cells that it could be stepped onto from, in the empty room
+  pub readonly dance_floor: List<Cell>,  // where it could be stepped onto from, in the empty room
   pub readonly tables: List<Table> = [],
   pub readonly stops: List<Patch> = [],  // for each table, the cells that it can be served from
 }

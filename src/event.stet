@@ -107,10 +107,18 @@ pub fn Event.can_pass(self, door: Door, obstacles: [Shape]) -> Bool {
   true
 }
 
-// Whether no wall or pillar is between a point and the nearest part of the dance floor. Unlike a
-// table, that may touch a thin partition, so being near it isn't enough.
+// No wall or pillar is between the two points.
+pub spec fn Event.is_in_sight(self, from: Point, to: Point) -> Bool {
+  every other in @outline.walls() + @pillars { keep_gap(line(from, to), other, 1) }
+}
+
+// Whether the nearest part of the dance floor is in sight. Unlike a table, the floor may touch a
+// thin partition, so being near it isn't enough.
 pub fn Event.faces_dance_floor(self, at: Point) -> Bool {
-  floor = @dance_floor else return false
-  step = line(at, floor.nearest_to(at))
-  (@outline.walls() + @pillars).all(other => are_apart(step, other, 1))
+  claim if result {
+    @dance_floor is some(floor) and @is_in_sight(at, floor.nearest_to(at))
+  }
+
+  edge = @dance_floor.map(shape => shape.nearest_to(at)) else return false
+  (@outline.walls() + @pillars).all(other => are_apart(line(at, edge), other, 1))
 }

@@ -53,7 +53,13 @@ fn true_corners(given: [Point]) -> List<Point> {
 
 pub fn Outline.wall_end(self, index: Int) -> Point { @corners[(index + 1) % @corners.size] }
 pub fn Outline.wall(self, index: Int) -> Shape { line(@corners[index], @wall_end(index)) }
-pub fn Outline.walls(self) -> List<Shape> { List.filled_by(@corners.size, index => @wall(index)) }
+
+pub fn Outline.walls(self) -> List<Shape> {
+  claim @is_listed_in(result)
+
+  List.filled_by(@corners.size, index => @wall(index))
+}
+
 pub fn Outline.bounds(self) -> Bounds { Bounds.of(@corners) }
 fn Outline.along(self, index: Int) -> Point { @wall_end(index).minus(@corners[index]) }
 

@@ -1,5 +1,6 @@
 // The rules that an arrangement has to meet. The search only proposes tables and paths, and
 // nothing is reported or drawn until `accept` has made a Plan of them.
+import ./access { Access }
 import ./event { Event }
 import ./furniture { Table, elbow_room }
 import ./geometry { Point, Shape, are_apart, keep_gap, line }
@@ -13,8 +14,17 @@ pub data Waypoint { at: Point, next: Next }
 // Paths that merge on their way to some doors. Table i's path begins at waypoint `stops[i]`.
 pub data Walkways { waypoints: List<Waypoint> = [], stops: List<Size> = [] }
 
+fn Walkways.stop(self, index: Size) -> Waypoint? { @waypoints.get(try @stops.get(index)) }
+
 // The tables are in the order of their numbers.
-pub data Proposal { tables: List<Table>, to_kitchen: Walkways, to_exits: Walkways }
+pub data Proposal {
+  tables: List<Table>,
+  to_kitchen: Walkways,
+  to_exits: Walkways,
+  // Paths to the kitchen that show that nothing is shut off, and aren't drawn. They have a stop for
+  // each exit that can be reached in the empty room, and then one for the dance floor if it can be.
+  thoroughfares: Walkways = Walkways {},
+}
 
 pub type Plan {
   pub readonly event: Event,
@@ -23,6 +33,7 @@ pub type Plan {
   pub readonly shortfall: Size,     // the guests who have no chair
   pub readonly to_kitchen: Walkways,
   pub readonly to_exits: Walkways,
+  pub readonly thoroughfares: Walkways,
 }
   claim @chairs.sum() + @shortfall == @event.guests
   claim every table in @tables { table.kind < @event.storage.size }
@@ -43,8 +54,17 @@ pub type Plan {
   // Every table connects to the kitchen and to an exit by a path of the required width.
   claim all_connect(@event, @tables, @to_kitchen, [@event.kitchen])
   claim all_connect(@event, @tables, @to_exits, @event.exits)
+  // Tables never shut off an exit, or the dance floor, that could be reached in the empty room.
+  // - Finding which of them could be is only tested.
+  claim @tables.is_empty() or all_stay_open(@event, @tables, @thoroughfares.waypoints)
 
-pub type BrokenRule = not_in_storage | empty_table | not_clear | no_way_to_kitchen | no_way_out
+pub type BrokenRule =
+  | not_in_storage
+  | empty_table
+  | not_clear
+  | no_way_to_kitchen
+  | no_way_out
+  | shuts_off
 
 pub fn accept(event: Event, proposal: Proposal) -> Plan {
   // A guest only goes without a chair if every seat at these tables is taken.
@@ -72,6 +92,10 @@ pub fn accept(event: Event, proposal: Proposal) -> Plan {
     fail BrokenRule.no_way_out
   }
 
+  if not tables.is_empty() and not leaves_all_open(event, tables, proposal.thoroughfares) {
+    fail BrokenRule.shuts_off
+  }
+
   chairs = seating.share_out(tables.map(table => table.seats(event)), event.guests)
   Plan {
     event,
@@ -80,6 +104,7 @@ pub fn accept(event: Event, proposal: Proposal) -> Plan {
     shortfall: event.guests - chairs.sum(),
     to_kitchen: proposal.to_kitchen,
     to_exits: proposal.to_exits,
+    thoroughfares: proposal.thoroughfares,
   }
 }
 
@@ -143,8 +168,22 @@ pub fn in_the_way(event: Event, tables: [Table]) -> List<Shape> {
   event.obstacles() + tables.map(table => table.zone(event))
 }
 
-// The path from this waypoint goes out through a clear doorway, or to an earlier waypoint, so it
-// can't go in a circle. On the way it keeps half of its width from every obstacle.
+// From this point, a path of the full width goes straight to the doorstep, and out through the
+// door.
+spec fn leads_out(event: Event, at: Point, door: Door, obstacles: [Shape]) -> Bool {
+  event.is_clear_doorway(door, obstacles)
+    and clears_all(line(at, event.doorstep(door)), obstacles, event.walkway.ceil_div(2))
+}
+
+fn can_walk_out(event: Event, at: Point, door: Door, obstacles: [Shape]) -> Bool {
+  claim if result { leads_out(event, at, door, obstacles) }
+
+  event.can_pass(door, obstacles)
+    and is_apart_from_all(line(at, event.doorstep(door)), obstacles, event.walkway.ceil_div(2))
+}
+
+// The path from this waypoint goes out through a door, or to an earlier waypoint, so it can't go in
+// a circle. On the way it keeps half of its width from every obstacle.
 spec fn leads_on(
   event: Event,
   points: [Waypoint],
@@ -154,32 +193,31 @@ spec fn leads_on(
 ) -> Bool {
   half_width = event.walkway.ceil_div(2)
   match points[index].next {
-    :door(door) => door < doors.size
-      and event.is_clear_doorway(doors[door], obstacles)
-      and clears_all(line(points[index].at, event.doorstep(doors[door])), obstacles, half_width)
+    :door(door) => door < doors.size and leads_out(event, points[index].at, doors[door], obstacles)
     :waypoint(next) =>
       next < index and clears_all(line(points[index].at, points[next].at), obstacles, half_width)
   }
 }
 
-fn has_clear_leg(
-  event: Event,
-  points: [Waypoint],
-  index: Size,
-  doors: [Door],
-  obstacles: [Shape],
-) -> Bool {
-  require index < points.size
-  claim if result { leads_on(event, points, index, doors, obstacles) }
+spec fn all_lead_on(event: Event, points: [Waypoint], doors: [Door], obstacles: [Shape]) -> Bool {
+  every i in 0..points.size { leads_on(event, points, i, doors, obstacles) }
+}
 
-  end = match points[index].next {
-    :door(door) if door < doors.size and event.can_pass(doors[door], obstacles) =>
-      event.doorstep(doors[door])
-    :waypoint(next) if next < index => points[next].at
-    else => return false
+fn has_clear_legs(event: Event, points: [Waypoint], doors: [Door], obstacles: [Shape]) -> Bool {
+  claim if result { all_lead_on(event, points, doors, obstacles) }
+
+  half_width = event.walkway.ceil_div(2)
+  for index, from in points {
+    is_clear = match from.next {
+      :door(door) => door < doors.size and can_walk_out(event, from.at, doors[door], obstacles)
+      :waypoint(next) =>
+        next < index and is_apart_from_all(line(from.at, points[next].at), obstacles, half_width)
+    }
+
+    if not is_clear { return false }
   }
 
-  is_apart_from_all(line(points[index].at, end), obstacles, event.walkway.ceil_div(2))
+  true
 }
 
 // Whether a walkway with its middle at this point comes nearer to the shape than 6 cm.
@@ -197,24 +235,78 @@ spec fn all_connect(event: Event, tables: [Table], ways: Walkways, doors: [Door]
         and tables[i].zone(event)
           .comes_within(ways.waypoints[stop].at, event.walkway.ceil_div(2) + 60)
     }
-    and every i in 0..ways.waypoints.size {
-      leads_on(event, ways.waypoints, i, doors, in_the_way(event, tables))
-    }
+    and all_lead_on(event, ways.waypoints, doors, in_the_way(event, tables))
 }
 
 fn serves_every_table(event: Event, tables: [Table], ways: Walkways, doors: [Door]) -> Bool {
   claim if result { all_connect(event, tables, ways, doors) }
 
-  obstacles = in_the_way(event, tables)
-  for index in 0..ways.waypoints.size {
-    if not has_clear_leg(event, ways.waypoints, index, doors, obstacles) { return false }
-  }
-
+  if not has_clear_legs(event, ways.waypoints, doors, in_the_way(event, tables)) { return false }
   if ways.stops.size != tables.size { return false }
   for index, table in tables {
-    stop = ways.waypoints.get(ways.stops[index]) else return false
+    stop = ways.stop(index) else return false
     if not comes_up_to(event, stop.at, table.zone(event)) { return false }
   }
 
   true
+}
+
+spec fn reaches_exit(event: Event, points: [Waypoint], exit: Int, obstacles: [Shape]) -> Bool {
+  opaque
+  event.exits.get(exit) is some(door)
+    and any stop in points { leads_out(event, stop.at, door, obstacles) }
+}
+
+fn stops_at_exit(
+  event: Event,
+  ways: Walkways,
+  index: Size,
+  exit: Size,
+  obstacles: [Shape],
+) -> Bool {
+  claim if result { reaches_exit(event, ways.waypoints, exit, obstacles) }
+
+  ways.stop(index) is some(stop) and can_walk_out(event, stop.at, event.exits[exit], obstacles)
+}
+
+// At some waypoint, the walkway comes nearer to the dance floor than 6 cm, with nothing in between.
+spec fn reaches_dance_floor(event: Event, points: [Waypoint]) -> Bool {
+  opaque
+  event.dance_floor is some(floor) and any stop in points {
+    floor.comes_within(stop.at, event.walkway.ceil_div(2) + 60)
+      and event.is_in_sight(stop.at, floor.nearest_to(stop.at))
+  }
+}
+
+fn stops_at_dance_floor(event: Event, ways: Walkways, index: Size) -> Bool {
+  claim if result { reaches_dance_floor(event, ways.waypoints) }
+
+  ways.stop(index) is some(stop)
+    and event.dance_floor is some(floor)
+    and comes_up_to(event, stop.at, floor)
+    and event.faces_dance_floor(stop.at)
+}
+
+// The waypoints all lead to the kitchen, and they reach whatever could be reached in the empty
+// room.
+spec fn all_stay_open(event: Event, tables: [Table], points: [Waypoint]) -> Bool {
+  empty_room = Access.of_empty_room(event) else return true
+  obstacles = in_the_way(event, tables)
+  all_lead_on(event, points, [event.kitchen], obstacles)
+    and every exit in empty_room.exits { reaches_exit(event, points, exit.door, obstacles) }
+    and (empty_room.dance_floor.is_empty() or reaches_dance_floor(event, points))
+}
+
+fn leaves_all_open(event: Event, tables: [Table], ways: Walkways) -> Bool {
+  claim if result { all_stay_open(event, tables, ways.waypoints) }
+
+  // The empty room is explored afresh, so that a proposal can't choose what it has to reach.
+  empty_room = Access.of_empty_room(event) else return true
+  obstacles = in_the_way(event, tables)
+  if not has_clear_legs(event, ways.waypoints, [event.kitchen], obstacles) { return false }
+  for index, exit in empty_room.exits {
+    if not stops_at_exit(event, ways, index, exit.door, obstacles) { return false }
+  }
+
+  empty_room.dance_floor.is_empty() or stops_at_dance_floor(event, ways, empty_room.exits.size)
 }

@@ -20,6 +20,7 @@ fn across_an_aisle(width: Int) -> Proposal {
     tables: [round_at(6000, 2500 - width / 2), round_at(6000, 5500 + width / 2)],
     to_kitchen: ways,
     to_exits: ways,
+    thoroughfares: ways,
   }
 }
 
@@ -101,4 +102,43 @@ test "a path that's missing, goes in a circle or ends at no door is refused" {
   )
 
   expect accept(event_with([]), Proposal { ..across_an_aisle(900), to_exits }) fails :no_way_out
+}
+
+// One table in the mouth of a bay, or else beside it. A partition 1 cm thick makes the bay's right
+// side. There's a thoroughfare to the first exit, and one that goes straight up the room to `end`.
+fn by_the_bay(is_in_mouth: Bool, end: Point) -> Proposal {
+  x = if is_in_mouth { 1750 } else { 9000 }
+  ways = straight_to([point(x, 7000)])
+  var thoroughfares = straight_to([point(end.x, 4000)])
+  thoroughfares.waypoints.push(Waypoint { at: end, next: :waypoint(0) })
+  thoroughfares.stops.push(1)
+  Proposal { tables: [round_at(x, 8950)], to_kitchen: ways, to_exits: ways, thoroughfares }
+}
+
+const bay =
+  ("outline", "[[0, 0], [12, 0], [12, 15], [3.51, 15], [3.51, 8], [3.5, 8], [3.5, 15], [0, 15]]")
+
+const exit_in_bay = ("exits", `[{"at": [12, 4], "width": 1}, {"at": [1.75, 15], "width": 1}]`)
+const floor_in_bay = ("dance_floor", `{"at": [1.75, 13.5], "size": [3.5, 3]}`)
+
+test "a table that shuts off a second exit, or the dance floor, is refused" {
+  event = event_with([bay, each(exit_in_bay, floor_in_bay)])
+  end = point(1750, 11_500)
+  expect accept(event, by_the_bay(false, end)).tables.size == 1
+  expect accept(event_with([bay]), by_the_bay(true, point(1750, 5000))).tables.size == 1
+
+  // A path may not go through the table, stop short, end behind the partition or be left out.
+  for wrong_end in [end, point(1750, 5000), point(4000, 13_500)] {
+    expect accept(event, by_the_bay(true, wrong_end)) fails :shuts_off
+  }
+
+  for thoroughfares in [Walkways {}, straight_to([point(6000, 4000)])] {
+    expect accept(event, Proposal { ..by_the_bay(true, end), thoroughfares }) fails :shuts_off
+  }
+}
+
+test "what's shut off even in the empty room needn't be reached" {
+  stage = ("pillars", `[{"at": [1.75, 11], "size": [3, 0.5]}]`)
+  event = event_with([bay, stage, each(exit_in_bay, floor_in_bay)])
+  expect accept(event, by_the_bay(true, point(1750, 5000))).tables.size == 1
 }

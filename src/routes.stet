@@ -17,11 +17,8 @@ pub fn propose(event: Event, access: Access) -> Proposal {
   grid = Grid(access.floor)
   obstacles = plan.in_the_way(event, access.tables)
   router = Router { floor: access.floor, grid, obstacles, half_width: event.walkway.ceil_div(2) }
-  Proposal {
-    tables: access.tables,
-    to_kitchen: router.walkways([access.kitchen], access.stops),
-    to_exits: router.walkways(access.exits, access.stops),
-  }
+  (to_kitchen, thoroughfares) = router.to_kitchen(access)
+  Proposal { tables: access.tables, to_kitchen, to_exits: router.to_exits(access), thoroughfares }
 }
 
 // The floor's cells in one list. Each holds its distance in cells from the nearest blocked one.
@@ -85,19 +82,36 @@ fn Grid.paths_to(self, doors: [Entrance]) -> Paths {
   Paths { cost, next }
 }
 
-fn Grid.cheapest_in(self, patch: Patch, paths: Paths) -> Int {
-  cells = patch.cells().map(cell => @index(cell))
-  cells.min_by(at => paths.cost[at]) else panic("every table has somewhere to be served from")
+fn Grid.cheapest_of(self, cells: [Cell], paths: Paths) -> Int {
+  cells.map(cell => @index(cell)).min_by(at => paths.cost[at])
+    else panic("there's somewhere to stop")
 }
 
 data Router { floor: Floor, grid: Grid, obstacles: List<Shape>, half_width: Int }
 
 fn Router.position(self, index: Int) -> Point { @floor.position(@grid.cell(index)) }
 
-fn Router.walkways(self, doors: [Entrance], table_stops: [Patch]) -> Walkways {
-  paths = @grid.paths_to(doors)
-  stops = table_stops.map(patch => @grid.cheapest_in(patch, paths))
+// The paths from the tables, and those from the exits and the dance floor.
+fn Router.to_kitchen(self, access: Access) -> (Walkways, Walkways) {
+  paths = @grid.paths_to([access.kitchen])
+  var others = access.exits.map(exit => @grid.index(exit.cell))
+  if not access.dance_floor.is_empty() { others.push(@grid.cheapest_of(access.dance_floor, paths)) }
+  (
+    @walkways([access.kitchen], paths, @table_stops(access, paths)),
+    @walkways([access.kitchen], paths, others),
+  )
+}
 
+fn Router.to_exits(self, access: Access) -> Walkways {
+  paths = @grid.paths_to(access.exits)
+  @walkways(access.exits, paths, @table_stops(access, paths))
+}
+
+fn Router.table_stops(self, access: Access, paths: Paths) -> List<Int> {
+  access.stops.map(patch => @grid.cheapest_of(patch.cells(), paths))
+}
+
+fn Router.walkways(self, doors: [Entrance], paths: Paths, stops: [Int]) -> Walkways {
   // A branch runs from a door or an earlier branch to a stop.
   var branches = List<List<Int>>(), used = Set.of(doors.map(door => @grid.index(door.cell)))
   for stop in stops {
