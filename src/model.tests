@@ -3,6 +3,7 @@
 import arrays
 import math { pi }
 import ./event { Event }
+import ./furniture { Table }
 import ./geometry { Point, Shape }
 import ./outline { Door }
 
@@ -68,4 +69,36 @@ pub fn clear_floor(event: Event, door: Door) -> Shape {
   Shape {
     corners: arrays.map(steps, ((x, y)) => from_door(event.outline.corners, door.centre, x, y)),
   }
+}
+
+pub fn stroke(from: Point, to: Point) -> Shape { Shape { corners: [from, to, to, from] } }
+
+pub fn with_chairs_out(event: Event, table: Table) -> Shape {
+  (x, y) = (table.centre.x, table.centre.y)
+  match event.storage[table.kind].top {
+    :round(diameter) => Shape {
+      corners: [table.centre; 4],
+      radius: diameter / 2 + event.chair_depth,
+    }
+    :long(length, width) => {
+      (along, across) = (length / 2, width / 2 + event.chair_depth)
+      (w, h) = if table.is_turned { (across, along) } else { (along, across) }
+      Shape {
+        corners: [
+          Point { x: x - w, y: y - h },
+          Point { x: x + w, y: y - h },
+          Point { x: x + w, y: y + h },
+          Point { x: x - w, y: y + h },
+        ],
+      }
+    }
+  }
+}
+
+pub fn walls_and_fixtures(event: Event) -> List<Shape> {
+  corners = event.outline.corners
+  var all = List.filled_by(corners.size, i => stroke(corners[i], corners[(i + 1) % corners.size]))
+  all += event.pillars
+  if event.dance_floor is some(floor) { all.push(floor) }
+  all
 }

@@ -1,46 +1,14 @@
 // Plans generated rooms, and holds each plan to the rules in NOTES.md. The measuring is done by the
 // model, with none of the program's geometry.
 import ./event { Event }
-import ./furniture { Table }
 import ./geometry { Point, Shape }
-import ./model { gap_between }
+import ./model { gap_between, stroke, walls_and_fixtures, with_chairs_out }
 import ./outline { Door }
 import ./plan { Plan, Walkways }
 import ./rooms { Kind, Pillar, Room }
 import ./search
 import ./sheet
-
-fn stroke(from: Point, to: Point) -> Shape { Shape { corners: [from, to, to, from] } }
-
-fn with_chairs_out(event: Event, table: Table) -> Shape {
-  (x, y) = (table.centre.x, table.centre.y)
-  match event.storage[table.kind].top {
-    :round(diameter) => Shape {
-      corners: [table.centre; 4],
-      radius: diameter / 2 + event.chair_depth,
-    }
-    :long(length, width) => {
-      (along, across) = (length / 2, width / 2 + event.chair_depth)
-      (w, h) = if table.is_turned { (across, along) } else { (along, across) }
-      Shape {
-        corners: [
-          Point { x: x - w, y: y - h },
-          Point { x: x + w, y: y - h },
-          Point { x: x + w, y: y + h },
-          Point { x: x - w, y: y + h },
-        ],
-      }
-    }
-  }
-}
-
-fn walls_and_fixtures(event: Event) -> List<Shape> {
-  corners = event.outline.corners
-  var all = List.filled_by(corners.size, i => stroke(corners[i], corners[(i + 1) % corners.size]))
-  all += event.pillars
-  if event.dance_floor is some(floor) { all.push(floor) }
-  all
-}
+import ./survey { Survey }
 
 fn expect_right_counts(plan: Plan) {
   event = plan.event
@@ -70,6 +38,10 @@ fn expect_clear_tables(plan: Plan) {
   }
 }
 
+fn in_the_way(plan: Plan) -> List<Shape> {
+  walls_and_fixtures(plan.event) + plan.tables.map(table => with_chairs_out(plan.event, table))
+}
+
 // Walks from a point to the front of a door, and straight out through its middle.
 fn expect_way_through(event: Event, obstacles: [Shape], at: Point, door: Door) {
   half_width = F64(event.walkway) / 2.0
@@ -87,38 +59,54 @@ fn expect_way_through(event: Event, obstacles: [Shape], at: Point, door: Door) {
   expect met.size == 1 and gap_between(stroke(door.centre, door.centre), met[0]) < 1.0
 }
 
-// Walks from each table to its door.
-fn expect_walkways(plan: Plan, ways: Walkways, doors: [Door]) {
+// Walks every leg, and so from any waypoint out through one of the doors.
+fn expect_clear_legs(plan: Plan, ways: Walkways, doors: [Door]) {
   event = plan.event
-  zones = plan.tables.map(table => with_chairs_out(event, table))
-  obstacles = walls_and_fixtures(event) + zones
+  obstacles = in_the_way(plan)
   half_width = F64(event.walkway) / 2.0
-  var walked = Set<Int>()
-  for index, zone in zones {
-    var number = ways.stops[index]
-    start = ways.waypoints[number].at
-    expect gap_between(stroke(start, start), zone) < half_width + 60.0
-
-    // A path that joins an earlier one needn't be walked again.
-    while not walked.has(number) {
-      walked.add(number)
-      at = ways.waypoints[number].at
-      end = if ways.waypoints[number].next is :waypoint(next) {
-        ways.waypoints[next].at
-      } else {
-        at
+  for number, waypoint in ways.waypoints {
+    expect model.is_inside(waypoint.at, event.outline.corners)
+    match waypoint.next {
+      :waypoint(next) => {
+        leg = stroke(waypoint.at, ways.waypoints[next].at)
+        expect next < number
+        expect obstacles.all(other => gap_between(leg, other) > half_width - 0.001)
       }
-
-      expect model.is_inside(at, event.outline.corners)
-      expect obstacles.all(other => gap_between(stroke(at, end), other) > half_width - 0.001)
-      match ways.waypoints[number].next {
-        :waypoint(next) => {
-          expect next < number
-          number = next
-        }
-        :door(which) => expect_way_through(event, obstacles, at, doors[which])
-      }
+      :door(which) => expect_way_through(event, obstacles, waypoint.at, doors[which])
     }
+  }
+}
+
+fn expect_walkways(plan: Plan, ways: Walkways, doors: [Door]) {
+  expect_clear_legs(plan, ways, doors)
+  for index, table in plan.tables {
+    start = ways.waypoints[ways.stops[index]].at
+    expect gap_between(stroke(start, start), with_chairs_out(plan.event, table))
+      < F64(plan.event.walkway) / 2.0 + 60.0
+  }
+}
+
+// Whatever the survey reaches in the empty room, a path still reaches among the tables.
+fn expect_nothing_shut_off(plan: Plan, survey: Survey) {
+  if plan.tables.is_empty() { return }
+  event = plan.event
+  half_width = F64(event.walkway) / 2.0
+  expect_clear_legs(plan, plan.thoroughfares, [event.kitchen])
+  places = plan.thoroughfares.waypoints.map(waypoint => waypoint.at)
+  for exit in event.exits.filter(door => survey.reaches_door(door)) {
+    front = event.doorstep(exit)
+    nearest =
+      places.min_by(at => model.distance_to_segment(at, front, front)) else panic("there's no path")
+    expect_way_through(event, in_the_way(plan), nearest, exit)
+  }
+
+  if event.dance_floor is some(floor) and survey.reaches_dance_floor() {
+    middle = floor.bounds().centre()
+    walls = walls_and_fixtures(Event { ..event, pillars: [], dance_floor: none })
+    expect places.any(at => {
+      gap_between(stroke(at, at), floor) < half_width + 60.0
+        and walls.all(wall => gap_between(stroke(at, middle), wall) > 0.0)
+    })
   }
 }
 
@@ -130,6 +118,7 @@ test "in any room, the plan keeps the rules and can be drawn" (room: Room) {
   expect_clear_tables(plan)
   expect_walkways(plan, plan.to_kitchen, [plan.event.kitchen])
   expect_walkways(plan, plan.to_exits, plan.event.exits)
+  expect_nothing_shut_off(plan, Survey(plan.event))
   expect (outcome.chosen?.seated else 0) == plan.chairs.sum()
   expect sheet.svg(outcome).count(`class="chair"`) == plan.chairs.sum()
 
