@@ -1,4 +1,5 @@
 // Rooms for the tests to generate. Each is written out as an event file, and read as a user's is.
+import random
 import ./event { Event }
 import ./event_file
 import ./search
@@ -43,6 +44,40 @@ pub data Room {
   guests: Party,
   walkway: WalkwayWidth,
   chair_depth: ChairDepth,
+}
+
+// A room with more guests and tables than are likely to fit. A test's own inputs lean toward small
+// numbers, and so toward rooms that are tiny or half empty, but these are spread evenly.
+pub fn Room.crowded(seed: Int) -> Room {
+  var rng = random.new(seed)
+  back_exit = BackExit { x: rng.between(0, 100), width: rng.between(70, 240) }
+  dance_floor = DanceFloor.all[rng.below(3)]
+  var pillars = List<Pillar>()
+  for _ in 0..rng.below(6) {
+    (x, y) = (rng.between(0, 100), rng.between(0, 100))
+    pillars.push(Pillar { x, y, size: rng.between(1, 150), is_round: rng.chance(0.5) })
+  }
+
+  Room {
+    form: Form.all[rng.below(4)],
+    width: rng.between(900, 2200),
+    height: rng.between(900, 2200),
+    kitchen: rng.between(0, 100),
+    exit: rng.between(0, 100),
+    doors: Doors.all[rng.below(3)],
+    back_exit: if rng.chance(0.5) { back_exit } else { none },
+    door_clearance: rng.between(0, 300),
+    pillars,
+    dance_floor: if rng.chance(0.75) { dance_floor } else { none },
+    kinds: (Kind.plentiful(edit rng), Kind.plentiful(edit rng)),
+    guests: 300,
+    walkway: rng.between(50, 150),
+    chair_depth: rng.between(40, 100),
+  }
+}
+
+fn Kind.plentiful(edit rng: random.Rng) -> Kind {
+  Kind { is_round: rng.chance(0.5), size: rng.between(80, 260), owned: rng.between(5, 40) }
 }
 
 fn m(centimetres: Int) -> Text { "{centimetres / 100}.{(centimetres % 100).zero_pad(2)}" }

@@ -9,6 +9,7 @@ import ./rooms { Kind, Pillar, Room }
 import ./search
 import ./sheet
 import ./survey { Survey }
+import ./furniture { Table }
 
 fn expect_right_counts(plan: Plan) {
   event = plan.event
@@ -110,17 +111,57 @@ fn expect_nothing_shut_off(plan: Plan, survey: Survey) {
   }
 }
 
-test "in any room, the plan keeps the rules and can be drawn" (room: Room) {
-  set_time_limit(120s)
+// What anyone could seat with squared paper: one kind of table on a straight grid, less the places
+// that are out of reach or have no walkway all around them. Such tables can't be in anyone's way.
+fn seats_on_a_grid(event: Event, empty_room: Survey) -> Int {
+  if not event.exits.any(exit => empty_room.reaches_door(exit)) { return 0 }
+  fixed = walls_and_fixtures(event)
+  door_zones = ([event.kitchen] + event.exits).map(door => model.clear_floor(event, door))
+  aisle = event.walkway + 100
+  far = event.outline.bounds().high
+  var most = 0
+  for kind, stored in event.storage {
+    for is_turned in [false, true] {
+      sample = Table { kind, centre: Point { x: 0, y: 0 }, is_turned }
+      half = with_chairs_out(event, sample).bounds().high
+      var places = 0
+      for x in aisle + half.x..far.x by 2 * half.x + aisle {
+        for y in aisle + half.y..far.y by 2 * half.y + aisle {
+          zone = with_chairs_out(event, Table { ..sample, centre: Point { x, y } })
+          is_free = empty_room.reaches(Point { x, y })
+            and fixed.all(other => gap_between(zone, other) > F64(aisle - 1))
+            and door_zones.all(other => gap_between(zone, other) > F64(aisle / 2))
+
+          if is_free { places += 1 }
+        }
+      }
+
+      most = max(most, min(places, stored.owned) * stored.seats)
+    }
+  }
+
+  most
+}
+
+// Plans a room, and holds the plan to the rules.
+pub fn measured_plan(room: Room) -> Plan {
   outcome = search.arrange(room.event())
   plan = outcome.plan
   expect_right_counts(plan)
   expect_clear_tables(plan)
   expect_walkways(plan, plan.to_kitchen, [plan.event.kitchen])
   expect_walkways(plan, plan.to_exits, plan.event.exits)
-  expect_nothing_shut_off(plan, Survey(plan.event))
+  empty_room = Survey(plan.event)
+  expect_nothing_shut_off(plan, empty_room)
   expect (outcome.chosen?.seated else 0) == plan.chairs.sum()
   expect sheet.svg(outcome).count(`class="chair"`) == plan.chairs.sum()
+  expect plan.chairs.sum() >= min(room.guests, seats_on_a_grid(plan.event, empty_room))
+  plan
+}
+
+test "in any room, the plan keeps the rules and can be drawn" (room: Room) {
+  set_time_limit(120s)
+  plan = measured_plan(room)
 
   // A search that gave up would keep every rule above. With a straight grid of one kind of table,
   // and a walkway between them and all around, a bare room is known to seat this many.
@@ -135,6 +176,11 @@ test "in any room, the plan keeps the rules and can be drawn" (room: Room) {
         >= min(room.guests, min(places, kind.owned) * plan.event.storage[index].seats)
     }
   }
+}
+
+// In these, the floor touches the partition, and tables once shut it off.
+test "a crowded room leaves a way to the dance floor on its own side of a wall" {
+  expect measured_plan(Room.crowded(each(181, 276))).shortfall > 0
 }
 
 // A coordinator who's told that so many can be seated may quote for that many, or for fewer.
