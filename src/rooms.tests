@@ -96,8 +96,8 @@ fn door_place(length: Int, width: Int, share: Share) -> Int {
   margin + (length - 2 * margin) * share / 100
 }
 
-fn Room.file(self) -> Text {
-  (w, h) = (@width, @height)
+fn Room.file(self, width: Int) -> Text {
+  (w, h) = (width, @height)
   top_right: List<(Int, Int)> = match @form {
     :rectangle => [(w, h)]
     :l_shape => [(w, h / 2), (w / 2, h / 2), (w / 2, h)]
@@ -144,5 +144,16 @@ fn Room.file(self) -> Text {
     """
 }
 
-pub fn Room.event(self) -> Event { event_file.parse(@file()) }
+pub fn Room.event(self) -> Event { event_file.parse(@file(@width)) }
 pub fn Room.seated(self) -> Int { search.arrange(@event()).plan.chairs.sum() }
+
+// The same room, stretched in x until it has 600 square metres of floor, or very nearly.
+pub fn Room.stretched(self) -> Event {
+  eighths = match @form {
+    :rectangle | :partition => 8
+    :cut_corner => 7
+    :l_shape => 6
+  }
+
+  event_file.parse(@file(600 * 100 * 100 * 8 / (eighths * @height)))
+}

@@ -1,10 +1,12 @@
 // Plans the same generated ballroom with more and with less in storage, and compares the numbers
-// seated. The rooms are small, so that they fill up, and so that the tests are quick.
+// seated. Most rooms are small, so that they fill up, and so that the tests are quick.
+import random
 import ./access { Access }
 import ./counts
 import ./draft { Draft }
-import ./event { Event }
-import ./lattice { Style }
+import ./event { Event, TableKind }
+import ./lattice { Pattern, Spacing, Style }
+import ./rooms { Room }
 import ./samples { event_with }
 import ./search
 
@@ -117,4 +119,79 @@ test "the best counts seat as many as the best of all smaller storerooms" (
   }
 
   expect counts.best_filling(event, empty, [0, 1], most) is none
+}
+
+fn capacity(room: Event, storage: [TableKind]) -> Int {
+  search.arrange(Event { ..room, storage, guests: 10_000 }).plan.chairs.sum()
+}
+
+test "in a room of any form, with any walkway, raising either count never seats fewer" (
+  room: Room,
+  is_first: Bool,
+  step: Step,
+) {
+  set_time_limit(300s)
+  event = room.event()
+  var fewer = copy event.storage
+  edit kind = fewer[if is_first { 0 } else { 1 }]
+  kind.owned = u32(max(Int(kind.owned) - step, 0))
+  expect capacity(event, event.storage) >= capacity(event, fewer)
+}
+
+// The most that's seated by setting out any count of one kind, and then all that fit of another.
+// That's where a spare table does its harm, and a random step seldom lands on the count that shows
+// it.
+fn best_by_understating(room: Event, first: TableKind, second: TableKind) -> Int {
+  access = Access.of_empty_room(room) else panic("these rooms have a way through")
+  var most = 0
+  for spacing in [Spacing.rows, :paired] {
+    for pattern in Pattern.all {
+      for runs_up in [false, true] {
+        for owned in 0..=first.owned {
+          event = Event { ..room, storage: [TableKind { ..first, owned }, second], guests: 10_000 }
+          var filled = Draft { style: Style { pattern, spacing, runs_up }, access }
+          filled.fill_with(event, 0)
+          is_full = filled.access.tables.size < owned
+          filled.fill_with(event, 1)
+          most = max(most, filled.seats)
+          if is_full { break }
+        }
+      }
+    }
+  }
+
+  most
+}
+
+// The hotel's five kinds in a random order, each with a count in this range.
+fn storeroom(seed: Int, fewest: Int, most: Int) -> List<TableKind> {
+  var rng = random.new(seed), entries = List<Text>()
+  for model in Model.all {
+    entries.push("\{{model.entry}, \"count\": {rng.between(fewest, most)}}")
+  }
+
+  rng.shuffle(edit entries)
+  event_with([("tables", "[{entries.join(", ")}]")]).storage
+}
+
+test "in 600 square metres of any form, no smaller count seats more" {
+  set_time_limit(300s)
+  form = each(rooms.Form.all)
+  event = Room { ..Room.crowded(Int(form)), form }.stretched()
+  expect 599_000_000 < event.outline.twice_area() / 2 <= 600_000_000
+  kinds = storeroom(Int(form), 25, 45)
+  expect capacity(event, kinds[..2]) >= best_by_understating(event, kinds[0], kinds[1])
+}
+
+test "five kinds seat as many as any two of them, in a room of any form" {
+  set_time_limit(300s)
+  seed = each(1..=8)
+  event = Room { ..Room.crowded(seed), form: rooms.Form.all[seed % 4] }.event()
+  kinds = storeroom(seed, 3, 15)
+  seated = capacity(event, kinds)
+  for second in 0..kinds.size {
+    for first in 0..second {
+      expect seated >= capacity(event, [kinds[first], kinds[second]])
+    }
+  }
 }
