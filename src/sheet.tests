@@ -1,3 +1,5 @@
+import ./event_file
+import ./geometry
 import ./samples { event_with }
 import ./search
 
@@ -30,6 +32,39 @@ test "each table is drawn in its place, at its size, with its number and its cha
     expect group.contains(">{index + 1}</text>")
     expect group.count(`class="chair"`) == outcome.plan.chairs[index]
   }
+}
+
+// The straight legs of an SVG path, with y running up again.
+fn legs_of(data: Str) -> List<(geometry.Point, geometry.Point)> {
+  var legs = List<(geometry.Point, geometry.Point)>()
+  for stroke in data.split('M') {
+    points = numbers(stroke.replace("L", " ")).chunks(2).map(xy => geometry.point(xy[0], -xy[1]))
+    for i in 1..points.size { legs.push((points[i - 1], points[i])) }
+  }
+
+  legs
+}
+
+test "the paths that are drawn are those that were checked, leg for leg" {
+  outcome = search.arrange(event_file.parse(samples.wedding(164, 14, 6)))
+  event = outcome.plan.event
+  (name, ways, doors) = each(
+    ("kitchen-paths", outcome.plan.to_kitchen, List.filled(1, event.kitchen)),
+    ("exit-paths", outcome.plan.to_exits, event.exits),
+  )
+
+  var checked = List<(geometry.Point, geometry.Point)>()
+  for waypoint in ways.waypoints {
+    match waypoint.next {
+      :waypoint(next) => checked.push((ways.waypoints[next].at, waypoint.at))
+      :door(door) => {
+        checked.push((doors[door].centre, event.doorstep(doors[door])))
+        checked.push((event.doorstep(doors[door]), waypoint.at))
+      }
+    }
+  }
+
+  expect legs_of(between(svg(outcome), "id=\"{name}\" d=\"", `"`)) == checked
 }
 
 test "the drawing is at the scale that it states, and the whole room is in view" {
