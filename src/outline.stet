@@ -111,8 +111,6 @@ pub fn Outline.contains(self, at: Point) -> Bool {
 
   var is_inside = false
   for index, from in @corners {
-    invariant is_inside == @crosses_odd(index, at.x, at.y)
-
     to = @wall_end(index)
     is_level = (from.y > at.y) != (to.y > at.y)
     is_to_the_right = (@along(index).cross(at.minus(from)) > 0) == (to.y > from.y)

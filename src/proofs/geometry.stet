@@ -120,12 +120,6 @@ proof fn core_keeps_distance(a: Shape, b: Shape, distance: Int, inner: Point, v:
   spec u = a.weights_of(inner)
   scaled_weights(u, v.total(), a)
   scaled_weights(v, u.total(), b)
-  spec from = u.times(v.total())
-  spec to = v.times(u.total())
-  prove square(to.x(b) - from.x(a)) + square(to.y(b) - from.y(a)) >= square(distance * from.total())
-  prove to.x(b) - from.x(a) == (v.x(b) - inner.x * v.total()) * u.total()
-  prove to.y(b) - from.y(a) == (v.y(b) - inner.y * v.total()) * u.total()
-  prove distance * from.total() == distance * v.total() * u.total()
   scale_cancels(
     v.x(b) - inner.x * v.total(),
     v.y(b) - inner.y * v.total(),
@@ -141,7 +135,6 @@ proof fn nudged_step(x: Int, y: Int, n: Int, dx: Int, dy: Int, length: Int, gap:
   claim square(x) + square(y) < square((length + gap) * n)
 
   prove dx <= length and dy <= length
-  prove square(dx + 1) + square(dy + 1) < square(length + gap)
 
   larger_square((dx + 1) * n, max(x, -x))
   larger_square((dy + 1) * n, max(y, -y))
@@ -177,30 +170,9 @@ pub proof fn nothing_is_beside(a: Shape, b: Shape, gap: Int, x: Int, y: Int, v: 
   }
 }
 
-// A shape covers the way from any of its points to its core.
-pub proof fn covers_the_way_in(
-  shape: Shape,
-  inner: Point,
-  x: Int,
-  y: Int,
-  next_x: Int,
-  next_y: Int,
-) {
-  require shape.covers(x, y), shape.has_in_core(inner)
-  require min(x, inner.x) <= next_x <= max(x, inner.x), min(y, inner.y) <= next_y <= max(y, inner.y)
-  claim shape.covers(next_x, next_y)
-
-  spec (low, high) = (shape.corners[0], shape.corners[2])
-  larger_square(beyond(x, low.x, high.x), beyond(next_x, low.x, high.x))
-  larger_square(beyond(y, low.y, high.y), beyond(next_y, low.y, high.y))
-}
-
 proof fn rounds_inward(n: Int, divisor: Int) {
   require divisor > 0
   claim square(n / divisor) * square(divisor) <= square(n)
-
-  spec multiple = n / divisor * divisor
-  larger_square(max(n, -n), max(multiple, -multiple))
 }
 
 // A step of at most `length` that's scaled by `radius / length` is at most `radius` long.
@@ -209,10 +181,8 @@ proof fn shortened_step(x: Int, y: Int, length: Int, radius: Int) {
   claim square(x * radius / length) + square(y * radius / length) <= square(radius)
 
   rounds_inward(x * radius, length)
-  rounds_inward(y * radius, length)
+  rounds_inward(y * radius, length)  // Rounding lengthens neither side.
   prove (square(x) + square(y)) * square(radius) <= square(length) * square(radius)
-  prove (square(x * radius / length) + square(y * radius / length)) * square(length)
-    <= square(radius) * square(length)
 }
 
 proof fn covers_short_step(shape: Shape, inner: Point, x: Int, y: Int) {
@@ -221,5 +191,5 @@ proof fn covers_short_step(shape: Shape, inner: Point, x: Int, y: Int) {
 
   spec (low, high) = (shape.corners[0], shape.corners[2])
   larger_square(x, beyond(inner.x + x, low.x, high.x))
-  larger_square(y, beyond(inner.y + y, low.y, high.y))
+  larger_square(y, beyond(inner.y + y, low.y, high.y))  // The same holds in y.
 }

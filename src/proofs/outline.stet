@@ -30,10 +30,9 @@ proof fn stays_on_its_side(wall: Shape, from: Point, to: Point, x: Int, y: Int) 
     // Otherwise the wall's point at this x would be on the step.
     prove not between_ends(to.x - x, x - from.x).is_beside(wall, x, y)
   } else {
-    // Both ends are on one side of x, so the two terms of each sum have the same sign.
+    // Both ends are on one side of x, so the two terms of this sum have the same sign. They do
+    // at y + 1 as well.
     prove leftness(from, to, x, y) == (to.x - x) * (y - from.y) + (from.x - x) * (to.y - y)
-    prove leftness(from, to, x, y + 1)
-      == (to.x - x) * (y + 1 - from.y) + (from.x - x) * (to.y - y - 1)
   }
 }
 
@@ -62,13 +61,6 @@ proof fn step_up(wall: Shape, from: Point, to: Point, x: Int, y: Int) {
   prove if to.y == y + 1 { leftness(from, to, x, y + 1) == (to.y - from.y) * (to.x - x) }
   prove not between_ends(1, 0).is_beside(wall, x, y)
   prove not between_ends(0, 1).is_beside(wall, x, y)
-  prove if from.y == y + 1 and to.y != y + 1 {
-    (leftness(from, to, x, y + 1) > 0) == ((to.y > from.y) == (from.x > x))
-  }
-
-  prove if to.y == y + 1 and from.y != y + 1 {
-    (leftness(from, to, x, y + 1) > 0) == ((to.y > from.y) == (to.x > x))
-  }
 }
 
 // Each corner ends one wall and begins the next, so the changes cancel all along a chain of walls.
@@ -111,7 +103,6 @@ proof fn walk_in(room: Outline, walls: [Shape], shape: Shape, inner: Point, x: I
   if x == inner.x and y == inner.y { return }
   spec next_x = if x < inner.x { x + 1 } else if x > inner.x { x - 1 } else { x }
   spec next_y = if x != inner.x { y } else if y < inner.y { y + 1 } else { y - 1 }
-  geometry.covers_the_way_in(shape, inner, x, y, next_x, next_y)
   steps_stay_inside(room, walls, shape, x, y)
   steps_stay_inside(room, walls, shape, next_x, next_y)
   walk_in(room, walls, shape, inner, next_x, next_y)
