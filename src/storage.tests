@@ -174,19 +174,25 @@ fn storeroom(seed: Int, fewest: Int, most: Int) -> List<TableKind> {
   event_with([("tables", "[{entries.join(", ")}]")]).storage
 }
 
+fn in_each_form(seed: Int) -> Room {
+  Room { ..Room.crowded(seed), form: rooms.Form.all[seed % 4] }
+}
+
 test "in 600 square metres of any form, no smaller count seats more" {
   set_time_limit(300s)
-  form = each(rooms.Form.all)
-  event = Room { ..Room.crowded(Int(form)), form }.stretched()
+
+  // The last three rooms are known to seat fewer if no tables are held back.
+  seed = each(0, 1, 2, 3, 41, 46, 47)
+  event = in_each_form(seed).stretched()
   expect 599_000_000 < event.outline.twice_area() / 2 <= 600_000_000
-  kinds = storeroom(Int(form), 25, 45)
+  kinds = storeroom(seed, 25, 45)
   expect capacity(event, kinds[..2]) >= best_by_understating(event, kinds[0], kinds[1])
 }
 
 test "five kinds seat as many as any two of them, in a room of any form" {
   set_time_limit(300s)
   seed = each(1..=8)
-  event = Room { ..Room.crowded(seed), form: rooms.Form.all[seed % 4] }.event()
+  event = in_each_form(seed).event()
   kinds = storeroom(seed, 3, 15)
   seated = capacity(event, kinds)
   for second in 0..kinds.size {
