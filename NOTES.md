@@ -5,7 +5,7 @@ None.
 
 ## Rules that must always hold
 1. Every guest has a chair, and no chair is spare, or else the plan says how many guests have none.
-2. No table is given more guests than it seats.
+2. Every table in a plan has a guest, and none is given more than it seats.
 3. The plan never uses more tables of a kind than the hotel owns.
 4. A server can walk from the kitchen to every table, and its guests to an exit, along a path that's
    never narrower than the walkway, with every chair pulled out.

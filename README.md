@@ -64,25 +64,35 @@ a time. In both cases, understating a count may still seat more guests.
   there's a shortfall only if every seat at the plan's tables is taken.
 - When the geometry says that two shapes are a given distance apart, all of their points are.
 
-**Checked on every run,** by src/plan.stet. It's proved that no plan can be made without passing
-these checks. If the search ever proposed one that failed, the command would stop with no plan.
-- No more tables of a kind are used than the hotel owns.
-- Every table is in the room, with its chairs clear of the walls, pillars, dance floor, doors and
-  other tables.
-- Every table has a path of the required width to the kitchen, and one to an exit.
+**Checked on every run,** by src/plan.stet. It's proved that no plan can be made without passing the
+checks, and that a plan which passes them keeps these rules. The search isn't proved to pass them. If
+it ever proposed a plan that failed, the command would stop with no plan.
+- No more tables of a kind are used than the hotel owns, and every table has a guest.
+- Every table is in the room, and so are its pulled-out chairs, to the millimetre. They're at least
+  6 cm from every wall and pillar, the dance floor, the clear floor at each door, and each other.
+- Every table has a path to the kitchen, and one to an exit. The walkway comes nearer than 6 cm to
+  the table or its chairs, and has its full width all the way to the middle of a door that's wide
+  enough, past every wall, pillar and pulled-out chair, and the dance floor.
+- Such a path also joins the kitchen to each exit, and to the dance floor, that was found to be within
+  reach in the empty room.
 
-It's also proved that the checks compare every pair of tables, and that each leg of a path keeps its
-distance from every obstacle and leads on toward a door that's wide enough.
+**Where those proofs stop.** These parts are only tested.
+- Reading the file, including the shapes of the pillars and the dance floor, and which wall a door is in.
+- Measuring along a door's wall and square to it, which places the corners of its clear floor, and
+  aims the step through it. That step is proved to clear everything but the door's own wall.
+- Finding which exits can be reached in the empty room, and whether the dance floor can. In generated
+  rooms, a plan has to keep open all that a separate search reaches with a little room to spare.
+- That the checks let a good plan through.
 
 **Only tested**
-- Reading the file, and the shapes that are worked out for tables, chairs and doors.
-- The parts of the checks that say a table is inside the room, that a path comes up to its table,
-  and that the step through the doorway is clear.
 - The drawing, its measurements and the printed summary.
 - The search, on generated rooms whose plans are measured by separate geometry. It's a heuristic, so
-  a shortfall means that it found no better plan, and not that there is none.
-- The promise about spare tables, on generated ballrooms, and against a slow search that understates
-  the counts in every way.
+  a shortfall means that it found no better plan, and not that there is none. It has to seat as many
+  as a plain grid with a walkway around every table, and in 40 crowded rooms, as many as are on record.
+- That a room seats the same number whatever the guest count.
+- The promise about spare tables, on generated rooms of four forms with walkways of 0.5 to 1.6 m, and
+  against slow searches that understate the counts. Seven rooms of 600 square metres are tried that
+  way, and eight smaller ones with five kinds of table.
 
 On four cores, a wedding usually takes under a second, and a few seconds if it overfills a room of
 nearly 600 square metres. Trying every count is slow if such a room is overfilled with very small
