@@ -1,6 +1,5 @@
 // Slow and obvious geometry in floats, which the tests compare the exact code with. It reads the
 // program's types, but calls none of its functions.
-import arrays
 import math { pi }
 import ./event { Event }
 import ./furniture { Table }
@@ -66,9 +65,8 @@ fn rounded(length: F64) -> Int { length.round().to_int() else panic("a length is
 pub fn clear_floor(event: Event, door: Door) -> Shape {
   (half, depth) = (door.width / 2 + 100, max(event.door_clearance, event.walkway + 150))
   steps = [(-half, 0), (half, 0), (half, depth), (-half, depth)]
-  Shape {
-    corners: arrays.map(steps, ((x, y)) => from_door(event.outline.corners, door.centre, x, y)),
-  }
+  at = steps.map(((x, y)) => from_door(event.outline.corners, door.centre, x, y))
+  Shape { corners: [at[0], at[1], at[2], at[3]] }
 }
 
 pub fn stroke(from: Point, to: Point) -> Shape { Shape { corners: [from, to, to, from] } }
