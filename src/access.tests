@@ -51,6 +51,16 @@ test "a table is turned away if it would wall off one of two exits, or the dance
   expect added(event_with([alcove, at_the_back]), [round_at(6250, 9000)]).is_empty()
 }
 
+test "a table is turned away if it would wall off a double exit with a post in its middle" {
+  event = event_with([
+    ("outline", "[[0, 0], [12, 0], [12, 8], [8, 8], [8, 15], [4.5, 15], [4.5, 8], [0, 8]]"),
+    ("exits", `[{"at": [12, 4], "width": 1}, {"at": [6.25, 15], "width": 2.4}]`),
+    ("pillars", `[{"at": [6.25, 15], "size": [0.1, 0.1]}]`),
+  ])
+
+  expect added(event, [round_at(6250, 9000)]).is_empty()
+}
+
 test "the dance floor isn't reached through a thin partition or screen that it touches" {
   // The floor is at the back of a bay, 3.5 m wide, and the rest of the room is open.
   outline = "[[0, 0], [12, 0], [12, 15], [0, 15]]"

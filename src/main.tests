@@ -72,6 +72,20 @@ test "an exit that's no use is pointed out" with scenarios {
   })
 }
 
+test "a wide door is used, though a pillar stands in front of its middle" with scenarios {
+  input = file_with([
+    ("guests", "8"),
+    ("kitchen", `{"at": [0, 4], "width": 3}`),
+    ("exits", `[{"at": [12, 4], "width": 4}]`),
+    ("pillars", each(`[{"at": [0, 4], "diameter": 0.2}]`, `[{"at": [11.3, 4], "diameter": 0.3}]`)),
+  ])
+
+  with_tool(() => {
+    result = run_command("-", input: input)
+    expect result.exit_code == 0 and not result.stdout.contains("obstructed")
+  })
+}
+
 test "bad input gets a message, and exit code 2" with scenarios {
   with_tool(() => {
     expect run_command("x")
