@@ -29,6 +29,11 @@ pub type Doors = usual | tight | double
 pub type DanceFloor = middle | round | at_the_back
 pub data BackExit { x: Share, width: DoorWidth }
 
+// A post that stands in, or just in front of, each door in an upright wall. It's `aside` from the door's middle.
+pub type Aside = Int where -100 <= it <= 100
+pub type Inward = Int where 0 <= it <= 100
+pub data DoorPost { aside: Aside, inward: Inward, is_round: Bool }
+
 pub data Room {
   form: Form,
   width: Side,
@@ -38,6 +43,7 @@ pub data Room {
   doors: Doors = :usual,
   back_exit: BackExit? = none,
   door_clearance: Clearance = 150,
+  door_post: DoorPost? = none,
   pillars: List<Pillar>,
   dance_floor: DanceFloor?,
   kinds: (Kind, Kind),
@@ -120,10 +126,25 @@ fn Room.file(self, width: Int) -> Text {
   }
 
   // These stay in the lower half, which every form has.
-  pillars = @pillars.first_items(5).map(each => {
+  var pillars = @pillars.first_items(5).map(each => {
     (x, y) = (1 + (w - 2) * each.x / 100, 1 + (h / 2 - 2) * each.y / 100)
     fixture(x, y, sized(each.is_round, each.size, each.size))
   })
+
+  if @door_post is some(post) {
+    var places: List<(Int, Int)> = [
+      (post.inward, door_place(h, door_width, @kitchen) + post.aside),
+      (door_place(w, door_width, @exit) + post.aside, post.inward),
+    ]
+
+    if @back_exit is some(back) {
+      places.push((min(door_place(w / 2, back.width, back.x) + post.aside, w / 2), h - post.inward))
+    }
+
+    for (x, y) in places {
+      pillars.push(fixture(x.clamp(0, w), y.clamp(0, h), sized(post.is_round, 20, 20)))
+    }
+  }
 
   floor: Text = match @dance_floor {
     none => "null"

@@ -5,7 +5,7 @@ import ./geometry { Point, Shape }
 import ./model { gap_between, stroke, walls_and_fixtures, with_chairs_out }
 import ./outline { Door }
 import ./plan { Plan, Walkways }
-import ./rooms { Kind, Pillar, Room }
+import ./rooms { DoorPost, Kind, Pillar, Room }
 import ./search
 import ./sheet
 import ./survey { Survey }
@@ -167,6 +167,7 @@ test "in any room, the plan keeps the rules and can be drawn" (room: Room) {
   // and a walkway between them and all around, a bare room is known to seat this many.
   if room.form == :rectangle
       and room.pillars.is_empty()
+      and room.door_post is none
       and room.dance_floor is none
       and room.walkway <= 150 {
     for index, kind in [room.kinds.0, room.kinds.1] {
@@ -176,6 +177,14 @@ test "in any room, the plan keeps the rules and can be drawn" (room: Room) {
         >= min(room.guests, min(places, kind.owned) * plan.event.storage[index].seats)
     }
   }
+}
+
+test "wherever a post stands at a double door, what's left of the door is used" (
+  room: Room,
+  post: DoorPost,
+) {
+  set_time_limit(120s)
+  _ = measured_plan(Room { ..room, doors: :double, door_post: post })
 }
 
 // In these, the floor touches the partition, and tables once shut it off.

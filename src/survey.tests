@@ -14,11 +14,21 @@ const to_spare = 35
 
 pub type Survey { event: Event, reached: Set<Point> }
 
+// If something at the kitchen door splits the room, this is the largest part that has an exit.
 pub fn Survey.new(event: Event) -> Survey {
+  var parts: List<Survey> = [Survey { event, reached: Set() }]
+  for start in in_front_of(event, event.kitchen) {
+    if not parts.any(part => part.reaches(start)) { parts.push(flood(event, start)) }
+  }
+
+  parts.max_by(part => (event.exits.any(exit => part.reaches_door(exit)), part.reached.size))
+    else panic("there's the empty part")
+}
+
+fn flood(event: Event, start: Point) -> Survey {
   obstacles = walls_and_fixtures(event)
   needed = F64(event.walkway / 2 + to_spare)
-  var reached = Set<Point>(), pending = List<Point>()
-  if in_front_of(event, event.kitchen) is some(start) { pending.push(start) }
+  var reached = Set<Point>(), pending: List<Point> = [start]
   while pending.pop() is some(at) {
     if reached.has(at) { continue }
     if obstacles.any(other => gap_between(stroke(at, at), other) < needed) { continue }
@@ -35,20 +45,29 @@ fn on_grid(at: Point) -> Point {
   Point { x: (at.x + step / 2) / step * step, y: (at.y + step / 2) / step * step }
 }
 
-// A point of the grid that's in front of a door, unless the way through is at all doubtful.
-fn in_front_of(event: Event, door: Door) -> Point? {
-  at = model.from_door(event.outline.corners, door.centre, 0, event.walkway / 2 + step)
-  near = walls_and_fixtures(event).count(other => {
-    gap_between(stroke(door.centre, at), other) < F64(event.walkway / 2 + to_spare)
-  })
+// The points of the grid in front of any part of a door, but for where the way through is doubtful.
+fn in_front_of(event: Event, door: Door) -> List<Point> {
+  var points = List<Point>()
+  leeway = (door.width - event.walkway) / 2
+  for aside in -leeway..=leeway by 5 {
+    // Near a jamb, there has to be room to spare as well.
+    if aside != 0 and aside.abs() > leeway - to_spare { continue }
+    sill = model.from_door(event.outline.corners, door.centre, aside, 0)
+    at = model.from_door(event.outline.corners, door.centre, aside, event.walkway / 2 + step)
+    near = walls_and_fixtures(event).count(other => {
+      gap_between(stroke(sill, at), other) < F64(event.walkway / 2 + to_spare)
+    })
 
-  if door.width >= event.walkway and near == 1 { on_grid(at) } else { none }
+    if near == 1 { points.push_unique(on_grid(at)) }
+  }
+
+  points
 }
 
 pub fn Survey.reaches(self, at: Point) -> Bool { @reached.has(on_grid(at)) }
 
 pub fn Survey.reaches_door(self, door: Door) -> Bool {
-  in_front_of(@event, door) is some(at) and @reaches(at)
+  in_front_of(@event, door).any(at => @reaches(at))
 }
 
 // Whether it gets within a step of the dance floor, at a place where nothing else is near.
