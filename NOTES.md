@@ -29,7 +29,9 @@ None.
 - Pulled-out chairs stay 6 cm from everything else. A walkway serves a table if it comes nearer than
   that to the chairs.
 - Paths are found on a 5 cm grid, so a gap may be missed unless it's 6 cm wider than the walkway.
-- A path goes through the middle of a door. A door with something in front of its middle isn't used.
+- A path goes straight through a door, as near to its middle as it can. A door is obstructed if no
+  part of it has a clear step of the walkway's width.
+- If something at the kitchen door splits the room, only the largest part that has an exit is used.
 - A door has to be in one straight wall, and may be given up to 5 cm off it.
 - The floor that's kept clear at a door is 10 cm wider than the door on each side, and at least 15 cm
   deeper than the walkway is wide.

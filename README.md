@@ -71,8 +71,8 @@ it ever proposed a plan that failed, the command would stop with no plan.
 - Every table is in the room, and so are its pulled-out chairs, to the millimetre. They're at least
   6 cm from every wall and pillar, the dance floor, the clear floor at each door, and each other.
 - Every table has a path to the kitchen, and one to an exit. The walkway comes nearer than 6 cm to
-  the table or its chairs, and has its full width all the way to the middle of a door that's wide
-  enough, past every wall, pillar and pulled-out chair, and the dance floor.
+  the table or its chairs, and has its full width all the way to a door, and between the door's
+  sides, past every wall, pillar and pulled-out chair, and the dance floor.
 - Such a path also joins the kitchen to each exit, and to the dance floor, that was found to be within
   reach in the empty room.
 

@@ -3,7 +3,7 @@
 import ./event { Event }
 import ./floor { Cell, Floor, Patch, cell_size }
 import ./furniture { Table, elbow_room }
-import ./geometry { Shape, are_apart, line }
+import ./geometry { Point, Shape, are_apart, line }
 import ./outline { Door }
 
 // A diagonal step between two open cells can pass this much closer to a corner than either cell
@@ -15,8 +15,8 @@ const step_margin = 3
 pub const aisle_slack = cell_size + 2 * step_margin + 4
 
 // The cell where paths through a door join the grid. `door` is an index among the doors of its
-// kind.
-pub data Entrance { door: Size, cell: Cell }
+// kind, and `aside` is how far from its middle they go through it.
+pub data Entrance { door: Size, aside: Int, cell: Cell }
 
 pub type Access {
   pub readonly floor: Floor,  // only what can be reached from the kitchen is open
@@ -31,19 +31,29 @@ fn half_width(event: Event) -> Int { event.walkway.ceil_div(2) }
 
 // Returns none if there's no path from the kitchen to an exit, even without tables.
 pub fn Access.of_empty_room(event: Event) -> Access? {
-  obstacles = event.obstacles()
   var floor = Floor(event.outline.bounds())
-  for obstacle in obstacles {
+  for obstacle in event.obstacles() {
     floor.block(floor.patch(obstacle, half_width(event) + step_margin))
   }
 
-  kitchen = Entrance { door: 0, cell: try entrance_cell(event, event.kitchen, obstacles, floor) }
-  floor.keep_reachable(kitchen.cell)
+  // Something that stands at the kitchen door may split the room. The largest part is used.
+  var parts = List<(Entrance, Floor)>()
+  for kitchen in entrances(event, event.kitchen, 0, floor) {
+    if parts.any(((_, part)) => part.is_open(kitchen.cell)) { continue }
+    var part = copy floor
+    part.keep_reachable(kitchen.cell)
+    parts.push((kitchen, part))
+  }
+
+  usable = parts.filter_map(((kitchen, part)) => Access.of_part(event, kitchen, part))
+  usable.max_by(access => access.floor.open_cell_count())
+}
+
+// `floor` is what can be reached from this entrance. Returns none if it has no exit.
+fn Access.of_part(event: Event, kitchen: Entrance, floor: Floor) -> Access? {
   var exits = List<Entrance>()
-  for door, exit in event.exits {
-    if entrance_cell(event, exit, obstacles, floor) is some(cell) {
-      exits.push(Entrance { door, cell })
-    }
+  for index, exit in event.exits {
+    if entrances(event, exit, index, floor).first() is some(entrance) { exits.push(entrance) }
   }
 
   if exits.is_empty() { return none }
@@ -59,10 +69,27 @@ fn beside(event: Event, floor: Floor, shape: Shape) -> Patch {
   floor.patch(shape, half_width(event) + elbow_room - 1)
 }
 
-// An open cell beside the doorstep. It's well inside the door's zone, so no table can block it.
-fn entrance_cell(event: Event, door: Door, obstacles: [Shape], floor: Floor) -> Cell? {
-  if not event.can_pass(door, obstacles) { return none }
-  doorstep = event.doorstep(door)
+// How far from a door's middle a path can go through it, with the nearest places first.
+pub fn ways_through(event: Event, door: Door) -> List<Int> {
+  obstacles = event.obstacles()
+  steps = door.width / 2 / cell_size
+  List
+    .filled_by(2 * steps + 1, step => (step - steps) * cell_size)
+    .filter(aside => event.can_pass(door, aside, obstacles))
+    .sorted_by(aside => aside.abs())
+}
+
+// Those ways through a door that join the open floor.
+fn entrances(event: Event, door: Door, index: Size, floor: Floor) -> List<Entrance> {
+  obstacles = event.obstacles()
+  ways_through(event, door).filter_map(aside => {
+    entrance_cell(event, event.doorstep(door, aside), obstacles, floor)
+      .map(cell => Entrance { door: index, aside, cell })
+  })
+}
+
+// An open cell beside a doorstep. It's well inside the door's zone, so no table can block it.
+fn entrance_cell(event: Event, doorstep: Point, obstacles: [Shape], floor: Floor) -> Cell? {
   middle = floor.nearest_cell(doorstep)
   around =
     List.filled_by(9, i => Cell { column: middle.column + i % 3 - 1, row: middle.row + i / 3 - 1 })

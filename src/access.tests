@@ -74,3 +74,19 @@ test "the dance floor isn't reached through a thin partition or screen that it t
   (in_the_bay, behind_it) = (round_at(1810, 10_140), round_at(5100, 13_400))
   expect added(event, [in_the_bay, behind_it]) == [behind_it]
 }
+
+test "if a screen at the kitchen door splits the room, the larger part with an exit is used" {
+  (exits, used): (Str, Int) = each(
+    (`[{"at": [12, 1], "width": 1}, {"at": [12, 6], "width": 1}]`, 1),
+    (`[{"at": [12, 1], "width": 1}]`, 0),
+  )
+
+  event = event_with([
+    ("kitchen", "\{\"at\": [0, {each("2.5", "3.5")}], \"width\": 4}"),
+    ("pillars", `[{"at": [6, 3], "size": [12, 0.1]}]`),
+    ("exits", exits),
+  ])
+
+  access = Access.of_empty_room(event) else panic("there's a way through")
+  expect access.exits.map(exit => Int(exit.door)) == [used]
+}

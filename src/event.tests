@@ -13,7 +13,7 @@ test "the floor is kept clear in front of a door, and for at least the width of 
 
 fn can_leave_kitchen(name: Str, value: Str) -> Bool {
   event = event_with([(name, value)])
-  event.can_pass(event.kitchen, event.obstacles())
+  event.can_pass(event.kitchen, 0, event.obstacles())
 }
 
 test "a door can be passed if it's as wide as the walkway, and nothing is in the way" {
@@ -48,9 +48,20 @@ test "in a wall at any slant, a door's clear floor and its doorstep are square t
       door = event.outline.door_at(wall.bounds().centre(), width * 10) else panic("the door fits")
       (zone, expected) = (event.door_zone(door), model.clear_floor(event, door))
       for i in 0..4 { expect is_same_place(zone.corners[i], expected.corners[i]) }
-      expect event.doorstep(door)
+      expect event.doorstep(door, 0)
         == model.from_door(corners, door.centre, 0, event.walkway / 2 + 10)
-      expect event.can_pass(door, event.obstacles()) == (width >= walkway)
+      expect event.can_pass(door, 0, event.obstacles()) == (width >= walkway)
+
+      // A path may go along either side of the door, and no farther out.
+      for sign in [-1, 1] {
+        aside = sign * (width - walkway).abs() * 5
+        expect is_same_place(
+          event.doorstep(door, aside),
+          model.from_door(corners, door.centre, aside, event.walkway / 2 + 10),
+        )
+        expect event.can_pass(door, aside, event.obstacles()) == (width >= walkway)
+        expect not event.can_pass(door, aside + sign, event.obstacles())
+      }
     }
   }
 }

@@ -116,6 +116,8 @@ pub fn Floor.is_open(self, cell: Cell) -> Bool {
   runs.get(first_past(runs, cell.column)) is some(run) and run.from <= cell.column
 }
 
+pub fn Floor.open_cell_count(self) -> Int { @rows.sum(runs => runs.sum(run => run.to - run.from)) }
+
 pub fn Floor.has_open_cell_in(self, patch: Patch) -> Bool {
   for index, wanted in patch.runs {
     if wanted.from == wanted.to { continue }

@@ -74,8 +74,10 @@ fn path_data(event: Event, ways: Walkways, through: [Door]) -> Text {
   var data = ""
   for index, waypoint in ways.waypoints {
     match waypoint.next {
-      :door(door) =>
-        data += "M{coordinates(through[door].centre)}L{coordinates(event.doorstep(through[door]))}"
+      :door(door, aside) => {
+        (sill, doorstep) = (through[door].offset(aside, 0), event.doorstep(through[door], aside))
+        data += "M{coordinates(sill)}L{coordinates(doorstep)}"
+      }
 
       // A leg that goes on from the last one is joined to it, so that dashes flow around the bend.
       :waypoint(next) => if next != index - 1 { data += "M{coordinates(ways.waypoints[next].at)}" }

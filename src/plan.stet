@@ -1,14 +1,15 @@
 // The rules that an arrangement has to meet. The search only proposes tables and paths, and
 // nothing is reported or drawn until `accept` has made a Plan of them.
-import ./access { Access }
+import ./access { Access, Entrance }
 import ./event { Event }
 import ./furniture { Table, elbow_room }
 import ./geometry { Point, Shape, are_apart, keep_gap, line }
 import ./outline { Door }
 import ./seating
 
-// From a waypoint, a path goes out through a door, or straight on to an earlier waypoint.
-pub type Next = door(Size) | waypoint(Size)
+// From a waypoint, a path goes out through a door, or straight on to an earlier waypoint. `aside`
+// is how far it is from the door's middle.
+pub type Next = door(index: Size, aside: Int) | waypoint(Size)
 pub data Waypoint { at: Point, next: Next }
 
 // Paths that merge on their way to some doors. Table i's path begins at waypoint `stops[i]`.
@@ -170,16 +171,20 @@ pub fn in_the_way(event: Event, tables: [Table]) -> List<Shape> {
 
 // From this point, a path of the full width goes straight to the doorstep, and out through the
 // door.
-spec fn leads_out(event: Event, at: Point, door: Door, obstacles: [Shape]) -> Bool {
-  event.is_clear_doorway(door, obstacles)
-    and clears_all(line(at, event.doorstep(door)), obstacles, event.walkway.ceil_div(2))
+spec fn leads_out(event: Event, at: Point, door: Door, aside: Int, obstacles: [Shape]) -> Bool {
+  event.is_clear_doorway(door, aside, obstacles)
+    and clears_all(line(at, event.doorstep(door, aside)), obstacles, event.walkway.ceil_div(2))
 }
 
-fn can_walk_out(event: Event, at: Point, door: Door, obstacles: [Shape]) -> Bool {
-  claim if result { leads_out(event, at, door, obstacles) }
+fn can_walk_out(event: Event, at: Point, door: Door, aside: Int, obstacles: [Shape]) -> Bool {
+  claim if result { leads_out(event, at, door, aside, obstacles) }
 
-  event.can_pass(door, obstacles)
-    and is_apart_from_all(line(at, event.doorstep(door)), obstacles, event.walkway.ceil_div(2))
+  event.can_pass(door, aside, obstacles)
+    and is_apart_from_all(
+      line(at, event.doorstep(door, aside)),
+      obstacles,
+      event.walkway.ceil_div(2),
+    )
 }
 
 // The path from this waypoint goes out through a door, or to an earlier waypoint, so it can't go in
@@ -193,7 +198,8 @@ spec fn leads_on(
 ) -> Bool {
   half_width = event.walkway.ceil_div(2)
   match points[index].next {
-    :door(door) => door < doors.size and leads_out(event, points[index].at, doors[door], obstacles)
+    :door(door, aside) =>
+      door < doors.size and leads_out(event, points[index].at, doors[door], aside, obstacles)
     :waypoint(next) =>
       next < index and clears_all(line(points[index].at, points[next].at), obstacles, half_width)
   }
@@ -209,7 +215,8 @@ fn has_clear_legs(event: Event, points: [Waypoint], doors: [Door], obstacles: [S
   half_width = event.walkway.ceil_div(2)
   for index, from in points {
     is_clear = match from.next {
-      :door(door) => door < doors.size and can_walk_out(event, from.at, doors[door], obstacles)
+      :door(door, aside) =>
+        door < doors.size and can_walk_out(event, from.at, doors[door], aside, obstacles)
       :waypoint(next) =>
         next < index and is_apart_from_all(line(from.at, points[next].at), obstacles, half_width)
     }
@@ -251,22 +258,23 @@ fn serves_every_table(event: Event, tables: [Table], ways: Walkways, doors: [Doo
   true
 }
 
-spec fn reaches_exit(event: Event, points: [Waypoint], exit: Int, obstacles: [Shape]) -> Bool {
+spec fn reaches_exit(event: Event, points: [Waypoint], exit: Entrance, obstacles: [Shape]) -> Bool {
   opaque
-  event.exits.get(exit) is some(door)
-    and any stop in points { leads_out(event, stop.at, door, obstacles) }
+  event.exits.get(exit.door) is some(door)
+    and any stop in points { leads_out(event, stop.at, door, exit.aside, obstacles) }
 }
 
 fn stops_at_exit(
   event: Event,
   ways: Walkways,
   index: Size,
-  exit: Size,
+  exit: Entrance,
   obstacles: [Shape],
 ) -> Bool {
   claim if result { reaches_exit(event, ways.waypoints, exit, obstacles) }
 
-  ways.stop(index) is some(stop) and can_walk_out(event, stop.at, event.exits[exit], obstacles)
+  ways.stop(index) is some(stop)
+    and can_walk_out(event, stop.at, event.exits[exit.door], exit.aside, obstacles)
 }
 
 // At some waypoint, the walkway comes nearer to the dance floor than 6 cm, with nothing in between.
@@ -293,7 +301,7 @@ spec fn all_stay_open(event: Event, tables: [Table], points: [Waypoint]) -> Bool
   empty_room = Access.of_empty_room(event) else return true
   obstacles = in_the_way(event, tables)
   all_lead_on(event, points, [event.kitchen], obstacles)
-    and every exit in empty_room.exits { reaches_exit(event, points, exit.door, obstacles) }
+    and every exit in empty_room.exits { reaches_exit(event, points, exit, obstacles) }
     and (empty_room.dance_floor.is_empty() or reaches_dance_floor(event, points))
 }
 
@@ -305,7 +313,7 @@ fn leaves_all_open(event: Event, tables: [Table], ways: Walkways) -> Bool {
   obstacles = in_the_way(event, tables)
   if not has_clear_legs(event, ways.waypoints, [event.kitchen], obstacles) { return false }
   for index, exit in empty_room.exits {
-    if not stops_at_exit(event, ways, index, exit.door, obstacles) { return false }
+    if not stops_at_exit(event, ways, index, exit, obstacles) { return false }
   }
 
   empty_room.dance_floor.is_empty() or stops_at_dance_floor(event, ways, empty_room.exits.size)

@@ -7,7 +7,7 @@ fn round_at(x: Int, y: Int) -> Table { Table { kind: 0, centre: point(x, y) } }
 // One straight path from the door to a stop for each table.
 fn straight_to(stops: [Point]) -> Walkways {
   Walkways {
-    waypoints: stops.map(at => Waypoint { at, next: :door(0) }),
+    waypoints: stops.map(at => Waypoint { at, next: :door(0, 0) }),
     stops: List.filled_by(stops.size, index => index),
   }
 }
@@ -98,7 +98,7 @@ test "a path that's missing, goes in a circle or ends at no door is refused" {
     straight_to([at]),
     Walkways { waypoints: [], stops: [0, 0] },
     Walkways { waypoints: [Waypoint { at, next: :waypoint(0) }], stops: [0, 0] },
-    Walkways { waypoints: [Waypoint { at, next: :door(1) }], stops: [0, 0] },
+    Walkways { waypoints: [Waypoint { at, next: :door(1, 0) }], stops: [0, 0] },
   )
 
   expect accept(event_with([]), Proposal { ..across_an_aisle(900), to_exits }) fails :no_way_out

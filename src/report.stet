@@ -1,6 +1,6 @@
 // The plan in words, for the coordinator. The drawing uses the same sentences.
 import printf
-import ./access { Access }
+import ./access { Access, ways_through }
 import ./event { Event, TableKind }
 import ./outline { Door }
 import ./plan { Plan }
@@ -62,7 +62,7 @@ pub fn remarks(outcome: Outcome) -> List<Text> {
 
 fn door_problem(event: Event, door: Door) -> Str? {
   if door.width < event.walkway { return "is narrower than the walkway" }
-  if not event.can_pass(door, event.obstacles()) { return "is obstructed" }
+  if ways_through(event, door).is_empty() { return "is obstructed" }
   none
 }
 

@@ -29,7 +29,8 @@ pub type Doors = usual | tight | double
 pub type DanceFloor = middle | round | at_the_back
 pub data BackExit { x: Share, width: DoorWidth }
 
-// A post that stands in, or just in front of, each door in an upright wall. It's `aside` from the door's middle.
+// A post that stands in, or just in front of, each door in an upright wall. It's `aside` from the
+// door's middle.
 pub type Aside = Int where -100 <= it <= 100
 pub type Inward = Int where 0 <= it <= 100
 pub data DoorPost { aside: Aside, inward: Inward, is_round: Bool }

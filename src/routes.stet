@@ -128,7 +128,7 @@ fn Router.walkways(self, doors: [Entrance], paths: Paths, stops: [Int]) -> Walkw
   var waypoints = List<Waypoint>(), waypoint_at = Map<Int, Size>()
   for door in doors {
     waypoint_at[@grid.index(door.cell)] = waypoints.size
-    waypoints.push(Waypoint { at: @floor.position(door.cell), next: :door(door.door) })
+    waypoints.push(Waypoint { at: @floor.position(door.cell), next: :door(door.door, door.aside) })
   }
 
   // A branch is straightened only between forks, so that the others still meet it.

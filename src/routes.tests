@@ -32,6 +32,6 @@ test "each table's way out is by its nearest exit that's wide enough" {
   event = event_with([("exits", exits)])
   proposal = routed(event, [point(4200, 6000), point(10_000, 1600)])
   expect plan.accept(event, proposal).tables.size == 2
-  expect door_for(proposal.to_exits, 0) == :door(2)
-  expect door_for(proposal.to_exits, 1) == :door(1)
+  expect door_for(proposal.to_exits, 0) == :door(2, 0)
+  expect door_for(proposal.to_exits, 1) == :door(1, 0)
 }

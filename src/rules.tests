@@ -1,5 +1,6 @@
 // Plans generated rooms, and holds each plan to the rules in NOTES.md. The measuring is done by the
 // model, with none of the program's geometry.
+import ./access { Access }
 import ./event { Event }
 import ./geometry { Point, Shape }
 import ./model { gap_between, stroke, walls_and_fixtures, with_chairs_out }
@@ -43,20 +44,19 @@ fn in_the_way(plan: Plan) -> List<Shape> {
   walls_and_fixtures(plan.event) + plan.tables.map(table => with_chairs_out(plan.event, table))
 }
 
-// Walks from a point to the front of a door, and straight out through its middle.
-fn expect_way_through(event: Event, obstacles: [Shape], at: Point, door: Door) {
+// Walks from a point to the front of a door, and straight out through it, `aside` from its middle.
+fn expect_way_through(event: Event, obstacles: [Shape], at: Point, door: Door, aside: Int) {
   half_width = F64(event.walkway) / 2.0
-  expect door.width >= event.walkway
-  expect model.distance_to_segment(door.centre, at, at) < half_width + 120.0
+  sill = model.from_door(event.outline.corners, door.centre, aside, 0)
+  expect F64(aside.abs()) + half_width <= F64(door.width) / 2.0
+  expect model.distance_to_segment(sill, at, at) < half_width + 120.0
 
   // event.tests compares the doorstep with the model's.
-  front = event.doorstep(door)
+  front = event.doorstep(door, aside)
   expect obstacles.all(other => gap_between(stroke(at, front), other) > half_width - 0.001)
 
   // All that's in the way is the wall that the door is in.
-  met = obstacles.filter(
-    other => gap_between(stroke(front, door.centre), other) < half_width - 0.001
-  )
+  met = obstacles.filter(other => gap_between(stroke(front, sill), other) < half_width - 0.001)
   expect met.size == 1 and gap_between(stroke(door.centre, door.centre), met[0]) < 1.0
 }
 
@@ -73,7 +73,7 @@ fn expect_clear_legs(plan: Plan, ways: Walkways, doors: [Door]) {
         expect next < number
         expect obstacles.all(other => gap_between(leg, other) > half_width - 0.001)
       }
-      :door(which) => expect_way_through(event, obstacles, waypoint.at, doors[which])
+      :door(which, aside) => expect_way_through(event, obstacles, waypoint.at, doors[which], aside)
     }
   }
 }
@@ -94,11 +94,16 @@ fn expect_nothing_shut_off(plan: Plan, survey: Survey) {
   half_width = F64(event.walkway) / 2.0
   expect_clear_legs(plan, plan.thoroughfares, [event.kitchen])
   places = plan.thoroughfares.waypoints.map(waypoint => waypoint.at)
-  for exit in event.exits.filter(door => survey.reaches_door(door)) {
-    front = event.doorstep(exit)
+  entrances = Access.of_empty_room(event)?.exits else panic("a plan with tables has a way out")
+  for index, exit in event.exits {
+    if not survey.reaches_door(exit) { continue }
+
+    // The program may choose which part of the door to use.
+    entrance = entrances.first_where(found => found.door == index) else panic("an exit was missed")
+    front = event.doorstep(exit, entrance.aside)
     nearest =
       places.min_by(at => model.distance_to_segment(at, front, front)) else panic("there's no path")
-    expect_way_through(event, in_the_way(plan), nearest, exit)
+    expect_way_through(event, in_the_way(plan), nearest, exit, entrance.aside)
   }
 
   if event.dance_floor is some(floor) and survey.reaches_dance_floor() {

@@ -46,8 +46,10 @@ fn legs_of(data: Str) -> List<(geometry.Point, geometry.Point)> {
 }
 
 test "the paths that are drawn are those that were checked, leg for leg" {
-  outcome = search.arrange(event_file.parse(samples.wedding(164, 14, 6)))
-  event = outcome.plan.event
+  // A post keeps the paths from the middle of the first exit.
+  var event = event_file.parse(samples.wedding(164, 14, 6))
+  event.pillars.push(geometry.disc(geometry.point(14_300, 0), 100))
+  outcome = search.arrange(event)
   (name, ways, doors) = each(
     ("kitchen-paths", outcome.plan.to_kitchen, List.filled(1, event.kitchen)),
     ("exit-paths", outcome.plan.to_exits, event.exits),
@@ -57,9 +59,9 @@ test "the paths that are drawn are those that were checked, leg for leg" {
   for waypoint in ways.waypoints {
     match waypoint.next {
       :waypoint(next) => checked.push((ways.waypoints[next].at, waypoint.at))
-      :door(door) => {
-        checked.push((doors[door].centre, event.doorstep(doors[door])))
-        checked.push((event.doorstep(doors[door]), waypoint.at))
+      :door(door, aside) => {
+        checked.push((doors[door].offset(aside, 0), event.doorstep(doors[door], aside)))
+        checked.push((event.doorstep(doors[door], aside), waypoint.at))
       }
     }
   }
