@@ -116,6 +116,14 @@ test "the drawing never replaces the event, and one that can't be saved gets exi
   })
 }
 
+test "the drawing doesn't replace an event that was read from standard input" with scenarios {
+  with_tool(() => {
+    expect run_command("- --out event.json", input: file_with([]))
+      == CommandResult { exit_code: 2, stderr: "banquet: --out would overwrite the event file\n" }
+    expect read_file("event.json") == file_with([])
+  })
+}
+
 test "the wedding fits, however many spare round tables there are" with scenarios {
   set_time_limit(120s)
   input = each(wedding(240, 20, 6), wedding(240, 21, 6), wedding(240, 30, 6), wedding(248, 30, 12))
