@@ -36,6 +36,30 @@ sed 's/"guests": 20/"guests": 23/' event.json > more.json
 expect_exit 1 "$PROGRAM" - < more.json
 expect_text out 'Short by 3 seats'
 
+# However the event is read, and whatever --out calls its file, that file is kept.
+cp event.json kept.json
+ln -s event.json soft.svg
+ln event.json hard.svg
+for name in event.json "$PWD/event.json" soft.svg hard.svg; do
+  for command in \
+    '"$PROGRAM" event.json' \
+    '"$PROGRAM" soft.svg' \
+    '"$PROGRAM" /dev/stdin < event.json' \
+    '"$PROGRAM" - < event.json' \
+    'cat event.json | "$PROGRAM" -' \
+    'cat event.json | "$PROGRAM" /dev/stdin'
+  do
+    expect_exit 2 sh -c "$command --out \"\$0\"" "$name"
+    expect_text err 'would overwrite the event file'
+    cmp event.json kept.json
+  done
+done
+
+# Any other file is replaced, even one of the same size.
+tr 2 3 < event.json > other.svg
+expect_exit 0 "$PROGRAM" - --out other.svg < event.json
+cmp other.svg plan.svg
+
 expect_exit 2 "$PROGRAM" missing
 expect_text err 'no such file or folder'
 
