@@ -48,3 +48,4 @@ None.
 - Spare chairs are taken from the fullest tables, so the guests are spread evenly.
 - Tables are numbered row by row from the top left.
 - The sheet is the smallest, from A3 up, that holds the schedule and the room at 1:200 or larger.
+- `--out` is refused if it names the event file, or a file that holds the very same bytes.

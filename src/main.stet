@@ -26,10 +26,15 @@ fn complain(exit_code: u8, message: Str) -> u8 {
   io.report(exit_code, "banquet: {system.unquoted_line(message)}")
 }
 
-fn overwrites_input(options: Options) -> Bool {
-  options.event.path() is some(input)
-    and options.out is some(out)
-    and io.is_same_file(input, out.path())
+fn overwrites_input(options: Options, source: [u8]) -> Bool {
+  out = options.out?.path() else return false
+  if options.event.path() is some(input) and io.is_same_file(input, out) { return true }
+
+  // A pipe doesn't say which file the event came from, so that's told by what the file holds.
+  io.stat(out) is some(stat)
+    and stat.kind == :file
+    and stat.size == source.size
+    and io.read(out) == source
 }
 
 fn deliver(outcome: search.Outcome, out: cli.File?) {
@@ -46,12 +51,15 @@ fn main() -> u8 {
     return complain(exit_bad_input, "{e}")
   }
 
-  would_overwrite = overwrites_input(options) catch e { return complain(exit_output_lost, "{e}") }
+  event = event_file.parse(source) catch e { return complain(exit_bad_input, e.message) }
+  would_overwrite = overwrites_input(options, source) catch e {
+    return complain(exit_output_lost, "{e}")
+  }
+
   if would_overwrite {
     return complain(exit_bad_input, "--out would overwrite the event file")
   }
 
-  event = event_file.parse(source) catch e { return complain(exit_bad_input, e.message) }
   outcome = search.arrange(event)
   deliver(outcome, options.out) catch e { return complain(exit_output_lost, "{e}") }
   if outcome.plan.shortfall == 0 { exit_fits } else { exit_shortfall }
