@@ -60,6 +60,11 @@ tr 2 3 < event.json > other.svg
 expect_exit 0 "$PROGRAM" - --out other.svg < event.json
 cmp other.svg plan.svg
 
+# A drawing that's printed is the same as one that's saved, and the answer isn't lost.
+expect_exit 0 "$PROGRAM" event.json --out /dev/stdout
+cmp out plan.svg
+expect_text err 'Fits: 20 guests'
+
 expect_exit 2 "$PROGRAM" missing
 expect_text err 'no such file or folder'
 
