@@ -61,9 +61,14 @@ expect_exit 0 "$PROGRAM" - --out other.svg < event.json
 cmp other.svg plan.svg
 
 # A drawing that's printed is the same as one that's saved, and the answer isn't lost.
-expect_exit 0 "$PROGRAM" event.json --out /dev/stdout
-cmp out plan.svg
-expect_text err 'Fits: 20 guests'
+ln -s /dev/stdout printed.svg
+for name in /dev/stdout /dev/fd/1 printed.svg; do
+  for pipe in '' '| cat'; do
+    expect_exit 0 sh -c "\"\$PROGRAM\" event.json --out $name $pipe"
+    cmp out plan.svg
+    expect_text err 'Fits: 20 guests'
+  done
+done
 
 expect_exit 2 "$PROGRAM" missing
 expect_text err 'no such file or folder'
