@@ -25,6 +25,7 @@ distances from the walls, and the furniture count. Leave out `--out` for just th
 
 The exit code is 0 if everyone is seated, 1 for a shortfall, 2 for bad input and 3 if the output
 couldn't be written. With a shortfall, the best plan that was found is still drawn.
+`--out /dev/stdout` prints the drawing, and sends the answer to standard error.
 
 ## The event file
 It's JSON, like [examples/wedding.json](examples/wedding.json), and `-` reads it from standard input.

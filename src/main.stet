@@ -37,12 +37,13 @@ fn overwrites_input(options: Options, source: [u8]) -> Bool {
     and io.read(out) == source
 }
 
+// If the drawing goes to standard output, the summary goes to standard error.
 fn deliver(outcome: search.Outcome, out: cli.File?) {
-  if out is some(file) {
-    io.save_or_print(file.path(), add => add(sheet.svg(outcome)))
-  }
-
-  io.write_stdout(report.summary(outcome))
+  summary = report.summary(outcome)
+  file = out else return io.write_stdout(summary)
+  is_printed = io.is_same_file(file.path(), "/dev/stdout")
+  io.save_or_print(file.path(), add => add(sheet.svg(outcome)))
+  if is_printed { io.print_error(summary.trim_end()) } else { io.write_stdout(summary) }
 }
 
 fn main() -> u8 {
