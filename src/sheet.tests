@@ -95,3 +95,12 @@ test "a title can't put markup in the drawing" {
   expect drawing.contains("<title>Inês &amp; &lt;b&gt;Tiago</title>")
     and not drawing.contains("<b>")
 }
+
+test "a pillar that stands on the dance floor is drawn over it" {
+  drawing = svg(search.arrange(event_with([
+    ("pillars", `[{"at": [6, 6], "diameter": 0.8}]`),
+    ("dance_floor", `{"at": [6, 6], "size": [4, 4]}`),
+  ])))
+
+  expect between(drawing, "points='4000,-4000 8000,-4000", "</svg>").contains("r='400'")
+}
