@@ -59,7 +59,7 @@ pub fn from_door(corners: [Point], middle: Point, sideways: Int, inward: Int) ->
   }
 }
 
-fn rounded(length: F64) -> Int { length.round().to_int() else panic("a length is finite") }
+pub fn rounded(length: F64) -> Int { length.round().to_int() else panic("a length is finite") }
 
 // The floor that NOTES.md says is kept clear at a door.
 pub fn clear_floor(event: Event, door: Door) -> Shape {

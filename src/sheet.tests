@@ -1,15 +1,10 @@
+import ./canvas { Canvas, between, legs_of, numbers }
 import ./event_file
 import ./geometry
+import ./model
+import ./rooms { Room }
 import ./samples { event_with }
 import ./search
-
-fn between(text: Str, before: Str, after: Str) -> Str {
-  (text.cut_text(before).1 else panic("there's no {before}")).cut_text(after).0
-}
-
-fn numbers(text: Str) -> List<Int> {
-  text.replace(",", " ").words().map(word => word.to_int() else panic("{word} isn't a number"))
-}
 
 const hall = ("outline", "[[0, 0], [12, 0], [12, 20], [0, 20]]")
 
@@ -32,17 +27,6 @@ test "each table is drawn in its place, at its size, with its number and its cha
     expect group.contains(">{index + 1}</text>")
     expect group.count(`class="chair"`) == outcome.plan.chairs[index]
   }
-}
-
-// The straight legs of an SVG path, with y running up again.
-fn legs_of(data: Str) -> List<(geometry.Point, geometry.Point)> {
-  var legs = List<(geometry.Point, geometry.Point)>()
-  for stroke in data.split('M') {
-    points = numbers(stroke.replace("L", " ")).chunks(2).map(xy => geometry.point(xy[0], -xy[1]))
-    for i in 1..points.size { legs.push((points[i - 1], points[i])) }
-  }
-
-  legs
 }
 
 test "the paths that are drawn are those that were checked, leg for leg" {
@@ -103,4 +87,24 @@ test "a pillar that stands on the dance floor is drawn over it" {
   ])))
 
   expect between(drawing, "points='4000,-4000 8000,-4000", "</svg>").contains("r='400'")
+}
+
+// A crowded room, with a party that's small enough to be planned quickly.
+fn small_party(seed: Int) -> Room { Room { ..Room.crowded(seed), guests: 20 } }
+
+test "nothing is drawn over any part of a pillar" {
+  event = small_party(each(0..40)).event()
+  drawn = Canvas(svg(search.arrange(event)))
+  for pillar in event.pillars {
+    bounds = pillar.bounds()
+    for x in bounds.low.x + 5..bounds.high.x by 100 {
+      for y in bounds.low.y + 5..bounds.high.y by 100 {
+        at = point(x, y)
+        is_pillar = pillar.radius == 0 or at.distance_to(bounds.centre()) < pillar.radius
+        if is_pillar and model.is_inside(at, event.outline.corners) {
+          expect drawn.colour_at(at) == ink
+        }
+      }
+    }
+  }
 }

@@ -1,0 +1,108 @@
+// Reads the room's part of a drawing back, and says what can be seen at a point. It knows the few
+// SVG elements that are used there, leaves out the chairs, and takes a text for a thick line.
+import ./geometry { Point }
+import ./model { distance_to_segment, is_inside }
+
+// The paint is inside a polygon, or within `radius` of a line.
+pub type Area = polygon(List<Point>) | stroke(from: Point, to: Point, radius: F64)
+pub data Mark { colour: Text, area: Area, is_clipped: Bool }
+
+// The marks are in the order that they're painted. `scale` is the room's millimetres to the paper's.
+pub data Canvas { marks: List<Mark>, room: List<Point>, scale: Int }
+
+type Attributes = Map<Text, Text>
+
+pub fn between(text: Str, before: Str, after: Str) -> Str {
+  (text.cut_text(before).1 else panic("there's no {before}")).cut_text(after).0
+}
+
+pub fn numbers(text: Str) -> List<Int> {
+  text.replace(",", " ").words().map(word => word.to_int() else panic("{word} isn't a number"))
+}
+
+// With y running up again.
+fn points(text: Str) -> List<Point> { numbers(text).chunks(2).map(xy => Point { x: xy[0], y: -xy[1] }) }
+
+// The straight legs of an SVG path.
+pub fn legs_of(data: Str) -> List<(Point, Point)> {
+  var legs = List<(Point, Point)>()
+  for stroke in data.split('M') {
+    ends = points(stroke.replace("L", " "))
+    for i in 1..ends.size { legs.push((ends[i - 1], ends[i])) }
+  }
+
+  legs
+}
+
+pub fn Canvas.new(drawing: Str) -> Canvas {
+  var marks = List<Mark>(), groups: List<Attributes> = [Map()]
+  groups[0]["fill"] = between(drawing, `fill="`, `"`)
+  for element in between(drawing, "<svg x=", "</svg>").replace("'", `"`).split('<') {
+    (tag, content) = element.cut('>')
+    name = tag.cut(' ').0
+    var attributes = copy groups[groups.size - 1]
+    for pair in tag.split('"').list().chunks(2) {
+      if pair is [before, value] { attributes[(before.cut_last(' ').1 else "").trim_suffix("=")] = value }
+    }
+
+    match name {
+      "g" => groups.push(attributes)
+      "clipPath" => groups.push(Map())  // Nothing in it is painted.
+      "/g" | "/clipPath" => { _ = groups.pop() }
+      else => marks += marks_of(name, attributes, content else "")
+    }
+  }
+
+  room = points(between(between(drawing, "<clipPath", "</clipPath>"), `points="`, `"`))
+  Canvas { marks, room, scale: numbers(between(drawing, "Scale 1:", " "))[0] }
+}
+
+fn number(text: Str) -> F64 { text.to_float() else panic("{text} isn't a number") }
+
+fn marks_of(name: Str, attributes: Attributes, content: Str) -> List<Mark> {
+  pen = number(attributes.get("stroke-width") else "0") / 2.0
+  var areas = List<(Str, Area)>()
+  match name {
+    "polygon" => {
+      corners = points(attributes["points"])
+      areas.push(("fill", :polygon(corners)))
+      for i, from in corners { areas.push(("stroke", :stroke(from, corners[(i + 1) % corners.size], pen))) }
+    }
+    "circle" => {
+      centre = points("{attributes["cx"]} {attributes["cy"]}")[0]
+      areas.push(("stroke", :stroke(centre, centre, number(attributes["r"]) + pen)))
+      areas.push(("fill", :stroke(centre, centre, number(attributes["r"]) - pen)))
+    }
+    "path" => for (from, to) in legs_of(attributes["d"]) { areas.push(("stroke", :stroke(from, to, pen))) }
+    "text" => areas.push(("fill", lettering(attributes, content)))
+    else => {}
+  }
+
+  areas.filter_map(((paint, area)) => {
+    colour = try attributes.get(paint)
+    is_see_through = colour == "none" or colour.starts_with("url(")
+    if is_see_through { none } else { Mark { colour, area, is_clipped: attributes.has("clip-path") } }
+  })
+}
+
+// A digit is 0.56 of the font's size wide, and 0.7 of it high.
+fn lettering(attributes: Attributes, text: Str) -> Area {
+  middle = points(between(attributes["transform"], "translate(", ")"))[0]
+  angle = -number(between(attributes["transform"], "rotate(", ")")).to_radians()
+  size = number(attributes["font-size"])
+  half = size * 0.28 * F64(text.size - 1)
+  step = Point { x: model.rounded(half * angle.cos()), y: model.rounded(half * angle.sin()) }
+  :stroke(middle.minus(step), middle.plus(step), size * 0.35)
+}
+
+fn Area.covers(self, at: Point) -> Bool {
+  match self {
+    :polygon(corners) => is_inside(at, corners)
+    :stroke(from, to, radius) => distance_to_segment(at, from, to) <= radius
+  }
+}
+
+pub fn Canvas.colour_at(self, at: Point) -> Text {
+  is_in_room = is_inside(at, @room)
+  @marks.last_where(mark => mark.area.covers(at) and (is_in_room or not mark.is_clipped))?.colour else "white"
+}
