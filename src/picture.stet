@@ -38,9 +38,9 @@ pub fn room(plan: Plan, scale: Int) -> Html {
     <path d="{kitchen_paths} {exit_paths}" fill="none" stroke="{walkway_colour}" stroke-width="{event.walkway}" stroke-linecap="round" stroke-linejoin="round"/>
     <g fill="{door_zone_colour}" fill-opacity="0.75">{door_zones}</g>
     <polygon points="{corners}" fill="url(#metres)"/>
-    <g fill="{ink}">{event.pillars.map(shape)}</g>
     </g>
     {dance_floor(event, scale)}
+    <g clip-path="url(#room)" fill="{ink}">{event.pillars.map(shape)}</g>
     <g fill="none" stroke-linejoin="round">
     <path id="kitchen-paths" d="{kitchen_paths}" stroke="{kitchen_colour}" stroke-width="{scale * 3 / 10}"/>
     <path id="exit-paths" d="{exit_paths}" stroke="{exit_colour}" stroke-width="{scale * 4 / 10}" stroke-dasharray="{scale} {scale}"/>
