@@ -108,3 +108,13 @@ test "nothing is drawn over any part of a pillar" {
     }
   }
 }
+
+const partitioned =
+  ("outline", "[[0, 0], [12, 0], [12, 20], [6.01, 20], [6.01, 8], [6, 8], [6, 20], [0, 20]]")
+
+test "a partition is one line that can be seen, with no others beside it" {
+  drawn = Canvas(svg(search.arrange(event_with([partitioned, ("tables", "[]")]))))
+  across = List.filled_by(4000, x => drawn.colour_at(point(4000 + x, 14_000)))
+  expect across.count(colour => colour == faint_ink) == 0
+  expect across.count(colour => colour == ink) >= drawn.scale / 4
+}
