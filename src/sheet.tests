@@ -118,3 +118,31 @@ test "a partition is one line that can be seen, with no others beside it" {
   expect across.count(colour => colour == faint_ink) == 0
   expect across.count(colour => colour == ink) >= drawn.scale / 4
 }
+
+test "no measurement can be seen on the room's floor, or over a table" {
+  drawn = Canvas(svg(search.arrange(small_party(each(0..20)).event())))
+  measures = drawn.marks.filter(mark => mark.colour == faint_ink)
+  expect not measures.is_empty()
+  for mark in measures {
+    :stroke(from, to, _) = mark.area else panic("a measurement is a line or a text")
+    for part in 0..=10 {
+      at = point(from.x + (to.x - from.x) * part / 10, from.y + (to.y - from.y) * part / 10)
+      if model.is_inside(at, drawn.room) { expect drawn.colour_at(at) != faint_ink }
+    }
+  }
+}
+
+test "however thin a wall or a screen is, it's a quarter of a millimetre wide on paper" {
+  (thickness, length) = (each("01", "02", "05"), each(8, 20, 39))
+  wall = "[6.{thickness}, {length}], [6.{thickness}, 6], [6, 6], [6, {length}]"
+  drawn = Canvas(svg(search.arrange(event_with([
+    ("outline", "[[0, 0], [12, 0], [12, {length}], {wall}, [0, {length}]]"),
+    ("pillars", "[\{\"at\": [6, 1], \"size\": [0.{thickness}, 2]}]"),
+    ("tables", "[]"),
+  ]))))
+
+  for y in [1000, 7000] {
+    across = List.filled_by(200, x => drawn.colour_at(point(5900 + x, y)))
+    expect across.count(colour => colour == ink) >= drawn.scale / 4
+  }
+}
