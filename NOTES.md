@@ -49,3 +49,4 @@ None.
 - Tables are numbered row by row from the top left.
 - The sheet is the smallest, from A3 up, that holds the schedule and the room at 1:200 or larger.
 - `--out` is refused if it names the event file, or a file that holds the very same bytes.
+- A wall's length is drawn only if there's space for it outside the room, so a partition has none.

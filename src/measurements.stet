@@ -1,7 +1,7 @@
 // What the setup crew measures: each table's distances from the walls, and the dimensions that are
 // drawn around the room.
 import markup
-import ./geometry { Point, point }
+import ./geometry { Point, are_apart, disc, point }
 import ./outline { Outline }
 import ./picture { coordinates, faint_ink, label }
 import ./plan { Plan }
@@ -41,7 +41,8 @@ fn to_nearest_wall(corners: [Point], at: Point) -> Int {
 pub fn position(outline: Outline, at: Point) -> Point { at.minus(outline.bounds().low) }
 
 // The length of each wall, and a ruler below the room and one beside it that mark the tables'
-// centres. The units are those of `picture.room`.
+// centres. The units are those of `picture.room`, which has to be drawn over this, since the end
+// of a line may reach into another part of the room.
 pub fn dimensions(plan: Plan, scale: Int) -> Html {
   outline = plan.event.outline
   positions = plan.tables.map(table => position(outline, table.centre))
@@ -64,6 +65,13 @@ fn wall_length(outline: Outline, wall: Size, scale: Int) -> Html {
   end = start.plus(along)
   tick = outside(along, scale)
   middle = point((start.x + end.x) / 2, (start.y + end.y) / 2).plus(outside(along, 2 * scale))
+
+  // Behind a partition or a narrow notch, there's more of the room where the number would go.
+  // A digit is 1.4 mm wide.
+  number = disc(middle, metres(length).size * 7 * scale / 10)
+  is_clear = outline.walls().all(other => are_apart(number, other, picture.wall_thickness))
+  if outline.contains(middle) or not is_clear { return "" }
+
   strokes = segment(start, end)
     + segment(start.minus(tick), start.plus(tick))
     + segment(end.minus(tick), end.plus(tick))

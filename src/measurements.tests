@@ -31,3 +31,10 @@ test "the walls' lengths are drawn, and a table's centre is marked from the room
 test "a stray table's mark doesn't take the place of a whole row's" {
   expect legible([4620, 4780, 4780, 8470], 375) == [0, 4780, 8470]
 }
+
+test "the sides of a notch get their lengths only if the whole numbers fit in it" {
+  (right, count) = each(("5.01", 0), ("6.3", 0), ("7.5", 2))
+  outline = "[[0, 0], [12, 0], [12, 8], [{right}, 8], [{right}, 4.7], [5, 4.7], [5, 8], [0, 8]]"
+  plan = search.arrange(event_with([("outline", outline), ("tables", "[]")])).plan
+  expect dimensions(plan, 100).text().count(">3.30<") == count
+}

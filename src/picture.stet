@@ -27,7 +27,8 @@ pub fn room(plan: Plan, scale: Int) -> Html {
   exit_paths = path_data(event, plan.to_exits, event.exits)
   tables = List.filled_by(plan.tables.size, index => table(plan, index, scale))
 
-  // The floor covers the inner half of the walls' stroke, so the room keeps its true size.
+  // The floor covers the inner half of the walls' stroke, so the room keeps its true size. Walls and
+  // pillars then get a fine edge, without which a thin one couldn't be seen.
   """
     <clipPath id="room"><polygon points="{corners}"/></clipPath>
     <pattern id="metres" x="{event.outline.bounds().low.x}" y="{-event.outline.bounds().low.y}" width="1000" height="1000" patternUnits="userSpaceOnUse">
@@ -40,7 +41,10 @@ pub fn room(plan: Plan, scale: Int) -> Html {
     <polygon points="{corners}" fill="url(#metres)"/>
     </g>
     {dance_floor(event, scale)}
+    <g stroke="{ink}" stroke-width="{scale * 3 / 10}">
+    <polygon points="{corners}" fill="none"/>
     <g clip-path="url(#room)" fill="{ink}">{event.pillars.map(shape)}</g>
+    </g>
     <g fill="none" stroke-linejoin="round">
     <path id="kitchen-paths" d="{kitchen_paths}" stroke="{kitchen_colour}" stroke-width="{scale * 3 / 10}"/>
     <path id="exit-paths" d="{exit_paths}" stroke="{exit_colour}" stroke-width="{scale * 4 / 10}" stroke-dasharray="{scale} {scale}"/>

@@ -77,8 +77,8 @@ pub fn svg(outcome: Outcome) -> Text {
     <text x="{margin}" y="{margin + 14}" font-size="5" font-weight="bold" fill="{verdict_colour}">{report.verdict(plan)}</text>
     <path d="M{margin},{margin + 18}H{width - margin}" stroke="{ink}" stroke-width="0.3"/>
     <svg x="{margin}" y="{margin + heading_height}" width="{area.x}" height="{area.y}" viewBox="{corner.x} {-corner.y} {view.x} {view.y}">
-    {picture.room(plan, scale)}
     {measurements.dimensions(plan, scale)}
+    {picture.room(plan, scale)}
     </svg>
     {panel.draw(columns, margin + area.x, margin + heading_height)}
     {scale_bar(paper, scale)}
