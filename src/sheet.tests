@@ -146,3 +146,22 @@ test "however thin a wall or a screen is, it's a quarter of a millimetre wide on
     expect across.count(colour => colour == ink) >= drawn.scale / 4
   }
 }
+
+// The widths of A to Z in bold Helvetica, in thousandths of the font's size.
+const capital_widths = [
+  722, 722, 722, 722, 667, 611, 778, 722, 278, 556, 722, 611, 833, 722, 778, 667, 778, 722, 667,
+  611, 722, 667, 944, 667, 667, 611,
+]
+
+// Whether a title of capitals and spaces is between the margins of A3.
+fn fits_the_sheet(title: Str) -> Bool {
+  drawing = svg(search.arrange(event_with([("title", "\"{title}\""), ("tables", "[]")])))
+  size = between(drawing, `font-size="`, `"`).to_float() else panic("the title has a size")
+  width = title.bytes.sum(letter => if letter == ' ' { 278 } else { capital_widths[letter - 'A'] })
+  size * F64(width) / 1000.0 <= 396.0
+}
+
+test "a long title in capitals stays on the sheet" {
+  couple = "MARIA MADALENA GONCALVES E MANUEL DOMINGOS MONTEIRO"
+  expect fits_the_sheet("CASAMENTO DE {couple} NO SALAO DOM MANUEL DO GRANDE HOTEL")
+}
