@@ -165,3 +165,7 @@ test "a long title in capitals stays on the sheet" {
   couple = "MARIA MADALENA GONCALVES E MANUEL DOMINGOS MONTEIRO"
   expect fits_the_sheet("CASAMENTO DE {couple} NO SALAO DOM MANUEL DO GRANDE HOTEL")
 }
+
+test "a title of any one capital stays on the sheet, at any length" {
+  expect fits_the_sheet("{Char(u8(each(65..=90)))}".repeat(each(1, 56, 60, 95, 200, 1000)))
+}
