@@ -62,8 +62,8 @@ pub fn svg(outcome: Outcome) -> Text {
   Page { paper, scale, area, columns } = choose_page(bounds.extent(), Panel(outcome))
   (width, height) = (paper.extent.x, paper.extent.y)
 
-  // A long title is shrunk to fit. A letter is about 0.6 of the font's size wide.
-  title_size = min(7.0, F64(width - 2 * margin) / (0.6 * F64(plan.event.title.char_count() + 1)))
+  // A long title is shrunk to fit. The widest letters are as wide as the font's size.
+  title_size = min(7.0, F64(width - 2 * margin) / F64(plan.event.title.char_count() + 1))
   verdict_colour = if plan.shortfall == 0 { picture.exit_colour } else { "#c0271d" }
 
   // The inner view shows `area` times the scale, in the room's millimetres, around its centre.
