@@ -117,6 +117,13 @@ pub fn Access.add_each(edit self, event: Event, tables: [Table]) {
   @add_by_halves(footprints.filter(each => @floor.has_open_cell_in(each.stops)))
 }
 
+// Adds tables that are already known to cut nothing off.
+pub fn Access.add_all(edit self, event: Event, tables: [Table]) {
+  expected = @tables.size + tables.size
+  @add_each(event, tables)
+  if @tables.size != expected { panic("a table that had its walkway was turned away") }
+}
+
 // If a group can be added, so can each of its tables in turn. So this ends as adding them one at
 // a time would, with far fewer floods.
 fn Access.add_by_halves(edit self, group: [Footprint]) {

@@ -7,7 +7,8 @@ import ./model { distance_to_segment, is_inside }
 pub type Area = polygon(List<Point>) | stroke(from: Point, to: Point, radius: F64)
 pub data Mark { colour: Text, area: Area, is_clipped: Bool }
 
-// The marks are in the order that they're painted. `scale` is the room's millimetres to the paper's.
+// The marks are in the order that they're painted. `scale` is the room's millimetres to the
+// paper's.
 pub data Canvas { marks: List<Mark>, room: List<Point>, scale: Int }
 
 type Attributes = Map<Text, Text>
@@ -21,7 +22,9 @@ pub fn numbers(text: Str) -> List<Int> {
 }
 
 // With y running up again.
-fn points(text: Str) -> List<Point> { numbers(text).chunks(2).map(xy => Point { x: xy[0], y: -xy[1] }) }
+fn points(text: Str) -> List<Point> {
+  numbers(text).chunks(2).map(xy => Point { x: xy[0], y: -xy[1] })
+}
 
 // The straight legs of an SVG path.
 pub fn legs_of(data: Str) -> List<(Point, Point)> {
@@ -42,7 +45,9 @@ pub fn Canvas.new(drawing: Str) -> Canvas {
     name = tag.cut(' ').0
     var attributes = copy groups[groups.size - 1]
     for pair in tag.split('"').list().chunks(2) {
-      if pair is [before, value] { attributes[(before.cut_last(' ').1 else "").trim_suffix("=")] = value }
+      if pair is [before, value] {
+        attributes[(before.cut_last(' ').1 else "").trim_suffix("=")] = value
+      }
     }
 
     match name {
@@ -66,14 +71,18 @@ fn marks_of(name: Str, attributes: Attributes, content: Str) -> List<Mark> {
     "polygon" => {
       corners = points(attributes["points"])
       areas.push(("fill", :polygon(corners)))
-      for i, from in corners { areas.push(("stroke", :stroke(from, corners[(i + 1) % corners.size], pen))) }
+      for i, from in corners {
+        areas.push(("stroke", :stroke(from, corners[(i + 1) % corners.size], pen)))
+      }
     }
     "circle" => {
       centre = points("{attributes["cx"]} {attributes["cy"]}")[0]
       areas.push(("stroke", :stroke(centre, centre, number(attributes["r"]) + pen)))
       areas.push(("fill", :stroke(centre, centre, number(attributes["r"]) - pen)))
     }
-    "path" => for (from, to) in legs_of(attributes["d"]) { areas.push(("stroke", :stroke(from, to, pen))) }
+    "path" => for (from, to) in legs_of(attributes["d"]) {
+      areas.push(("stroke", :stroke(from, to, pen)))
+    }
     "text" => areas.push(("fill", lettering(attributes, content)))
     else => {}
   }
@@ -81,7 +90,11 @@ fn marks_of(name: Str, attributes: Attributes, content: Str) -> List<Mark> {
   areas.filter_map(((paint, area)) => {
     colour = try attributes.get(paint)
     is_see_through = colour == "none" or colour.starts_with("url(")
-    if is_see_through { none } else { Mark { colour, area, is_clipped: attributes.has("clip-path") } }
+    if is_see_through {
+      none
+    } else {
+      Mark { colour, area, is_clipped: attributes.has("clip-path") }
+    }
   })
 }
 
@@ -104,5 +117,6 @@ fn Area.covers(self, at: Point) -> Bool {
 
 pub fn Canvas.colour_at(self, at: Point) -> Text {
   is_in_room = is_inside(at, @room)
-  @marks.last_where(mark => mark.area.covers(at) and (is_in_room or not mark.is_clipped))?.colour else "white"
+  @marks.last_where(mark => mark.area.covers(at) and (is_in_room or not mark.is_clipped))?.colour
+    else "white"
 }

@@ -22,7 +22,7 @@ pub fn Draft.fill_with(edit self, event: Event, kind: Size) {
 }
 
 pub fn Draft.add_lattice(edit self, event: Event, tables: [Table]) {
-  @access.add_each(event, tables)
+  @access.add_all(event, tables)
   @seats += tables.sum(table => table.seats(event))
   @lattice_count += 1
 }

@@ -27,8 +27,8 @@ pub fn room(plan: Plan, scale: Int) -> Html {
   exit_paths = path_data(event, plan.to_exits, event.exits)
   tables = List.filled_by(plan.tables.size, index => table(plan, index, scale))
 
-  // The floor covers the inner half of the walls' stroke, so the room keeps its true size. Walls and
-  // pillars then get a fine edge, without which a thin one couldn't be seen.
+  // The floor covers the inner half of the walls' stroke, so the room keeps its true size. Walls
+  // and pillars then get a fine edge, without which a thin one couldn't be seen.
   """
     <clipPath id="room"><polygon points="{corners}"/></clipPath>
     <pattern id="metres" x="{event.outline.bounds().low.x}" y="{-event.outline.bounds().low.y}" width="1000" height="1000" patternUnits="userSpaceOnUse">

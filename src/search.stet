@@ -39,7 +39,7 @@ pub fn arrange(event: Event) -> Outcome {
   attempts = finalists.map(each => each.attempt())
   if finalists.min_by(each => each.rank(event)) is some(best) and best.seated > 0 {
     var access = copy empty_room
-    access.add_each(event, in_reading_order(best.tables))
+    access.add_all(event, in_reading_order(best.tables))
     plan = checked(event, routes.propose(event, access))
     return Outcome { plan, chosen: best.attempt(), attempts }
   }
