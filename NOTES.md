@@ -1,7 +1,21 @@
 # Notes
 
 ## Open questions about the spec
-None.
+1. **Should "one place of access is enough" hold for long tables of any length?** It does. So ten
+   10 m tables seat 320 in a room of 24 by 14 m, with chairs back to back, and most rows of 16 reached
+   only from an end. One side of an ordinary long table can also be boxed in by its neighbours. The
+   alternative is a walkway to each side that has chairs, which would seat fewer.
+2. **May tables wall off an exit that's narrower than the walkway?** They may, since it doesn't count.
+   An 85 cm exit gets its clear floor, but perhaps no way to it. The alternative is to keep a path
+   to it anyway.
+3. **May the kitchen door also be the only exit?** If it's listed under `exits`, it counts as one.
+   The alternative is to refuse doors that overlap.
+4. **Should a tape measurement avoid a stage, a bar or a pillar?** It runs to the nearest wall,
+   through whatever is in between. The alternative is to measure from the far wall, or from the
+   thing that's in the way.
+5. **May a table that fills a gap stand in the walkway between two rows?** It may, if every table
+   keeps a path, and the layout is still described as having that walkway. The alternative is to
+   say so in the summary, or to keep those walkways open and seat fewer.
 
 ## Rules that must always hold
 1. Every guest has a chair, and no chair is spare, or else the plan says how many guests have none.
@@ -27,7 +41,7 @@ None.
 - One place of access to a table is enough.
 - The output is in English. Names may have accents.
 - Pulled-out chairs stay 6 cm from everything else. A walkway serves a table if it comes nearer than
-  that to the chairs.
+  that to the chairs, or to the end of a long table.
 - Paths are found on a 5 cm grid, so a gap may be missed unless it's 6 cm wider than the walkway.
 - A path goes straight through a door, as near to its middle as it can. A door is obstructed if no
   part of it has a clear step of the walkway's width.

@@ -57,7 +57,8 @@ The floor is all that's inside the outline, including the pillars and the dance 
 
 **The promise stops there.** In a larger room, the search sets out all that it can of one kind before
 the next, and tries no smaller counts. With three or more kinds, it tries them for only two kinds at
-a time. In both cases, understating a count may still seat more guests.
+a time. In both cases, understating a count may still seat more guests. One room of 30.01 by 20 m,
+with 12 long tables, seats 420 with 34 round ones and 396 with 36.
 
 ## How far to trust it
 **Proved**
@@ -81,8 +82,9 @@ it ever proposed a plan that failed, the command would stop with no plan.
 - Reading the file, including the shapes of the pillars and the dance floor, and which wall a door is in.
 - Measuring along a door's wall and square to it, which places the corners of its clear floor, and
   aims the step through it. That step is proved to clear everything but the door's own wall.
-- Finding which exits can be reached in the empty room, and whether the dance floor can. In generated
-  rooms, a plan has to keep open all that a separate search reaches with a little room to spare.
+- Finding a clear part of each door, which exits can be reached in the empty room, and whether the
+  dance floor can. In generated rooms, a plan has to keep open all that a separate search reaches
+  with a little room to spare.
 - That the checks let a good plan through.
 
 **Only tested**
@@ -90,6 +92,7 @@ it ever proposed a plan that failed, the command would stop with no plan.
 - The search, on generated rooms whose plans are measured by separate geometry. It's a heuristic, so
   a shortfall means that it found no better plan, and not that there is none. It has to seat as many
   as a plain grid with a walkway around every table, and in 40 crowded rooms, as many as are on record.
+  The same room, entered as its mirror image, may seat about a table more or fewer.
 - That a room seats the same number whatever the guest count.
 - The promise about spare tables, on generated rooms of four forms with walkways of 0.5 to 1.6 m, and
   against slow searches that understate the counts. Seven rooms of 600 square metres are tried that
