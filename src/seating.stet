@@ -28,7 +28,10 @@ expect share_out([10, 10, 6], 23) == [9, 8, 6]
 expect share_out([10, 6], 40) == [10, 6]
 expect share_out([], 40) == []
 
-test "no table is left empty while there's a guest for each" (sizes: List<u8>, extra: u8) {
+// The work is the tables times the spare chairs. A plan has under 100 spare, but here most are.
+type TableSizes = List<u8> where it.size <= 300
+
+test "no table is left empty while there's a guest for each" (sizes: TableSizes, extra: u8) {
   seats = sizes.map(size => Size(Int(size) + 1))
   expect share_out(seats, seats.size + extra).all(chairs => chairs >= 1)
 }
