@@ -1,47 +1,44 @@
 # Notes
 
 ## Open questions about the spec
-1. **Should "one place of access is enough" hold for long tables of any length?** It does. So ten
-   10 m tables seat 320 in a room of 24 by 14 m, with chairs back to back, and most rows of 16 reached
-   only from an end. One side of an ordinary long table can also be boxed in by its neighbours. The
-   alternative is a walkway to each side that has chairs, which would seat fewer.
-2. **May tables wall off an exit that's narrower than the walkway?** They may, since it doesn't count.
-   An 85 cm exit gets its clear floor, but perhaps no way to it. The alternative is to keep a path
-   to it anyway.
-3. **May the kitchen door also be the only exit?** If it's listed under `exits`, it counts as one.
-   The alternative is to refuse doors that overlap.
-4. **Should a tape measurement avoid a stage, a bar or a pillar?** It runs to the nearest wall,
-   through whatever is in between. The alternative is to measure from the far wall, or from the
-   thing that's in the way.
-5. **May a table that fills a gap stand in the walkway between two rows?** It may, if every table
-   keeps a path, and the layout is still described as having that walkway. The alternative is to
-   say so in the summary, or to keep those walkways open and seat fewer.
+1. **Should tables leave a way to a wide exit that only a narrow path reaches?** They needn't. An
+   80 cm exit keeps its path, but a 1.6 m one behind a gap of 80 cm is "cut off even in the empty
+   room", and may be walled off. The alternative is to keep the widest path that it has, which would
+   change some layouts that have only round tables and no narrow exit.
 
 ## Rules that must always hold
 1. Every guest has a chair, and no chair is spare, or else the plan says how many guests have none.
 2. Every table in a plan has a guest, and none is given more than it seats.
 3. The plan never uses more tables of a kind than the hotel owns.
 4. A server can walk from the kitchen to every table, and its guests to an exit, along a path that's
-   never narrower than the walkway, with every chair pulled out.
+   never narrower than the walkway, with every chair pulled out. At a long table, that holds for
+   every stretch of both sides.
 5. Every table and its pulled-out chairs are in the room, and clear of the walls, the pillars, the
    dance floor, the doors and each other.
 6. The drawing is to scale, and its numbers and measurements are those of the plan that was checked.
-7. Tables never shut off an exit, or the dance floor, that could be reached in the empty room.
+7. Tables never shut off an exit, or the dance floor, that could be reached in the empty room. An
+   exit that's narrower than the walkway, but at least 50 cm wide, keeps a path to the kitchen that's
+   as wide as its door.
 8. A room seats the same number whatever the guest count: if it seats 180 of 200, it seats 180 or
    fewer in full.
 9. In a room with up to 600 square metres of floor, and with one or two kinds of table, raising
    either count never lowers the number seated. With more kinds, the plan seats at least as many as
    any two of them would alone, listed in the same order.
+10. No tape measurement passes through a pillar without being marked.
 
 ## Other rules that a user would notice
 - The default walkway and chair depth aren't taken from any fire code.
 - A path doesn't cross the dance floor. It reaches it by coming nearer than 6 cm, with no wall or
   pillar in between.
-- A door that's narrower than the walkway doesn't count. It's still kept clear.
-- One place of access to a table is enough.
+- A door that's narrower than the walkway doesn't count as a way out. It's still kept clear, and the
+  path that's left to it isn't drawn.
+- The kitchen door may be listed as an exit, even the only one.
+- One place of access to a round table is enough.
+- Each side of a long table is divided into the fewest equal stretches of at most 3 m. The drawn paths
+  reach every stretch, even one whose chairs aren't set.
 - The output is in English. Names may have accents.
-- Pulled-out chairs stay 6 cm from everything else. A walkway serves a table if it comes nearer than
-  that to the chairs, or to the end of a long table.
+- Pulled-out chairs stay 6 cm from everything else. A walkway serves a round table or a stretch if it
+  comes nearer than that to its chairs, at their backs or at the end of the row.
 - Paths are found on a 5 cm grid, so a gap may be missed unless it's 6 cm wider than the walkway.
 - A path goes straight through a door, as near to its middle as it can. A door is obstructed if no
   part of it has a clear step of the walkway's width.
@@ -61,6 +58,9 @@
   it could seat with tables held back.
 - Spare chairs are taken from the fullest tables, so the guests are spread evenly.
 - Tables are numbered row by row from the top left.
+- In each direction, a tape runs from the nearer wall, or from the opposite one if it would meet a
+  pillar. If both would, it's from the nearer, whose name gets a `*`, and a line by the schedule
+  explains the mark. To touch a pillar is to meet it. The dance floor and tables don't stop a tape.
 - The sheet is the smallest, from A3 up, that holds the schedule and the room at 1:200 or larger.
 - `--out` is refused if it names the event file, or a file that holds the very same bytes.
 - A wall's length is drawn only if there's space for it outside the room, so a partition has none.
