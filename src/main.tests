@@ -228,3 +228,31 @@ test "once every table in storage is set out, no other layout is tried" with sce
     expect run_command("-", input: input) == CommandResult { exit_code: 1, stdout }
   })
 }
+
+test "a door that fills its wall is accepted, but not one that's wider" with scenarios {
+  recess =
+    ("outline", "[[0, 0], [12, 0], [12, 4], [13, 4], [13, 5.25], [12, 5.25], [12, 9], [0, 9]]")
+  room = [recess, ("kitchen", `{"at": [0, 4.5], "width": 1.4}`), ("tables", "[{rounds(2)}]")]
+  stdout = """
+    Banquet room setup plan
+    Fits: 20 guests at 2 tables.
+    The layout is straight, with a walkway between all tables.
+
+    Furniture
+         2  round 1.80 m, for 10 (of 2 in storage)
+        20  chairs
+
+    Guests seated by each layout that was tried
+        20  straight, with a walkway between all tables
+        20  staggered, with a walkway between all tables
+
+    """
+
+  stderr = "banquet: \"exits[0]\": isn't all in one wall (\"at\" is its middle)\n"
+  fills = file_with(room + [("exits", `[{"at": [13, 4.62], "width": 1.25}]`)])
+  wider = file_with(room + [("exits", `[{"at": [13, 4.63], "width": 1.26}]`)])
+  with_tool(() => {
+    expect run_command("-", input: fills) == CommandResult { stdout }
+    expect run_command("-", input: wider) == CommandResult { exit_code: 2, stderr }
+  })
+}
