@@ -43,6 +43,66 @@ test "a door has to be in a wall, and to fit in it" {
   expect l_shape().door_at(point(7410, 4000), 1200) is none
 }
 
+// Lengths are in centimetres, as a file has them.
+type Run = Int where 50 <= it <= 500
+type Rise = Int where -500 <= it <= 500
+type Spare = Int where 0 <= it <= 40
+
+// Each of its walls faces another way.
+fn square_room(run: Run, rise: Rise) -> Outline {
+  side = point(run * 10, rise * 10)
+  Outline([point(0, 0), side, side.plus(side.turned_left()), side.turned_left()])
+}
+
+fn as_typed(at: Point) -> Point {
+  point((at.x + 5).floor_div(10) * 10, (at.y + 5).floor_div(10) * 10)
+}
+
+test "a door that's no wider than its wall can be typed in, flush with either end" (
+  run: Run,
+  rise: Rise,
+  spare: Spare,
+) {
+  for outline in [square_room(run, 0), square_room(run, rise)] {
+    for index, from in outline.corners {
+      to = outline.wall_end(index)
+      length = model.distance_to_segment(from, to, to)
+      width = (from.distance_to(to) / 10 - spare) * 10
+      for (near, far) in [(from, to), (to, from)] {
+        share = F64(width) / 2.0 / length
+        at = as_typed(near.plus(scaled(far.minus(near), share)))
+        door = outline.door_at(at, width) else panic("a door at {at} was refused")
+        expect door.wall == index and door.width == width and door.centre.distance_to(at) < 10
+
+        // Its middle is rounded to the millimetre.
+        expect model.distance_to_segment(door.centre, from, to) < 0.71
+        for end in [from, to] {
+          expect model.distance_to_segment(door.centre, end, end) > F64(width) / 2.0 - 0.71
+        }
+      }
+    }
+  }
+}
+
+test "a door is moved only if it overhangs by less than 1 cm, and isn't wider than its wall" {
+  outline = square_room(125, 0)
+  (given, width, placed): (Int, Int, Int?) = each(
+    (620, 1250, 625),
+    (630, 1250, 625),
+    (610, 1250, none),
+    (620, 1260, none),
+    (625, 1251, none),
+    (400, 790, 400),
+    (391, 800, 400),
+    (390, 800, none),
+    (859, 800, 850),
+    (860, 800, none),
+  )
+
+  // Moving it along doesn't count toward how far off the wall it may be given.
+  expect outline.door_at(point(given, each(0, 50)), width)?.centre == placed.map(x => point(x, 0))
+}
+
 test "a door faces into the room, whichever way the outline was given" {
   corners = in_metres([(0, 0), (8, 0), (0, 6)])
   outline = Outline(if each(true, false) { corners } else { corners.reversed() })
