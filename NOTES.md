@@ -43,7 +43,8 @@
 - A path goes straight through a door, as near to its middle as it can. A door is obstructed if no
   part of it has a clear step of the walkway's width.
 - If something at the kitchen door splits the room, only the largest part that has an exit is used.
-- A door has to be in one straight wall, and may be given up to 5 cm off it.
+- A door has to be in one straight wall, and may be given up to 5 cm off it. If it's no wider than
+  that wall, and overhangs an end by less than 1 cm, it's moved along until it fits.
 - The floor that's kept clear at a door is 10 cm wider than the door on each side, and at least 15 cm
   deeper than the walkway is wide.
 - A long table has chairs on its two long sides only. A table with under 40 cm of edge for each seat

@@ -6,6 +6,10 @@ import ./geometry { Bounds, Point, Shape, Weights, are_apart, keep_gap, line, po
 // How far from a wall a door may be given, since a slanted wall has few points that can be typed.
 const door_tolerance = 50
 
+// A door that's flush with the end of its wall may have a middle that can't be typed either. So
+// one that overhangs by less than this is moved along.
+const overhang_tolerance = 10.0
+
 // A polygon that doesn't touch itself. Its corners run anticlockwise, so the room is on the left
 // of each wall.
 pub type Outline { pub readonly corners: List<Point> }
@@ -123,17 +127,19 @@ pub fn Outline.contains(self, at: Point) -> Bool {
 // An opening in the wall with this index. `along` is that wall's direction.
 pub data Door { wall: Size, centre: Point, width: Int, along: Point }
 
-// Returns none unless a wall passes through `centre`, and has room there for the whole width.
+// Returns none unless a wall passes through `centre`, and has room there for the whole width, give
+// or take the tolerances.
 pub fn Outline.door_at(self, centre: Point, width: Int) -> Door? {
   var best: (Int, Door)? = none
   for wall, from in @corners {
     along = @along(wall)
     length = length_of(along)
     position = F64(along.dot(centre.minus(from))) / length
-    on_wall = from.plus(scaled(along, position / length))
-    miss = on_wall.distance_to(centre)
-    fits = F64(width) / 2.0 <= min(position, length - position)
+    miss = from.plus(scaled(along, position / length)).distance_to(centre)
+    half = F64(width) / 2.0
+    fits = F64(width) <= length and half - min(position, length - position) < overhang_tolerance
     if fits and miss <= door_tolerance and (best is not some((least, _)) or miss < least) {
+      on_wall = from.plus(scaled(along, position.clamp(half, length - half) / length))
       best = (miss, Door { wall, centre: on_wall, width, along })
     }
   }
