@@ -27,6 +27,9 @@ The exit code is 0 if everyone is seated, 1 for a shortfall, 2 for bad input and
 couldn't be written. With a shortfall, the best plan that was found is still drawn.
 `--out /dev/stdout` prints the drawing, and sends the answer to standard error.
 
+A tape is measured from the nearer wall, or from the opposite one if a pillar is in the way. A `*`
+after the wall's name means that there's a pillar either way.
+
 ## The event file
 It's JSON, like [examples/wedding.json](examples/wedding.json), and `-` reads it from standard input.
 Lengths are in metres, with up to two decimals. A place is `[x, y]`, with x to the right and y up,
@@ -65,6 +68,8 @@ with 12 long tables, seats 420 with 34 round ones and 396 with 36.
 - The chairs and the shortfall add up to the guest count. No table has more chairs than it seats, and
   there's a shortfall only if every seat at the plan's tables is taken.
 - When the geometry says that two shapes are a given distance apart, all of their points are.
+- A tape measurement that passes through a pillar, or touches one, is known to be blocked. Finding
+  its wall, choosing between the two walls, and printing the `*` for a blocked one are only tested.
 
 **Checked on every run,** by src/plan.stet. It's proved that no plan can be made without passing the
 checks, and that a plan which passes them keeps these rules. The search isn't proved to pass them. If

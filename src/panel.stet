@@ -15,6 +15,7 @@ const gutter = 6
 const text_width = column_width - gutter
 const row_height = 5
 const characters_per_row = 68.0
+const blocked_mark = "*"
 
 // Each row is drawn with its baseline at 0.
 pub type Panel { notes: List<Html>, schedule: List<Html> }
@@ -32,11 +33,21 @@ pub fn Panel.new(outcome: Outcome) -> Panel {
   notes += heading("Key") + key(plan)
   if not plan.tables.is_empty() {
     notes += heading("Where each table goes") + paragraph(
-      "Measure to the table's centre: x and y from the 0.00 marks, or by tape from the nearest walls, named as they're drawn."
+      "Measure to the table's centre: x and y from the 0.00 marks, or by tape from the walls, named as they're drawn."
     )
   }
 
-  Panel { notes, schedule: List.filled_by(plan.tables.size, index => schedule_row(plan, index)) }
+  tapes = plan.tables.map(table => measurements.tapes(plan.event, table.centre))
+  if tapes.any(((across, up)) => across.is_blocked or up.is_blocked) {
+    notes.push(
+      words(0, "{blocked_mark} The tape meets a pillar from this wall, and from the opposite one.")
+    )
+  }
+
+  Panel {
+    notes,
+    schedule: List.filled_by(tapes.size, index => schedule_row(plan, index, tapes[index])),
+  }
 }
 
 // Splits the rows into columns of this height. The schedule's header is repeated in each.
@@ -128,18 +139,17 @@ fn schedule_header() -> Html {
     """
 }
 
-fn schedule_row(plan: Plan, index: Int) -> Html {
+fn schedule_row(plan: Plan, index: Int, tapes: (Tape, Tape)) -> Html {
   table = plan.tables[index]
   at = measurements.position(plan.event.outline, table.centre)
-  (across, up) = measurements.tapes(plan.event.outline, table.centre)
   cells = [
     number(7, "{index + 1}"),
     words(9, report.kind_name(plan.event.storage[table.kind])),
     number(44, "{plan.chairs[index]}"),
     number(55, metres(at.x)),
     number(66, metres(at.y)),
-    tape(78, across),
-    tape(95, up),
+    tape(77, tapes.0),
+    tape(95, tapes.1),
   ]
 
   stripe = if index % 2 == 1 { "#f1f3f5" } else { "none" }
@@ -147,5 +157,6 @@ fn schedule_row(plan: Plan, index: Int) -> Html {
 }
 
 fn tape(right: Int, measured: Tape) -> Html {
-  "{number(right, metres(measured.length))}{words(right + 1, measured.side.name)}"
+  mark = if measured.is_blocked { blocked_mark } else { "" }
+  "{number(right, metres(measured.length))}{words(right + 1, measured.side.name + mark)}"
 }

@@ -1,4 +1,7 @@
-import ./geometry
+import ./event_file
+import ./geometry { Point, point }
+import ./model
+import ./rooms { Room }
 import ./samples { event_with }
 import ./search
 
@@ -10,11 +13,73 @@ fn text_of(row: Html) -> Text {
 test "the panel counts the furniture, and says where a table goes" {
   outcome =
     search.arrange(event_with([("guests", "7"), ("outline", "[[0, 0], [12, 0], [12, 7], [0, 7]]")]))
-  expect outcome.plan.tables.map(table => table.centre) == [geometry.point(6000, 3500)]
+  expect outcome.plan.tables.map(table => table.centre) == [point(6000, 3500)]
 
   rows = Panel(outcome).columns(230)[0].map(text_of)
   expect rows.has("1 round 1.50 m, for 8 (of 4 in storage)") and rows.has("7 chairs")
   expect rows.last() == "1 round 1.50 m 7 6.00 3.50 6.00 left 3.50 bottom"
+}
+
+// Walks from a point until it's out of the room. Returns how far that was, to the next centimetre,
+// and whether a pillar was met.
+fn walk_to_wall(event: Event, from: Point, step: Point) -> (Int, Bool) {
+  walls = model.walls_and_fixtures(Event { ..event, pillars: [], dance_floor: none })
+  var to = from
+  while walls.all(wall => model.gap_between(model.stroke(from, to), wall) > 0.0) {
+    to = to.plus(step)
+  }
+
+  is_met = event.pillars.any(pillar => model.gap_between(model.stroke(from, to), pillar) < 1.0)
+  (from.distance_to(to), is_met)
+}
+
+// Follows each row of the schedule as the crew would.
+fn expect_true_tapes(event: Event) {
+  outcome = search.arrange(event)
+  panel = Panel(outcome)
+  rows = panel.schedule.map(text_of)
+  for index, table in outcome.plan.tables {
+    [across, across_wall, up, up_wall] = rows[index].words().list().last_items(4) else {
+      panic("a row ends with two tapes")
+    }
+
+    for (length, wall, names, step) in [
+      (across, across_wall, ["left", "right"], point(10, 0)),
+      (up, up_wall, ["bottom", "top"], point(0, 10)),
+    ] {
+      walks = [point(-step.x, -step.y), step].map(way => walk_to_wall(event, table.centre, way))
+      named = names.find(wall.trim_suffix("*")) else panic("{wall} isn't a wall")
+      ((distance, is_met), (other_distance, is_other_met)) = (walks[named], walks[1 - named])
+      expect [metres(distance), metres(distance - 10)].has(length)
+      expect wall.ends_with("*") == is_met
+      if is_met { expect is_other_met }
+      if is_met == is_other_met { expect distance <= other_distance }
+    }
+  }
+
+  explained = panel.notes.map(text_of).count(note => note.starts_with("*"))
+  expect explained == Int(rows.any(row => row.contains("*")))
+}
+
+test "no tape goes through the stage" {
+  expect_true_tapes(event_file.parse(samples.banquet_with_stage()))
+}
+
+test "in any room, a tape is from the nearer wall that's clear, and is marked if neither is" {
+  expect_true_tapes(Room { ..Room.crowded(each(0..40)), guests: 60 }.event())
+}
+
+test "a tape that has a pillar either way is marked, and the mark is explained by the schedule" {
+  outcome = search.arrange(event_with([
+    ("guests", "7"),
+    ("pillars", `[{"at": [6, 0], "size": [12, 0.2]}, {"at": [6, 8], "size": [12, 0.2]}]`),
+  ]))
+
+  expect Panel(outcome).columns(230)[0].map(text_of).last_items(3) == [
+    "* The tape meets a pillar from this wall, and from the opposite one.",
+    "No. Table Chairs x y Tape from the walls",
+    "1 round 1.50 m 7 6.00 4.00 6.00 left 4.00 bottom*",
+  ]
 }
 
 test "at any height, every table is listed once, in order, and under a header" {

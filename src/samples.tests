@@ -27,6 +27,18 @@ pub fn event_with(changes: [(Str, Str)]) -> Event { event_file.parse(file_with(c
 pub fn rounds(count: Int) -> Text { "\{\"diameter\": 1.8, \"seats\": 10, \"count\": {count}}" }
 pub fn longs(count: Int) -> Text { "\{\"size\": [2.4, 0.9], \"seats\": 8, \"count\": {count}}" }
 
+// The file for a room with a stage against its top wall, and only long tables.
+pub fn banquet_with_stage() -> Text {
+  file_with([
+    ("guests", "240"),
+    ("outline", "[[0, 0], [20, 0], [20, 16], [0, 16]]"),
+    ("kitchen", `{"at": [0, 6], "width": 1.4}`),
+    ("exits", `[{"at": [11, 0], "width": 2}, {"at": [20, 9], "width": 1.6}]`),
+    ("pillars", `[{"at": [10.0, 14.5], "size": [6, 3]}]`),
+    ("tables", `[{"size": [1.83, 0.76], "seats": 6, "count": 50}]`),
+  ])
+}
+
 // The file for the room of examples/wedding.json.
 pub fn wedding(guests: Int, round_count: Int, long_count: Int) -> Text {
   file_with([
