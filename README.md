@@ -2,7 +2,8 @@
 
 Says whether an event will fit in a function room, and draws the plan for the setup crew. It tries
 straight and staggered arrangements of round and long tables, with every chair pulled out, and keeps
-a walkway from each table to the kitchen and to an exit.
+a walkway from each table to the kitchen and to an exit. At a long table, the walkway reaches every
+stretch: each side is divided into the fewest equal stretches of at most 3 m.
 
     stet build
     tmp/main examples/wedding.json --out plan.svg
@@ -26,6 +27,8 @@ distances from the walls, and the furniture count. Leave out `--out` for just th
 The exit code is 0 if everyone is seated, 1 for a shortfall, 2 for bad input and 3 if the output
 couldn't be written. With a shortfall, the best plan that was found is still drawn.
 `--out /dev/stdout` prints the drawing, and sends the answer to standard error.
+
+A layout's name describes its main rows. A table that fills a gap may stand between two of them.
 
 A tape is measured from the nearer wall, or from the opposite one if a pillar is in the way. A `*`
 after the wall's name means that there's a pillar either way.
@@ -77,9 +80,10 @@ it ever proposed a plan that failed, the command would stop with no plan.
 - No more tables of a kind are used than the hotel owns, and every table has a guest.
 - Every table is in the room, and so are its pulled-out chairs, to the millimetre. They're at least
   6 cm from every wall and pillar, the dance floor, the clear floor at each door, and each other.
-- Every table has a path to the kitchen, and one to an exit. The walkway comes nearer than 6 cm to
-  the table or its chairs, and has its full width all the way to a door, and between the door's
-  sides, past every wall, pillar and pulled-out chair, and the dance floor.
+- Every round table, and every stretch of a long one, has a path to the kitchen and one to an exit.
+  The walkway comes nearer than 6 cm to its pulled-out chairs, and has its full width all the way to
+  a door, and between the door's sides, past every wall, pillar and pulled-out chair, and the dance
+  floor.
 - Such a path also joins the kitchen to each exit, and to the dance floor, that was found to be within
   reach in the empty room.
 

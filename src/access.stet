@@ -1,5 +1,5 @@
 // Keeps track of where a server can walk while tables are added, and turns away any table that
-// would cut off itself, another table, an exit or the dance floor.
+// would cut off a stretch of its own chairs or of another table's, an exit or the dance floor.
 import ./event { Event }
 import ./floor { Cell, Floor, Patch, cell_size }
 import ./furniture { Table, elbow_room }
@@ -24,7 +24,8 @@ pub type Access {
   pub readonly exits: List<Entrance>,
   pub readonly dance_floor: List<Cell>,  // where it could be stepped onto from, in the empty room
   pub readonly tables: List<Table> = [],
-  pub readonly stops: List<Patch> = [],  // for each table, the cells that it can be served from
+  // for each stretch of each table, the cells that it can be served from
+  pub readonly stops: List<Patch> = [],
 }
 
 fn half_width(event: Event) -> Int { event.walkway.ceil_div(2) }
@@ -103,18 +104,22 @@ fn entrance_cell(event: Event, doorstep: Point, obstacles: [Shape], floor: Floor
   none
 }
 
-// A table, with the cells that it blocks and those that it can be served from.
-data Footprint { table: Table, blocked: Patch, stops: Patch }
+// A table, with the cells that it blocks and those that each stretch can be served from.
+data Footprint { table: Table, blocked: Patch, stops: List<Patch> }
+
+fn Footprint.is_served(self, floor: Floor) -> Bool {
+  @stops.all(stops => floor.has_open_cell_in(stops))
+}
 
 // Adds each table in turn, unless it would cut something off. Their zones have to be clear.
 pub fn Access.add_each(edit self, event: Event, tables: [Table]) {
   footprints = tables.map(table => Footprint {
     table,
     blocked: @floor.patch(table.zone(event), half_width(event) + step_margin),
-    stops: beside(event, @floor, table.zone(event)),
+    stops: table.stretches(event).map(stretch => beside(event, @floor, stretch)),
   })
 
-  @add_by_halves(footprints.filter(each => @floor.has_open_cell_in(each.stops)))
+  @add_by_halves(footprints.filter(each => each.is_served(@floor)))
 }
 
 // Adds tables that are already known to cut nothing off.
@@ -138,14 +143,14 @@ fn Access.add_together(edit self, group: [Footprint]) -> Bool {
   floor.keep_reachable(@kitchen.cell)
   is_connected = @exits.all(exit => floor.is_open(exit.cell))
     and (@dance_floor.is_empty() or @dance_floor.any(cell => floor.is_open(cell)))
-    and group.all(each => floor.has_open_cell_in(each.stops))
+    and group.all(each => each.is_served(floor))
     and @stops.all(stops => floor.has_open_cell_in(stops))
 
   if not is_connected { return false }
   @floor = floor
   for each in group {
     @tables.push(each.table)
-    @stops.push(each.stops)
+    @stops += each.stops
   }
 
   true

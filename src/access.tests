@@ -30,6 +30,17 @@ test "a table is turned away if it would shut in an earlier one, or can't be rea
   expect added(event, [front, back]) == [front]
 }
 
+test "a long table is turned away if either side would be boxed in, or it would box one in" {
+  event = event_with([])
+  long = Table { kind: 1, centre: point(6000, 1210) }
+
+  // Its lower chairs have their backs to the wall, so they're served from an end of the row.
+  (left, right) =
+    (Table { ..long, centre: point(3940, 1210) }, Table { ..long, centre: point(8060, 1210) })
+  expect added(event, [long, left, right]) == [long, left]
+  expect added(event, [left, right, long]) == [left, right]
+}
+
 test "a room has no access if a door is too narrow, or the dance floor splits it" {
   change: (Str, Str) = each(
     ("kitchen", `{"at": [0, 4], "width": 0.8}`),

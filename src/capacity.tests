@@ -3,11 +3,11 @@
 import ./rooms { Room }
 import ./rules { measured_plan }
 
-// The most that has been seated in each crowded room, by its seed. Raise a number when the search
-// does better. Where it's 0, no walkway joins the kitchen to an exit.
+// The most that has been seated in each crowded room under today's rules, by its seed. Raise a
+// number when the search does better. Where it's 0, no walkway joins the kitchen to an exit.
 const records: List<Int> = [
-  180, 72, 144, 192, 104, 56, 96, 48, 130, 54, 164, 90, 0, 136, 296, 92, 300, 80, 106, 88, 300, 88,
-  46, 148, 190, 156, 224, 0, 90, 152, 200, 210, 128, 140, 72, 58, 106, 140, 0, 170,
+  156, 72, 144, 152, 104, 56, 96, 48, 110, 54, 154, 90, 0, 136, 290, 92, 300, 72, 92, 88, 300, 78,
+  46, 132, 168, 132, 220, 0, 90, 146, 176, 204, 132, 130, 72, 50, 106, 120, 0, 164,
 ]
 
 test "a crowded room keeps the rules, and seats as many as it ever has" {

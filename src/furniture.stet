@@ -1,10 +1,13 @@
 // A table that's been put somewhere, and the floor that it takes up.
 import ./event { Event }
-import ./geometry { Point, Shape, disc, point, rectangle }
+import ./geometry { Bounds, Point, Shape, disc, point, rectangle }
 
-// Pulled-out chairs stop this far short of anything else. A walkway serves a table if it comes
-// closer to the chairs than this, so no wall or pillar can be between the two.
+// Pulled-out chairs stop this far short of anything else. A walkway serves chairs if it comes
+// closer to them than this, so no wall or pillar can be between the two.
 pub const elbow_room = 60
+
+// Each side of a long table is served in stretches, of at most this length.
+const longest_stretch = 3000
 
 // `kind` is an index into the event's storage. A long table runs left to right unless it's turned.
 pub data Table { kind: Size, centre: Point, is_turned: Bool = false }
@@ -45,4 +48,70 @@ fn Table.with_border(self, event: Event, border: Int) -> Shape {
       rectangle(@centre, if @is_turned { point(across, length) } else { point(length, across) })
     }
   }
+}
+
+// The parts of the zone that each need a walkway. A round table's chairs are all one stretch. A
+// long table has the stretches of one side, from end to end, and then those of the other.
+pub fn Table.stretches(self, event: Event) -> List<Shape> {
+  claim @is_divided_into(event, result)
+
+  :long(length, width) = event.storage[@kind].top else return [@zone(event)]
+  count = length.ceil_div(longest_stretch)
+  edge = width.ceil_div(2)
+  back = edge + event.chair_depth
+  @row_of_chairs(length, count, -back, -edge) + @row_of_chairs(length, count, edge, back)
+}
+
+// A row from `low` to `high` across the table, in `count` stretches. Their ends are rounded inward.
+fn Table.row_of_chairs(self, length: Int, count: Int, low: Int, high: Int) -> List<Shape> {
+  claim result.size == count
+    and every i, stretch in result { @is_in_stretch(stretch, length, count, i, low, high) }
+
+  List.filled_by(count, index => {
+    from = ((2 * index - count) * length).ceil_div(2 * count)
+    to = ((2 * index + 2 - count) * length).floor_div(2 * count)
+    Bounds { low: @offset(from, low), high: @offset(to, high) }.shape()
+  })
+}
+
+fn Table.offset(self, along: Int, across: Int) -> Point {
+  @centre.plus(if @is_turned { point(across, along) } else { point(along, across) })
+}
+
+// Each side of a long table has the fewest equal stretches of at most 3 m, and there's a shape in
+// the pulled-out chairs of each.
+pub spec fn Table.is_divided_into(self, event: Event, shapes: [Shape]) -> Bool {
+  if @kind >= event.storage.size { return false }
+  match event.storage[@kind].top {
+    :round(_) => shapes.size == 1 and @takes_up(event, shapes[0])
+    :long(length, width) => {
+      count = shapes.size / 2
+      edge = width.ceil_div(2)
+      back = edge + event.chair_depth
+      3000 * (count - 1) < length <= 3000 * count and every i in 0..count {
+        @is_in_stretch(shapes[i], length, count, i, -back, -edge)
+          and @is_in_stretch(shapes[count + i], length, count, i, edge, back)
+      }
+    }
+  }
+}
+
+// The shape is within this one of `count` equal parts of the table's length, and reaches from `low`
+// to `high` across it.
+spec fn Table.is_in_stretch(
+  self,
+  shape: Shape,
+  length: Int,
+  count: Int,
+  index: Int,
+  low: Int,
+  high: Int,
+) -> Bool {
+  (x0, y0) = (shape.corners[0].x - @centre.x, shape.corners[0].y - @centre.y)
+  (x1, y1) = (shape.corners[2].x - @centre.x, shape.corners[2].y - @centre.y)
+  (from, to, across) = if @is_turned { (y0, y1, (x0, x1)) } else { (x0, x1, (y0, y1)) }
+  shape.radius == 0
+    and across == (low, high)
+    and count * (2 * from + length) >= 2 * index * length
+    and count * (2 * to + length) <= 2 * (index + 1) * length
 }

@@ -84,9 +84,11 @@ pub fn line(from: Point, to: Point) -> Shape {
 
 pub fn rectangle(centre: Point, extent: Point) -> Shape {
   half = point(extent.x.ceil_div(2), extent.y.ceil_div(2))
-  low = centre.minus(half)
-  high = centre.plus(half)
-  Shape { corners: [low, point(high.x, low.y), high, point(low.x, high.y)] }
+  Bounds { low: centre.minus(half), high: centre.plus(half) }.shape()
+}
+
+pub fn Bounds.shape(self) -> Shape {
+  Shape { corners: [@low, point(@high.x, @low.y), @high, point(@low.x, @high.y)] }
 }
 
 pub fn Shape.bounds(self) -> Bounds { Bounds.of(@corners).grown(@radius) }

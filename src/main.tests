@@ -133,7 +133,7 @@ test "the wedding fits, however many spare round tables there are" with scenario
 test "round tables stay in storage to make room for long ones" with scenarios {
   set_time_limit(120s)
   input = file_with([
-    ("guests", "212"),
+    ("guests", "204"),
     ("outline", "[[0, 0], [23, 0], [23, 16], [0, 16]]"),
     ("kitchen", `{"at": [0, 13], "width": 1.4}`),
     ("exits", `[{"at": [13, 0], "width": 2}, {"at": [23, 4], "width": 1.6}]`),
@@ -254,5 +254,70 @@ test "a door that fills its wall is accepted, but not one that's wider" with sce
   with_tool(() => {
     expect run_command("-", input: fills) == CommandResult { stdout }
     expect run_command("-", input: wider) == CommandResult { exit_code: 2, stderr }
+  })
+}
+
+// The file for a room that's 16 m long, with a door in the middle of each end and one long table.
+fn gallery(width: Str, middle: Str, table_length: Int, guests: Int) -> Text {
+  file_with([
+    ("guests", "{guests}"),
+    ("outline", "[[0, 0], [16, 0], [16, {width}], [0, {width}]]"),
+    ("kitchen", "\{\"at\": [0, {middle}], \"width\": 1.4}"),
+    ("exits", "[\{\"at\": [16, {middle}], \"width\": 1.6}]"),
+    ("tables", "[\{\"size\": [{table_length}, 1], \"seats\": {guests}, \"count\": 1}]"),
+  ])
+}
+
+// The end of a summary in which no layout seats anyone.
+const none_seated = """
+  Guests seated by each layout that was tried
+       0  straight, with a walkway between all tables
+       0  staggered, with a walkway between all tables
+       0  straight, with a walkway between rows
+       0  staggered, with a walkway between rows
+       0  straight, with a walkway between pairs of rows
+       0  staggered, with a walkway between pairs of rows
+
+  """
+
+test "a 10 m table isn't set where only one side has a walkway" with scenarios {
+  stdout = """
+    Banquet room setup plan
+    Short by 32 seats: 0 of 32 guests seated.
+    No room was found for more tables.
+
+    Furniture
+         0  long 10.00 × 1.00 m, for 32 (of 1 in storage)
+         0  chairs
+
+    {none_seated}
+    """
+
+  with_tool(() => {
+    expect run_command("-", input: gallery("3.8", "1.9", 10, 32))
+      == CommandResult { exit_code: 1, stdout }
+  })
+}
+
+test "a 10 m table fits between two walkways, and a 6 m one beside one" with scenarios {
+  (width, middle, length, guests) = each(("4.6", "2.3", 10, 32), ("3.8", "1.9", 6, 20))
+  stdout = """
+    Banquet room setup plan
+    Fits: {guests} guests at 1 table.
+    The layout is straight, with a walkway between all tables.
+
+    Furniture
+         1  long {length}.00 × 1.00 m, for {guests} (of 1 in storage)
+        {guests}  chairs
+
+    Guests seated by each layout that was tried
+        {guests}  straight, with a walkway between all tables
+        {guests}  staggered, with a walkway between all tables
+
+    """
+
+  with_tool(() => {
+    expect run_command("-", input: gallery(width, middle, length, guests))
+      == CommandResult { stdout }
   })
 }

@@ -1,5 +1,6 @@
 // Slow and obvious geometry in floats, which the tests compare the exact code with. It reads the
 // program's types, but calls none of its functions.
+import arrays
 import math { pi }
 import ./event { Event }
 import ./furniture { Table }
@@ -91,6 +92,31 @@ pub fn with_chairs_out(event: Event, table: Table) -> Shape {
       }
     }
   }
+}
+
+// The pulled-out chairs that each need a walkway, cut up to the nearest millimetre.
+pub fn stretches(event: Event, table: Table) -> List<Shape> {
+  :long(length, width) = event.storage[table.kind].top else return [with_chairs_out(event, table)]
+  var count = 1, all = List<Shape>()
+  while F64(length) / F64(count) > 3000.0 { count += 1 }
+  for side in [-1, 1] {
+    (edge, back) = (side * width / 2, side * (width / 2 + event.chair_depth))
+    for part in 0..count {
+      [from, to] =
+        arrays.map([part, part + 1], cut => rounded(F64(length * cut) / F64(count)) - length / 2)
+      corners = arrays.map(
+        [(from, edge), (to, edge), (to, back), (from, back)],
+        ((along, across)) => {
+          (x, y) = if table.is_turned { (across, along) } else { (along, across) }
+          Point { x: table.centre.x + x, y: table.centre.y + y }
+        },
+      )
+
+      all.push(Shape { corners })
+    }
+  }
+
+  all
 }
 
 pub fn walls_and_fixtures(event: Event) -> List<Shape> {

@@ -12,7 +12,8 @@ import ./seating
 pub type Next = door(index: Size, aside: Int) | waypoint(Size)
 pub data Waypoint { at: Point, next: Next }
 
-// Paths that merge on their way to some doors. Table i's path begins at waypoint `stops[i]`.
+// Paths that merge on their way to some doors. `stops` has the waypoint where each begins: for
+// the tables, one for every stretch of each in turn.
 pub data Walkways { waypoints: List<Waypoint> = [], stops: List<Size> = [] }
 
 fn Walkways.stop(self, index: Size) -> Waypoint? { @waypoints.get(try @stops.get(index)) }
@@ -52,7 +53,8 @@ pub type Plan {
   claim every table in @tables { is_in_room(@event, table) }
   // The chairs are 6 cm from the walls, pillars, dance floor, door zones and other tables' chairs.
   claim all_stand_clear(@event, @tables)
-  // Every table connects to the kitchen and to an exit by a path of the required width.
+  // Every stretch of every table connects to the kitchen and to an exit by a path of the required
+  // width.
   claim all_connect(@event, @tables, @to_kitchen, [@event.kitchen])
   claim all_connect(@event, @tables, @to_exits, @event.exits)
   // Tables never shut off an exit, or the dance floor, that could be reached in the empty room.
@@ -234,13 +236,22 @@ fn comes_up_to(event: Event, at: Point, shape: Shape) -> Bool {
   shape.is_near(at, event.walkway.ceil_div(2) + elbow_room)
 }
 
-// Each table has a waypoint at its chairs, and from every waypoint a path leads out through a door.
+fn all_stretches(event: Event, tables: [Table]) -> List<Shape> {
+  claim every table in tables {
+    every stretch in table.stretches(event) { result.has(stretch) }
+  }
+
+  tables.flat_map(table => table.stretches(event))
+}
+
+// Each stretch has a waypoint at its chairs, and from every waypoint a path leads out through a
+// door.
 spec fn all_connect(event: Event, tables: [Table], ways: Walkways, doors: [Door]) -> Bool {
-  ways.stops.size == tables.size
+  stretches = all_stretches(event, tables)
+  ways.stops.size == stretches.size
     and every i, stop in ways.stops {
       stop < ways.waypoints.size
-        and tables[i].zone(event)
-          .comes_within(ways.waypoints[stop].at, event.walkway.ceil_div(2) + 60)
+        and stretches[i].comes_within(ways.waypoints[stop].at, event.walkway.ceil_div(2) + 60)
     }
     and all_lead_on(event, ways.waypoints, doors, in_the_way(event, tables))
 }
@@ -249,10 +260,11 @@ fn serves_every_table(event: Event, tables: [Table], ways: Walkways, doors: [Doo
   claim if result { all_connect(event, tables, ways, doors) }
 
   if not has_clear_legs(event, ways.waypoints, doors, in_the_way(event, tables)) { return false }
-  if ways.stops.size != tables.size { return false }
-  for index, table in tables {
+  stretches = all_stretches(event, tables)
+  if ways.stops.size != stretches.size { return false }
+  for index, stretch in stretches {
     stop = ways.stop(index) else return false
-    if not comes_up_to(event, stop.at, table.zone(event)) { return false }
+    if not comes_up_to(event, stop.at, stretch) { return false }
   }
 
   true

@@ -91,6 +91,32 @@ test "a path that comes up to another table doesn't count" {
   expect accept(event, Proposal { ..proposal, to_exits: swapped }) fails :no_way_out
 }
 
+test "a long table is refused unless the paths come up to every stretch of both sides" {
+  event = event_with([("tables", `[{"size": [6, 1], "seats": 20, "count": 1}]`)])
+  tables: List<Table> = [Table { kind: 0, centre: point(6000, 4000) }]
+
+  // These go around the table's corners, to the backs of the chairs at the middle of each side.
+  var waypoints: List<Waypoint> = [Waypoint { at: point(2500, 4000), next: :door(0, 0) }]
+  for y in [2250, 5750] {
+    waypoints.push(Waypoint { at: point(2500, y), next: :waypoint(0) })
+    waypoints.push(Waypoint { at: point(5000, y), next: :waypoint(waypoints.size - 1) })
+    waypoints.push(Waypoint { at: point(7000, y), next: :waypoint(waypoints.size - 1) })
+  }
+
+  waypoints.push(Waypoint { at: point(2500, 3000), next: :waypoint(0) })
+  (stops, is_served): (List<Size>, Bool) = each(
+    ([2, 3, 5, 6], true),
+    ([7, 3, 5, 6], true),   // the end of a row
+    ([0, 3, 5, 6], false),  // the end of the table, between its rows
+    ([2, 2, 5, 6], false),
+    ([2, 3, 2, 3], false),
+    ([2, 3, 5], false),
+  )
+
+  expect serves_every_table(event, tables, Walkways { waypoints, stops }, [event.kitchen])
+    == is_served
+}
+
 test "a path that's missing, goes in a circle or ends at no door is refused" {
   at = point(6000, 4000)
   to_exits = each(

@@ -1,4 +1,4 @@
-// Finds the paths from each table to the kitchen and to its nearest exit.
+// Finds the paths from each stretch of each table to the kitchen and to its nearest exit.
 import ./access { Access, Entrance }
 import ./event { Event }
 import ./floor { Cell, Floor, Patch }

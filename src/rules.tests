@@ -1,12 +1,14 @@
 // Plans generated rooms, and holds each plan to the rules in NOTES.md. The measuring is done by the
 // model, with none of the program's geometry.
 import ./access { Access }
-import ./event { Event }
+import ./event { Event, TableKind }
+import ./event_file
 import ./geometry { Point, Shape }
 import ./model { gap_between, stroke, walls_and_fixtures, with_chairs_out }
 import ./outline { Door }
 import ./plan { Plan, Walkways }
 import ./rooms { DoorPost, Kind, Pillar, Room }
+import ./samples
 import ./search
 import ./sheet
 import ./survey { Survey }
@@ -80,10 +82,10 @@ fn expect_clear_legs(plan: Plan, ways: Walkways, doors: [Door]) {
 
 fn expect_walkways(plan: Plan, ways: Walkways, doors: [Door]) {
   expect_clear_legs(plan, ways, doors)
-  for index, table in plan.tables {
+  stretches = plan.tables.flat_map(table => model.stretches(plan.event, table))
+  for index, stretch in stretches {
     start = ways.waypoints[ways.stops[index]].at
-    expect gap_between(stroke(start, start), with_chairs_out(plan.event, table))
-      < F64(plan.event.walkway) / 2.0 + 60.0
+    expect gap_between(stroke(start, start), stretch) < F64(plan.event.walkway) / 2.0 + 60.0
   }
 }
 
@@ -148,9 +150,11 @@ fn seats_on_a_grid(event: Event, empty_room: Survey) -> Int {
   most
 }
 
-// Plans a room, and holds the plan to the rules.
-pub fn measured_plan(room: Room) -> Plan {
-  outcome = search.arrange(room.event())
+pub fn measured_plan(room: Room) -> Plan { measured_plan_for(room.event()) }
+
+// Plans an event, and holds the plan to the rules.
+fn measured_plan_for(event: Event) -> Plan {
+  outcome = search.arrange(event)
   plan = outcome.plan
   expect_right_counts(plan)
   expect_clear_tables(plan)
@@ -160,7 +164,7 @@ pub fn measured_plan(room: Room) -> Plan {
   expect_nothing_shut_off(plan, empty_room)
   expect (outcome.chosen?.seated else 0) == plan.chairs.sum()
   expect sheet.svg(outcome).count(`class="chair"`) == plan.chairs.sum()
-  expect plan.chairs.sum() >= min(room.guests, seats_on_a_grid(plan.event, empty_room))
+  expect plan.chairs.sum() >= min(event.guests, seats_on_a_grid(plan.event, empty_room))
   plan
 }
 
@@ -192,6 +196,19 @@ test "wherever a post stands at a double door, what's left of the door is used" 
   _ = measured_plan(Room { ..room, doors: :double, door_post: post })
 }
 
+test "nobody is boxed in at a banquet of long tables" {
+  expect measured_plan_for(event_file.parse(samples.banquet_with_stage())).shortfall == 0
+}
+
+test "in any room, every stretch of a very long table has its paths" {
+  set_time_limit(120s)
+  seed = each(0..24)
+  var event = Room.crowded(seed).event()
+  length = [3010, 4500, 6000, 7000, 9010, 10_000][seed % 6]
+  event.storage[0] = TableKind { top: :long(length, 900), seats: length / 600 * 2, owned: 20 }
+  _ = measured_plan_for(event)
+}
+
 // In these, the floor touches the partition, and tables once shut it off.
 test "a crowded room leaves a way to the dance floor on its own side of a wall" {
   expect measured_plan(Room.crowded(each(181, 276))).shortfall > 0
@@ -207,7 +224,7 @@ test "a room seats the same number, whatever the guest count" (room: Room) {
   }
 }
 
-test "a room that seats 40 of 300 guests seats 40 of 40" {
+test "a room that seats 32 of 300 guests seats 32 of 32" {
   room = Room {
     form: :partition,
     width: 1964,
@@ -225,5 +242,11 @@ test "a room that seats 40 of 300 guests seats 40 of 40" {
     chair_depth: 72,
   }
 
-  expect room.seated() == 40 and Room { ..room, guests: 40 }.seated() == 40
+  expect room.seated() == 32 and Room { ..room, guests: 32 }.seated() == 32
+}
+
+// Here, a search that let the guest count steer its choice of lattice would fall short.
+test "a room that seats 92 of 300 guests seats 92 of 92" {
+  room = Room.crowded(18)
+  expect room.seated() == 92 and Room { ..room, guests: 92 }.seated() == 92
 }

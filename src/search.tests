@@ -88,13 +88,13 @@ test "smaller counts are tried in up to 600 square metres of floor, whatever the
 
 test "with only one kind, a smaller count can seat more than the largest there is" {
   event = event_with([
-    ("guests", "168"),
-    ("outline", "[[0, 12], [0, 0], [19, 0], [19, 6], [9.5, 12]]"),
+    ("guests", "156"),
+    ("outline", "[[0, 13], [0, 0], [19, 0], [19, 6], [9.5, 13]]"),
     ("kitchen", `{"at": [0, 3], "width": 1.4}`),
     ("exits", `[{"at": [7, 0], "width": 1.6}]`),
     ("pillars", `[{"at": [3, 2], "size": [0.5, 0.73]}]`),
     ("dance_floor", `{"at": [6, 4], "diameter": 3}`),
-    ("tables", `[{"size": [0.9, 0.9], "seats": 4, "count": 4294967295}]`),
+    ("tables", `[{"size": [1, 0.9], "seats": 4, "count": 4294967295}]`),
   ])
 
   expect arrange(event).plan.shortfall == 0
