@@ -1,22 +1,10 @@
 // Keeps track of where a server can walk while tables are added, and turns away any table that
 // would cut off a stretch of its own chairs or of another table's, an exit or the dance floor.
 import ./event { Event }
-import ./floor { Cell, Floor, Patch, cell_size }
+import ./floor { Cell, Floor, Patch }
 import ./furniture { Table, elbow_room }
-import ./geometry { Point, Shape, are_apart, line }
-import ./outline { Door }
-
-// A diagonal step between two open cells can pass this much closer to a corner than either cell
-// is. That's for the narrowest walkway that an event may have, and it's less for a wider one.
-const step_margin = 3
-
-// However the grid falls, an aisle that's this much wider than the walkway has open cells all
-// along.
-pub const aisle_slack = cell_size + 2 * step_margin + 4
-
-// The cell where paths through a door join the grid. `door` is an index among the doors of its
-// kind, and `aside` is how far from its middle they go through it.
-pub data Entrance { door: Size, aside: Int, cell: Cell }
+import ./geometry { Shape }
+import ./reach { Entrance, entrances, half_width, step_margin }
 
 pub type Access {
   pub readonly floor: Floor,  // only what can be reached from the kitchen is open
@@ -28,24 +16,10 @@ pub type Access {
   pub readonly stops: List<Patch> = [],
 }
 
-fn half_width(event: Event) -> Int { event.walkway.ceil_div(2) }
-
 // Returns none if there's no path from the kitchen to an exit, even without tables.
 pub fn Access.of_empty_room(event: Event) -> Access? {
-  var floor = Floor(event.outline.bounds())
-  for obstacle in event.obstacles() {
-    floor.block(floor.patch(obstacle, half_width(event) + step_margin))
-  }
-
   // Something that stands at the kitchen door may split the room. The largest part is used.
-  var parts = List<(Entrance, Floor)>()
-  for kitchen in entrances(event, event.kitchen, 0, floor) {
-    if parts.any(((_, part)) => part.is_open(kitchen.cell)) { continue }
-    var part = copy floor
-    part.keep_reachable(kitchen.cell)
-    parts.push((kitchen, part))
-  }
-
+  parts = reach.parts_from_kitchen(event, reach.empty_floor(event))
   usable = parts.filter_map(((kitchen, part)) => Access.of_part(event, kitchen, part))
   usable.max_by(access => access.floor.open_cell_count())
 }
@@ -68,40 +42,6 @@ fn Access.of_part(event: Event, kitchen: Entrance, floor: Floor) -> Access? {
 // The cells from which a walkway comes up to a shape.
 fn beside(event: Event, floor: Floor, shape: Shape) -> Patch {
   floor.patch(shape, half_width(event) + elbow_room - 1)
-}
-
-// How far from a door's middle a path can go through it, with the nearest places first.
-pub fn ways_through(event: Event, door: Door) -> List<Int> {
-  obstacles = event.obstacles()
-  steps = door.width / 2 / cell_size
-  List
-    .filled_by(2 * steps + 1, step => (step - steps) * cell_size)
-    .filter(aside => event.can_pass(door, aside, obstacles))
-    .sorted_by(aside => aside.abs())
-}
-
-// Those ways through a door that join the open floor.
-fn entrances(event: Event, door: Door, index: Size, floor: Floor) -> List<Entrance> {
-  obstacles = event.obstacles()
-  ways_through(event, door).filter_map(aside => {
-    entrance_cell(event, event.doorstep(door, aside), obstacles, floor)
-      .map(cell => Entrance { door: index, aside, cell })
-  })
-}
-
-// An open cell beside a doorstep. It's well inside the door's zone, so no table can block it.
-fn entrance_cell(event: Event, doorstep: Point, obstacles: [Shape], floor: Floor) -> Cell? {
-  middle = floor.nearest_cell(doorstep)
-  around =
-    List.filled_by(9, i => Cell { column: middle.column + i % 3 - 1, row: middle.row + i / 3 - 1 })
-  for cell in around.sorted_by(cell => floor.position(cell).distance_to(doorstep)) {
-    leg = line(doorstep, floor.position(cell))
-    if floor.is_open(cell) and obstacles.all(other => are_apart(leg, other, half_width(event))) {
-      return cell
-    }
-  }
-
-  none
 }
 
 // A table, with the cells that it blocks and those that each stretch can be served from.

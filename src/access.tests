@@ -1,4 +1,6 @@
+import ./floor { cell_size }
 import ./geometry { point }
+import ./reach { aisle_slack }
 import ./samples { event_with }
 
 fn round_at(x: Int, y: Int) -> Table { Table { kind: 0, centre: point(x, y) } }

@@ -1,8 +1,8 @@
 // Regular arrangements of one kind of table, and the places in them that are free.
-import ./access { aisle_slack }
 import ./event { Event }
 import ./furniture { Table, elbow_room }
 import ./geometry { Bounds, Point, Shape, are_apart, point }
+import ./reach { aisle_slack }
 
 // In a staggered pattern, every other row is shifted by half a table.
 pub type Pattern = straight | staggered

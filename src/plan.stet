@@ -1,10 +1,11 @@
 // The rules that an arrangement has to meet. The search only proposes tables and paths, and
 // nothing is reported or drawn until `accept` has made a Plan of them.
-import ./access { Access, Entrance }
+import ./access { Access }
 import ./event { Event }
 import ./furniture { Table, elbow_room }
 import ./geometry { Point, Shape, are_apart, keep_gap, line }
 import ./outline { Door }
+import ./reach { Entrance }
 import ./seating
 
 // From a waypoint, a path goes out through a door, or straight on to an earlier waypoint. `aside`

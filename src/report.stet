@@ -1,9 +1,10 @@
 // The plan in words, for the coordinator. The drawing uses the same sentences.
 import printf
-import ./access { Access, ways_through }
+import ./access { Access }
 import ./event { Event, TableKind }
 import ./outline { Door }
 import ./plan { Plan }
+import ./reach { ways_through }
 import ./search { Attempt, Outcome }
 
 // A length in metres, to the nearest centimetre.

@@ -1,9 +1,10 @@
 // Finds the paths from each stretch of each table to the kitchen and to its nearest exit.
-import ./access { Access, Entrance }
+import ./access { Access }
 import ./event { Event }
 import ./floor { Cell, Floor, Patch }
 import ./geometry { Point, Shape, are_apart, disc, line }
 import ./plan { Proposal, Walkways, Waypoint }
+import ./reach { Entrance }
 
 // A step costs more the nearer it is to anything, up to this many cells away. That keeps paths to
 // the middle of the aisles, where they merge.
