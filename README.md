@@ -86,6 +86,8 @@ it ever proposed a plan that failed, the command would stop with no plan.
   floor.
 - Such a path also joins the kitchen to each exit, and to the dance floor, that was found to be within
   reach in the empty room.
+- A path as wide as its door joins the kitchen to each narrow exit that was found to have one in the
+  empty room. That's an exit of at least 50 cm that's narrower than the walkway.
 
 **Where those proofs stop.** These parts are only tested.
 - Reading the file, including the shapes of the pillars and the dance floor, and which wall a door is in.

@@ -4,6 +4,7 @@ import ./event { Event }
 import ./floor { Cell, Floor, Patch }
 import ./furniture { Table, elbow_room }
 import ./geometry { Shape }
+import ./lanes { Lane }
 import ./reach { Entrance, entrances, half_width, step_margin }
 
 pub type Access {
@@ -11,6 +12,7 @@ pub type Access {
   pub readonly kitchen: Entrance,
   pub readonly exits: List<Entrance>,
   pub readonly dance_floor: List<Cell>,  // where it could be stepped onto from, in the empty room
+  pub readonly lanes: List<Lane>,        // to the exits that are too narrow to be among `exits`
   pub readonly tables: List<Table> = [],
   // for each stretch of each table, the cells that it can be served from
   pub readonly stops: List<Patch> = [],
@@ -36,7 +38,7 @@ fn Access.of_part(event: Event, kitchen: Entrance, floor: Floor) -> Access? {
   edge = event.dance_floor.map(shape => beside(event, floor, shape).cells()) else []
   dance_floor =
     edge.filter(cell => floor.is_open(cell) and event.faces_dance_floor(floor.position(cell)))
-  Access { floor, kitchen, exits, dance_floor }
+  Access { floor, kitchen, exits, dance_floor, lanes: lanes.of_empty_room(event) }
 }
 
 // The cells from which a walkway comes up to a shape.
@@ -59,7 +61,7 @@ pub fn Access.add_each(edit self, event: Event, tables: [Table]) {
     stops: table.stretches(event).map(stretch => beside(event, @floor, stretch)),
   })
 
-  @add_by_halves(footprints.filter(each => each.is_served(@floor)))
+  @add_by_halves(event, footprints.filter(each => each.is_served(@floor)))
 }
 
 // Adds tables that are already known to cut nothing off.
@@ -71,13 +73,13 @@ pub fn Access.add_all(edit self, event: Event, tables: [Table]) {
 
 // If a group can be added, so can each of its tables in turn. So this ends as adding them one at
 // a time would, with far fewer floods.
-fn Access.add_by_halves(edit self, group: [Footprint]) {
-  if group.is_empty() or @add_together(group) or group.size == 1 { return }
-  @add_by_halves(group[..group.size / 2])
-  @add_by_halves(group[group.size / 2..])
+fn Access.add_by_halves(edit self, event: Event, group: [Footprint]) {
+  if group.is_empty() or @add_together(event, group) or group.size == 1 { return }
+  @add_by_halves(event, group[..group.size / 2])
+  @add_by_halves(event, group[group.size / 2..])
 }
 
-fn Access.add_together(edit self, group: [Footprint]) -> Bool {
+fn Access.add_together(edit self, event: Event, group: [Footprint]) -> Bool {
   var floor = copy @floor
   for each in group { floor.block(each.blocked) }
   floor.keep_reachable(@kitchen.cell)
@@ -87,11 +89,13 @@ fn Access.add_together(edit self, group: [Footprint]) -> Bool {
     and @stops.all(stops => floor.has_open_cell_in(stops))
 
   if not is_connected { return false }
-  @floor = floor
-  for each in group {
-    @tables.push(each.table)
-    @stops += each.stops
-  }
+  tables = group.map(each => each.table)
+  narrowed = @lanes.filter_map(lane => lane.past(event, tables))
+  if narrowed.size < @lanes.size { return false }
 
+  @floor = floor
+  @lanes = narrowed
+  @tables += tables
+  for each in group { @stops += each.stops }
   true
 }

@@ -64,6 +64,34 @@ test "a table is turned away if it would wall off one of two exits, or the dance
   expect added(event_with([alcove, at_the_back]), [round_at(6250, 9000)]).is_empty()
 }
 
+test "a table is turned away if it would wall off a narrow exit that has a path of its own width" {
+  alcove = ("outline", "[[0, 0], [12, 0], [12, 8], [8, 8], [8, 15], [4.5, 15], [4.5, 8], [0, 8]]")
+
+  // A screen across the alcove leaves a gap of 90 or 70 cm.
+  (width, screen, is_kept): (Str, Str, Bool) = each(
+    ("0.89", "[]", true),
+    ("0.5", "[]", true),
+    ("0.49", "[]", false),
+    ("0.8", `[{"at": [5.8, 12], "size": [2.6, 0.1]}]`, true),
+    ("0.8", `[{"at": [5.9, 12], "size": [2.8, 0.1]}]`, false),
+    ("0.6", `[{"at": [5.9, 12], "size": [2.8, 0.1]}]`, true),
+  )
+
+  exits = "[\{\"at\": [12, 4], \"width\": 1}, \{\"at\": [6, 15], \"width\": {width}}]"
+  event = event_with([alcove, ("exits", exits), ("pillars", screen)])
+  expect added(event, [round_at(6250, 9000)]).is_empty() == is_kept
+}
+
+test "each narrow exit needs just its own width, past a table that leaves 70 cm" {
+  outline = "[[0, 0], [12, 0], [12, 8], [8.3, 8], [8.3, 15], [4.5, 15], [4.5, 8], [0, 8]]"
+  (first, second, is_added) =
+    each(("0.6", "0.6", true), ("0.5", "0.6", true), ("0.6", "0.71", false))
+  narrow = "\{\"at\": [5, 15], \"width\": {first}}, \{\"at\": [7, 15], \"width\": {second}}"
+  event =
+    event_with([("outline", outline), ("exits", "[\{\"at\": [12, 4], \"width\": 1}, {narrow}]")])
+  expect added(event, [round_at(6100, 9000)]).size == Int(is_added)
+}
+
 test "a table is turned away if it would wall off a double exit with a post in its middle" {
   event = event_with([
     ("outline", "[[0, 0], [12, 0], [12, 8], [8, 8], [8, 15], [4.5, 15], [4.5, 8], [0, 8]]"),

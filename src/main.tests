@@ -321,3 +321,58 @@ test "a 10 m table fits between two walkways, and a 6 m one beside one" with sce
       == CommandResult { stdout }
   })
 }
+
+// The file for a room that one round table nearly fills from side to side. An 80 cm exit is at the
+// far end from the kitchen.
+fn with_narrow_exit(width: Str) -> Text {
+  file_with([
+    ("guests", "10"),
+    ("outline", "[[0, 0], [12, 0], [12, {width}], [0, {width}]]"),
+    ("walkway", "1.2"),
+    ("kitchen", `{"at": [0, 1.8], "width": 1.4}`),
+    ("exits", `[{"at": [1.5, 0], "width": 1.6}, {"at": [12, 1.8], "width": 0.8}]`),
+    ("tables", "[{rounds(1)}]"),
+  ])
+}
+
+test "a table isn't set where it would wall off a narrow exit" with scenarios {
+  stdout = """
+    Banquet room setup plan
+    Short by 10 seats: 0 of 10 guests seated.
+    No room was found for more tables.
+    Exit 2 is narrower than the walkway, so it isn't counted.
+
+    Furniture
+         0  round 1.80 m, for 10 (of 1 in storage)
+         0  chairs
+
+    {none_seated}
+    """
+
+  with_tool(() => {
+    expect run_command("-", input: with_narrow_exit("3.6"))
+      == CommandResult { exit_code: 1, stdout }
+  })
+}
+
+test "the path to a narrow exit needn't be as wide as the walkway" with scenarios {
+  stdout = """
+    Banquet room setup plan
+    Fits: 10 guests at 1 table.
+    The layout is straight, with a walkway between all tables.
+    Exit 2 is narrower than the walkway, so it isn't counted.
+
+    Furniture
+         1  round 1.80 m, for 10 (of 1 in storage)
+        10  chairs
+
+    Guests seated by each layout that was tried
+        10  straight, with a walkway between all tables
+        10  staggered, with a walkway between all tables
+
+    """
+
+  with_tool(() => {
+    expect run_command("-", input: with_narrow_exit("4.3")) == CommandResult { stdout }
+  })
+}

@@ -4,6 +4,7 @@ import ./access { Access }
 import ./event { Event }
 import ./furniture { Table, elbow_room }
 import ./geometry { Point, Shape, are_apart, keep_gap, line }
+import ./lanes { Lane }
 import ./outline { Door }
 import ./reach { Entrance }
 import ./seating
@@ -27,6 +28,8 @@ pub data Proposal {
   // Paths to the kitchen that show that nothing is shut off, and aren't drawn. They have a stop for
   // each exit that can be reached in the empty room, and then one for the dance floor if it can be.
   thoroughfares: Walkways = Walkways {},
+  // The same for each lane of the empty room, with a stop for each of its narrow exits.
+  lanes: List<Walkways> = [],
 }
 
 pub type Plan {
@@ -37,6 +40,7 @@ pub type Plan {
   pub readonly to_kitchen: Walkways,
   pub readonly to_exits: Walkways,
   pub readonly thoroughfares: Walkways,
+  pub readonly lanes: List<Walkways>,
 }
   claim @chairs.sum() + @shortfall == @event.guests
   claim every table in @tables { table.kind < @event.storage.size }
@@ -61,6 +65,8 @@ pub type Plan {
   // Tables never shut off an exit, or the dance floor, that could be reached in the empty room.
   // - Finding which of them could be is only tested.
   claim @tables.is_empty() or all_stay_open(@event, @tables, @thoroughfares.waypoints)
+  // That goes for a narrow exit too, whose path is as wide as its door.
+  claim @tables.is_empty() or all_lanes_stay_open(@event, @tables, @lanes)
 
 pub type BrokenRule =
   | not_in_storage
@@ -100,6 +106,10 @@ pub fn accept(event: Event, proposal: Proposal) -> Plan {
     fail BrokenRule.shuts_off
   }
 
+  if not tables.is_empty() and not leaves_lanes_open(event, tables, proposal.lanes) {
+    fail BrokenRule.shuts_off
+  }
+
   chairs = seating.share_out(tables.map(table => table.seats(event)), event.guests)
   Plan {
     event,
@@ -109,6 +119,7 @@ pub fn accept(event: Event, proposal: Proposal) -> Plan {
     to_kitchen: proposal.to_kitchen,
     to_exits: proposal.to_exits,
     thoroughfares: proposal.thoroughfares,
+    lanes: proposal.lanes,
   }
 }
 
@@ -330,4 +341,47 @@ fn leaves_all_open(event: Event, tables: [Table], ways: Walkways) -> Bool {
   }
 
   empty_room.dance_floor.is_empty() or stops_at_dance_floor(event, ways, empty_room.exits.size)
+}
+
+// The waypoints all lead to the kitchen, and reach each of the lane's exits, by paths as wide as
+// those doors.
+spec fn lane_stays_open(event: Event, tables: [Table], lane: Lane, points: [Waypoint]) -> Bool {
+  narrowed = Event { ..event, walkway: lane.width }
+  obstacles = in_the_way(event, tables)
+  all_lead_on(narrowed, points, [event.kitchen], obstacles) and every exit in lane.exits {
+    event.exits.get(exit.door)?.width == lane.width
+      and reaches_exit(narrowed, points, exit, obstacles)
+  }
+}
+
+fn leaves_lane_open(event: Event, tables: [Table], lane: Lane, ways: Walkways) -> Bool {
+  claim if result { lane_stays_open(event, tables, lane, ways.waypoints) }
+
+  narrowed = Event { ..event, walkway: lane.width }
+  obstacles = in_the_way(event, tables)
+  if not has_clear_legs(narrowed, ways.waypoints, [event.kitchen], obstacles) { return false }
+  for index, exit in lane.exits {
+    if event.exits[exit.door].width != lane.width { return false }
+    if not stops_at_exit(narrowed, ways, index, exit, obstacles) { return false }
+  }
+
+  true
+}
+
+spec fn all_lanes_stay_open(event: Event, tables: [Table], ways: [Walkways]) -> Bool {
+  wanted = lanes.of_empty_room(event)
+  ways.size == wanted.size
+    and every i, lane in wanted { lane_stays_open(event, tables, lane, ways[i].waypoints) }
+}
+
+fn leaves_lanes_open(event: Event, tables: [Table], ways: [Walkways]) -> Bool {
+  claim if result { all_lanes_stay_open(event, tables, ways) }
+
+  wanted = lanes.of_empty_room(event)
+  if ways.size != wanted.size { return false }
+  for index, lane in wanted {
+    if not leaves_lane_open(event, tables, lane, ways[index]) { return false }
+  }
+
+  true
 }

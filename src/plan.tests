@@ -163,6 +163,35 @@ test "a table that shuts off a second exit, or the dance floor, is refused" {
   }
 }
 
+test "a table that shuts off a narrow exit, or leaves less than its width, is refused" {
+  event =
+    event_with([bay, ("exits", `[{"at": [12, 4], "width": 1}, {"at": [1.75, 15], "width": 0.8}]`)])
+  end = point(1750, 11_500)
+
+  // This path goes up the bay, at this distance from its left wall.
+  for (x, is_wide_enough) in [(400, true), (399, false)] {
+    var lane = straight_to([point(800, 4000)])
+    for index, at in [point(x, 5000), point(x, 12_000), end] {
+      lane.waypoints.push(Waypoint { at, next: :waypoint(index) })
+    }
+
+    lane.stops = [3]
+    expect leaves_lanes_open(event, [round_at(9000, 8950)], [lane]) == is_wide_enough
+    expect accept(event, Proposal {
+      ..by_the_bay(true, point(1750, 5000)),
+      lanes: [lane],
+    }) fails :shuts_off
+  }
+
+  // The path may not be left out, or stop short.
+  for ways in [List<Walkways>(), [Walkways {}], [straight_to([point(6000, 4000)])]] {
+    expect accept(event, Proposal {
+      ..by_the_bay(true, point(1750, 5000)),
+      lanes: ways,
+    }) fails :shuts_off
+  }
+}
+
 test "what's shut off even in the empty room needn't be reached" {
   stage = ("pillars", `[{"at": [1.75, 11], "size": [3, 0.5]}]`)
   event = event_with([bay, stage, each(exit_in_bay, floor_in_bay)])

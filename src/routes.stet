@@ -3,6 +3,7 @@ import ./access { Access }
 import ./event { Event }
 import ./floor { Cell, Floor, Patch }
 import ./geometry { Point, Shape, are_apart, disc, line }
+import ./lanes { Lane }
 import ./plan { Proposal, Walkways, Waypoint }
 import ./reach { Entrance }
 
@@ -19,7 +20,21 @@ pub fn propose(event: Event, access: Access) -> Proposal {
   obstacles = plan.in_the_way(event, access.tables)
   router = Router { floor: access.floor, grid, obstacles, half_width: event.walkway.ceil_div(2) }
   (to_kitchen, thoroughfares) = router.to_kitchen(access)
-  Proposal { tables: access.tables, to_kitchen, to_exits: router.to_exits(access), thoroughfares }
+  Proposal {
+    tables: access.tables,
+    to_kitchen,
+    to_exits: router.to_exits(access),
+    thoroughfares,
+    lanes: access.lanes.map(lane => along_lane(lane, obstacles)),
+  }
+}
+
+// The paths to the kitchen from a lane's exits.
+fn along_lane(lane: Lane, obstacles: [Shape]) -> Walkways {
+  grid = Grid(lane.floor)
+  router = Router { floor: lane.floor, grid, obstacles, half_width: lane.width.ceil_div(2) }
+  stops = lane.exits.map(exit => router.grid.index(exit.cell))
+  router.walkways([lane.kitchen], router.grid.paths_to([lane.kitchen]), stops)
 }
 
 // The floor's cells in one list. Each holds its distance in cells from the nearest blocked one.

@@ -4,10 +4,11 @@ import ./access { Access }
 import ./event { Event, TableKind }
 import ./event_file
 import ./geometry { Point, Shape }
+import ./lanes
 import ./model { gap_between, stroke, walls_and_fixtures, with_chairs_out }
 import ./outline { Door }
 import ./plan { Plan, Walkways }
-import ./rooms { DoorPost, Kind, Pillar, Room }
+import ./rooms { BackExit, DoorPost, Kind, Pillar, Room }
 import ./samples
 import ./search
 import ./sheet
@@ -63,9 +64,7 @@ fn expect_way_through(event: Event, obstacles: [Shape], at: Point, door: Door, a
 }
 
 // Walks every leg, and so from any waypoint out through one of the doors.
-fn expect_clear_legs(plan: Plan, ways: Walkways, doors: [Door]) {
-  event = plan.event
-  obstacles = in_the_way(plan)
+fn expect_clear_legs(event: Event, obstacles: [Shape], ways: Walkways, doors: [Door]) {
   half_width = F64(event.walkway) / 2.0
   for number, waypoint in ways.waypoints {
     expect model.is_inside(waypoint.at, event.outline.corners)
@@ -81,7 +80,7 @@ fn expect_clear_legs(plan: Plan, ways: Walkways, doors: [Door]) {
 }
 
 fn expect_walkways(plan: Plan, ways: Walkways, doors: [Door]) {
-  expect_clear_legs(plan, ways, doors)
+  expect_clear_legs(plan.event, in_the_way(plan), ways, doors)
   stretches = plan.tables.flat_map(table => model.stretches(plan.event, table))
   for index, stretch in stretches {
     start = ways.waypoints[ways.stops[index]].at
@@ -94,7 +93,7 @@ fn expect_nothing_shut_off(plan: Plan, survey: Survey) {
   if plan.tables.is_empty() { return }
   event = plan.event
   half_width = F64(event.walkway) / 2.0
-  expect_clear_legs(plan, plan.thoroughfares, [event.kitchen])
+  expect_clear_legs(event, in_the_way(plan), plan.thoroughfares, [event.kitchen])
   places = plan.thoroughfares.waypoints.map(waypoint => waypoint.at)
   entrances = Access.of_empty_room(event)?.exits else panic("a plan with tables has a way out")
   for index, exit in event.exits {
@@ -115,6 +114,26 @@ fn expect_nothing_shut_off(plan: Plan, survey: Survey) {
       gap_between(stroke(at, at), floor) < half_width + 60.0
         and walls.all(wall => gap_between(stroke(at, middle), wall) > 0.0)
     })
+  }
+}
+
+// Each narrow exit that the survey reaches at its own width still has a path that wide.
+fn expect_narrow_exits_open(plan: Plan) {
+  if plan.tables.is_empty() { return }
+  for index, exit in plan.event.exits {
+    narrowed = Event { ..plan.event, walkway: exit.width, exits: [exit] }
+    if not (500 <= exit.width < plan.event.walkway and Survey(narrowed).reaches_door(exit)) {
+      continue
+    }
+
+    found =
+      lanes.of_empty_room(plan.event).find_where(lane => lane.exits.any(each => each.door == index))
+    ways = plan.lanes[found else panic("a narrow exit was missed")]
+    expect_clear_legs(narrowed, in_the_way(plan), ways, [narrowed.kitchen])
+    front = narrowed.doorstep(exit, 0)
+    nearest = ways.waypoints.min_by(each => model.distance_to_segment(each.at, front, front))
+      else panic("there's no path")
+    expect_way_through(narrowed, in_the_way(plan), nearest.at, exit, 0)
   }
 }
 
@@ -162,6 +181,7 @@ fn measured_plan_for(event: Event) -> Plan {
   expect_walkways(plan, plan.to_exits, plan.event.exits)
   empty_room = Survey(plan.event)
   expect_nothing_shut_off(plan, empty_room)
+  expect_narrow_exits_open(plan)
   expect (outcome.chosen?.seated else 0) == plan.chairs.sum()
   expect sheet.svg(outcome).count(`class="chair"`) == plan.chairs.sum()
   expect plan.chairs.sum() >= min(event.guests, seats_on_a_grid(plan.event, empty_room))
@@ -207,6 +227,13 @@ test "in any room, every stretch of a very long table has its paths" {
   length = [3010, 4500, 6000, 7000, 9010, 10_000][seed % 6]
   event.storage[0] = TableKind { top: :long(length, 900), seats: length / 600 * 2, owned: 20 }
   _ = measured_plan_for(event)
+}
+
+test "a crowded room leaves a way to a narrow exit at the back" {
+  set_time_limit(120s)
+  seed = each(0..24)
+  back_exit = BackExit { x: seed * 37 % 101, width: 70 + seed }
+  _ = measured_plan(Room { ..Room.crowded(seed), walkway: 95 + seed, back_exit })
 }
 
 // In these, the floor touches the partition, and tables once shut it off.
