@@ -40,6 +40,8 @@
 - Pulled-out chairs stay 6 cm from everything else. A walkway serves a round table or a stretch if it
   comes nearer than that to its chairs, at their backs or at the end of the row.
 - Paths are found on a 5 cm grid, so a gap may be missed unless it's 6 cm wider than the walkway.
+  The way to a narrow exit is found even if it has nothing to spare, as in a recess that the door
+  fills. Tables may then have to leave that path up to 12 cm more than its width.
 - A path goes straight through a door, as near to its middle as it can. A door is obstructed if no
   part of it has a clear step of the walkway's width.
 - If something at the kitchen door splits the room, only the largest part that has an exit is used.

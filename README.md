@@ -87,7 +87,9 @@ it ever proposed a plan that failed, the command would stop with no plan.
 - Such a path also joins the kitchen to each exit, and to the dance floor, that was found to be within
   reach in the empty room.
 - A path as wide as its door joins the kitchen to each narrow exit that was found to have one in the
-  empty room. That's an exit of at least 50 cm that's narrower than the walkway.
+  empty room. That's an exit of at least 50 cm that's narrower than the walkway. Where the empty
+  room leaves that path under 6 cm to spare, it may pass 3 cm nearer to walls and fixtures, and then
+  has to stay 3 cm farther from chairs.
 
 **Where those proofs stop.** These parts are only tested.
 - Reading the file, including the shapes of the pillars and the dance floor, and which wall a door is in.
@@ -96,6 +98,8 @@ it ever proposed a plan that failed, the command would stop with no plan.
 - Finding a clear part of each door, which exits can be reached in the empty room, and whether the
   dance floor can. In generated rooms, a plan has to keep open all that a separate search reaches
   with a little room to spare.
+- That a path to a narrow exit, where it has under 6 cm to spare, takes no gap between walls and
+  fixtures that's narrower than the door.
 - That the checks let a good plan through.
 
 **Only tested**

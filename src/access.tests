@@ -67,12 +67,14 @@ test "a table is turned away if it would wall off one of two exits, or the dance
 test "a table is turned away if it would wall off a narrow exit that has a path of its own width" {
   alcove = ("outline", "[[0, 0], [12, 0], [12, 8], [8, 8], [8, 15], [4.5, 15], [4.5, 8], [0, 8]]")
 
-  // A screen across the alcove leaves a gap of 90 or 70 cm.
+  // A screen across the alcove leaves a gap of 90, 80 or 70 cm.
   (width, screen, is_kept): (Str, Str, Bool) = each(
     ("0.89", "[]", true),
     ("0.5", "[]", true),
     ("0.49", "[]", false),
     ("0.8", `[{"at": [5.8, 12], "size": [2.6, 0.1]}]`, true),
+    ("0.8", `[{"at": [5.85, 12], "size": [2.7, 0.1]}]`, true),
+    ("0.81", `[{"at": [5.85, 12], "size": [2.7, 0.1]}]`, false),
     ("0.8", `[{"at": [5.9, 12], "size": [2.8, 0.1]}]`, false),
     ("0.6", `[{"at": [5.9, 12], "size": [2.8, 0.1]}]`, true),
   )

@@ -93,6 +93,8 @@ pub fn Bounds.shape(self) -> Shape {
 
 pub fn Shape.bounds(self) -> Bounds { Bounds.of(@corners).grown(@radius) }
 
+pub fn Shape.grown(self, by: Int) -> Shape { Shape { ..self, radius: @radius + by } }
+
 // Whether no side slants, so that the quadrilateral fills the bounds of its corners.
 pub fn Shape.is_upright(self) -> Bool {
   for index, corner in @corners {
@@ -258,4 +260,28 @@ pub fn are_apart(a: Shape, b: Shape, gap: Int) -> Bool {
 
 fn edge_normal(shape: Shape, edge: Int) -> Point {
   shape.corners[(edge + 1) % 4].minus(shape.corners[edge]).turned_left()
+}
+
+// The shortest line between the quadrilaterals of two shapes that are apart, to the millimetre.
+pub fn shortest_link(a: Shape, b: Shape) -> Shape {
+  var links = List<(Point, Point)>()
+  for (one, other) in [(a, b), (b, a)] {
+    for corner in one.corners {
+      for i, from in other.corners {
+        links.push((corner, nearest_between(from, other.corners[(i + 1) % 4], corner)))
+      }
+    }
+  }
+
+  (from, to) = links.min_by(((p, q)) => p.distance_to(q)) else panic("a shape has corners")
+  line(from, to)
+}
+
+// The point of a straight line that's nearest to `at`.
+fn nearest_between(from: Point, to: Point, at: Point) -> Point {
+  if from == to { return from }
+  along = to.minus(from)
+  whole = along.dot(along)
+  part = along.dot(at.minus(from)).clamp(0, whole)
+  from.plus(point(along.x * part / whole, along.y * part / whole))
 }

@@ -67,3 +67,16 @@ test "is_near and nearest_to agree with the measured distance" (
     <= model.distance_to_segment(shape.nearest_to(at), at, at)
     < measured + 2.42
 }
+
+test "the shortest link joins two shapes, and is as long as the gap" (
+  first: Sample,
+  second: Sample,
+) {
+  scale = each(100, 5000)
+  (a, b) = (Shape { ..first.shape(scale), radius: 0 }, Shape { ..second.shape(scale), radius: 0 })
+  gap = model.gap_between(a, b)
+  if gap <= 0.0 { return }
+  link = shortest_link(a, b)
+  expect model.gap_between(link, a) < 1.5 and model.gap_between(link, b) < 1.5
+  expect (F64(link.corners[0].distance_to(link.corners[1])) - gap).abs() < 2.5
+}

@@ -66,6 +66,8 @@ pub type Plan {
   // - Finding which of them could be is only tested.
   claim @tables.is_empty() or all_stay_open(@event, @tables, @thoroughfares.waypoints)
   // That goes for a narrow exit too, whose path is as wide as its door.
+  // - If the empty room leaves it nothing to spare, its width past the walls and fixtures is only
+  //   proved to within 6 cm.
   claim @tables.is_empty() or all_lanes_stay_open(@event, @tables, @lanes)
 
 pub type BrokenRule =
@@ -175,12 +177,14 @@ fn are_all_clear(event: Event, tables: [Table]) -> Bool {
   true
 }
 
-// What a walkway has to avoid once the tables are set out.
-pub fn in_the_way(event: Event, tables: [Table]) -> List<Shape> {
+// What a walkway has to avoid once the tables are set out, each with this margin around it.
+pub fn in_the_way(event: Event, tables: [Table], margin: Int = 0) -> List<Shape> {
   claim event.is_listed_in(result)
-  claim every table in tables { result.has(table.zone(event)) }
+  claim every table in tables {
+    result.has(Shape { ..table.zone(event), radius: table.zone(event).radius + margin })
+  }
 
-  event.obstacles() + tables.map(table => table.zone(event))
+  event.obstacles() + tables.map(table => table.zone(event).grown(margin))
 }
 
 // From this point, a path of the full width goes straight to the doorstep, and out through the
@@ -344,10 +348,11 @@ fn leaves_all_open(event: Event, tables: [Table], ways: Walkways) -> Bool {
 }
 
 // The waypoints all lead to the kitchen, and reach each of the lane's exits, by paths as wide as
-// those doors.
+// those doors. A squeezed path is 6 cm narrower, and has that much more room from every table.
 spec fn lane_stays_open(event: Event, tables: [Table], lane: Lane, points: [Waypoint]) -> Bool {
-  narrowed = Event { ..event, walkway: lane.width }
-  obstacles = in_the_way(event, tables)
+  opaque
+  narrowed = Event { ..event, walkway: lane.width - lane.squeeze }
+  obstacles = in_the_way(event, tables, lane.squeeze)
   all_lead_on(narrowed, points, [event.kitchen], obstacles) and every exit in lane.exits {
     event.exits.get(exit.door)?.width == lane.width
       and reaches_exit(narrowed, points, exit, obstacles)
@@ -357,8 +362,8 @@ spec fn lane_stays_open(event: Event, tables: [Table], lane: Lane, points: [Wayp
 fn leaves_lane_open(event: Event, tables: [Table], lane: Lane, ways: Walkways) -> Bool {
   claim if result { lane_stays_open(event, tables, lane, ways.waypoints) }
 
-  narrowed = Event { ..event, walkway: lane.width }
-  obstacles = in_the_way(event, tables)
+  narrowed = Event { ..event, walkway: lane.width - lane.squeeze }
+  obstacles = in_the_way(event, tables, lane.squeeze)
   if not has_clear_legs(narrowed, ways.waypoints, [event.kitchen], obstacles) { return false }
   for index, exit in lane.exits {
     if event.exits[exit.door].width != lane.width { return false }
@@ -380,6 +385,8 @@ fn leaves_lanes_open(event: Event, tables: [Table], ways: [Walkways]) -> Bool {
   wanted = lanes.of_empty_room(event)
   if ways.size != wanted.size { return false }
   for index, lane in wanted {
+    invariant every i in 0..index { lane_stays_open(event, tables, wanted[i], ways[i].waypoints) }
+
     if not leaves_lane_open(event, tables, lane, ways[index]) { return false }
   }
 

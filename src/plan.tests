@@ -192,6 +192,23 @@ test "a table that shuts off a narrow exit, or leaves less than its width, is re
   }
 }
 
+test "a squeezed path is refused unless a table leaves the whole width of the door" {
+  // The door fills a recess, and the path goes along the top wall, 37 cm from it.
+  event = event_with([
+    ("outline", "[[0, 0], [12, 0], [12, 7.2], [14, 7.2], [14, 8], [0, 8]]"),
+    ("exits", `[{"at": [12, 4], "width": 1}, {"at": [14, 7.6], "width": 0.8}]`),
+  ])
+
+  var lane = straight_to([point(800, 4000)])
+  for index, at in [point(800, 7630), point(13_600, 7630)] {
+    lane.waypoints.push(Waypoint { at, next: :waypoint(index) })
+  }
+
+  lane.stops = [2]
+  expect leaves_lanes_open(event, [round_at(6000, 5700)], [lane])
+  expect not leaves_lanes_open(event, [round_at(6000, 5701)], [lane])
+}
+
 test "what's shut off even in the empty room needn't be reached" {
   stage = ("pillars", `[{"at": [1.75, 11], "size": [3, 0.5]}]`)
   event = event_with([bay, stage, each(exit_in_bay, floor_in_bay)])

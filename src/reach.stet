@@ -5,7 +5,7 @@ import ./geometry { Point, Shape, are_apart, line }
 import ./outline { Door }
 
 // A diagonal step between two open cells can pass this much closer to a corner than either cell
-// is. That's for the narrowest walkway that an event may have, and it's less for a wider one.
+// is. That's for the narrowest path that's ever sought, 44 cm, and it's less for a wider one.
 pub const step_margin = 3
 
 // However the grid falls, an aisle that's this much wider than the walkway has open cells all

@@ -2,6 +2,7 @@
 import ./access { Access }
 import ./event { Event }
 import ./floor { Cell, Floor, Patch }
+import ./furniture { Table }
 import ./geometry { Point, Shape, are_apart, disc, line }
 import ./lanes { Lane }
 import ./plan { Proposal, Walkways, Waypoint }
@@ -25,14 +26,15 @@ pub fn propose(event: Event, access: Access) -> Proposal {
     to_kitchen,
     to_exits: router.to_exits(access),
     thoroughfares,
-    lanes: access.lanes.map(lane => along_lane(lane, obstacles)),
+    lanes: access.lanes.map(lane => along_lane(event, access.tables, lane)),
   }
 }
 
 // The paths to the kitchen from a lane's exits.
-fn along_lane(lane: Lane, obstacles: [Shape]) -> Walkways {
+fn along_lane(event: Event, tables: [Table], lane: Lane) -> Walkways {
+  obstacles = plan.in_the_way(event, tables, lane.squeeze)
   grid = Grid(lane.floor)
-  router = Router { floor: lane.floor, grid, obstacles, half_width: lane.width.ceil_div(2) }
+  router = Router { floor: lane.floor, grid, obstacles, half_width: lane.half_width() }
   stops = lane.exits.map(exit => router.grid.index(exit.cell))
   router.walkways([lane.kitchen], router.grid.paths_to([lane.kitchen]), stops)
 }

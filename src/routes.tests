@@ -1,4 +1,3 @@
-import ./furniture { Table }
 import ./geometry { point }
 import ./plan { Next }
 import ./samples { event_with }
