@@ -1,6 +1,5 @@
 // Slow and obvious geometry in floats, which the tests compare the exact code with. It reads the
 // program's types, but calls none of its functions.
-import arrays
 import math { pi }
 import ./event { Event }
 import ./furniture { Table }
@@ -102,17 +101,14 @@ pub fn stretches(event: Event, table: Table) -> List<Shape> {
   for side in [-1, 1] {
     (edge, back) = (side * width / 2, side * (width / 2 + event.chair_depth))
     for part in 0..count {
-      [from, to] =
-        arrays.map([part, part + 1], cut => rounded(F64(length * cut) / F64(count)) - length / 2)
-      corners = arrays.map(
-        [(from, edge), (to, edge), (to, back), (from, back)],
-        ((along, across)) => {
-          (x, y) = if table.is_turned { (across, along) } else { (along, across) }
-          Point { x: table.centre.x + x, y: table.centre.y + y }
-        },
-      )
+      from = rounded(F64(length * part) / F64(count)) - length / 2
+      to = rounded(F64(length * (part + 1)) / F64(count)) - length / 2
+      at = [(from, edge), (to, edge), (to, back), (from, back)].map(((along, across)) => {
+        (x, y) = if table.is_turned { (across, along) } else { (along, across) }
+        Point { x: table.centre.x + x, y: table.centre.y + y }
+      })
 
-      all.push(Shape { corners })
+      all.push(Shape { corners: [at[0], at[1], at[2], at[3]] })
     }
   }
 
