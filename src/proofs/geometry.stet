@@ -190,6 +190,6 @@ proof fn covers_short_step(shape: Shape, inner: Point, x: Int, y: Int) {
   claim if shape.radius >= 0 { shape.covers(inner.x + x, inner.y + y) }
 
   spec (low, high) = (shape.corners[0], shape.corners[2])
-  larger_square(x, beyond(inner.x + x, low.x, high.x))
+  larger_square(x, beyond(inner.x + x, low.x, high.x))  // It ends no more than x out.
   larger_square(y, beyond(inner.y + y, low.y, high.y))  // The same holds in y.
 }
