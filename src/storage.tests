@@ -181,8 +181,8 @@ fn in_each_form(seed: Int) -> Room {
 test "in 600 square metres of any form, no smaller count seats more" {
   set_time_limit(300s)
 
-  // The last three rooms are known to seat fewer if no tables are held back.
-  seed = each(0, 1, 2, 3, 41, 46, 47)
+  // Rooms 41, 46 and 51 are known to seat fewer if no tables are held back.
+  seed = each(0, 1, 2, 3, 41, 46, 47, 51)
   event = in_each_form(seed).stretched()
   expect 599_000_000 < event.outline.twice_area() / 2 <= 600_000_000
   kinds = storeroom(seed, 25, 45)

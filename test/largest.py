@@ -16,7 +16,7 @@ event = {
     "pillars": [{"at": [x, y], "diameter": 0.7} for x in range(10, 200, 10) for y in range(10, 200, 10)],
     "dance_floor": {"at": [105, 105], "size": [8, 8]},
     "kitchen": {"at": [0, 100], "width": 2},
-    "exits": [{"at": [200, 100], "width": 2}, {"at": [100, 0], "width": 2}],
+    "exits": [{"at": [200, 100], "width": 2}, {"at": [100, 0], "width": 2}, {"at": [55, 200], "width": 0.8}],
     "tables": [
         {"diameter": 1.8, "seats": 10, "count": 600},
         {"diameter": 1.5, "seats": 8, "count": 400},
