@@ -43,7 +43,8 @@
   The way to a narrow exit is found even if it has nothing to spare, as in a recess that the door
   fills. Tables may then have to leave that path up to 12 cm more than its width.
 - A path goes straight through a door, as near to its middle as it can. A door is obstructed if no
-  part of it has a clear step of the walkway's width.
+  part of it has a clear step of the walkway's width. Likewise, a narrow exit keeps no path if
+  something stands more than 3 cm into the step straight through it.
 - If something at the kitchen door splits the room, only the largest part that has an exit is used.
 - A door has to be in one straight wall, and may be given up to 5 cm off it. If it's no wider than
   that wall, and overhangs an end by less than 1 cm, it's moved along until it fits.

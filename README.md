@@ -92,12 +92,13 @@ it ever proposed a plan that failed, the command would stop with no plan.
   has to stay 3 cm farther from chairs.
 
 **Where those proofs stop.** These parts are only tested.
-- Reading the file, including the shapes of the pillars and the dance floor, and which wall a door is in.
+- Reading the file, including the shapes of the pillars and the dance floor, and where in which wall
+  a door is.
 - Measuring along a door's wall and square to it, which places the corners of its clear floor, and
   aims the step through it. That step is proved to clear everything but the door's own wall.
-- Finding a clear part of each door, which exits can be reached in the empty room, and whether the
-  dance floor can. In generated rooms, a plan has to keep open all that a separate search reaches
-  with a little room to spare.
+- Finding a clear part of each door, which exits can be reached in the empty room, wide or narrow,
+  and whether the dance floor can. In generated rooms, a plan has to keep open all that a separate
+  search reaches with a little room to spare.
 - That a path to a narrow exit, where it has under 6 cm to spare, takes no gap between walls and
   fixtures that's narrower than the door.
 - That the checks let a good plan through.
@@ -110,11 +111,12 @@ it ever proposed a plan that failed, the command would stop with no plan.
   The same room, entered as its mirror image, may seat about a table more or fewer.
 - That a room seats the same number whatever the guest count.
 - The promise about spare tables, on generated rooms of four forms with walkways of 0.5 to 1.6 m, and
-  against slow searches that understate the counts. Seven rooms of 600 square metres are tried that
+  against slow searches that understate the counts. Eight rooms of 600 square metres are tried that
   way, and eight smaller ones with five kinds of table.
 
 On four cores, a wedding usually takes under a second, and a few seconds if it overfills a room of
 nearly 600 square metres. Trying every count is slow if such a room is overfilled with very small
-tables: two kinds of four-seat table, 300 of each, take about 25 s, and thousands of the smallest
+tables: two kinds of four-seat table, 300 of each, take 25 to 45 s, and thousands of the smallest
 tables that the file allows take over five minutes. 10,000 guests take about 4 s in a hall of 200 by
 200 m, and 15 s crowded into one of 120 by 100 m. Ten thousand one-seat tables can take minutes.
+Each different width of narrow exit adds a second or so, to a full room or to the largest hall.
