@@ -1,10 +1,7 @@
 # Notes
 
 ## Open questions about the spec
-1. **Should tables leave a way to a wide exit that only a narrow path reaches?** They needn't. An
-   80 cm exit keeps its path, but a 1.6 m one behind a gap of 80 cm is "cut off even in the empty
-   room", and may be walled off. The alternative is to keep the widest path that it has, which would
-   change some layouts that have only round tables and no narrow exit.
+None.
 
 ## Rules that must always hold
 1. Every guest has a chair, and no chair is spare, or else the plan says how many guests have none.
@@ -12,7 +9,7 @@
 3. The plan never uses more tables of a kind than the hotel owns.
 4. A server can walk from the kitchen to every table, and its guests to an exit, along a path that's
    never narrower than the walkway, with every chair pulled out. At a long table, that holds for
-   every stretch of both sides.
+   every stretch of each side that has chairs.
 5. Every table and its pulled-out chairs are in the room, and clear of the walls, the pillars, the
    dance floor, the doors and each other.
 6. The drawing is to scale, and its numbers and measurements are those of the plan that was checked.
@@ -20,11 +17,15 @@
    exit that's narrower than the walkway, but at least 50 cm wide, keeps a path to the kitchen that's
    as wide as its door.
 8. A room seats the same number whatever the guest count: if it seats 180 of 200, it seats 180 or
-   fewer in full.
+   fewer in full, so long as there are guests enough for the fixed tables.
 9. In a room with up to 600 square metres of floor, and with one or two kinds of table, raising
    either count never lowers the number seated. With more kinds, the plan seats at least as many as
-   any two of them would alone, listed in the same order.
+   any two of them would alone, listed in the same order. That's about what the fixed tables leave
+   in storage, and a kind with none left doesn't count.
 10. No tape measurement passes through a pillar without being marked.
+11. Every fixed table is in the plan exactly as given: its kind, place, direction, side, number and
+    any `chairs`. It's held to all of the rules above, and if it can't be, the event is refused.
+12. A saved plan, run unchanged, is always accepted, and gives the same tables, numbers and chairs.
 
 ## Other rules that a user would notice
 - The default walkway and chair depth aren't taken from any fire code.
@@ -60,11 +61,18 @@
 - Tables are held back to make room for others only if that seats more guests, and never just to
   get a roomier layout. So in the summary, a layout that lost may be listed with fewer guests than
   it could seat with tables held back.
-- Spare chairs are taken from the fullest tables, so the guests are spread evenly.
-- Tables are numbered row by row from the top left.
+- Spare chairs are taken from the fullest tables, so the guests are spread evenly, but never from a
+  fixed table that gives `chairs`.
+- Fixed tables are numbered first, as listed, and then the others row by row from the top left.
+- A refusal names the first entry of `fixed` that's at fault, and gives one reason. It looks at the
+  entry's values, then the stock, its clearance, the walkways and the guests.
+- A round table is refused if it gives `side` or `turned`, even as false.
+- A name's characters are counted as a reader sees them, so a letter with its accent is one.
 - In each direction, a tape runs from the nearer wall, or from the opposite one if it would meet a
   pillar. If both would, it's from the nearer, whose name gets a `*`, and a line by the schedule
   explains the mark. To touch a pillar is to meet it. The dance floor and tables don't stop a tape.
-- The sheet is the smallest, from A3 up, that holds the schedule and the room at 1:200 or larger.
-- `--out` is refused if it names the event file, or a file that holds the very same bytes.
+- The sheet is the smallest, from A3 up, that holds the schedule and the room at 1:200 or larger. A
+  table's name is 2.5 mm high on paper, and the scale is raised, as far as 1:25, until each name fits
+  within its own table and chairs.
+- `--out` or `--save` is refused if it names the event file, or a file that holds the very same bytes.
 - A wall's length is drawn only if there's space for it outside the room, so a partition has none.
