@@ -61,13 +61,20 @@ pub spec fn Shape.is_line(self, from: Point, to: Point) -> Bool {
     and @corners[3] == from
 }
 
-// An upright rectangle that reaches this far from its centre in x and in y.
-pub spec fn Shape.is_rectangle(self, centre: Point, x: Int, y: Int) -> Bool {
+// An upright rectangle that reaches this far from its centre in each direction.
+pub spec fn Shape.is_rectangle(
+  self,
+  centre: Point,
+  left: Int,
+  right: Int,
+  down: Int,
+  up: Int,
+) -> Bool {
   @radius == 0
-    and (@corners[0].x - centre.x, @corners[0].y - centre.y) == (-x, -y)
-    and (@corners[1].x - centre.x, @corners[1].y - centre.y) == (x, -y)
-    and (@corners[2].x - centre.x, @corners[2].y - centre.y) == (x, y)
-    and (@corners[3].x - centre.x, @corners[3].y - centre.y) == (-x, y)
+    and (@corners[0].x - centre.x, @corners[0].y - centre.y) == (-left, -down)
+    and (@corners[1].x - centre.x, @corners[1].y - centre.y) == (right, -down)
+    and (@corners[2].x - centre.x, @corners[2].y - centre.y) == (right, up)
+    and (@corners[3].x - centre.x, @corners[3].y - centre.y) == (-left, up)
 }
 
 pub fn disc(centre: Point, radius: Int) -> Shape {

@@ -81,12 +81,21 @@ pub fn with_chairs_out(event: Event, table: Table) -> Shape {
     :long(length, width) => {
       (along, across) = (length / 2, width / 2 + event.chair_depth)
       (w, h) = if table.is_turned { (across, along) } else { (along, across) }
+      var left = x - w, right = x + w, bottom = y - h, top = y + h
+      match (table.sides, table.is_turned) {
+        (:both, _) => {}
+        (:low, false) => top -= event.chair_depth
+        (:high, false) => bottom += event.chair_depth
+        (:low, true) => right -= event.chair_depth
+        (:high, true) => left += event.chair_depth
+      }
+
       Shape {
         corners: [
-          Point { x: x - w, y: y - h },
-          Point { x: x + w, y: y - h },
-          Point { x: x + w, y: y + h },
-          Point { x: x - w, y: y + h },
+          Point { x: left, y: bottom },
+          Point { x: right, y: bottom },
+          Point { x: right, y: top },
+          Point { x: left, y: top },
         ],
       }
     }
@@ -99,6 +108,7 @@ pub fn stretches(event: Event, table: Table) -> List<Shape> {
   var count = 1, all = List<Shape>()
   while F64(length) / F64(count) > 3000.0 { count += 1 }
   for side in [-1, 1] {
+    if (table.sides, side) is (:low, 1) | (:high, -1) { continue }
     (edge, back) = (side * width / 2, side * (width / 2 + event.chair_depth))
     for part in 0..count {
       from = rounded(F64(length * part) / F64(count)) - length / 2

@@ -145,10 +145,12 @@ fn chairs(event: Event, placed: Table, count: Int) -> List<Html> {
     })
 
     :long(length, width) => List.filled_by(count, index => {
-      side = index % 2
-      on_this_side = (count + 1 - side) / 2
-      sideways = length * (2 * (index / 2) + 1) / (2 * on_this_side) - length / 2
-      degrees = 180 * side + if placed.is_turned { 90 } else { 0 }
+      rows = if placed.sides == :both { 2 } else { 1 }
+      row = index % rows
+      in_this_row = (count - row).ceil_div(rows)
+      sideways = length * (2 * (index / rows) + 1) / (2 * in_this_row) - length / 2
+      is_low = row == 1 or placed.sides == :low
+      degrees = (if is_low { 180 } else { 0 }) + if placed.is_turned { 90 } else { 0 }
       chair(placed, F64(degrees), sideways, (width + event.chair_depth) / 2)
     })
   }
