@@ -1,4 +1,5 @@
 // What the coordinator knows: the room, the guests and the furniture. Lengths are in millimetres.
+import ./furniture { Table }
 import ./geometry { Point, Shape, are_apart, keep_gap, line }
 import ./outline { Door, Outline }
 
@@ -10,6 +11,10 @@ pub type Top = round(diameter: Int) | long(length: Int, width: Int)
 
 pub data TableKind { top: Top, seats: Seats, owned: u32 }
 
+// A table that the coordinator has placed. If it gives `chairs`, exactly that many guests sit
+// there.
+pub data FixedTable { table: Table, chairs: Seats? = none, name: Text? = none }
+
 pub data Event {
   title: Text,
   guests: Guests,
@@ -18,10 +23,11 @@ pub data Event {
   dance_floor: Shape?,
   kitchen: Door,
   exits: List<Door>,
-  storage: List<TableKind>,  // in order of preference
-  walkway: Int,              // the least width of a path
-  chair_depth: Int,          // how far a pulled-out chair reaches from the table's edge
-  door_clearance: Int,       // how far into the room the floor is kept clear at a door
+  storage: List<TableKind>,      // in order of preference
+  fixed: List<FixedTable> = [],  // in the order of their numbers
+  walkway: Int,                  // the least width of a path
+  chair_depth: Int,              // how far a pulled-out chair reaches from the table's edge
+  door_clearance: Int,           // how far into the room the floor is kept clear at a door
 }
 
 // The margins around the first piece of walkway at a door, which leave room to turn off it.
@@ -31,6 +37,9 @@ const door_front_margin = 150
 pub fn Event.doors(self) -> List<Door> { [@kitchen] + @exits }
 
 pub fn Event.seats_in_storage(self) -> Int { @storage.sum(kind => kind.seats * kind.owned) }
+
+// The `chairs` of the table with this index in a plan, if it's fixed and gives any.
+pub fn Event.given_chairs(self, index: Size) -> Seats? { (try @fixed.get(index)).chairs }
 
 // What nobody can walk through, even in the empty room. The walls come first, in their own order.
 pub fn Event.obstacles(self) -> List<Shape> {
@@ -73,7 +82,7 @@ pub fn Event.door_zone(self, door: Door) -> Shape {
   }
 }
 
-// Everything fixed that a table and its chairs have to keep clear of.
+// Everything in the empty room that a table and its chairs have to keep clear of.
 pub fn Event.no_table_zones(self) -> List<Shape> {
   claim @is_listed_in(result)
   claim result.has(@door_zone(@kitchen))

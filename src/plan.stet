@@ -46,10 +46,20 @@ pub type Plan {
   claim every table in @tables { table.kind < @event.storage.size }
   claim @chairs.size == @tables.size
     and every i in 0..@tables.size { 1 <= @chairs[i] <= @event.storage[@tables[i].kind].seats }
-  // A guest only goes without a chair if every seat at these tables is taken.
+  // A table seats fewer than its kind if it has chairs on one side.
+  claim @chairs.size == @tables.size
+    and every i in 0..@tables.size { @chairs[i] <= @tables[i].seats(@event) }
+  // The fixed tables come first, exactly as given. Any others have chairs on both sides.
+  claim begins_with_fixed(@event, @tables)
+  claim @event.fixed.size <= @chairs.size and every i, fixed in @event.fixed {
+    if fixed.chairs is some(given) { @chairs[i] == given }
+  }
+  // A guest only goes without a chair if every table is full, or has the chairs that it gives.
   claim @chairs.size == @tables.size
     and if @shortfall > 0 {
-      every i in 0..@tables.size { @chairs[i] == @event.storage[@tables[i].kind].seats }
+      every i in 0..@tables.size {
+        @chairs[i] == (@event.given_chairs(i) else @tables[i].seats(@event))
+      }
     }
   claim every kind in 0..@event.storage.size {
     @tables.count(table => table.kind == kind) <= @event.storage[kind].owned
@@ -72,6 +82,8 @@ pub type Plan {
 
 pub type BrokenRule =
   | not_in_storage
+  | not_as_fixed
+  | too_many_chairs
   | empty_table
   | not_clear
   | no_way_to_kitchen
@@ -79,9 +91,9 @@ pub type BrokenRule =
   | shuts_off
 
 pub fn accept(event: Event, proposal: Proposal) -> Plan {
-  // A guest only goes without a chair if every seat at these tables is taken.
+  // A guest only goes without a chair if every table is full, or has the chairs that it gives.
   claim if succeeds {
-    result.chairs.sum() == min(event.guests, proposal.tables.map(table => table.seats(event)).sum())
+    result.chairs.sum() == min(event.guests, most_chairs(event, proposal.tables).sum())
   }
 
   claim if succeeds {
@@ -94,7 +106,13 @@ pub fn accept(event: Event, proposal: Proposal) -> Plan {
     if tables.count(table => table.kind == kind) > stored.owned { fail BrokenRule.not_in_storage }
   }
 
-  if tables.size > event.guests { fail BrokenRule.empty_table }
+  if not keeps_fixed(event, tables) { fail BrokenRule.not_as_fixed }
+  if event.fixed.any(fixed => fixed.chairs is some(given) and given > fixed.table.seats(event)) {
+    fail BrokenRule.too_many_chairs
+  }
+
+  fewest = List.filled_by(tables.size, index => Size(event.given_chairs(index) else 1))
+  if fewest.sum() > event.guests { fail BrokenRule.empty_table }
   if not are_all_clear(event, tables) { fail BrokenRule.not_clear }
   if not serves_every_table(event, tables, proposal.to_kitchen, [event.kitchen]) {
     fail BrokenRule.no_way_to_kitchen
@@ -112,7 +130,7 @@ pub fn accept(event: Event, proposal: Proposal) -> Plan {
     fail BrokenRule.shuts_off
   }
 
-  chairs = seating.share_out(tables.map(table => table.seats(event)), event.guests)
+  chairs = seating.share_out(most_chairs(event, tables), fewest, event.guests)
   Plan {
     event,
     tables,
@@ -123,6 +141,32 @@ pub fn accept(event: Event, proposal: Proposal) -> Plan {
     thoroughfares: proposal.thoroughfares,
     lanes: proposal.lanes,
   }
+}
+
+fn most_chairs(event: Event, tables: [Table]) -> List<Size> {
+  List.filled_by(tables.size, i => Size(event.given_chairs(i) else tables[i].seats(event)))
+}
+
+spec fn begins_with_fixed(event: Event, tables: [Table]) -> Bool {
+  event.fixed.size <= tables.size and every i, table in tables {
+    if i < event.fixed.size { table == event.fixed[i].table } else { table.sides == :both }
+  }
+}
+
+fn keeps_fixed(event: Event, tables: [Table]) -> Bool {
+  claim result == begins_with_fixed(event, tables)
+
+  for index, table in tables {
+    is_right = if event.fixed.get(index) is some(fixed) {
+      table == fixed.table
+    } else {
+      table.sides == :both
+    }
+
+    if not is_right { return false }
+  }
+
+  event.fixed.size <= tables.size
 }
 
 spec fn clears_all(shape: Shape, others: [Shape], gap: Int) -> Bool {
@@ -147,16 +191,16 @@ spec fn all_stand_clear(event: Event, tables: [Table]) -> Bool {
   }
 }
 
-fn fits_empty_room(event: Event, table: Table, fixed: [Shape]) -> Bool {
-  proved require event.is_listed_in(fixed)
+fn fits_empty_room(event: Event, table: Table, kept_clear: [Shape]) -> Bool {
+  proved require event.is_listed_in(kept_clear)
   claim if result {
-    is_in_room(event, table) and clears_all(table.zone(event), fixed, 60)
+    is_in_room(event, table) and clears_all(table.zone(event), kept_clear, 60)
   }
 
   zone = table.zone(event)
   if not event.outline.contains(table.centre) { return false }
-  if not is_apart_from_all(zone, fixed, elbow_room) { return false }
-  proof outline.clear_shape_is_enclosed(event.outline, fixed, zone, table.centre)
+  if not is_apart_from_all(zone, kept_clear, elbow_room) { return false }
+  proof outline.clear_shape_is_enclosed(event.outline, kept_clear, zone, table.centre)
   true
 }
 
@@ -167,10 +211,10 @@ fn are_all_clear(event: Event, tables: [Table]) -> Bool {
 
   claim if result { all_stand_clear(event, tables) }
 
-  fixed = event.no_table_zones()
+  kept_clear = event.no_table_zones()
   zones = tables.map(table => table.zone(event))
   for index, zone in zones {
-    if not fits_empty_room(event, tables[index], fixed) { return false }
+    if not fits_empty_room(event, tables[index], kept_clear) { return false }
     if not is_apart_from_all(zone, zones[..index], elbow_room) { return false }
   }
 

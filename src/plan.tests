@@ -1,4 +1,5 @@
 // The search shouldn't ever propose a bad arrangement, so these are made by hand.
+import ./event { FixedTable, Seats }
 import ./geometry { point }
 import ./samples { event_with }
 
@@ -34,6 +35,35 @@ test "a plan seats the guests exactly, or states the shortfall" {
 test "a table that would have no guest is refused" {
   expect accept(event_with([("guests", "2")]), across_an_aisle(900)).chairs == [1, 1]
   expect accept(event_with([("guests", "1")]), across_an_aisle(900)) fails :empty_table
+}
+
+// The bare room, in which the first table across the aisle is fixed.
+fn with_first_fixed(guests: Int, chairs: Seats?) -> Event {
+  table = across_an_aisle(900).tables[0]
+  Event { ..event_with([("guests", "{guests}")]), fixed: [FixedTable { table, chairs }] }
+}
+
+test "a fixed table has the chairs that it gives, however many guests there are" {
+  aisle = across_an_aisle(900)
+  expect accept(with_first_fixed(9, none), aisle).chairs == [5, 4]
+  expect accept(with_first_fixed(9, 8), aisle).chairs == [8, 1]
+  expect accept(with_first_fixed(16, 3), aisle).chairs == [3, 8]
+  expect accept(with_first_fixed(8, 8), aisle) fails :empty_table
+  expect accept(with_first_fixed(16, 9), aisle) fails :too_many_chairs
+}
+
+test "a fixed table may not be dropped, renumbered or changed, and only it may have a bare side" {
+  aisle = across_an_aisle(900)
+  (fixed, added) = (aisle.tables[0], aisle.tables[1])
+  tables: List<Table> = each(
+    [],
+    [added, fixed],
+    [Table { ..fixed, centre: fixed.centre.plus(point(1, 0)) }, added],
+    [Table { ..fixed, kind: 1 }, added],
+    [fixed, Table { ..added, kind: 1, sides: :low }],
+  )
+
+  expect accept(with_first_fixed(16, none), Proposal { ..aisle, tables }) fails :not_as_fixed
 }
 
 test "tables that the hotel doesn't own are refused" {
