@@ -18,7 +18,7 @@ data Best { seated: Int, draft: Draft? = none }
 // The best way to fill a draft with these kinds, in this order. Returns none unless it seats more
 // guests than `to_beat`.
 pub fn best_filling(event: Event, start: Draft, kinds: [Size], to_beat: Int) -> Draft? {
-  stocks = kinds.map(kind => Stock { kind, fewest: 0, most: event.storage[kind].owned })
+  stocks = kinds.map(kind => Stock { kind, fewest: 0, most: event.left_in_storage(kind) })
   var best = Best { seated: to_beat }
   best.explore(event, start, stocks)
   best.draft

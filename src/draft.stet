@@ -5,13 +5,14 @@ import ./furniture { Table, elbow_room }
 import ./geometry { Point }
 import ./lattice { Keepout, Style }
 
-// `lattice_count` is how many lattices it was pieced together from. With fewer, it looks tidier.
+// The access and the seats include the fixed tables. `lattice_count` is how many lattices the rest
+// was pieced together from. With fewer, it looks tidier.
 pub data Draft { style: Style, access: Access, seats: Int = 0, lattice_count: Int = 0 }
 
 // Lays a lattice of this kind, and then others in the gaps that are left, until every guest has a
 // seat, or the tables or the room run out.
 pub fn Draft.fill_with(edit self, event: Event, kind: Size) {
-  var left = Int(event.storage[kind].owned)
+  var left = event.left_in_storage(kind)
   while @seats < event.guests and left > 0 {
     var gaps = @gaps_for(event, kind)
     tables = @next_lattice(event, edit gaps, left)

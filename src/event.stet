@@ -36,7 +36,21 @@ const door_front_margin = 150
 
 pub fn Event.doors(self) -> List<Door> { [@kitchen] + @exits }
 
-pub fn Event.seats_in_storage(self) -> Int { @storage.sum(kind => kind.seats * kind.owned) }
+// How many tables of a kind aren't among the fixed ones.
+pub fn Event.left_in_storage(self, kind: Size) -> Int {
+  Int(@storage[kind].owned) - @fixed.count(fixed => fixed.table.kind == kind)
+}
+
+pub fn Event.fixed_seats(self) -> Int {
+  @fixed.sum(fixed => Int(fixed.chairs else fixed.table.seats(self)))
+}
+
+// What the fixed tables would seat, together with all of the others.
+pub fn Event.seats_in_storage(self) -> Int {
+  var seats = @fixed_seats()
+  for kind, stored in @storage { seats += stored.seats * @left_in_storage(kind) }
+  seats
+}
 
 // The `chairs` of the table with this index in a plan, if it's fixed and gives any.
 pub fn Event.given_chairs(self, index: Size) -> Seats? { (try @fixed.get(index)).chairs }

@@ -16,35 +16,40 @@ const row_tolerance = 1000
 // In a room with more floor than this, in square millimetres, smaller counts aren't tried.
 const most_area_for_all_counts = 600 * 1000 * 1000
 
-// How many guests the best arrangement of a pattern and a spacing could seat.
+// How many guests the best arrangement of a pattern and a spacing could seat, including those at
+// fixed tables.
 pub data Attempt { pattern: Pattern, spacing: Spacing, seated: Int }
 
-// There's no chosen attempt if the plan has no tables.
+// There's no chosen attempt if no tables were added to the fixed ones.
 pub data Outcome { plan: Plan, chosen: Attempt?, attempts: List<Attempt> }
 
 data Arrangement {
   style: Style,
   first_kind: Size,
-  tables: List<Table>,
+  added: List<Table>,
   seated: Int,
   lattice_count: Int,
 }
 
 pub fn arrange(event: Event) -> Outcome {
   no_tables = Proposal { tables: [], to_kitchen: Walkways {}, to_exits: Walkways {} }
-  empty_room = Access.of_empty_room(event)
+  var access = Access.of_empty_room(event)
     else return Outcome { plan: checked(event, no_tables), chosen: none, attempts: [] }
 
-  finalists = best_of_each_layout(event, empty_room)
-  attempts = finalists.map(each => each.attempt())
-  if finalists.min_by(each => each.rank(event)) is some(best) and best.seated > 0 {
-    var access = copy empty_room
-    access.add_all(event, in_reading_order(best.tables))
-    plan = checked(event, routes.propose(event, access))
-    return Outcome { plan, chosen: best.attempt(), attempts }
+  access.add_all(event, event.fixed.map(fixed => fixed.table))
+  finalists = best_of_each_layout(event, access)
+  var chosen: Attempt? = none
+  if finalists.min_by(each => each.rank(event)) is some(best) and not best.added.is_empty() {
+    access.add_all(event, in_reading_order(best.added))
+    chosen = best.attempt()
   }
 
-  Outcome { plan: checked(event, no_tables), chosen: none, attempts }
+  proposal = if access.tables.is_empty() { no_tables } else { routes.propose(event, access) }
+  Outcome {
+    plan: checked(event, proposal),
+    chosen,
+    attempts: finalists.map(each => each.attempt()),
+  }
 }
 
 fn checked(event: Event, proposal: Proposal) -> Plan {
@@ -55,7 +60,7 @@ fn Arrangement.new(event: Event, draft: Draft, first_kind: Size) -> Arrangement 
   Arrangement {
     style: draft.style,
     first_kind,
-    tables: draft.access.tables,
+    added: draft.access.tables[event.fixed.size..],
     seated: min(draft.seats, event.guests),
     lattice_count: draft.lattice_count,
   }
@@ -73,20 +78,21 @@ fn Arrangement.rank(self, event: Event) -> (Int, Int, Int, Int, Int, Int) {
     @first_kind,
     @lattice_count,
     Int(@style.pattern),
-    spread(event, @tables),
+    spread(event, @added),
   )
 }
 
 // The best arrangement for each pattern and spacing that was tried. Nothing more is tried once
-// every guest is seated or every table is set out.
-fn best_of_each_layout(event: Event, empty_room: Access) -> List<Arrangement> {
+// every guest is seated or every table is set out. `start` has just the fixed tables.
+fn best_of_each_layout(event: Event, start: Access) -> List<Arrangement> {
   goal = min(event.guests, event.seats_in_storage())
-  kinds = owned_kinds(event)
+  if not event.fixed.is_empty() and event.fixed_seats() >= goal { return [] }
+  kinds = kinds_left(event)
   var finalists = List<Arrangement>()
   for spacing in Spacing.all {
     tried = parallel.map(
       in_each_style(spacing, kinds),
-      ((style, kind)) => fill_room(event, empty_room, style, kind),
+      ((style, kind)) => fill_room(event, start, style, kind),
     )
     for each in tried { keep_if_best(event, edit finalists, each) }
     if most_seated(finalists) == goal { return finalists }
@@ -98,7 +104,7 @@ fn best_of_each_layout(event: Event, empty_room: Access) -> List<Arrangement> {
     to_beat = most_seated(finalists)
     if to_beat == goal { break }
     tried = parallel.map(in_each_style(spacing, pairs_of(kinds)), ((style, pair)) => {
-      refill_room(event, empty_room, style, pair, to_beat)
+      refill_room(event, start, style, pair, to_beat)
     })
 
     for each in tried {
@@ -109,10 +115,10 @@ fn best_of_each_layout(event: Event, empty_room: Access) -> List<Arrangement> {
   finalists
 }
 
-fn owned_kinds(event: Event) -> List<Size> {
+fn kinds_left(event: Event) -> List<Size> {
   List
     .filled_by(event.storage.size, kind => Size(kind))
-    .filter(kind => event.storage[kind].owned > 0)
+    .filter(kind => event.left_in_storage(kind) > 0)
 }
 
 // Every two kinds in both orders, or the only kind by itself.
@@ -153,9 +159,9 @@ fn keep_if_best(event: Event, edit finalists: List<Arrangement>, found: Arrangem
 fn most_seated(finalists: [Arrangement]) -> Int { finalists.map(each => each.seated).max() else 0 }
 
 // Sets out all that it can of the first kind, and then of the remaining kinds in their order.
-fn fill_room(event: Event, empty_room: Access, style: Style, first_kind: Size) -> Arrangement {
-  var draft = Draft { style, access: empty_room }
-  kinds = owned_kinds(event).sorted_by(kind => kind != first_kind)
+fn fill_room(event: Event, start: Access, style: Style, first_kind: Size) -> Arrangement {
+  var draft = Draft { style, access: start, seats: event.fixed_seats() }
+  kinds = kinds_left(event).sorted_by(kind => kind != first_kind)
   for kind in kinds { draft.fill_with(event, kind) }
   Arrangement(event, draft, first_kind)
 }
@@ -164,17 +170,18 @@ fn fill_room(event: Event, empty_room: Access, style: Style, first_kind: Size) -
 // other kinds in the gaps.
 fn refill_room(
   event: Event,
-  empty_room: Access,
+  start: Access,
   style: Style,
   pair: [Size],
   to_beat: Int,
 ) -> Arrangement? {
-  var draft = try counts.best_filling(event, Draft { style, access: empty_room }, pair, to_beat)
-  for kind in owned_kinds(event) {
+  unfilled = Draft { style, access: start, seats: event.fixed_seats() }
+  var draft = try counts.best_filling(event, unfilled, pair, to_beat)
+  for kind in kinds_left(event) {
     if not pair.has(kind) { draft.fill_with(event, kind) }
   }
 
-  Arrangement(event, draft, draft.access.tables[0].kind)
+  Arrangement(event, draft, draft.access.tables[event.fixed.size].kind)
 }
 
 // Row by row from the top, and from left to right.

@@ -1,3 +1,4 @@
+import ./event { FixedTable }
 import ./event_file
 import ./geometry
 import ./samples { event_with, longs, rounds }
@@ -108,4 +109,31 @@ test "a third kind fills the gaps that the best counts of two leave" {
     ("tables", `[{"size": [0.6, 0.6], "seats": 2, "count": 1}]`),
   ]).storage
   expect arrange(event).plan.shortfall == 0
+}
+
+// The hall, with a head table for two against its bottom wall, and a round table in its middle.
+fn with_two_fixed(guests: Int) -> Event {
+  head = Table { kind: 1, centre: geometry.point(6000, 460), sides: :high }
+  round = Table { kind: 0, centre: geometry.point(6000, 10_000) }
+  Event {
+    ..event_with([hall, ("guests", "{guests}")]),
+    fixed: [FixedTable { table: head, chairs: 2 }, FixedTable { table: round }],
+  }
+}
+
+test "tables are added from what the fixed ones leave in storage, and are numbered after them" {
+  event = with_two_fixed(50)
+  outcome = arrange(event)
+  (fixed, added) = (outcome.plan.tables[..2], outcome.plan.tables[2..])
+  expect fixed == event.fixed.map(entry => entry.table)
+  expect added.map(table => table.kind).sorted() == [0, 0, 0, 1]
+    and added == in_reading_order(added)
+  expect outcome.plan.shortfall == 10 and outcome.chosen?.seated == 40
+}
+
+test "no layout is tried if the fixed tables seat everyone" {
+  outcome = arrange(with_two_fixed(each(3, 10)))
+  expect outcome.plan.chairs == [2, outcome.plan.event.guests - 2]
+  expect outcome.chosen is none and outcome.attempts.is_empty()
+  expect arrange(with_two_fixed(11)).plan.chairs == [2, 5, 4]
 }
