@@ -49,18 +49,21 @@ fn beside(event: Event, floor: Floor, shape: Shape) -> Patch {
 // A table, with the cells that it blocks and those that each stretch can be served from.
 data Footprint { table: Table, blocked: Patch, stops: List<Patch> }
 
+fn Footprint.new(event: Event, floor: Floor, table: Table) -> Footprint {
+  Footprint {
+    table,
+    blocked: floor.patch(table.zone(event), half_width(event) + step_margin),
+    stops: table.stretches(event).map(stretch => beside(event, floor, stretch)),
+  }
+}
+
 fn Footprint.is_served(self, floor: Floor) -> Bool {
   @stops.all(stops => floor.has_open_cell_in(stops))
 }
 
 // Adds each table in turn, unless it would cut something off. Their zones have to be clear.
 pub fn Access.add_each(edit self, event: Event, tables: [Table]) {
-  footprints = tables.map(table => Footprint {
-    table,
-    blocked: @floor.patch(table.zone(event), half_width(event) + step_margin),
-    stops: table.stretches(event).map(stretch => beside(event, @floor, stretch)),
-  })
-
+  footprints = tables.map(table => Footprint(event, @floor, table))
   @add_by_halves(event, footprints.filter(each => each.is_served(@floor)))
 }
 
@@ -74,28 +77,51 @@ pub fn Access.add_all(edit self, event: Event, tables: [Table]) {
 // If a group can be added, so can each of its tables in turn. So this ends as adding them one at
 // a time would, with far fewer floods.
 fn Access.add_by_halves(edit self, event: Event, group: [Footprint]) {
-  if group.is_empty() or @add_together(event, group) or group.size == 1 { return }
+  if group.is_empty() or @add_together(event, group) is none or group.size == 1 { return }
   @add_by_halves(event, group[..group.size / 2])
   @add_by_halves(event, group[group.size / 2..])
 }
 
-fn Access.add_together(edit self, event: Event, group: [Footprint]) -> Bool {
+// What a table would cut off: its own chairs, a stretch of an earlier table's, by its index in
+// `stops`, the exit with this index in the event, or the dance floor.
+pub type CutOff = itself | stretch(Size) | exit(Size) | dance_floor
+
+// Adds the tables in turn, as far as the first that would cut something off, and says what that is.
+pub fn Access.add_until_cut_off(edit self, event: Event, tables: [Table]) -> CutOff? {
+  cut_off = try @add_together(event, tables.map(table => Footprint(event, @floor, table)))
+  if tables.size == 1 { return cut_off }
+  @add_until_cut_off(event, tables[..tables.size / 2])
+    else @add_until_cut_off(event, tables[tables.size / 2..])
+}
+
+// Adds the whole group, unless it would cut something off.
+fn Access.add_together(edit self, event: Event, group: [Footprint]) -> CutOff? {
   var floor = copy @floor
   for each in group { floor.block(each.blocked) }
   floor.keep_reachable(@kitchen.cell)
-  is_connected = @exits.all(exit => floor.is_open(exit.cell))
-    and (@dance_floor.is_empty() or @dance_floor.any(cell => floor.is_open(cell)))
-    and group.all(each => each.is_served(floor))
-    and @stops.all(stops => floor.has_open_cell_in(stops))
+  if shut_exit(@exits, floor) is some(door) { return :exit(door) }
+  if not @dance_floor.is_empty() and not @dance_floor.any(cell => floor.is_open(cell)) {
+    return :dance_floor
+  }
 
-  if not is_connected { return false }
+  if not group.all(each => each.is_served(floor)) { return :itself }
+  if @stops.find_where(stops => not floor.has_open_cell_in(stops)) is some(at) {
+    return :stretch(at)
+  }
+
   tables = group.map(each => each.table)
-  narrowed = @lanes.filter_map(lane => lane.past(event, tables))
-  if narrowed.size < @lanes.size { return false }
+  narrowed = @lanes.map(lane => lane.past(event, tables))
+  for lane in narrowed {
+    if shut_exit(lane.exits, lane.floor) is some(door) { return :exit(door) }
+  }
 
   @floor = floor
   @lanes = narrowed
   @tables += tables
   for each in group { @stops += each.stops }
-  true
+  none
+}
+
+fn shut_exit(exits: [Entrance], floor: Floor) -> Size? {
+  exits.first_where(exit => not floor.is_open(exit.cell))?.door
 }

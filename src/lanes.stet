@@ -73,14 +73,13 @@ fn close_gaps(edit floor: Floor, obstacles: [Shape], squeezed: Int, whole: Int) 
   }
 }
 
-// What's left of the lane with these tables added, or none if they shut off one of its exits.
-pub fn Lane.past(self, event: Event, tables: [Table]) -> Lane? {
+// What's left of the lane with these tables added. They may shut off some of its exits.
+pub fn Lane.past(self, event: Event, tables: [Table]) -> Lane {
   var floor = copy @floor
   for table in tables {
     floor.block(floor.patch(table.zone(event), @half_width() + @squeeze + step_margin))
   }
 
   floor.keep_reachable(@kitchen.cell)
-  if not @exits.all(exit => floor.is_open(exit.cell)) { return none }
   Lane { ..self, floor }
 }
