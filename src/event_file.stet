@@ -1,8 +1,11 @@
 // Reads the coordinator's JSON file, which is in metres, and refuses one that makes no sense.
-import json { Json }
-import ./event { Event, Guests, Seats, TableKind, Top }
+import json { Json, RawJson }
+import unicode
+import ./event { Event, FixedTable, Guests, Seats, TableKind, Top }
+import ./furniture { Sides, Table, side_name }
 import ./geometry { Point, Shape, are_apart, disc, point, rectangle }
 import ./outline { Door, Outline }
+import ./refusals
 
 // With less of the table's edge than this for each guest, a seat count has to be a mistake.
 const least_edge_per_seat = 400
@@ -15,9 +18,20 @@ type Length = Metres where 0 < it <= 200, "must be more than 0 and at most 200 m
 type WalkwayWidth = Metres where 0.5 <= it <= 10, "must be from 0.5 to 10 metres"
 type ChairDepth = Metres where 0.4 <= it <= 10, "must be from 0.4 to 10 metres"
 
+type Name = Text where 1 <= unicode.grapheme_count(it) <= 24, "must have 1 to 24 characters"
+
 data FixtureEntry { at: [Coordinate; 2], diameter: Length?, size: [Length; 2]? }
 data DoorEntry { at: [Coordinate; 2], width: Length }
 data TableEntry { diameter: Length?, size: [Length; 2]?, seats: Seats, count: u32 }
+
+data FixedEntry {
+  kind: Int,
+  at: [Coordinate; 2],
+  turned: Bool?,
+  side: Text?,
+  chairs: Int?,
+  name: Name?,
+}
 
 data EventFile {
   title: Text = "Banquet room setup plan",
@@ -28,12 +42,14 @@ data EventFile {
   kitchen: DoorEntry,
   exits: List<DoorEntry>,
   tables: List<TableEntry>,
+  fixed: List<RawJson> = [],  // These are read one by one, to find the first at fault.
   walkway: WalkwayWidth = 0.9,
   chair_depth: ChairDepth = 0.75,
   door_clearance: Coordinate = 1.5,
 }
 
 EventFile is Json
+FixedEntry is Json
 
 pub data BadEvent { message: Text }
 
@@ -51,7 +67,7 @@ pub fn parse(source: [u8]) -> Event {
   dance_floor = if file.dance_floor is some(entry) { to_dance_floor(entry, outline) } else { none }
   kitchen = to_door(file.kitchen, outline, "kitchen")
 
-  Event {
+  var event = Event {
     title: file.title,
     guests: file.guests,
     outline,
@@ -64,6 +80,22 @@ pub fn parse(source: [u8]) -> Event {
     chair_depth: millimetres(file.chair_depth),
     door_clearance: millimetres(file.door_clearance),
   }
+
+  for i, entry in file.fixed {
+    fixed = to_fixed(entry, event, "fixed[{i}]") catch e {
+      check_fixed(event)  // An earlier entry's fault comes first.
+      fail e
+    }
+
+    event.fixed.push(fixed)
+  }
+
+  check_fixed(event)
+  event
+}
+
+fn check_fixed(event: Event) {
+  if refusals.first(event) is some(refusal) { fail bad("fixed[{refusal.entry}]", refusal.reason) }
 }
 
 fn millimetres(length: Metres) -> Int { length.units * 10 }
@@ -128,4 +160,31 @@ fn most_seats(top: Top) -> Int {
     :round(diameter) => diameter * 355 / 113 / least_edge_per_seat  // 355 / 113 is pi.
     :long(length, _) => 2 * (length / least_edge_per_seat)
   }
+}
+
+fn to_fixed(source: RawJson, event: Event, path: Str) -> FixedTable {
+  entry = json.decode_strict<FixedEntry>(source.text()) catch e {
+    fail bad(if e.path.is_empty() { "{path}" } else { "{path}.{e.path}" }, "{e.reason}")
+  }
+
+  if not (1 <= entry.kind <= event.storage.size) {
+    fail bad("{path}.kind", "isn't a place in \"tables\", counting from 1")
+  }
+
+  kind = entry.kind - 1
+  if event.storage[kind].top is :round(_) {
+    if entry.turned is not none { fail bad("{path}.turned", "is only for a long table") }
+    if entry.side is not none { fail bad("{path}.side", "is only for a long table") }
+  }
+
+  is_turned = entry.turned == true
+  sides = Sides.all.first_where(each => side_name(each, is_turned) == entry.side)
+    else fail bad("{path}.side", `must be "top" or "bottom", or if turned, "left" or "right"`)
+
+  table = Table { kind, centre: to_point(entry.at), is_turned, sides }
+  if entry.chairs is some(chairs) and not (1 <= chairs <= table.seats(event)) {
+    fail bad("{path}.chairs", "must be 1 to {table.seats(event)}")
+  }
+
+  FixedTable { table, chairs: entry.chairs.map(chairs => Seats(chairs)), name: entry.name }
 }

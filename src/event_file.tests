@@ -47,8 +47,58 @@ test "a number that's out of range or too exact, or a misspelled name, is refuse
   expect refusal("walk_way", "1.2").contains("walk_way")
 }
 
+test "a fixed table is read with its direction, side, chairs and name" {
+  head =
+    `{"kind": 2, "at": [0.46, 6.5], "turned": true, "side": "right", "chairs": 3, "name": "Inês"}`
+  expect event_with([("fixed", "[{head}, " + `{"kind": 1, "at": [6, 2]}]`)]).fixed == [
+    FixedTable {
+      table: Table { kind: 1, centre: point(460, 6500), is_turned: true, sides: :high },
+      chairs: 3,
+      name: "Inês",
+    },
+    FixedTable { table: Table { kind: 0, centre: point(6000, 2000) } },
+  ]
+}
+
+fn refusal_of_entry(fields: Str) -> Text { refusal("fixed", "[\{\"at\": [6, 2], {fields}}]") }
+
+test "a fixed table is refused for a value that's ruled out" {
+  sides = `side": must be "top" or "bottom", or if turned, "left" or "right"`
+  (fields, ending) = each(
+    (`"kind": 0`, `kind": isn't a place in "tables", counting from 1`),
+    (`"kind": 3`, `kind": isn't a place in "tables", counting from 1`),
+    (`"kind": 1, "turned": true`, `turned": is only for a long table`),
+    (`"kind": 1, "side": "top"`, `side": is only for a long table`),
+    (`"kind": 2, "side": "left"`, sides),
+    (`"kind": 2, "side": "both"`, sides),
+    (`"kind": 2, "side": "top", "turned": true`, sides),
+    (`"kind": 1, "chairs": 0`, `chairs": must be 1 to 8`),
+    (`"kind": 1, "chairs": 9`, `chairs": must be 1 to 8`),
+    (`"kind": 2, "side": "top", "chairs": 4`, `chairs": must be 1 to 3`),
+    (`"kind": 1, "name": ""`, `name": must have 1 to 24 characters`),
+    (`"name": "Noivos"`, `kind": is needed`),
+  )
+
+  expect refusal_of_entry(fields) == "\"fixed[0].{ending}"
+}
+
+test "a name may have 24 characters, however they're encoded" {
+  letter = each("a", "ê", `e\u0302`)
+  expect refusal_of_entry("\"kind\": 1, \"name\": \"{letter.repeat(24)}\"") == "accepted"
+  expect refusal_of_entry("\"kind\": 1, \"name\": \"{letter.repeat(25)}\"") != "accepted"
+}
+
+test "a misplaced table is refused before a later entry that can't be read, and after an earlier one" {
+  outside = `{"kind": 1, "at": [30, 2]}`
+  unreadable = each(`{"kind": 9, "at": [6, 2]}`, `{"kind": 1, "at": [6, 2], "seats": 1}`, "7")
+  expect refusal("fixed", "[{outside}, {unreadable}]") == `"fixed[0]": is outside the room`
+  expect refusal("fixed", "[{unreadable}, {outside}]").starts_with(`"fixed[0]`)
+}
+
 test "a damaged file is read or refused, and never crashes the reader" (at: u16, byte: u8?) {
-  var source = samples.file_with([("pillars", `[{"at": [3, 2], "size": [1, 1]}]`)]).into_bytes()
+  pillars = ("pillars", `[{"at": [3, 2], "size": [1, 1]}]`)
+  fixed = ("fixed", `[{"kind": 2, "at": [6, 6], "side": "top", "chairs": 2, "name": "Noivos"}]`)
+  var source = samples.file_with([pillars, fixed]).into_bytes()
   index = Int(at) % source.size
   if byte is some(new) { source[index] = new } else { _ = source.remove(index) }
   _ = parse(source) catch e { expect not e.message.is_empty() }

@@ -17,6 +17,15 @@ pub table Sides | has_low: Bool | has_high: Bool {
   high          | false         | true
 }
 
+// What the only side with chairs is called, in the event file and on the sheet.
+pub table side_name(sides: Sides, is_turned: Bool) -> Str? {
+  :both | _     => none
+  :low  | false => "bottom"
+  :high | false => "top"
+  :low  | true  => "left"
+  :high | true  => "right"
+}
+
 // `kind` is an index into the event's storage. A long table runs left to right unless it's turned.
 pub data Table { kind: Size, centre: Point, is_turned: Bool = false, sides: Sides = :both }
 
