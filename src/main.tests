@@ -1,6 +1,6 @@
 // These tests run the real main on a simulated machine.
 import server/scenarios { CommandResult, read_file, run_command }
-import ./samples { file_with, longs, rounds, wedding }
+import ./samples { ballroom_with, file_with, longs, rounds, wedding }
 
 // Runs a test's commands on a machine that has the bare room in event.json.
 fn with_tool(scene: fn()) {
@@ -374,5 +374,118 @@ test "the path to a narrow exit needn't be as wide as the walkway" with scenario
 
   with_tool(() => {
     expect run_command("-", input: with_narrow_exit("4.3")) == CommandResult { stdout }
+  })
+}
+
+test "the wedding fits around its head table, and the sheet says that one is fixed" with scenarios {
+  with_tool(() => {
+    result = run_command("- --out plan.svg", input: samples.wedding_with_head_table())
+    expect result.exit_code == 0
+    expect result.stdout.lines()[1..3]
+      == ["Fits: 164 guests at 18 tables.", "Fixed in place: 1 table."]
+    expect (read_file("plan.svg") else "").contains("at 18 tables. Fixed in place: 1 table.")
+  })
+}
+
+// The file for an event that fixes both of its tables. One has its bare edge by the dance floor.
+fn facing_the_floor(y: Str) -> Text {
+  round = `{"kind": 1, "at": [5, 4], "chairs": 7}`
+  ballroom_with([
+    ("guests", "15"),
+    ("dance_floor", `{"at": [10, 9], "size": [4, 4]}`),
+    ("tables", "[{rounds(1)}, " + `{"size": [2.4, 0.9], "seats": 7, "count": 1}]`),
+    ("fixed", "[{round}, \{\"kind\": 2, \"at\": [10, {y}], \"side\": \"top\"}]"),
+  ])
+}
+
+test "a fixed table counts at its chairs, or else at what it seats" with scenarios {
+  stdout = """
+    Banquet room setup plan
+    Short by 4 seats: 11 of 15 guests seated.
+    Fixed in place: 2 tables.
+    The tables in storage only seat 11.
+
+    Furniture
+         1  round 1.80 m, for 10 (of 1 in storage)
+         1  long 2.40 × 0.90 m, for 7 (of 1 in storage)
+        11  chairs
+
+    """
+
+  with_tool(() => {
+    expect run_command("-", input: facing_the_floor("11.51"))
+      == CommandResult { exit_code: 1, stdout }
+  })
+}
+
+test "if no table can be added, no layout is named, but all are listed" with scenarios {
+  input = file_with([
+    ("outline", "[[0, 0], [8, 0], [8, 4.6], [0, 4.6]]"),
+    ("kitchen", `{"at": [0, 2.3], "width": 1.4}`),
+    ("exits", `[{"at": [8, 2.3], "width": 1.6}]`),
+    ("tables", "[{rounds(2)}]"),
+    ("fixed", `[{"kind": 1, "at": [4, 1.75]}]`),
+  ])
+
+  stdout = """
+    Banquet room setup plan
+    Short by 10 seats: 10 of 20 guests seated.
+    Fixed in place: 1 table.
+    No room was found for more tables.
+
+    Furniture
+         1  round 1.80 m, for 10 (of 2 in storage)
+        10  chairs
+
+    Guests seated by each layout that was tried
+        10  straight, with a walkway between all tables
+        10  staggered, with a walkway between all tables
+        10  straight, with a walkway between rows
+        10  staggered, with a walkway between rows
+        10  straight, with a walkway between pairs of rows
+        10  staggered, with a walkway between pairs of rows
+
+    """
+
+  with_tool(() => {
+    expect run_command("-", input: input) == CommandResult { exit_code: 1, stdout }
+  })
+}
+
+test "a fixed table that breaks a rule gets exit code 2, and no file is written" with scenarios {
+  across_the_room = file_with([
+    ("guests", "30"),
+    ("outline", "[[0, 0], [16, 0], [16, 7], [0, 7]]"),
+    ("kitchen", `{"at": [0, 3.5], "width": 1.4}`),
+    ("exits", `[{"at": [16, 3.5], "width": 1.6}]`),
+    ("tables", "[{rounds(3)}]"),
+    (
+      "fixed",
+      `[{"kind": 1, "at": [8, 1.75]}, {"kind": 1, "at": [8, 5.25]}, {"kind": 1, "at": [12, 1.75]}]`,
+    ),
+  ])
+
+  too_few_guests = ballroom_with([
+    ("guests", "9"),
+    ("tables", "[{rounds(3)}]"),
+    (
+      "fixed",
+      `[{"kind": 1, "at": [5, 4], "chairs": 8}, {"kind": 1, "at": [10, 4]}, {"kind": 1, "at": [15, 4]}]`,
+    ),
+  ])
+
+  (input, message) = each(
+    (facing_the_floor("11.5"), `"fixed[1]": is too near the dance floor`),
+    (across_the_room, `"fixed[1]": shuts off exit 1 ("exits[0]")`),
+    (
+      too_few_guests,
+      `"fixed[2]": needs more guests than are coming: the fixed tables so far need 10, and "guests" is 9`,
+    ),
+  )
+
+  with_tool(() => {
+    expect run_command("- --out plan.svg", input: input)
+      == CommandResult { exit_code: 2, stderr: "banquet: {message}\n" }
+    expect read_file("plan.svg") is none
   })
 }

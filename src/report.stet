@@ -15,7 +15,14 @@ pub fn metres(millimetres: Int) -> Text {
   "{centimetres / 100}.{(centimetres % 100).zero_pad(2)}"
 }
 
-pub fn verdict(plan: Plan) -> Text {
+// The verdict, and then how many tables are fixed, if any are.
+pub fn headline(plan: Plan) -> List<Text> {
+  fixed = plan.event.fixed.size
+  if fixed == 0 { return [verdict(plan)] }
+  [verdict(plan), "Fixed in place: {fixed.with_noun("table")}."]
+}
+
+fn verdict(plan: Plan) -> Text {
   guests = plan.event.guests.with_noun("guest")
   if plan.shortfall == 0 {
     return "Fits: {guests} at {plan.tables.size.with_noun("table")}."
@@ -88,7 +95,8 @@ pub fn furniture(plan: Plan) -> List<(Int, Text)> {
 
 pub fn summary(outcome: Outcome) -> Text {
   title = printf.replace_control_chars(outcome.plan.event.title)
-  var lines: List<Text> = [title, verdict(outcome.plan)]
+  var lines: List<Text> = [title]
+  lines += headline(outcome.plan)
   lines += remarks(outcome)
   lines.push("\nFurniture")
   for (count, what) in furniture(outcome.plan) { lines.push(counted(count, what)) }

@@ -39,19 +39,44 @@ pub fn banquet_with_stage() -> Text {
   ])
 }
 
-// The file for the room of examples/wedding.json.
-pub fn wedding(guests: Int, round_count: Int, long_count: Int) -> Text {
-  file_with([
-    ("title", `"Casamento de Inês e Tiago, Salão Atlântico"`),
-    ("guests", "{guests}"),
-    ("outline", "[[0, 0], [27, 0], [27, 13], [23, 18], [8, 18], [8, 14], [0, 14]]"),
+// The file for the room of examples/wedding.json, with any changes.
+pub fn wedding(guests: Int, round_count: Int, long_count: Int, changes: [(Str, Str)] = []) -> Text {
+  file_with(
+    [
+      ("title", `"Casamento de Inês e Tiago, Salão Atlântico"`),
+      ("guests", "{guests}"),
+      ("outline", "[[0, 0], [27, 0], [27, 13], [23, 18], [8, 18], [8, 14], [0, 14]]"),
+      (
+        "pillars",
+        `[{"at": [8, 5], "diameter": 0.6}, {"at": [20, 5], "diameter": 0.6}, {"at": [20, 12], "size": [0.6, 0.6]}]`,
+      ),
+      ("dance_floor", `{"at": [14, 15], "size": [6, 6]}`),
+      ("kitchen", `{"at": [0, 11.5], "width": 1.4}`),
+      ("exits", `[{"at": [14, 0], "width": 2}, {"at": [25, 15.5], "width": 1.6}]`),
+      ("tables", "[{rounds(round_count)}, {longs(long_count)}]"),
+    ] + changes
+  )
+}
+
+// The same, with a head table beside the dance floor.
+pub fn wedding_with_head_table() -> Text {
+  head = `{"size": [4.8, 0.9], "seats": 16, "count": 1}`
+  wedding(164, 14, 6, [
+    ("tables", "[{rounds(14)}, {longs(6)}, {head}]"),
     (
-      "pillars",
-      `[{"at": [8, 5], "diameter": 0.6}, {"at": [20, 5], "diameter": 0.6}, {"at": [20, 12], "size": [0.6, 0.6]}]`,
+      "fixed",
+      `[{"kind": 3, "at": [10.4, 15.4], "turned": true, "side": "left", "chairs": 6, "name": "Inês e Tiago"}]`,
     ),
-    ("dance_floor", `{"at": [14, 15], "size": [6, 6]}`),
-    ("kitchen", `{"at": [0, 11.5], "width": 1.4}`),
-    ("exits", `[{"at": [14, 0], "width": 2}, {"at": [25, 15.5], "width": 1.6}]`),
-    ("tables", "[{rounds(round_count)}, {longs(long_count)}]"),
   ])
+}
+
+// The file for a bare room of 20 by 14 m, with these fields added or replaced.
+pub fn ballroom_with(changes: [(Str, Str)]) -> Text {
+  file_with(
+    [
+      ("outline", "[[0, 0], [20, 0], [20, 14], [0, 14]]"),
+      ("kitchen", `{"at": [0, 7], "width": 1.4}`),
+      ("exits", `[{"at": [20, 7], "width": 1.6}]`),
+    ] + changes
+  )
 }

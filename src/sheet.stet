@@ -74,7 +74,7 @@ pub fn svg(outcome: Outcome) -> Text {
     <title>{plan.event.title}</title>
     <rect width="{width}" height="{height}" fill="white"/>
     <text x="{margin}" y="{margin + 6}" font-size="{title_size.to_fixed(1)}" font-weight="bold">{plan.event.title}</text>
-    <text x="{margin}" y="{margin + 14}" font-size="5" font-weight="bold" fill="{verdict_colour}">{report.verdict(plan)}</text>
+    <text x="{margin}" y="{margin + 14}" font-size="5" font-weight="bold" fill="{verdict_colour}">{report.headline(plan).join(" ")}</text>
     <path d="M{margin},{margin + 18}H{width - margin}" stroke="{ink}" stroke-width="0.3"/>
     <svg x="{margin}" y="{margin + heading_height}" width="{area.x}" height="{area.y}" viewBox="{corner.x} {-corner.y} {view.x} {view.y}">
     {measurements.dimensions(plan, scale)}
