@@ -1,7 +1,10 @@
 // Rooms for the tests to generate. Each is written out as an event file, and read as a user's is.
 import random
-import ./event { Event }
+import ./event { Event, FixedTable, Seats }
 import ./event_file
+import ./furniture { Sides, Table }
+import ./geometry { point }
+import ./refusals
 import ./search
 
 // Lengths are in centimetres, and places in hundredths of the room's width and height.
@@ -178,4 +181,28 @@ pub fn Room.stretched(self) -> Event {
   }
 
   event_file.parse(@file(600 * 100 * 100 * 8 / (eighths * @height)))
+}
+
+// A table of any kind, direction and side, anywhere in the room's bounds.
+pub fn any_table(event: Event, edit rng: random.Rng) -> Table {
+  far = event.outline.bounds().high
+  kind = rng.below(event.storage.size)
+  centre = point(rng.below(far.x / 10) * 10, rng.below(far.y / 10) * 10)
+  if event.storage[kind].top is :round(_) { return Table { kind, centre } }
+  Table { kind, centre, is_turned: rng.chance(0.5), sides: Sides.all[rng.below(3)] }
+}
+
+// The event with a few tables fixed, each at the first random place where it's accepted.
+pub fn with_some_fixed(take event: Event, seed: Int) -> Event {
+  var rng = random.new(seed)
+  wanted = rng.between(1, 4)
+  for _ in 0..100 {
+    if event.fixed.size == wanted { break }
+    table = any_table(event, edit rng)
+    chairs = Seats(rng.between(1, table.seats(event)))
+    event.fixed.push(FixedTable { table, chairs: if rng.chance(0.4) { chairs } else { none } })
+    if refusals.first(event) is not none { _ = event.fixed.pop() }
+  }
+
+  event
 }

@@ -1,13 +1,15 @@
 // Plans generated rooms, and holds each plan to the rules in NOTES.md. The measuring is done by the
 // model, with none of the program's geometry.
+import random
 import ./access { Access }
-import ./event { Event, TableKind }
+import ./event { Event, FixedTable, TableKind }
 import ./event_file
 import ./geometry { Point, Shape }
 import ./lanes
 import ./model { gap_between, stroke, walls_and_fixtures, with_chairs_out }
 import ./outline { Door }
 import ./plan { Plan, Walkways }
+import ./refusals
 import ./rooms { BackExit, DoorPost, Kind, Pillar, Room }
 import ./samples
 import ./search
@@ -18,10 +20,17 @@ import ./furniture { Table }
 fn expect_right_counts(plan: Plan) {
   event = plan.event
   expect plan.chairs.sum() + plan.shortfall == event.guests
+  expect plan.tables[..event.fixed.size] == event.fixed.map(fixed => fixed.table)
   for index, table in plan.tables {
-    seats = event.storage[table.kind].seats
+    whole = Int(event.storage[table.kind].seats)
+    seats = if table.sides == :both { whole } else { whole - whole / 2 }
     expect 1 <= plan.chairs[index] <= seats
-    if plan.shortfall > 0 { expect plan.chairs[index] == seats }
+    if index < event.fixed.size and event.fixed[index].chairs is some(given) {
+      expect plan.chairs[index] == given
+    } else if plan.shortfall > 0 {
+      expect plan.chairs[index] == seats
+    }
+
     expect plan.tables.count(other => other.kind == table.kind) <= event.storage[table.kind].owned
   }
 }
@@ -139,9 +148,10 @@ fn expect_narrow_exits_open(plan: Plan) {
 
 // What anyone could seat with squared paper: one kind of table on a straight grid, less the places
 // that are out of reach or have no walkway all around them. Such tables can't be in anyone's way.
+// Fixed tables may be, so the survey has to go around them, and their own seats aren't counted.
 fn seats_on_a_grid(event: Event, empty_room: Survey) -> Int {
   if not event.exits.any(exit => empty_room.reaches_door(exit)) { return 0 }
-  fixed = walls_and_fixtures(event)
+  fixed = walls_and_fixtures(with_fixed_as_pillars(event))
   door_zones = ([event.kitchen] + event.exits).map(door => model.clear_floor(event, door))
   aisle = event.walkway + 100
   far = event.outline.bounds().high
@@ -162,11 +172,19 @@ fn seats_on_a_grid(event: Event, empty_room: Survey) -> Int {
         }
       }
 
-      most = max(most, min(places, stored.owned) * stored.seats)
+      left = Int(stored.owned) - event.fixed.count(entry => entry.table.kind == kind)
+      most = max(most, min(places, left) * stored.seats)
     }
   }
 
   most
+}
+
+fn with_fixed_as_pillars(event: Event) -> Event {
+  Event {
+    ..event,
+    pillars: event.pillars + event.fixed.map(fixed => with_chairs_out(event, fixed.table)),
+  }
 }
 
 pub fn measured_plan(room: Room) -> Plan { measured_plan_for(room.event()) }
@@ -182,9 +200,17 @@ fn measured_plan_for(event: Event) -> Plan {
   empty_room = Survey(plan.event)
   expect_nothing_shut_off(plan, empty_room)
   expect_narrow_exits_open(plan)
-  expect (outcome.chosen?.seated else 0) == plan.chairs.sum()
+  is_added_to = plan.tables.size > event.fixed.size
+  expect outcome.chosen?.seated == if is_added_to { plan.chairs.sum() } else { none }
   expect sheet.svg(outcome).count(`class="chair"`) == plan.chairs.sum()
-  expect plan.chairs.sum() >= min(event.guests, seats_on_a_grid(plan.event, empty_room))
+  around_fixed = if event.fixed.is_empty() {
+    empty_room
+  } else {
+    Survey(with_fixed_as_pillars(event))
+  }
+
+  expect plan.chairs.sum()
+    >= min(event.guests, event.fixed_seats() + seats_on_a_grid(event, around_fixed))
   plan
 }
 
@@ -276,4 +302,39 @@ test "a room that seats 32 of 300 guests seats 32 of 32" {
 test "a room that seats 92 of 300 guests seats 92 of 92" {
   room = Room.crowded(18)
   expect room.seated() == 92 and Room { ..room, guests: 92 }.seated() == 92
+}
+
+test "around fixed tables, a crowded room keeps the rules, and seats the same whatever the guest count" {
+  set_time_limit(300s)
+  seed = each(0..24)
+  event = rooms.with_some_fixed(Room.crowded(seed).event(), seed)
+  capacity = measured_plan_for(event).chairs.sum()
+  fewest = event.fixed.sum(fixed => Int(fixed.chairs else 1))
+  for guests in [capacity, (capacity + fewest) / 2, fewest] {
+    if guests > 0 {
+      expect measured_plan_for(Event { ..event, guests }).shortfall == 0
+    }
+  }
+}
+
+test "a table with a walkway all around it may be fixed, and one that's too near may not" {
+  seed = each(0..24)
+  event = Room.crowded(seed).event()
+  survey = Survey(event)
+  has_way_out = event.exits.any(exit => survey.reaches_door(exit))
+  others = walls_and_fixtures(event)
+    + ([event.kitchen] + event.exits).map(door => model.clear_floor(event, door))
+  var rng = random.new(seed)
+  for _ in 0..30 {
+    table = rooms.any_table(event, edit rng)
+    gaps = others.map(other => gap_between(with_chairs_out(event, table), other))
+    refusal = refusals.first(Event { ..event, fixed: [FixedTable { table }] })
+    if not model.is_inside(table.centre, event.outline.corners) or gaps.any(gap => gap < 58.0) {
+      expect refusal is not none
+    } else if has_way_out
+        and survey.reaches(table.centre)
+        and gaps.all(gap => gap > F64(event.walkway + 60)) {
+      expect refusal is none
+    }
+  }
 }

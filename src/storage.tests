@@ -201,3 +201,40 @@ test "five kinds seat as many as any two of them, in a room of any form" {
     }
   }
 }
+
+test "around fixed tables, raising either count never seats fewer, and a used-up kind doesn't count" {
+  set_time_limit(300s)
+  seed = each(1, 2, 3, 4, 5, 6, 8, 9)  // Room 7 has no way out, so nothing can be fixed there.
+  var event = rooms.with_some_fixed(
+    Event { ..in_each_form(seed).event(), storage: storeroom(seed, 8, 16)[..3] },
+    seed,
+  )
+  used_up = event.fixed[0].table.kind
+  event.storage[used_up].owned = u32(event.fixed.count(fixed => fixed.table.kind == used_up))
+  seated = capacity(event, event.storage)
+  for kind in [0, 1, 2].filter(kind => kind != used_up) {
+    for step in [1, 4] {
+      var fewer = copy event.storage
+      fewer[kind].owned -= u32(step)
+      expect seated >= capacity(event, fewer)
+    }
+  }
+}
+
+test "beside a head table, more round tables in storage never crowd out the long ones" {
+  set_time_limit(300s)
+  event = event_with([
+    ("outline", "[[0, 0], [23, 0], [23, 16], [0, 16]]"),
+    ("exits", `[{"at": [13, 0], "width": 2}]`),
+    ("tables", "[{samples.rounds(30)}, {samples.longs(10)}]"),
+    ("fixed", `[{"kind": 2, "at": [11, 15.49], "side": "bottom", "chairs": 2}]`),
+  ])
+
+  var seated = List<Int>(), storage = copy event.storage
+  for owned in [12, 14, 16, 18, 30] {
+    storage[0].owned = u32(owned)
+    seated.push(capacity(event, storage))
+  }
+
+  expect seated.is_sorted()
+}
