@@ -55,6 +55,8 @@ pub fn Event.seats_in_storage(self) -> Int {
 // The `chairs` of the table with this index in a plan, if it's fixed and gives any.
 pub fn Event.given_chairs(self, index: Size) -> Seats? { (try @fixed.get(index)).chairs }
 
+pub fn Event.given_name(self, index: Size) -> Text? { (try @fixed.get(index)).name }
+
 // What nobody can walk through, even in the empty room. The walls come first, in their own order.
 pub fn Event.obstacles(self) -> List<Shape> {
   claim @is_listed_in(result)

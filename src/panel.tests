@@ -37,7 +37,7 @@ fn walk_to_wall(event: Event, from: Point, step: Point) -> (Int, Bool) {
 fn expect_true_tapes(event: Event) {
   outcome = search.arrange(event)
   panel = Panel(outcome)
-  rows = panel.schedule.map(text_of)
+  rows = panel.schedule.map(entry => text_of(entry[0]))
   for index, table in outcome.plan.tables {
     [across, across_wall, up, up_wall] = rows[index].words().list().last_items(4) else {
       panic("a row ends with two tapes")
@@ -113,4 +113,32 @@ test "the dance floor's size and place are given" {
     == "4.00 × 3.00 m, centred at x 6.00 and y 6.50."
   expect dance_floor(event_with([("dance_floor", `{"at": [5, 4], "diameter": 3.5}`)]))
     == "Round 3.50 m, centred at x 5.00 and y 4.00."
+}
+
+test "the schedule says which way every long table runs, and gives any name and side" {
+  outcome = search.arrange(
+    event_file.parse(each(samples.wedding_with_head_table(), samples.banquet_with_stage()))
+  )
+  event = outcome.plan.event
+  for index, entry in Panel(outcome).schedule {
+    (rows, top) = (entry.map(text_of), outcome.plan.tables[index].top(event).bounds().extent())
+    expect rows[0].contains(" m along x ") == (top.x > top.y)
+    expect rows[0].contains(" m along y ") == (top.y > top.x)
+    if index < event.fixed.size {
+      expect rows[1..] == ["Inês e Tiago", "Chairs on the left side only"]
+    } else {
+      expect rows.size == 1
+    }
+  }
+}
+
+test "at any height, a table's name and side stay in its column" {
+  panel = Panel(search.arrange(event_file.parse(samples.wedding_with_head_table())))
+  for height in 50..250 by 5 {
+    columns = panel.columns(height)
+    expect columns.all(column => column.size * row_height <= height)
+    holding =
+      columns.map(column => panel.schedule[0].count(row => column.map(text_of).has(text_of(row))))
+    expect holding.filter(count => count > 0) == [3]
+  }
 }

@@ -15,6 +15,7 @@ pub const exit_colour = "#1d8a52"
 pub const walkway_colour = "#dfeaf4"
 pub const chair_zone_colour = "#f6eedd"
 pub const door_zone_colour = "#f7dcd7"
+pub const fixed_colour = "#ffe08a"
 
 pub const wall_thickness = 200
 const chair_size = 380
@@ -129,11 +130,17 @@ fn table(plan: Plan, index: Int, scale: Int) -> Html {
     <g id="table-{index + 1}" stroke="{ink}" stroke-width="{scale / 5}">
     <g fill="{chair_zone_colour}" stroke="#cdbb94">{shape(placed.zone(plan.event))}</g>
     <g fill="#b89b6a" stroke="none">{chairs(plan.event, placed, plan.chairs[index])}</g>
-    <g fill="white">{shape(top)}</g>
+    {table_top(top, index < plan.event.fixed.size, scale)}
     <g stroke="none" font-weight="bold">{label("{index + 1}", placed.centre, number_size)}</g>
     </g>
 
     """
+}
+
+// A fixed table has a heavy edge, so that it shows without colour too.
+fn table_top(top: Shape, is_fixed: Bool, scale: Int) -> Html {
+  if not is_fixed { return "<g fill=\"white\">{shape(top)}</g>" }
+  "<g fill='{fixed_colour}' stroke-width='{scale * 6 / 10}'>{shape(top)}</g>"
 }
 
 // Each chair is drawn in the middle of the space that it has to be pulled out in.

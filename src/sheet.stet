@@ -46,7 +46,7 @@ fn choose_page(room: Point, text: Panel) -> Page {
   loop {
     columns = text.columns(paper.body_height())
     area =
-      point(paper.extent.x - 2 * margin - columns.size * panel.column_width, paper.body_height())
+      point(paper.extent.x - 2 * margin - columns.size * text.column_width, paper.body_height())
     for scale in scales {
       fits = room.x <= (area.x - 2 * border) * scale and room.y <= (area.y - 2 * border) * scale
       if fits { return Page { paper, scale, area, columns } }
@@ -59,7 +59,8 @@ fn choose_page(room: Point, text: Panel) -> Page {
 pub fn svg(outcome: Outcome) -> Text {
   plan = outcome.plan
   bounds = plan.event.outline.bounds()
-  Page { paper, scale, area, columns } = choose_page(bounds.extent(), Panel(outcome))
+  text = Panel(outcome)
+  Page { paper, scale, area, columns } = choose_page(bounds.extent(), text)
   (width, height) = (paper.extent.x, paper.extent.y)
 
   // A long title is shrunk to fit. The widest letters are as wide as the font's size.
@@ -80,7 +81,7 @@ pub fn svg(outcome: Outcome) -> Text {
     {measurements.dimensions(plan, scale)}
     {picture.room(plan, scale)}
     </svg>
-    {panel.draw(columns, margin + area.x, margin + heading_height)}
+    {text.draw(columns, margin + area.x, margin + heading_height)}
     {scale_bar(paper, scale)}
     </svg>
 

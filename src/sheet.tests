@@ -169,3 +169,21 @@ test "a long title in capitals stays on the sheet" {
 test "a title of any one capital stays on the sheet, at any length" {
   expect fits_the_sheet("{Char(u8(each(65..=90)))}".repeat(each(1, 56, 60, 95, 200, 1000)))
 }
+
+test "fixed tables look different from added ones, as the key shows if there are any" {
+  outcome = search.arrange(event_file.parse(samples.wedding_with_head_table()))
+  drawing = svg(outcome)
+  drawn = Canvas(drawing)
+  var colours = Set<Text>()
+  for index, table in outcome.plan.tables {
+    colour = drawn.colour_at(
+      table.centre.plus(if table.is_turned { point(-350, 700) } else { point(700, 350) })
+    )
+    meaning = if index == 0 { "Table fixed in place" } else { "Table added" }
+    expect drawing.lines().any(line => line.contains(meaning) and line.contains("fill='{colour}'"))
+    colours.add(colour)
+  }
+
+  expect colours.size == 2
+  expect not svg(search.arrange(event_with([]))).contains("ixed")
+}
