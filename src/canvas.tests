@@ -1,5 +1,5 @@
 // Reads the room's part of a drawing back, and says what can be seen at a point. It knows the few
-// SVG elements that are used there, leaves out the chairs, and takes a text for a thick line.
+// SVG elements that are used there, leaves out chairs and names, and takes a text for a thick line.
 import ./geometry { Point }
 import ./model { distance_to_segment, is_inside }
 
@@ -83,7 +83,7 @@ fn marks_of(name: Str, attributes: Attributes, content: Str) -> List<Mark> {
     "path" => for (from, to) in legs_of(attributes["d"]) {
       areas.push(("stroke", :stroke(from, to, pen)))
     }
-    "text" => areas.push(("fill", lettering(attributes, content)))
+    "text" if not content.is_empty() => areas.push(("fill", lettering(attributes, content)))
     else => {}
   }
 

@@ -5,6 +5,7 @@ import math { tau }
 import ./event { Event }
 import ./furniture { Table }
 import ./geometry { Point, Shape, point }
+import ./nameplate
 import ./outline { Door }
 import ./plan { Plan, Walkways }
 
@@ -126,12 +127,15 @@ fn table(plan: Plan, index: Int, scale: Int) -> Html {
   top = placed.top(plan.event)
   extent = top.bounds().extent()
   number_size = min(min(extent.x / 2, extent.y * 3 / 4), 650)
+  lettering = nameplate.of_table(plan.event, index, scale).map(plate => plate.draw())
+    else label("{index + 1}", placed.centre, number_size)
+
   """
     <g id="table-{index + 1}" stroke="{ink}" stroke-width="{scale / 5}">
     <g fill="{chair_zone_colour}" stroke="#cdbb94">{shape(placed.zone(plan.event))}</g>
     <g fill="#b89b6a" stroke="none">{chairs(plan.event, placed, plan.chairs[index])}</g>
     {table_top(top, index < plan.event.fixed.size, scale)}
-    <g stroke="none" font-weight="bold">{label("{index + 1}", placed.centre, number_size)}</g>
+    <g stroke="none" font-weight="bold">{lettering}</g>
     </g>
 
     """

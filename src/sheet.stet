@@ -1,8 +1,10 @@
 // Puts the drawing on a sheet of paper, at a standard scale. The SVG units here are millimetres of
 // paper.
 import markup
+import ./event { Event }
 import ./geometry { Point, point }
 import ./measurements
+import ./nameplate
 import ./panel { Panel }
 import ./picture { faint_ink, ink }
 import ./report
@@ -41,13 +43,15 @@ fn Paper.body_height(self) -> Int { @extent.y - 2 * margin - heading_height - fo
 data Page { paper: Paper, scale: Int, area: Point, columns: List<List<Html>> }
 
 // The smallest paper that will do, and the largest scale that fits on it.
-fn choose_page(room: Point, text: Panel) -> Page {
+fn choose_page(event: Event, text: Panel) -> Page {
+  room = event.outline.bounds().extent()
+  legible = scales.filter(scale => scale == scales[0] or nameplate.all_fit(event, scale))
   var paper = Paper {}
   loop {
     columns = text.columns(paper.body_height())
     area =
       point(paper.extent.x - 2 * margin - columns.size * text.column_width, paper.body_height())
-    for scale in scales {
+    for scale in legible {
       fits = room.x <= (area.x - 2 * border) * scale and room.y <= (area.y - 2 * border) * scale
       if fits { return Page { paper, scale, area, columns } }
     }
@@ -60,7 +64,7 @@ pub fn svg(outcome: Outcome) -> Text {
   plan = outcome.plan
   bounds = plan.event.outline.bounds()
   text = Panel(outcome)
-  Page { paper, scale, area, columns } = choose_page(bounds.extent(), text)
+  Page { paper, scale, area, columns } = choose_page(plan.event, text)
   (width, height) = (paper.extent.x, paper.extent.y)
 
   // A long title is shrunk to fit. The widest letters are as wide as the font's size.
