@@ -1,9 +1,11 @@
 // Reads an event, plans it, and says whether it fits.
 import cli
+import file_details
 import io
 import system
 import ./event_file
 import ./report
+import ./saved
 import ./search
 import ./sheet
 
@@ -12,10 +14,13 @@ import ./sheet
 data Options {
   // a JSON file with the room, the guests and the tables, or - for standard input
   event: cli.FileOrDash,
-  out: cli.File?,  // save the drawing to this SVG file
+  out: cli.File?,   // save the drawing to this SVG file
+  save: cli.File?,  // save the event to this file, with every table of the plan fixed
 }
 
-Options is cli.Cli { event as "EVENT", out as "-o --out FILE" }
+Options is cli.Cli {
+  event as "EVENT", out as "-o --out FILE", save as "--save FILE"
+}
 
 const exit_fits = 0
 const exit_shortfall = 1
@@ -26,9 +31,36 @@ fn complain(exit_code: u8, message: Str) -> u8 {
   io.report(exit_code, "banquet: {system.unquoted_line(message)}")
 }
 
-fn overwrites_input(options: Options, source: [u8]) -> Bool {
-  out = options.out?.path() else return false
-  if options.event.path() is some(input) and io.is_same_file(input, out) { return true }
+// Why the outputs can't go where the options say, if they can't.
+fn clash(options: Options, source: [u8]) -> Text? {
+  if overwrites_input(options.out, options.event, source) {
+    return "--out would overwrite the event file"
+  }
+
+  if overwrites_input(options.save, options.event, source) {
+    return "--save would overwrite the event file"
+  }
+
+  if options.out is some(out)
+      and options.save is some(save)
+      and are_one_file(out.path(), save.path()) {
+    return "--out and --save name the same file"
+  }
+
+  none
+}
+
+fn are_one_file(a: Path, b: Path) -> Bool {
+  if io.stat(a) is not none or io.stat(b) is not none { return io.is_same_file(a, b) }
+
+  // Nothing is there yet, but two paths lead to one place if each is within the other.
+  (first, second) = (file_details.resolve_link(a), file_details.resolve_link(b))
+  io.is_within(first, second) and io.is_within(second, first)
+}
+
+fn overwrites_input(output: cli.File?, event: cli.FileOrDash, source: [u8]) -> Bool {
+  out = output?.path() else return false
+  if event.path() is some(input) and io.is_same_file(input, out) { return true }
 
   // A pipe doesn't say which file the event came from, so that's told by what the file holds.
   io.stat(out) is some(stat)
@@ -37,13 +69,23 @@ fn overwrites_input(options: Options, source: [u8]) -> Bool {
     and io.read(out) == source
 }
 
-// If the drawing goes to standard output, the summary goes to standard error.
-fn deliver(outcome: search.Outcome, out: cli.File?) {
+// If the drawing or the saved event goes to standard output, the summary goes to standard error.
+fn deliver(outcome: search.Outcome, options: Options, source: [u8]) {
   summary = report.summary(outcome)
-  file = out else return io.write_stdout(summary)
-  is_printed = io.is_same_file(file.path(), "/dev/stdout")
-  io.save_or_print(file.path(), add => add(sheet.svg(outcome)))
+  is_printed = is_stdout(options.out) or is_stdout(options.save)
+  if options.out is some(file) {
+    io.save_or_print(file.path(), add => add(sheet.svg(outcome)))
+  }
+
+  if options.save is some(file) {
+    io.save_or_print(file.path(), add => add(saved.file(source, outcome.plan)))
+  }
+
   if is_printed { io.print_error(summary.trim_end()) } else { io.write_stdout(summary) }
+}
+
+fn is_stdout(output: cli.File?) -> Bool {
+  output is some(file) and io.is_same_file(file.path(), "/dev/stdout")
 }
 
 fn main() -> u8 {
@@ -53,15 +95,10 @@ fn main() -> u8 {
   }
 
   event = event_file.parse(source) catch e { return complain(exit_bad_input, e.message) }
-  would_overwrite = overwrites_input(options, source) catch e {
-    return complain(exit_output_lost, "{e}")
-  }
-
-  if would_overwrite {
-    return complain(exit_bad_input, "--out would overwrite the event file")
-  }
+  problem = clash(options, source) catch e { return complain(exit_output_lost, "{e}") }
+  if problem is some(message) { return complain(exit_bad_input, message) }
 
   outcome = search.arrange(event)
-  deliver(outcome, options.out) catch e { return complain(exit_output_lost, "{e}") }
+  deliver(outcome, options, source) catch e { return complain(exit_output_lost, "{e}") }
   if outcome.plan.shortfall == 0 { exit_fits } else { exit_shortfall }
 }

@@ -484,8 +484,76 @@ test "a fixed table that breaks a rule gets exit code 2, and no file is written"
   )
 
   with_tool(() => {
-    expect run_command("- --out plan.svg", input: input)
+    expect run_command("- --out plan.svg --save agreed.json", input: input)
       == CommandResult { exit_code: 2, stderr: "banquet: {message}\n" }
-    expect read_file("plan.svg") is none
+    expect read_file("plan.svg") is none and read_file("agreed.json") is none
+  })
+}
+
+test "a saved plan is run again with all of its tables fixed" with scenarios {
+  event = ballroom_with([
+    ("guests", "36"),
+    ("tables", "[{rounds(5)}, {longs(1)}]"),
+    ("fixed", `[{"kind": 2, "at": [10, 11.5], "side": "top", "name": "Noivos"}]`),
+  ])
+
+  first = """
+    Banquet room setup plan
+    Fits: 36 guests at 5 tables.
+    Fixed in place: 1 table.
+    The layout is straight, with a walkway between all tables.
+
+    Furniture
+         4  round 1.80 m, for 10 (of 5 in storage)
+         1  long 2.40 × 0.90 m, for 8 (of 1 in storage)
+        36  chairs
+
+    Guests seated by each layout that was tried
+        36  straight, with a walkway between all tables
+        36  staggered, with a walkway between all tables
+
+    """
+
+  second = """
+    Banquet room setup plan
+    Fits: 36 guests at 5 tables.
+    Fixed in place: 5 tables.
+
+    Furniture
+         4  round 1.80 m, for 10 (of 5 in storage)
+         1  long 2.40 × 0.90 m, for 8 (of 1 in storage)
+        36  chairs
+
+    """
+
+  with_tool(() => {
+    scenarios.write_file("event.json", event)
+    expect run_command("event.json --save agreed.json") == CommandResult { stdout: first }
+    expect run_command("agreed.json") == CommandResult { stdout: second }
+  })
+}
+
+test "a plan is saved beside its drawing, even with a shortfall" with scenarios {
+  with_tool(() => {
+    input = file_with([("guests", "99")])
+    expect run_command("- -o plan.svg --save agreed.json", input: input).exit_code == 1
+    expect (read_file("plan.svg") else "").contains("Short by")
+    expect run_command("agreed.json").stdout.contains("Fixed in place")
+  })
+}
+
+test "a saved plan never replaces the event or the drawing, and one that's lost gets exit code 3"
+    with scenarios {
+  (command, message) = each(
+    ("event.json --out plan --save ./event.json", "--save would overwrite the event file"),
+    ("- --out plan --save event.json", "--save would overwrite the event file"),
+    ("event.json --out plan --save ./plan", "--out and --save name the same file"),
+  )
+
+  with_tool(() => {
+    expect run_command(command, input: file_with([]))
+      == CommandResult { exit_code: 2, stderr: "banquet: {message}\n" }
+    expect read_file("event.json") == file_with([]) and read_file("plan") is none
+    expect run_command("event.json --save missing/agreed.json").exit_code == 3
   })
 }

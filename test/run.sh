@@ -36,7 +36,7 @@ sed 's/"guests": 20/"guests": 23/' event.json > more.json
 expect_exit 1 "$PROGRAM" - < more.json
 expect_text out 'Short by 3 seats'
 
-# However the event is read, and whatever --out calls its file, that file is kept.
+# However the event is read, and whatever --out or --save calls its file, that file is kept.
 cp event.json kept.json
 ln -s event.json soft.svg
 ln event.json hard.svg
@@ -49,9 +49,11 @@ for name in event.json "$PWD/event.json" soft.svg hard.svg; do
     'cat event.json | "$PROGRAM" -' \
     'cat event.json | "$PROGRAM" /dev/stdin'
   do
-    expect_exit 2 sh -c "$command --out \"\$0\"" "$name"
-    expect_text err 'would overwrite the event file'
-    cmp event.json kept.json
+    for option in --out --save; do
+      expect_exit 2 sh -c "$command $option \"\$0\"" "$name"
+      expect_text err "$option would overwrite the event file"
+      cmp event.json kept.json
+    done
   done
 done
 
@@ -68,6 +70,26 @@ for name in /dev/stdout /dev/fd/1 printed.svg; do
     cmp out plan.svg
     expect_text err 'Fits: 20 guests'
   done
+done
+
+# The same goes for a saved plan.
+expect_exit 0 "$PROGRAM" event.json --save agreed.json
+for name in /dev/stdout /dev/fd/1 printed.svg; do
+  for pipe in '' '| cat'; do
+    expect_exit 0 sh -c "\"\$PROGRAM\" event.json --out plan.svg --save $name $pipe"
+    cmp out agreed.json
+    expect_text err 'Fits: 20 guests'
+  done
+done
+
+# The drawing and the saved plan can't share a file, by any name, even if it doesn't exist yet.
+ln plan.svg twin.svg
+ln -s . here
+ln -s new dangling
+for names in 'new new' 'new here/new' 'dangling new' 'new dangling' 'plan.svg twin.svg' '/dev/stdout /dev/fd/1'; do
+  expect_exit 2 "$PROGRAM" event.json --out "${names% *}" --save "${names#* }"
+  expect_text err 'name the same file'
+  test ! -e new
 done
 
 expect_exit 2 "$PROGRAM" missing
