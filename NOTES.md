@@ -1,7 +1,12 @@
 # Notes
 
 ## Open questions about the spec
-None.
+1. **Should a saved plan that fell short be allowed to gain a table?** It isn't. In about one full
+   room in ten, a second search finds room among the first one's tables. The ticket wants the first
+   plan unchanged, tables added around fixed ones, and a saved plan to repeat, and the same event
+   can't do all three. So in just those cases, `--save` also writes `"full": true`, which stops
+   tables from being added. The alternative is to search again until nothing more fits, which would
+   change some layouts with no fixed tables, and could break rule 9.
 
 ## Rules that must always hold
 1. Every guest has a chair, and no chair is spare, or else the plan says how many guests have none.

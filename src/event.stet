@@ -25,6 +25,7 @@ pub data Event {
   exits: List<Door>,
   storage: List<TableKind>,      // in order of preference
   fixed: List<FixedTable> = [],  // in the order of their numbers
+  is_full: Bool = false,         // no tables may be added to the fixed ones
   walkway: Int,                  // the least width of a path
   chair_depth: Int,              // how far a pulled-out chair reaches from the table's edge
   door_clearance: Int,           // how far into the room the floor is kept clear at a door

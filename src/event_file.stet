@@ -43,6 +43,7 @@ data EventFile {
   exits: List<DoorEntry>,
   tables: List<TableEntry>,
   fixed: List<RawJson> = [],  // These are read one by one, to find the first at fault.
+  full: Bool = false,
   walkway: WalkwayWidth = 0.9,
   chair_depth: ChairDepth = 0.75,
   door_clearance: Coordinate = 1.5,
@@ -76,6 +77,7 @@ pub fn parse(source: [u8]) -> Event {
     kitchen,
     exits,
     storage,
+    is_full: file.full,
     walkway: millimetres(file.walkway),
     chair_depth: millimetres(file.chair_depth),
     door_clearance: millimetres(file.door_clearance),

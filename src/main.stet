@@ -100,5 +100,10 @@ fn main() -> u8 {
 
   outcome = search.arrange(event)
   deliver(outcome, options, source) catch e { return complain(exit_output_lost, "{e}") }
-  if outcome.plan.shortfall == 0 { exit_fits } else { exit_shortfall }
+  if outcome.plan.shortfall == 0 { return exit_fits }
+  if not event.is_full { return exit_shortfall }
+  complain(
+    exit_shortfall,
+    `"full" is true, so no tables were added. Remove it to look for more room.`,
+  )
 }

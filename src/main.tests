@@ -557,3 +557,23 @@ test "a saved plan never replaces the event or the drawing, and one that's lost 
     expect run_command("event.json --save missing/agreed.json").exit_code == 3
   })
 }
+
+test "a saved plan that a second search could add to is kept as it is, until \"full\" is removed"
+    with scenarios {
+  input = file_with([
+    ("guests", "120"),
+    ("outline", "[[0, 0], [15, 0], [15, 11], [0, 11]]"),
+    ("kitchen", `{"at": [0, 7], "width": 1.4}`),
+    ("exits", `[{"at": [11, 0], "width": 1.6}]`),
+    ("tables", "[{rounds(30)}, {longs(2)}]"),
+  ])
+
+  with_tool(() => {
+    expect run_command("- --save agreed.json", input: input).stdout.contains("98 of 120")
+    again = run_command("agreed.json")
+    expect again.exit_code == 1 and again.stdout.contains("98 of 120")
+    expect again.stderr.contains(`"full" is true, so no tables were added`)
+    reopened = (read_file("agreed.json") else "").replace(",\n  \"full\": true", "")
+    expect run_command("-", input: reopened).stdout.contains("106 of 120")
+  })
+}

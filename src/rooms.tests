@@ -169,7 +169,8 @@ fn Room.file(self, width: Int) -> Text {
     """
 }
 
-pub fn Room.event(self) -> Event { event_file.parse(@file(@width)) }
+pub fn Room.source(self) -> Text { @file(@width) }
+pub fn Room.event(self) -> Event { event_file.parse(@source()) }
 pub fn Room.seated(self) -> Int { search.arrange(@event()).plan.chairs.sum() }
 
 // The same room, stretched in x until it has 600 square metres of floor, or very nearly.

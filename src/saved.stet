@@ -1,8 +1,10 @@
 // Writes a plan back as an event file, in which all of its tables are fixed.
 import json { RawJson }
+import ./event { Event, FixedTable }
 import ./furniture { side_name }
 import ./plan { Plan }
 import ./report { metres }
+import ./search
 
 // `source` is the file that the plan's event was read from. Its other fields stay as they were
 // written.
@@ -14,7 +16,16 @@ pub fn file(source: [u8], plan: Plan) -> Text {
   var fields = Map.of_pairs(given.map((name, value) => (name, copy value.text())))
   entries = List.filled_by(plan.tables.size, index => "\n    {entry(plan, index)}")
   fields["fixed"] = "[{entries.join(",")}\n  ]"
+  if would_grow(plan) { fields["full"] = "true" }
   "\{\n" + fields.map((name, value) => "  {json.quote(name)}: {value}").join(",\n") + "\n}\n"
+}
+
+// After a shortfall, a second search may fit a table of another layout among those of the first.
+// A saved plan has to give the same tables again, so its file then says that the room is full.
+fn would_grow(plan: Plan) -> Bool {
+  if plan.shortfall == 0 { return false }
+  added = plan.tables[plan.event.fixed.size..].map(table => FixedTable { table })
+  search.arrange(Event { ..plan.event, fixed: plan.event.fixed + added }).plan.tables != plan.tables
 }
 
 // Every centre is on whole centimetres, so nothing is rounded.

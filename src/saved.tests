@@ -1,6 +1,6 @@
 import ./event_file
+import ./rooms { Room }
 import ./samples { longs, rounds }
-import ./search
 
 fn plan_for(source: Str) -> Plan { search.arrange(event_file.parse(source)).plan }
 
@@ -37,4 +37,27 @@ test "late replies move none of an agreed plan's tables" {
   later = plan_for(file(source, agreed).replace(`"guests": 156`, "\"guests\": {guests}"))
   expect later.tables[..16] == agreed.tables and later.tables.size == count
   expect later.chairs.sum() == guests
+}
+
+fn expect_same_again(source: Str, plan: Plan) {
+  saved = file(source, plan)
+  again = plan_for(saved)
+  expect (again.tables, again.chairs) == (plan.tables, plan.chairs)
+  expect again.event.fixed[..plan.event.fixed.size] == plan.event.fixed
+  expect Event { ..again.event, fixed: plan.event.fixed, is_full: false } == plan.event
+  expect file(saved, again) == saved
+}
+
+test "in any room, a saved plan gives the same tables, numbers and chairs" (room: Room, seed: u8?) {
+  set_time_limit(300s)
+  event = if seed is some(n) { rooms.with_some_fixed(room.event(), n) } else { room.event() }
+  expect_same_again(room.source(), search.arrange(event).plan)
+}
+
+test "so does one that fell short in a crowded room" {
+  set_time_limit(300s)
+  seed = each(0..24)
+  room = Room.crowded(seed)
+  event = if seed % 2 == 0 { rooms.with_some_fixed(room.event(), seed) } else { room.event() }
+  expect_same_again(room.source(), search.arrange(event).plan)
 }
