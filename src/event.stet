@@ -7,7 +7,7 @@ pub type Guests = Int where 1 <= it <= 10_000
 pub type Seats = Int where 1 <= it <= 100
 
 // A long table has chairs down its two long sides, and none at its ends.
-pub type Top = round(diameter: Int) | long(length: Int, width: Int)
+pub type Top = round(diameter: Size) | long(length: Size, width: Size)
 
 pub data TableKind { top: Top, seats: Seats, owned: u32 }
 
@@ -27,7 +27,7 @@ pub data Event {
   fixed: List<FixedTable> = [],  // in the order of their numbers
   is_full: Bool = false,         // no tables may be added to the fixed ones
   walkway: Int,                  // the least width of a path
-  chair_depth: Int,              // how far a pulled-out chair reaches from the table's edge
+  chair_depth: Size,             // how far a pulled-out chair reaches from the table's edge
   door_clearance: Int,           // how far into the room the floor is kept clear at a door
 }
 
@@ -54,7 +54,11 @@ pub fn Event.seats_in_storage(self) -> Int {
 }
 
 // The `chairs` of the table with this index in a plan, if it's fixed and gives any.
-pub fn Event.given_chairs(self, index: Size) -> Seats? { (try @fixed.get(index)).chairs }
+pub fn Event.given_chairs(self, index: Size) -> Seats? {
+  claim if index < @fixed.size { result == @fixed[index].chairs } else { result is none }
+
+  (try @fixed.get(index)).chairs
+}
 
 pub fn Event.given_name(self, index: Size) -> Text? { (try @fixed.get(index)).name }
 
