@@ -25,16 +25,36 @@ event = {
 }
 
 summary = subprocess.run(
-    [os.environ["PROGRAM"], "-", "--out", "plan.svg"],
+    [os.environ["PROGRAM"], "-", "--out", "plan.svg", "--save", "agreed.json"],
     input=json.dumps(event), stdout=subprocess.PIPE, encoding="utf-8", check=True,
 ).stdout
 assert "Fits: 10,000 guests at 1,100 tables." in summary, summary
 
+
+def tables_in(drawing):
+    return [group for group in drawing.iter(SVG + "g") if group.get("id", "").startswith("table-")]
+
+
 drawing = ElementTree.parse("plan.svg").getroot()
-tables = [group for group in drawing.iter(SVG + "g") if group.get("id", "").startswith("table-")]
+tables = tables_in(drawing)
 assert [table.find(f".//{SVG}text").text for table in tables] == [str(n) for n in range(1, 1101)]
 assert sum(rect.get("class") == "chair" for rect in drawing.iter(SVG + "rect")) == 10000
 
 # A long table's top has no radius.
 radii = Counter(table.find(f"{SVG}g[@fill='white']")[0].get("r") for table in tables)
 assert radii == {"900": 600, "750": 400, None: 100}, radii
+
+# The saved plan gives the same tables again, with each one's shape, place and chairs.
+summary = subprocess.run(
+    [os.environ["PROGRAM"], "agreed.json", "--out", "again.svg"],
+    stdout=subprocess.PIPE, encoding="utf-8", check=True,
+).stdout
+assert "Fits: 10,000 guests at 1,100 tables.\nFixed in place: 1,100 tables." in summary, summary
+
+
+def parts(table):
+    return [part.attrib for part in table.iter() if part.tag != SVG + "g"]
+
+
+again = tables_in(ElementTree.parse("again.svg").getroot())
+assert [parts(table) for table in again] == [parts(table) for table in tables]
