@@ -9,7 +9,7 @@ import ./geometry { Point, Shape, point, rectangle }
 import ./picture { coordinates, fixed_colour, label }
 
 // `extent` is the size of all the lettering, with x along its lines. The number, which stays
-// upright, takes `number_depth` of its y.
+// upright, takes `number_extent` of that.
 pub type Nameplate {
   number: Text,
   lines: List<Text>,
@@ -17,7 +17,7 @@ pub type Nameplate {
   centre: Point,
   is_turned: Bool,
   extent: Point,
-  number_depth: Int,
+  number_extent: Point,
 }
 
 fn name_size(scale: Int) -> Int { (5 * scale).ceil_div(2) }
@@ -51,7 +51,7 @@ pub fn of_table(event: Event, index: Size, scale: Int) -> Nameplate? {
     centre,
     is_turned: table.is_turned,
     extent,
-    number_depth: digits.y,
+    number_extent: digits,
   }
 }
 
@@ -89,22 +89,26 @@ fn hundredths_wide(letter: Char) -> Int {
   }
 }
 
-// Each line has a backing, in case it reaches over the table's edge or a chair.
+// The number and each line have a backing, in case they reach over the table's edge or a chair.
 pub fn Nameplate.draw(self) -> Html {
   (size, height) = (name_size(@scale), line_height(@scale))
-  var backings = List<Html>(), spans = List<Html>()
+  var backings: List<Html> = [backing(-@extent.y / 2, @number_extent)], spans = List<Html>()
   for index, line in @lines {
-    (width, top) = (width_of(line, size), @number_depth + index * height - @extent.y / 2)
+    (width, top) = (width_of(line, size), @number_extent.y + index * height - @extent.y / 2)
     space = if index == 0 { "" } else { " " }
-    backings.push("<rect x='{-width / 2}' y='{top}' width='{width}' height='{height}'/>")
+    backings.push(backing(top, point(width, height)))
     spans.push("{space}<tspan x='0' y='{top + size * 85 / 100}'>{line}</tspan>")
   }
 
-  rise = (@extent.y - @number_depth) / 2
+  rise = (@extent.y - @number_extent.y) / 2
   (degrees, to_number) = if @is_turned { (-90, point(-rise, 0)) } else { (0, point(0, rise)) }
   """
     <g transform="translate({coordinates(@centre)}) rotate({degrees})"><g fill="{fixed_colour}">{backings}</g>
     <text font-size="{size}" font-weight="normal" text-anchor="middle">{spans}</text></g>
     {label(@number, @centre.plus(to_number), number_size(@scale))}
     """
+}
+
+fn backing(top: Int, extent: Point) -> Html {
+  "<rect x='{-extent.x / 2}' y='{top}' width='{extent.x}' height='{extent.y}'/>"
 }

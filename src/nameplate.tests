@@ -34,6 +34,7 @@ test "the whole name is at its table with the number, and is 2.5 mm high on pape
   expect 2 * numbers(between(lettering, `"`, `"`))[0]
     >= 5 * numbers(between(drawing, "Scale 1:", " "))[0]
   expect group.contains(">1</text>")
+  expect group.count("<rect x=") == group.count("<tspan") + 1  // The number has a backing too.
 }
 
 test "a name changes the scale only if it wouldn't fit" {
