@@ -1,7 +1,7 @@
 # Notes
 
 ## Open questions about the spec
-1. **Should a saved plan that fell short be allowed to gain a table?** It isn't. In about one full
+1. **Should a saved plan that fell short be allowed to gain a table?** It isn't. In up to one full
    room in ten, a second search finds room among the first one's tables. The ticket wants the first
    plan unchanged, tables added around fixed ones, and a saved plan to repeat, and the same event
    can't do all three. So in just those cases, `--save` also writes `"full": true`, which stops

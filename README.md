@@ -3,7 +3,7 @@
 Says whether an event will fit in a function room, and draws the plan for the setup crew. It tries
 straight and staggered arrangements of round and long tables, with every chair pulled out, and keeps
 a walkway from each table to the kitchen and to an exit. At a long table, the walkway reaches every
-stretch: each side is divided into the fewest equal stretches of at most 3 m.
+stretch: each side with chairs is divided into the fewest equal stretches of at most 3 m.
 
     stet build
     tmp/main examples/wedding.json --out plan.svg
@@ -44,12 +44,55 @@ each from 0 to 200. Long tables are set parallel to those axes.
 | `outline` | The room's corners, in order around it. Walls may slant. |
 | `kitchen`, `exits` | One door, and a list of them. A door has `at`, its middle, and `width`. |
 | `tables` | The kinds in storage, the preferred one first. Each has `seats` (up to 100), `count`, and a `diameter` if it's round or a `size` of `[length, width]` if it's long. |
+| `fixed` | Optional. Tables that you place yourself, as below. |
+| `full` | Optional. If true, no tables are added to the fixed ones. `--save` may write it. |
 | `pillars` | Optional. Each has `at`, its centre, and a `diameter` or a `size` of `[x, y]`. Give a stage or a bar as a pillar. |
 | `dance_floor` | Optional, and given like a pillar. |
 | `walkway` | The least width of a path, from 0.5 to 10. The default is 0.9. |
 | `chair_depth` | How far a pulled-out chair reaches from the table, from 0.4 to 10. The default is 0.75. |
 | `door_clearance` | How far in from a door the floor is kept clear. The default is 1.5. |
 | `title` | Optional. |
+
+## Fixed tables
+    "fixed": [{"kind": 2, "at": [10.4, 15.4], "turned": true, "side": "left", "name": "Noivos"}]
+
+| Field | Meaning |
+|-|-|
+| `kind` | Its place in `tables`, counting from 1. |
+| `at` | The centre of its top. |
+| `turned` | Optional, for a long table. If true, it runs along y. |
+| `side` | Optional, for a long table: `top` or `bottom`, or if turned, `left` or `right`. Only that side has chairs and needs walkways, and it seats half of the kind's `seats`, rounded up. |
+| `chairs` | Optional. Exactly that many guests sit there, from 1 to what it seats. |
+| `name` | Optional, of 1 to 24 characters. It's shown at the table and in the schedule. A long one on a small table can call for a larger sheet. |
+
+Fixed tables come out of storage, are numbered first, and are drawn in yellow with a heavy edge. If
+more seats are needed, tables are added around them. The layout that's named is that of the added
+tables, but the list of layouts counts all the guests.
+
+A fixed table is never moved or dropped. If one breaks a rule that other tables keep, or there aren't
+guests enough for it, the command names the first at fault, exits with 2 and writes nothing. Leave
+aisles 6 cm wider than the walkway, since a tighter one may not be found.
+
+## Keeping a plan
+    tmp/main examples/wedding.json --save agreed.json
+
+That writes the same event with every table of the plan in `fixed`, even after a shortfall. Run
+unchanged, it gives the same tables, numbers and chairs. When late replies come, edit `guests` there
+and run it: tables may be added, but none moves. Like `--out`, `--save` may be `/dev/stdout`, and may
+not be the event file. The two can't name the same file.
+
+After a shortfall, a second search can sometimes fit another table among the saved ones. The saved
+file then also has `"full": true`, which keeps the plan as it was. Remove that to have tables added,
+and whenever you change the room or the tables.
+
+## Exits that aren't protected
+Tables may wall off two kinds of exit. The summary says of each that it isn't counted.
+- One that's as wide as the walkway, but that only a narrower path reaches.
+- One that's narrower than the walkway and is obstructed, by something that stands more than 3 cm
+  into the step straight through it.
+
+Nor is a path kept to a door of under 50 cm, or to a narrow one that has no path of its own width
+even in the empty room.
 
 ## Spare tables
 Give the true counts. Tables stay in storage if more guests can be seated without them. In a room
@@ -59,7 +102,8 @@ with up to 600 square metres of floor:
   same order.
 
 The floor is all that's inside the outline, including the pillars and the dance floor. Each entry in
-`tables` is a kind, unless its count is 0.
+`tables` is a kind, unless none is left once the fixed tables are taken out. The promise is about
+what's left.
 
 **The promise stops there.** In a larger room, the search sets out all that it can of one kind before
 the next, and tries no smaller counts. With three or more kinds, it tries them for only two kinds at
@@ -69,7 +113,7 @@ with 12 long tables, seats 420 with 34 round ones and 396 with 36.
 ## How far to trust it
 **Proved**
 - The chairs and the shortfall add up to the guest count. No table has more chairs than it seats, and
-  there's a shortfall only if every seat at the plan's tables is taken.
+  there's a shortfall only if each of the plan's tables is full, or has the `chairs` that it gives.
 - When the geometry says that two shapes are a given distance apart, all of their points are.
 - A tape measurement that passes through a pillar, or touches one, is known to be blocked. Finding
   its wall, choosing between the two walls, and printing the `*` for a blocked one are only tested.
@@ -77,6 +121,8 @@ with 12 long tables, seats 420 with 34 round ones and 396 with 36.
 **Checked on every run,** by src/plan.stet. It's proved that no plan can be made without passing the
 checks, and that a plan which passes them keeps these rules. The search isn't proved to pass them. If
 it ever proposed a plan that failed, the command would stop with no plan.
+- The plan begins with the fixed tables, in their order, each with its kind, place, direction, side
+  and any `chairs`. All that follows holds for them too.
 - No more tables of a kind are used than the hotel owns, and every table has a guest.
 - Every table is in the room, and so are its pulled-out chairs, to the millimetre. They're at least
   6 cm from every wall and pillar, the dance floor, the clear floor at each door, and each other.
@@ -93,7 +139,7 @@ it ever proposed a plan that failed, the command would stop with no plan.
 
 **Where those proofs stop.** These parts are only tested.
 - Reading the file, including the shapes of the pillars and the dance floor, and where in which wall
-  a door is.
+  a door is. So is reading the fixed tables, and choosing which to refuse, and why.
 - Measuring along a door's wall and square to it, which places the corners of its clear floor, and
   aims the step through it. That step is proved to clear everything but the door's own wall.
 - Finding a clear part of each door, which exits can be reached in the empty room, wide or narrow,
@@ -109,10 +155,11 @@ it ever proposed a plan that failed, the command would stop with no plan.
   a shortfall means that it found no better plan, and not that there is none. It has to seat as many
   as a plain grid with a walkway around every table, and in 40 crowded rooms, as many as are on record.
   The same room, entered as its mirror image, may seat about a table more or fewer.
+- That a saved plan is accepted, and gives the same tables, numbers and chairs.
 - That a room seats the same number whatever the guest count.
 - The promise about spare tables, on generated rooms of four forms with walkways of 0.5 to 1.6 m, and
   against slow searches that understate the counts. Eight rooms of 600 square metres are tried that
-  way, and eight smaller ones with five kinds of table.
+  way, and eight smaller ones with five kinds of table. Nine more have fixed tables.
 
 On four cores, a wedding usually takes under a second, and a few seconds if it overfills a room of
 nearly 600 square metres. Trying every count is slow if such a room is overfilled with very small
@@ -120,3 +167,4 @@ tables: two kinds of four-seat table, 300 of each, take 25 to 45 s, and thousand
 tables that the file allows take over five minutes. 10,000 guests take about 4 s in a hall of 200 by
 200 m, and 15 s crowded into one of 120 by 100 m. Ten thousand one-seat tables can take minutes.
 Each different width of narrow exit adds a second or so, to a full room or to the largest hall.
+Ten thousand fixed tables take about 9 s. After a shortfall, `--save` searches a second time.
