@@ -1,12 +1,7 @@
 # Notes
 
 ## Open questions about the spec
-1. **Should a saved plan that fell short be allowed to gain a table?** It isn't. In up to one full
-   room in ten, a second search finds room among the first one's tables. The ticket wants the first
-   plan unchanged, tables added around fixed ones, and a saved plan to repeat, and the same event
-   can't do all three. So in just those cases, `--save` also writes `"full": true`, which stops
-   tables from being added. The alternative is to search again until nothing more fits, which would
-   change some layouts with no fixed tables, and could break rule 9.
+None.
 
 ## Rules that must always hold
 1. Every guest has a chair, and no chair is spare, or else the plan says how many guests have none.
@@ -31,6 +26,9 @@
 11. Every fixed table is in the plan exactly as given: its kind, place, direction, side, number and
     any `chairs`. It's held to all of the rules above, and if it can't be, the event is refused.
 12. A saved plan, run unchanged, is always accepted, and gives the same tables, numbers and chairs.
+13. With `--guests N`, N is the guest count in all of these rules, so the chairs and any shortfall add
+    up to N, and a plan that's saved has N as its `guests`.
+14. `--guests` never changes the event file.
 
 ## Other rules that a user would notice
 - The default walkway and chair depth aren't taken from any fire code.
@@ -71,6 +69,8 @@
 - Fixed tables are numbered first, as listed, and then the others row by row from the top left.
 - A refusal names the first entry of `fixed` that's at fault, and gives one reason. It looks at the
   entry's values, then the stock, its clearance, the walkways and the guests.
+- With `--guests N`, it's N that has to be enough for the fixed tables, and a refusal gives N as
+  `"guests"`. The file's own number need only be from 1 to 10,000.
 - A round table is refused if it gives `side` or `turned`, even as false.
 - A name's characters are counted as a reader sees them, so a letter with its accent is one.
 - In each direction, a tape runs from the nearer wall, or from the opposite one if it would meet a
