@@ -56,7 +56,8 @@ pub data BadEvent { message: Text }
 
 fn bad(path: Str, reason: Str) -> BadEvent { BadEvent { message: "\"{path}\": {reason}" } }
 
-pub fn parse(source: [u8]) -> Event {
+// If `guests` is given, it replaces the file's number before the fixed tables are checked.
+pub fn parse(source: [u8], guests: Guests? = none) -> Event {
   file = json.decode_strict<EventFile>(source) catch e { fail BadEvent { message: "{e}" } }
   outline = Outline(file.outline.map(to_point)) catch e { fail bad("outline", e.message) }
   if file.exits.is_empty() { fail bad("exits", "needs at least one exit") }
@@ -70,7 +71,7 @@ pub fn parse(source: [u8]) -> Event {
 
   var event = Event {
     title: file.title,
-    guests: file.guests,
+    guests: guests else file.guests,
     outline,
     pillars,
     dance_floor,

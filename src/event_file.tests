@@ -103,3 +103,15 @@ test "a damaged file is read or refused, and never crashes the reader" (at: u16,
   if byte is some(new) { source[index] = new } else { _ = source.remove(index) }
   _ = parse(source) catch e { expect not e.message.is_empty() }
 }
+
+test "another guest count changes nothing else in the event" (guests: Guests) {
+  expect parse(samples.file_with([]), guests) == event_with([("guests", "{guests}")])
+}
+
+test "the fixed tables are held to the other guest count, and not to the file's" {
+  fixed = ("fixed", `[{"kind": 1, "at": [6, 4], "chairs": 8}]`)
+  expect parse(samples.file_with([("guests", "7"), fixed]), guests: 8).guests == 8
+  expect parse(samples.file_with([("guests", "20"), fixed]), guests: 7) fails BadEvent {
+    message: `"fixed[0]": needs more guests than are coming: the fixed tables so far need 8, and "guests" is 7`,
+  }
+}

@@ -6,8 +6,8 @@ import ./plan { Plan }
 import ./report { metres }
 import ./search
 
-// `source` is the file that the plan's event was read from. Its other fields stay as they were
-// written.
+// `source` is the file that the plan's event was read from. The plan may be for another number of
+// guests, which is then the one that's saved. The other fields stay as they were written.
 pub fn file(source: [u8], plan: Plan) -> Text {
   given = json.decode<Map<Text, RawJson>>(source) catch e {
     panic("the event was read before: {e}")
@@ -15,6 +15,7 @@ pub fn file(source: [u8], plan: Plan) -> Text {
 
   var fields = Map.of_pairs(given.map((name, value) => (name, copy value.text())))
   entries = List.filled_by(plan.tables.size, index => "\n    {entry(plan, index)}")
+  fields["guests"] = "{plan.event.guests}"
   fields["fixed"] = "[{entries.join(",")}\n  ]"
   if would_grow(plan) { fields["full"] = "true" }
   "\{\n" + fields.map((name, value) => "  {json.quote(name)}: {value}").join(",\n") + "\n}\n"

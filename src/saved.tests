@@ -61,3 +61,9 @@ test "so does one that fell short in a crowded room" {
   event = if seed % 2 == 0 { rooms.with_some_fixed(room.event(), seed) } else { room.event() }
   expect_same_again(room.source(), search.arrange(event).plan)
 }
+
+test "so does one for another guest count than the file's" {
+  source = samples.file_with([])
+  event = event_file.parse(source, guests: each(1, 19, 21, 10_000))
+  expect_same_again(source, search.arrange(event).plan)
+}
