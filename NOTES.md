@@ -71,6 +71,7 @@ None.
   entry's values, then the stock, its clearance, the walkways and the guests.
 - With `--guests N`, it's N that has to be enough for the fixed tables, and a refusal gives N as
   `"guests"`. The file's own number need only be from 1 to 10,000.
+- `--guests` reads `+45` and `045` as 45. If it's repeated, only the last one is read.
 - A round table is refused if it gives `side` or `turned`, even as false.
 - A name's characters are counted as a reader sees them, so a letter with its accent is one.
 - In each direction, a tape runs from the nearer wall, or from the opposite one if it would meet a

@@ -3,6 +3,7 @@ import cli
 import file_details
 import io
 import system
+import ./event { Guests }
 import ./event_file
 import ./report
 import ./saved
@@ -14,12 +15,13 @@ import ./sheet
 data Options {
   // a JSON file with the room, the guests and the tables, or - for standard input
   event: cli.FileOrDash,
+  guests: Guests?,  // plan for N guests in place of the file's number
   out: cli.File?,   // save the drawing to this SVG file
   save: cli.File?,  // save the event to this file, with every table of the plan fixed
 }
 
 Options is cli.Cli {
-  event as "EVENT", out as "-o --out FILE", save as "--save FILE"
+  event as "EVENT", guests as "--guests N", out as "-o --out FILE", save as "--save FILE"
 }
 
 const exit_fits = 0
@@ -94,7 +96,10 @@ fn main() -> u8 {
     return complain(exit_bad_input, "{e}")
   }
 
-  event = event_file.parse(source) catch e { return complain(exit_bad_input, e.message) }
+  event = event_file.parse(source, options.guests) catch e {
+    return complain(exit_bad_input, e.message)
+  }
+
   problem = clash(options, source) catch e { return complain(exit_output_lost, "{e}") }
   if problem is some(message) { return complain(exit_bad_input, message) }
 

@@ -36,6 +36,9 @@ sed 's/"guests": 20/"guests": 23/' event.json > more.json
 expect_exit 1 "$PROGRAM" - < more.json
 expect_text out 'Short by 3 seats'
 
+expect_exit 1 "$PROGRAM" --guests 24 event.json
+expect_text out 'Short by 4 seats'
+
 # However the event is read, and whatever --out or --save calls its file, that file is kept.
 cp event.json kept.json
 ln -s event.json soft.svg
@@ -51,6 +54,9 @@ for name in event.json "$PWD/event.json" soft.svg hard.svg; do
   do
     for option in --out --save; do
       expect_exit 2 sh -c "$command $option \"\$0\"" "$name"
+      expect_text err "$option would overwrite the event file"
+      cmp event.json kept.json
+      expect_exit 2 sh -c "$command --guests 15 $option \"\$0\"" "$name"
       expect_text err "$option would overwrite the event file"
       cmp event.json kept.json
     done
