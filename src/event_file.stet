@@ -58,6 +58,8 @@ fn bad(path: Str, reason: Str) -> BadEvent { BadEvent { message: "\"{path}\": {r
 
 // If `guests` is given, it replaces the file's number before the fixed tables are checked.
 pub fn parse(source: [u8], guests: Guests? = none) -> Event {
+  claim if succeeds and guests is some(count) { result.guests == count }
+
   file = json.decode_strict<EventFile>(source) catch e { fail BadEvent { message: "{e}" } }
   outline = Outline(file.outline.map(to_point)) catch e { fail bad("outline", e.message) }
   if file.exits.is_empty() { fail bad("exits", "needs at least one exit") }

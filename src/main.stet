@@ -91,6 +91,13 @@ fn is_stdout(output: cli.File?) -> Bool {
 }
 
 fn main() -> u8 {
+  // With `--guests N`, the chairs and any shortfall add up to N.
+  claim before deliver(delivered, given, _) {
+    if given.guests is some(count) {
+      delivered.plan.chairs.sum() + delivered.plan.shortfall == count
+    }
+  }
+
   options = cli.read<Options>("banquet") catch e { return cli.report(e) }
   source = io.reader_or_stdin(options.event.path()).read_all() catch e {
     return complain(exit_bad_input, "{e}")

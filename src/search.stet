@@ -32,6 +32,8 @@ data Arrangement {
 }
 
 pub fn arrange(event: Event) -> Outcome {
+  claim result.plan.chairs.sum() + result.plan.shortfall == event.guests
+
   no_tables = Proposal { tables: [], to_kitchen: Walkways {}, to_exits: Walkways {} }
   var access = Access.of_empty_room(event)
     else return Outcome { plan: checked(event, no_tables), chosen: none, attempts: [] }
