@@ -33,6 +33,17 @@ A layout's name describes its main rows. A table that fills a gap may stand betw
 A tape is measured from the nearer wall, or from the opposite one if a pillar is in the way. A `*`
 after the wall's name means that there's a pillar either way.
 
+## Trying another guest count
+    tmp/main examples/wedding.json --guests 180
+
+That plans for 180 guests in place of the file's 164, and answers `Fits: 180 guests at 19 tables.`
+The event file isn't changed, and still needs a valid `guests` of its own. The option may come before
+or after the event. It takes a whole number from 1 to 10000, written without a separator, and
+anything else is bad input.
+
+The answer, the drawing and the exit code all go by that number. It has to be enough for any fixed
+tables, and `--save` writes it as the saved plan's `guests`.
+
 ## The event file
 It's JSON, like [examples/wedding.json](examples/wedding.json), and `-` reads it from standard input.
 Lengths are in metres, with up to two decimals. A place is `[x, y]`, with x to the right and y up,
@@ -114,6 +125,8 @@ with 12 long tables, seats 420 with 34 round ones and 396 with 36.
 **Proved**
 - The chairs and the shortfall add up to the guest count. No table has more chairs than it seats, and
   there's a shortfall only if each of the plan's tables is full, or has the `chairs` that it gives.
+- With `--guests N`, the plan's chairs and shortfall add up to N. Reading N from the command line is
+  only tested.
 - When the geometry says that two shapes are a given distance apart, all of their points are.
 - A tape measurement that passes through a pillar, or touches one, is known to be blocked. Finding
   its wall, choosing between the two walls, and printing the `*` for a blocked one are only tested.
@@ -156,6 +169,7 @@ it ever proposed a plan that failed, the command would stop with no plan.
   as a plain grid with a walkway around every table, and in 40 crowded rooms, as many as are on record.
   The same room, entered as its mirror image, may seat about a table more or fewer.
 - That a saved plan is accepted, and gives the same tables, numbers and chairs.
+- That the event file is never changed, with or without `--guests`.
 - That a room seats the same number whatever the guest count.
 - The promise about spare tables, on generated rooms of four forms with walkways of 0.5 to 1.6 m, and
   against slow searches that understate the counts. Eight rooms of 600 square metres are tried that
