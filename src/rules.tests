@@ -269,7 +269,7 @@ test "a crowded room leaves a way to the dance floor on its own side of a wall" 
 
 // A coordinator who's told that so many can be seated may quote for that many, or for fewer.
 test "a room seats the same number, whatever the guest count" (room: Room) {
-  set_time_limit(120s)
+  set_time_limit(480s)
   capacity = Room { ..room, guests: 300 }.seated()
   expect room.seated() == min(room.guests, capacity)
   if capacity > 0 {

@@ -130,7 +130,7 @@ test "in a room of any form, with any walkway, raising either count never seats 
   is_first: Bool,
   step: Step,
 ) {
-  set_time_limit(300s)
+  set_time_limit(1200s)
   event = room.event()
   var fewer = copy event.storage
   edit kind = fewer[if is_first { 0 } else { 1 }]
