@@ -105,6 +105,10 @@ Tables may wall off two kinds of exit. The summary says of each that it isn't co
 Nor is a path kept to a door of under 50 cm, or to a narrow one that has no path of its own width
 even in the empty room.
 
+**A known bug** leaves one more unprotected. An exit that's as wide as the walkway can be missed if
+the way to it has under 6 cm to spare, as with a 90 cm door that fills a deep recess. The summary then
+says that it's "cut off even in the empty room", and tables may wall it off. See REVIEWS.md.
+
 ## Spare tables
 Give the true counts. Tables stay in storage if more guests can be seated without them. In a room
 with up to 600 square metres of floor:
@@ -123,13 +127,11 @@ with 12 long tables, seats 420 with 34 round ones and 396 with 36.
 
 ## How far to trust it
 **Proved**
-- The chairs and the shortfall add up to the guest count. No table has more chairs than it seats, and
-  there's a shortfall only if each of the plan's tables is full, or has the `chairs` that it gives.
-- With `--guests N`, the plan's chairs and shortfall add up to N. Reading N from the command line is
-  only tested.
-- When the geometry says that two shapes are a given distance apart, all of their points are.
-- A tape measurement that passes through a pillar, or touches one, is known to be blocked. Finding
-  its wall, choosing between the two walls, and printing the `*` for a blocked one are only tested.
+- The plan's chairs and shortfall add up to the guest count, which is N with `--guests N`.
+- No table has more chairs than it seats. There's a shortfall only if each of the plan's tables is
+  full, or has the `chairs` that you gave it.
+- A tape that would pass through a pillar, or touch one, is always noticed. Measuring it, choosing its
+  wall and printing the `*` are only tested.
 
 **Checked on every run,** by src/plan.stet. It's proved that no plan can be made without passing the
 checks, and that a plan which passes them keeps these rules. The search isn't proved to pass them. If
@@ -140,30 +142,28 @@ it ever proposed a plan that failed, the command would stop with no plan.
 - Every table is in the room, and so are its pulled-out chairs, to the millimetre. They're at least
   6 cm from every wall and pillar, the dance floor, the clear floor at each door, and each other.
 - Every round table, and every stretch of a long one, has a path to the kitchen and one to an exit.
-  The walkway comes nearer than 6 cm to its pulled-out chairs, and has its full width all the way to
-  a door, and between the door's sides, past every wall, pillar and pulled-out chair, and the dance
-  floor.
-- Such a path also joins the kitchen to each exit, and to the dance floor, that was found to be within
-  reach in the empty room.
-- A path as wide as its door joins the kitchen to each narrow exit that was found to have one in the
-  empty room. That's an exit of at least 50 cm that's narrower than the walkway. Where the empty
-  room leaves that path under 6 cm to spare, it may pass 3 cm nearer to walls and fixtures, and then
-  has to stay 3 cm farther from chairs.
+  Each has the walkway's full width, past every wall, pillar and pulled-out chair and the dance floor,
+  and through the door.
+- Each of those paths comes nearer than 6 cm to the floor that the pulled-out chairs take up. That
+  may be at just one corner, so it doesn't show that every guest has room to get out.
+- A path of the walkway's width joins the kitchen to each exit, and to the dance floor, if the program
+  found one in the empty room.
+- The same goes for a narrow exit, with a path as wide as its door. That's an exit of at least 50 cm
+  that's narrower than the walkway. The full width is proved wherever the path passes a table or its
+  chairs. Between walls, pillars and the dance floor, the last 6 cm of it are only tested.
 
 **Where those proofs stop.** These parts are only tested.
-- Reading the file, including the shapes of the pillars and the dance floor, and where in which wall
-  a door is. So is reading the fixed tables, and choosing which to refuse, and why.
-- Measuring along a door's wall and square to it, which places the corners of its clear floor, and
-  aims the step through it. That step is proved to clear everything but the door's own wall.
-- Finding a clear part of each door, which exits can be reached in the empty room, wide or narrow,
-  and whether the dance floor can. In generated rooms, a plan has to keep open all that a separate
-  search reaches with a little room to spare.
-- That a path to a narrow exit, where it has under 6 cm to spare, takes no gap between walls and
-  fixtures that's narrower than the door.
+- Reading `--guests` and the file, including the fixed tables, the shapes of the pillars and the dance
+  floor, and where in which wall a door is.
+- Choosing which fixed table to refuse, and why. One can be wrongly refused if a pillar stands in
+  front of a wide door, and the table closes just one of the two ways around it (REVIEWS.md).
+- Placing the clear floor in front of a door, and aiming a path straight through the door.
+- Finding the paths in the empty room, to each exit and to the dance floor. The proofs don't protect
+  one that's missed, and one of the walkway's width can be missed if it has under 6 cm to spare.
 - That the checks let a good plan through.
 
 **Only tested**
-- The drawing, its measurements and the printed summary.
+- The drawing, its measurements, the printed summary and the exit code.
 - The search, on generated rooms whose plans are measured by separate geometry. It's a heuristic, so
   a shortfall means that it found no better plan, and not that there is none. It has to seat as many
   as a plain grid with a walkway around every table, and in 40 crowded rooms, as many as are on record.
