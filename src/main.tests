@@ -663,3 +663,30 @@ test "--guests prints, draws, saves and refuses just as editing the file would" 
 test "the help describes --guests" with scenarios {
   with_tool(() => { expect run_command("--help").stdout.contains("--guests N") })
 }
+
+test "with \"full\", the summary and the sheet say that no tables were added" with scenarios {
+  input = ballroom_with([
+    ("tables", "[{rounds(5)}]"),
+    ("fixed", `[{"kind": 1, "at": [5, 4]}]`),
+    ("full", "true"),
+  ])
+
+  stdout = """
+    Banquet room setup plan
+    Short by 10 seats: 10 of 20 guests seated.
+    Fixed in place: 1 table.
+    No tables were added, since "full" is true.
+
+    Furniture
+         1  round 1.80 m, for 10 (of 5 in storage)
+        10  chairs
+
+    """
+
+  stderr = "banquet: \"full\" is true, so no tables were added. Remove it to look for more room.\n"
+  with_tool(() => {
+    expect run_command("- --out plan.svg", input: input)
+      == CommandResult { exit_code: 1, stdout, stderr }
+    expect (read_file("plan.svg") else "").replace("&quot;", `"`).contains(stdout.lines()[3])
+  })
+}
