@@ -72,6 +72,8 @@ None.
 - With `--guests N`, it's N that has to be enough for the fixed tables, and a refusal gives N as
   `"guests"`. The file's own number need only be from 1 to 10,000.
 - `--guests` reads `+45` and `045` as 45. If it's repeated, only the last one is read.
+- With `full` true, `No tables were added, since "full" is true.` stands wherever "No room was found
+  for more tables." would, in the summary and on the sheet.
 - A round table is refused if it gives `side` or `turned`, even as false.
 - A name's characters are counted as a reader sees them, so a letter with its accent is one.
 - In each direction, a tape runs from the nearer wall, or from the opposite one if it would meet a

@@ -56,7 +56,7 @@ each from 0 to 200. Long tables are set parallel to those axes.
 | `kitchen`, `exits` | One door, and a list of them. A door has `at`, its middle, and `width`. |
 | `tables` | The kinds in storage, the preferred one first. Each has `seats` (up to 100), `count`, and a `diameter` if it's round or a `size` of `[length, width]` if it's long. |
 | `fixed` | Optional. Tables that you place yourself, as below. |
-| `full` | Optional. If true, no tables are added to the fixed ones. `--save` may write it. |
+| `full` | Optional. If true, no tables are added to the fixed ones, and no layouts are tried or listed. `--save` may write it. |
 | `pillars` | Optional. Each has `at`, its centre, and a `diameter` or a `size` of `[x, y]`. Give a stage or a bar as a pillar. |
 | `dance_floor` | Optional, and given like a pillar. |
 | `walkway` | The least width of a path, from 0.5 to 10. The default is 0.9. |

@@ -38,7 +38,6 @@ pub type Gaps {
 }
 
 pub fn Draft.gaps_for(self, event: Event, kind: Size) -> Gaps {
-  if event.is_full { return Gaps { kind, placements: [] } }
   gap = @style.spacing.least_gap(event)
   keepouts = event.no_table_zones().map(shape => Keepout { shape, gap: elbow_room })
     + @access.tables.map(table => Keepout { shape: table.zone(event), gap })

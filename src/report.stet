@@ -50,7 +50,13 @@ pub fn remarks(outcome: Outcome) -> List<Text> {
   if access is none {
     remarks.push("No walkway {metres(event.walkway)} m wide joins the kitchen to an exit.")
   } else if outcome.plan.chairs.sum() < min(in_storage, event.guests) {
-    remarks.push("No room was found for more tables.")
+    remarks.push(
+      if event.is_full {
+        `No tables were added, since "full" is true.`
+      } else {
+        "No room was found for more tables."
+      }
+    )
   }
 
   if door_problem(event, event.kitchen) is some(problem) {

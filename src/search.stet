@@ -87,6 +87,7 @@ fn Arrangement.rank(self, event: Event) -> (Int, Int, Int, Int, Int, Int) {
 // The best arrangement for each pattern and spacing that was tried. Nothing more is tried once
 // every guest is seated or every table is set out. `start` has just the fixed tables.
 fn best_of_each_layout(event: Event, start: Access) -> List<Arrangement> {
+  if event.is_full { return [] }
   goal = min(event.guests, event.seats_in_storage())
   if not event.fixed.is_empty() and event.fixed_seats() >= goal { return [] }
   kinds = kinds_left(event)
