@@ -690,3 +690,21 @@ test "with \"full\", the summary and the sheet say that no tables were added" wi
     expect (read_file("plan.svg") else "").replace("&quot;", `"`).contains(stdout.lines()[3])
   })
 }
+
+test "a misspelt field of a fixed table is reported at its line in the file" with scenarios {
+  input = """
+    \{
+      "guests": 20,
+      "outline": [[0, 0], [20, 0], [20, 14], [0, 14]],
+      "kitchen": \{"at": [0, 7], "width": 1.4},
+      "exits": [\{"at": [20, 7], "width": 1.6}],
+      "tables": [\{"diameter": 1.8, "seats": 10, "count": 5}],
+      "fixed": [\{"kind": 1, "at": [5, 4], "nmae": "Noivos"}]
+    }
+    """
+
+  stderr = "banquet: \"fixed[0].nmae\": line 7: nmae isn't allowed here. Did you mean name?\n"
+  with_tool(() => {
+    expect run_command("-", input: input) == CommandResult { exit_code: 2, stderr }
+  })
+}
