@@ -1,9 +1,12 @@
+import random
 import ./samples { event_with }
 
-fn refusal(name: Str, value: Str) -> Text {
-  _ = event_with([(name, value)]) catch e { return e.message }
+fn refusal_of_file(source: Str) -> Text {
+  _ = parse(source) catch e { return e.message }
   "accepted"
 }
+
+fn refusal(name: Str, value: Str) -> Text { refusal_of_file(samples.file_with([(name, value)])) }
 
 test "metres become millimetres, and settings have defaults" {
   event = event_with([
@@ -114,4 +117,34 @@ test "the fixed tables are held to the other guest count, and not to the file's"
   expect parse(samples.file_with([("guests", "20"), fixed]), guests: 7) fails BadEvent {
     message: `"fixed[0]": needs more guests than are coming: the fixed tables so far need 8, and "guests" is 7`,
   }
+}
+
+// Which of the nine objects in the next test's file is at fault.
+type Culprit = Int where 0 <= it <= 8
+
+test "however a file is laid out, the line and column in a message are those of the mistake" (
+  culprit: Culprit,
+  seed: u16,
+) {
+  plain = samples.file_with([
+    ("pillars", `[{"at": [1, 1], "diameter": 0.4}]`),
+    (
+      "fixed",
+      `[{"kind": 1, "at": [6, 2], "name": "Inês"}, {"kind": 2, "at": [6, 6.5]}, {"kind": 0}]`,
+    ),
+  ])
+
+  // A name like this is too odd to be quoted, so its column is given.
+  var objects = plain.split('{').map(piece => copy piece)
+  objects[culprit + 1].insert(0, `"??": 1, `)
+  var source = "", rng = random.new(seed)
+  for word in objects.join("\{").words() {
+    source += word + [" ", "   ", "\n", "\r\n\t"][rng.below(4)]
+  }
+
+  lines_before = source.cut_text(`"??"`).0.split('\n').list()
+  (line, column) = (lines_before.size, lines_before[lines_before.size - 1].char_count() + 1)
+  message = refusal_of_file(source)
+  expect message.ends_with("line {line}: the name at column {column} isn't allowed here")
+  if culprit >= 6 { expect message.starts_with("\"fixed[{culprit - 6}]") }
 }
