@@ -33,7 +33,7 @@ data FixedEntry {
   name: Name?,
 }
 
-data EventFile {
+data EventFile<Entry> {
   title: Text = "Banquet room setup plan",
   guests: Guests,
   outline: List<[Coordinate; 2]>,
@@ -42,14 +42,14 @@ data EventFile {
   kitchen: DoorEntry,
   exits: List<DoorEntry>,
   tables: List<TableEntry>,
-  fixed: List<RawJson> = [],  // These are read one by one, to find the first at fault.
+  fixed: List<Entry> = [],
   full: Bool = false,
   walkway: WalkwayWidth = 0.9,
   chair_depth: ChairDepth = 0.75,
   door_clearance: Coordinate = 1.5,
 }
 
-EventFile is Json
+EventFile<Entry: Json> is Json
 FixedEntry is Json
 
 pub data BadEvent { message: Text }
@@ -60,7 +60,8 @@ fn bad(path: Str, reason: Str) -> BadEvent { BadEvent { message: "\"{path}\": {r
 pub fn parse(source: [u8], guests: Guests? = none) -> Event {
   claim if succeeds and guests is some(count) { result.guests == count }
 
-  file = json.decode_strict<EventFile>(source) catch e { fail BadEvent { message: "{e}" } }
+  // The fixed tables are read one by one, to find the first at fault.
+  file = json.decode_strict<EventFile<RawJson>>(source) catch e { fail BadEvent { message: "{e}" } }
   outline = Outline(file.outline.map(to_point)) catch e { fail bad("outline", e.message) }
   if file.exits.is_empty() { fail bad("exits", "needs at least one exit") }
 
@@ -87,7 +88,7 @@ pub fn parse(source: [u8], guests: Guests? = none) -> Event {
   }
 
   for i, entry in file.fixed {
-    fixed = to_fixed(entry, event, "fixed[{i}]") catch e {
+    fixed = to_fixed(read_entry(entry, source), event, "fixed[{i}]") catch e {
       check_fixed(event)  // An earlier entry's fault comes first.
       fail e
     }
@@ -167,11 +168,16 @@ fn most_seats(top: Top) -> Int {
   }
 }
 
-fn to_fixed(source: RawJson, event: Event, path: Str) -> FixedTable {
-  entry = json.decode_strict<FixedEntry>(source.text()) catch e {
-    fail bad(if e.path.is_empty() { "{path}" } else { "{path}.{e.path}" }, "{e.reason}")
+// The entries of `source` before this one have to be readable.
+fn read_entry(entry: RawJson, source: [u8]) -> FixedEntry {
+  json.decode_strict<FixedEntry>(entry.text()) catch _ {
+    // That failure counts lines and columns from the entry. The whole file has the same one.
+    _ = json.decode_strict<EventFile<FixedEntry>>(source) catch e { fail bad(e.path, "{e.reason}") }
+    panic("an entry that can't be read alone can't be read in its file")
   }
+}
 
+fn to_fixed(entry: FixedEntry, event: Event, path: Str) -> FixedTable {
   if not (1 <= entry.kind <= event.storage.size) {
     fail bad("{path}.kind", "isn't a place in \"tables\", counting from 1")
   }

@@ -148,3 +148,17 @@ test "however a file is laid out, the line and column in a message are those of 
   expect message.ends_with("line {line}: the name at column {column} isn't allowed here")
   if culprit >= 6 { expect message.starts_with("\"fixed[{culprit - 6}]") }
 }
+
+test "of two entries that can't be read, the first is named" {
+  unreadable = [
+    `{"kind": 1, "at": [6, 2], "nmae": "A"}`,
+    `{"kind": 1, "at": [6, 2], "name": "\ud83d"}`,
+    `{"kind": 1, "at": [6, 2.001]}`,
+    `{"kind": 1}`,
+    "null",
+  ]
+
+  first = each(unreadable)
+  expect refusal("fixed", "[{first}, {each(unreadable)}]") == refusal("fixed", "[{first}]")
+  expect refusal("fixed", "[{first}]").starts_with(`"fixed[0]`)
+}
