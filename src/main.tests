@@ -708,3 +708,26 @@ test "a misspelt field of a fixed table is reported at its line in the file" wit
     expect run_command("-", input: input) == CommandResult { exit_code: 2, stderr }
   })
 }
+
+test "a fixed table may close one way around a post at a door, but not both" with scenarios {
+  is_kitchen = each(false, true)
+  stdout = """
+    Banquet room setup plan
+    Fits: 10 guests at 1 table.
+    Fixed in place: 1 table.
+
+    Furniture
+         1  round 1.80 m, for 10 (of 5 in storage)
+        10  chairs
+
+    """
+
+  stderr = "banquet: \"fixed[1]\": shuts off exit 1 (\"exits[0]\")\n"
+  with_tool(() => {
+    expect run_command("-", input: samples.post_at_wide_door(is_kitchen, ["[3.3, 7.2]"]))
+      == CommandResult { stdout }
+    expect run_command("-", input: samples.post_at_wide_door(is_kitchen, [
+      "[3.3, 7.2]", "[1.8, 4]",
+    ])) == CommandResult { exit_code: 2, stderr }
+  })
+}

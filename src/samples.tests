@@ -80,3 +80,18 @@ pub fn ballroom_with(changes: [(Str, Str)]) -> Text {
     ] + changes
   )
 }
+
+// The file for a room with a post in front of a wide door, which is the kitchen's or else the exit.
+// A round table is fixed at each of these places.
+pub fn post_at_wide_door(is_kitchen: Bool, places: [Str]) -> Text {
+  (wide, other) = (`{"at": [0, 7.7], "width": 2.4}`, `{"at": [14, 4.5], "width": 1.2}`)
+  file_with([
+    ("guests", "10"),
+    ("outline", "[[0, 0], [14, 0], [14, 9], [0, 9]]"),
+    ("kitchen", if is_kitchen { wide } else { other }),
+    ("exits", "[{if is_kitchen { other } else { wide }}]"),
+    ("pillars", `[{"at": [1, 7.7], "diameter": 0.3}]`),
+    ("tables", "[{rounds(5)}]"),
+    ("fixed", "[{places.map(at => "\{\"kind\": 1, \"at\": {at}}").join(", ")}]"),
+  ])
+}
