@@ -338,3 +338,30 @@ test "a table with a walkway all around it may be fixed, and one that's too near
     }
   }
 }
+
+test "a fixed table shuts off a door only if it leaves no way through any part of it" {
+  set_time_limit(120s)
+  var event = event_file.parse(samples.post_at_wide_door(each(false, true), []))
+  var rng = random.new(each(0..20))
+  post = Point { x: rng.between(95, 130) * 10, y: rng.between(750, 790) * 10 }
+  event.pillars = [Shape { corners: [post; 4], radius: rng.between(5, 20) * 10 }]
+  if rng.chance(0.5) {
+    event.exits.push(
+      event.outline.door_at(Point { x: 7000, y: 0 }, 800) else panic("the door fits")
+    )
+  }
+
+  // One table is in front of the post, and the other is beside the door.
+  for (x, y) in [(321, 690), (171, 400)] {
+    centre = Point { x: rng.between(x, x + 50) * 10, y: rng.between(y - 60, y + 39) * 10 }
+    event.fixed.push(FixedTable { table: Table { kind: 0, centre } })
+    refusal = refusals.first(event) else continue
+    if refusal.reason.starts_with("shuts off") {
+      expect not Survey(with_fixed_as_pillars(event)).reaches_door(event.exits[0])
+    }
+
+    _ = event.fixed.pop()
+  }
+
+  _ = measured_plan_for(Event { ..event, guests: 40 })
+}
