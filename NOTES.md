@@ -49,6 +49,9 @@ None.
 - A path goes straight through a door, as near to its middle as it can. A door is obstructed if no
   part of it has a clear step of the walkway's width. Likewise, a narrow exit keeps no path if
   something stands more than 3 cm into the step straight through it.
+- A door is open while a path of the required width goes through any part of it. So tables may divide
+  the floor at a wide kitchen door, but a table or the dance floor counts as reached only from a part
+  that has an exit too.
 - If something at the kitchen door splits the room, only the largest part that has an exit is used.
 - A door has to be in one straight wall, and may be given up to 5 cm off it. If it's no wider than
   that wall, and overhangs an end by less than 1 cm, it's moved along until it fits.

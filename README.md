@@ -155,8 +155,7 @@ it ever proposed a plan that failed, the command would stop with no plan.
 **Where those proofs stop.** These parts are only tested.
 - Reading `--guests` and the file, including the fixed tables, the shapes of the pillars and the dance
   floor, and where in which wall a door is.
-- Choosing which fixed table to refuse, and why. One can be wrongly refused if a pillar stands in
-  front of a wide door, and the table closes just one of the two ways around it (REVIEWS.md).
+- Choosing which fixed table to refuse, and why.
 - Placing the clear floor in front of a door, and aiming a path straight through the door.
 - Finding the paths in the empty room, to each exit and to the dance floor. The proofs don't protect
   one that's missed, and one of the walkway's width can be missed if it has under 6 cm to spare.

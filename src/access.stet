@@ -5,12 +5,12 @@ import ./floor { Cell, Floor, Patch }
 import ./furniture { Table, elbow_room }
 import ./geometry { Shape }
 import ./lanes { Lane }
-import ./reach { Entrance, entrances, half_width, step_margin }
+import ./reach { Doorway, half_width, step_margin }
 
 pub type Access {
-  pub readonly floor: Floor,  // only what can be reached from the kitchen is open
-  pub readonly kitchen: Entrance,
-  pub readonly exits: List<Entrance>,
+  pub readonly floor: Floor,  // only what can be reached from the kitchen and an exit is open
+  pub readonly kitchen: Doorway,
+  pub readonly exits: List<Doorway>,
   pub readonly dance_floor: List<Cell>,  // where it could be stepped onto from, in the empty room
   pub readonly lanes: List<Lane>,        // to the exits that are too narrow to be among `exits`
   pub readonly tables: List<Table> = [],
@@ -26,11 +26,11 @@ pub fn Access.of_empty_room(event: Event) -> Access? {
   usable.max_by(access => access.floor.open_cell_count())
 }
 
-// `floor` is what can be reached from this entrance. Returns none if it has no exit.
-fn Access.of_part(event: Event, kitchen: Entrance, floor: Floor) -> Access? {
-  var exits = List<Entrance>()
-  for index, exit in event.exits {
-    if entrances(event, exit, index, floor).first() is some(entrance) { exits.push(entrance) }
+// `floor` is what can be reached by these ways from the kitchen. Returns none if it has no exit.
+fn Access.of_part(event: Event, kitchen: Doorway, floor: Floor) -> Access? {
+  var exits = List<Doorway>()
+  for door in 0..event.exits.size {
+    if reach.exit_from(event, door, floor) is some(exit) { exits.push(exit) }
   }
 
   if exits.is_empty() { return none }
@@ -98,8 +98,14 @@ pub fn Access.add_until_cut_off(edit self, event: Event, tables: [Table]) -> Cut
 fn Access.add_together(edit self, event: Event, group: [Footprint]) -> CutOff? {
   var floor = copy @floor
   for each in group { floor.block(each.blocked) }
-  floor.keep_reachable(@kitchen.cell)
+  parts = floor.keep_reachable(@kitchen.cells())
   if shut_exit(@exits, floor) is some(door) { return :exit(door) }
+
+  // Tables may divide the floor at the kitchen door, and leave a part of it with no exit.
+  if parts.size > 1 {
+    _ = floor.keep_reachable(@exits.flat_map(exit => exit.cells()))
+  }
+
   if not @dance_floor.is_empty() and not @dance_floor.any(cell => floor.is_open(cell)) {
     return :dance_floor
   }
@@ -122,6 +128,6 @@ fn Access.add_together(edit self, event: Event, group: [Footprint]) -> CutOff? {
   none
 }
 
-fn shut_exit(exits: [Entrance], floor: Floor) -> Size? {
-  exits.first_where(exit => not floor.is_open(exit.cell))?.door
+fn shut_exit(exits: [Doorway], floor: Floor) -> Size? {
+  exits.first_where(exit => exit.first_onto(floor) is none)?.door
 }

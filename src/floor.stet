@@ -128,8 +128,9 @@ pub fn Floor.has_open_cell_in(self, patch: Patch) -> Bool {
   false
 }
 
-// Blocks every cell that can't be reached from `start` by straight and diagonal steps.
-pub fn Floor.keep_reachable(edit self, start: Cell) {
+// Blocks every cell that can't be reached from any of `starts` by straight and diagonal steps.
+// Returns the first of them in each separate part that's left.
+pub fn Floor.keep_reachable(edit self, starts: [Cell]) -> List<Cell> {
   // The runs of all the rows are numbered in one sequence.
   var first_number = List<Size>(), count = 0
   for runs in @rows {
@@ -137,20 +138,21 @@ pub fn Floor.keep_reachable(edit self, start: Cell) {
     count += runs.size
   }
 
-  var is_reached = List.filled(count, false), pending = List<(Int, Run)>()
-  if @is_open(start) {
-    at = first_past(@rows[start.row], start.column)
-    is_reached[first_number[start.row] + at] = true
-    pending.push((start.row, @rows[start.row][at]))
-  }
-
-  while pending.pop() is some((row, run)) {
-    for next_row in [row - 1, row + 1] {
-      runs = @rows.get(next_row) else continue
-      for at in first_past(runs, run.from - 1)..runs.size {
-        if runs[at].from > run.to { break }
-        if not replace(edit is_reached[first_number[next_row] + at], true) {
-          pending.push((next_row, runs[at]))
+  var is_reached = List.filled(count, false), pending = List<(Int, Run)>(), firsts = List<Cell>()
+  for start in starts {
+    if not @is_open(start) { continue }
+    first = first_past(@rows[start.row], start.column)
+    if replace(edit is_reached[first_number[start.row] + first], true) { continue }
+    firsts.push(start)
+    pending.push((start.row, @rows[start.row][first]))
+    while pending.pop() is some((row, run)) {
+      for next_row in [row - 1, row + 1] {
+        runs = @rows.get(next_row) else continue
+        for at in first_past(runs, run.from - 1)..runs.size {
+          if runs[at].from > run.to { break }
+          if not replace(edit is_reached[first_number[next_row] + at], true) {
+            pending.push((next_row, runs[at]))
+          }
         }
       }
     }
@@ -161,4 +163,6 @@ pub fn Floor.keep_reachable(edit self, start: Cell) {
       if not is_reached[first_number[row] + at] { _ = runs.remove(at) }
     }
   }
+
+  firsts
 }

@@ -42,20 +42,28 @@ test "a cell is open unless it's near a shape" (given: List<Blocker>) {
   }
 }
 
-test "the flood agrees with a search cell by cell" (given: List<Blocker>, at: u16, probe: Blocker) {
+test "the flood agrees with a search cell by cell" (
+  given: List<Blocker>,
+  places: [u16; 3],
+  probe: Blocker,
+) {
   before = floor_with(given.first_items(8))
-  start = all_cells()[Int(at) % (side * side)]
-  var reached = Set<Cell>(), pending: List<Cell> = [start]
-  while pending.pop() is some(cell) {
-    if not before.is_open(cell) or reached.has(cell) { continue }
-    reached.add(cell)
-    for step in 0..9 {
-      pending.push(Cell { column: cell.column + step % 3 - 1, row: cell.row + step / 3 - 1 })
+  starts = places.map(at => all_cells()[Int(at) % (side * side)])
+  var reached = Set<Cell>(), firsts = List<Cell>()
+  for start in starts {
+    if before.is_open(start) and not reached.has(start) { firsts.push(start) }
+    var pending: List<Cell> = [start]
+    while pending.pop() is some(cell) {
+      if not before.is_open(cell) or reached.has(cell) { continue }
+      reached.add(cell)
+      for step in 0..9 {
+        pending.push(Cell { column: cell.column + step % 3 - 1, row: cell.row + step / 3 - 1 })
+      }
     }
   }
 
   var after = copy before
-  after.keep_reachable(start)
+  expect after.keep_reachable(starts) == firsts
   for cell in all_cells() { expect after.is_open(cell) == reached.has(cell) }
 
   outside_probe = floor_with([probe])
@@ -66,7 +74,7 @@ test "the flood agrees with a search cell by cell" (given: List<Blocker>, at: u1
 test "a line across the floor shuts off the far side" {
   var floor = small_floor()
   floor.block(floor.patch(line(point(0, 0), point(1100, 1100)), 60))
-  floor.keep_reachable(floor.nearest_cell(point(900, 100)))
+  _ = floor.keep_reachable([floor.nearest_cell(point(900, 100))])
   expect floor.is_open(floor.nearest_cell(point(1000, 800)))
   expect not floor.is_open(floor.nearest_cell(point(100, 900)))
 }

@@ -4,7 +4,7 @@ import ./event { Event }
 import ./floor { Floor, cell_size }
 import ./furniture { Table }
 import ./geometry { Shape, are_apart }
-import ./reach { Entrance, aisle_slack, entrances, step_margin }
+import ./reach { Doorway, aisle_slack, step_margin }
 
 // A door that's narrower than this gets no path.
 const narrowest_exit = 500
@@ -23,8 +23,8 @@ pub type Lane {
   pub readonly width: Size,
   pub readonly squeeze: Squeeze,
   pub readonly floor: Floor,  // only what can be reached from the kitchen is open
-  pub readonly kitchen: Entrance,
-  pub readonly exits: List<Entrance>,
+  pub readonly kitchen: Doorway,
+  pub readonly exits: List<Doorway>,
 }
 
 pub fn Lane.half_width(self) -> Int { (@width - @squeeze).ceil_div(2) }
@@ -54,7 +54,7 @@ fn leading_to(event: Event, doors: [Size], width: Int, squeeze: Squeeze) -> List
   }
 
   for (kitchen, floor) in reach.parts_from_kitchen(narrowed, whole) {
-    exits = doors.filter_map(door => entrances(narrowed, event.exits[door], door, floor).first())
+    exits = doors.filter_map(door => reach.exit_from(narrowed, door, floor))
     if not exits.is_empty() { lanes.push(Lane { width, squeeze, floor, kitchen, exits }) }
   }
 
@@ -80,6 +80,6 @@ pub fn Lane.past(self, event: Event, tables: [Table]) -> Lane {
     floor.block(floor.patch(table.zone(event), @half_width() + @squeeze + step_margin))
   }
 
-  floor.keep_reachable(@kitchen.cell)
+  _ = floor.keep_reachable(@kitchen.cells())
   Lane { ..self, floor }
 }

@@ -6,7 +6,7 @@ import ./furniture { Table, elbow_room }
 import ./geometry { Point, Shape, are_apart, keep_gap, line }
 import ./lanes { Lane }
 import ./outline { Door }
-import ./reach { Entrance }
+import ./reach { Doorway }
 import ./seating
 
 // From a waypoint, a path goes out through a door, or straight on to an earlier waypoint. `aside`
@@ -330,23 +330,26 @@ fn serves_every_table(event: Event, tables: [Table], ways: Walkways, doors: [Doo
   true
 }
 
-spec fn reaches_exit(event: Event, points: [Waypoint], exit: Entrance, obstacles: [Shape]) -> Bool {
+spec fn reaches_exit(event: Event, points: [Waypoint], exit: Doorway, obstacles: [Shape]) -> Bool {
   opaque
-  event.exits.get(exit.door) is some(door)
-    and any stop in points { leads_out(event, stop.at, door, exit.aside, obstacles) }
+  event.exits.get(exit.door) is some(door) and any stop in points {
+    any way in exit.entrances { leads_out(event, stop.at, door, way.aside, obstacles) }
+  }
 }
 
 fn stops_at_exit(
   event: Event,
   ways: Walkways,
   index: Size,
-  exit: Entrance,
+  exit: Doorway,
   obstacles: [Shape],
 ) -> Bool {
   claim if result { reaches_exit(event, ways.waypoints, exit, obstacles) }
 
-  ways.stop(index) is some(stop)
-    and can_walk_out(event, stop.at, event.exits[exit.door], exit.aside, obstacles)
+  stop = ways.stop(index) else return false
+  exit.entrances.any(
+    way => can_walk_out(event, stop.at, event.exits[exit.door], way.aside, obstacles)
+  )
 }
 
 // At some waypoint, the walkway comes nearer to the dance floor than 6 cm, with nothing in between.

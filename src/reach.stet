@@ -12,9 +12,19 @@ pub const step_margin = 3
 // along.
 pub const aisle_slack = cell_size + 2 * step_margin + 4
 
-// The cell where paths through a door join the grid. `door` is an index among the doors of its
-// kind, and `aside` is how far from its middle they go through it.
-pub data Entrance { door: Size, aside: Int, cell: Cell }
+// A cell where a path through a door joins the grid. `aside` is how far from the door's middle it
+// goes through.
+pub data Entrance { aside: Int, cell: Cell }
+
+// The ways through a door, with the best first. It's open while any of them is. `door` is an index
+// among the doors of its kind.
+pub data Doorway { door: Size, entrances: List<Entrance> }
+
+pub fn Doorway.cells(self) -> List<Cell> { @entrances.map(entrance => entrance.cell) }
+
+pub fn Doorway.first_onto(self, floor: Floor) -> Entrance? {
+  @entrances.first_where(entrance => floor.is_open(entrance.cell))
+}
 
 pub fn half_width(event: Event) -> Int { event.walkway.ceil_div(2) }
 
@@ -27,14 +37,15 @@ pub fn empty_floor(event: Event) -> Floor {
   floor
 }
 
-// The separate parts of a floor that can be reached from the kitchen door, each with its way in.
-pub fn parts_from_kitchen(event: Event, floor: Floor) -> List<(Entrance, Floor)> {
-  var parts = List<(Entrance, Floor)>()
-  for kitchen in entrances(event, event.kitchen, 0, floor) {
-    if parts.any(((_, part)) => part.is_open(kitchen.cell)) { continue }
+// The separate parts of a floor that can be reached from the kitchen door, each with its ways in.
+pub fn parts_from_kitchen(event: Event, floor: Floor) -> List<(Doorway, Floor)> {
+  all = entrances(event, event.kitchen, floor)
+  var parts = List<(Doorway, Floor)>()
+  for first in all {
+    if parts.any(((_, part)) => part.is_open(first.cell)) { continue }
     var part = copy floor
-    part.keep_reachable(kitchen.cell)
-    parts.push((kitchen, part))
+    _ = part.keep_reachable([first.cell])
+    parts.push((Doorway { door: 0, entrances: all.filter(each => part.is_open(each.cell)) }, part))
   }
 
   parts
@@ -50,12 +61,18 @@ pub fn ways_through(event: Event, door: Door) -> List<Int> {
     .sorted_by(aside => aside.abs())
 }
 
+// The ways from the open floor through the exit with this index, if there are any.
+pub fn exit_from(event: Event, door: Size, floor: Floor) -> Doorway? {
+  found = entrances(event, event.exits[door], floor)
+  if found.is_empty() { none } else { Doorway { door, entrances: found } }
+}
+
 // Those ways through a door that join the open floor.
-pub fn entrances(event: Event, door: Door, index: Size, floor: Floor) -> List<Entrance> {
+fn entrances(event: Event, door: Door, floor: Floor) -> List<Entrance> {
   obstacles = event.obstacles()
   ways_through(event, door).filter_map(aside => {
     entrance_cell(event, event.doorstep(door, aside), obstacles, floor)
-      .map(cell => Entrance { door: index, aside, cell })
+      .map(cell => Entrance { aside, cell })
   })
 }
 

@@ -76,3 +76,21 @@ test "the first table at fault is refused, whatever is wrong with later ones" {
   expect answer([("guests", "1")], [low, long_at(2000, 1210), high])
     == `1 needs more guests than are coming: the fixed tables so far need 2, and "guests" is 1`
 }
+
+test "tables may divide the floor at the kitchen door, if each part that has a table has an exit" {
+  // With the screen, the first table makes a wall from the kitchen door to the far side.
+  room = [
+    ("kitchen", `{"at": [0, 4], "width": 3}`),
+    ("pillars", `[{"at": [2.5, 4], "size": [5, 0.1]}]`),
+    (
+      "tables",
+      `[{"size": [6.8, 0.8], "seats": 6, "count": 1}, {"size": [2, 0.8], "seats": 6, "count": 1}]`,
+    ),
+  ]
+
+  (low, high) = (`{"at": [2, 0], "width": 1}`, `{"at": [2, 8], "width": 1}`)
+  tables = [Table { kind: 0, centre: point(8500, 4000), sides: :low }, long_at(8000, 6700)]
+  expect answer(room + [("exits", "[{low}, {high}]")], tables) == "accepted"
+  expect answer(room + [("exits", "[{low}]")], tables)
+    == "1 has chairs with no walkways to the kitchen and an exit"
+}

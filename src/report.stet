@@ -66,7 +66,7 @@ pub fn remarks(outcome: Outcome) -> List<Text> {
   for index, exit in event.exits {
     if door_problem(event, exit) is some(problem) {
       remarks.push("Exit {index + 1} {problem}, so it isn't counted.")
-    } else if access is some(found) and not found.exits.any(entrance => entrance.door == index) {
+    } else if access is some(found) and not found.exits.any(each => each.door == index) {
       remarks.push("Exit {index + 1} is cut off even in the empty room, so it isn't counted.")
     }
   }

@@ -6,7 +6,7 @@ import ./furniture { Table }
 import ./geometry { Point, Shape, are_apart, disc, line }
 import ./lanes { Lane }
 import ./plan { Proposal, Walkways, Waypoint }
-import ./reach { Entrance }
+import ./reach { Doorway, Entrance }
 
 // A step costs more the nearer it is to anything, up to this many cells away. That keeps paths to
 // the middle of the aisles, where they merge.
@@ -35,8 +35,22 @@ fn along_lane(event: Event, tables: [Table], lane: Lane) -> Walkways {
   obstacles = plan.in_the_way(event, tables, lane.squeeze)
   grid = Grid(lane.floor)
   router = Router { floor: lane.floor, grid, obstacles, half_width: lane.half_width() }
-  stops = lane.exits.map(exit => router.grid.index(exit.cell))
-  router.walkways([lane.kitchen], router.grid.paths_to([lane.kitchen]), stops)
+  kitchen = ends_at([lane.kitchen], lane.floor)
+  router.walkways(kitchen, router.grid.paths_to(kitchen), router.exit_stops(lane.exits))
+}
+
+// Where paths end, at the door with this index.
+data End { door: Size, entrance: Entrance }
+
+// Each separate part of the floor uses its best way through each door.
+fn ends_at(doors: [Doorway], floor: Floor) -> List<End> {
+  doors.flat_map(way => {
+    var flooded = copy floor
+    flooded.keep_reachable(way.cells()).map(cell => {
+      entrance = way.entrances.first_where(each => each.cell == cell) else panic("it was a start")
+      End { door: way.door, entrance }
+    })
+  })
 }
 
 // The floor's cells in one list. Each holds its distance in cells from the nearest blocked one.
@@ -71,11 +85,11 @@ fn Grid.cell(self, index: Int) -> Cell { Cell { column: index % @columns, row: i
 data Paths { cost: List<u32>, next: List<u32> }
 
 // This is Dijkstra's algorithm.
-fn Grid.paths_to(self, doors: [Entrance]) -> Paths {
+fn Grid.paths_to(self, ends: [End]) -> Paths {
   var cost = List.filled(@room_around.size, u32.max_value())
   var next = List.filled(@room_around.size, u32(0)), queue = Heap<(Int, Int)>()
-  for door in doors {
-    at = @index(door.cell)
+  for end in ends {
+    at = @index(end.entrance.cell)
     cost[at] = 0
     next[at] = u32(at)
     queue.push((0, at), (a, b) => a < b)
@@ -111,27 +125,30 @@ fn Router.position(self, index: Int) -> Point { @floor.position(@grid.cell(index
 
 // The paths from the tables, and those from the exits and the dance floor.
 fn Router.to_kitchen(self, access: Access) -> (Walkways, Walkways) {
-  paths = @grid.paths_to([access.kitchen])
-  var others = access.exits.map(exit => @grid.index(exit.cell))
+  kitchen = ends_at([access.kitchen], @floor)
+  paths = @grid.paths_to(kitchen)
+  var others = @exit_stops(access.exits)
   if not access.dance_floor.is_empty() { others.push(@grid.cheapest_of(access.dance_floor, paths)) }
-  (
-    @walkways([access.kitchen], paths, @table_stops(access, paths)),
-    @walkways([access.kitchen], paths, others),
-  )
+  (@walkways(kitchen, paths, @table_stops(access, paths)), @walkways(kitchen, paths, others))
 }
 
 fn Router.to_exits(self, access: Access) -> Walkways {
-  paths = @grid.paths_to(access.exits)
-  @walkways(access.exits, paths, @table_stops(access, paths))
+  exits = ends_at(access.exits, @floor)
+  paths = @grid.paths_to(exits)
+  @walkways(exits, paths, @table_stops(access, paths))
+}
+
+fn Router.exit_stops(self, exits: [Doorway]) -> List<Int> {
+  exits.map(exit => @grid.index(exit.first_onto(@floor)?.cell else panic("no exit is shut off")))
 }
 
 fn Router.table_stops(self, access: Access, paths: Paths) -> List<Int> {
   access.stops.map(patch => @grid.cheapest_of(patch.cells(), paths))
 }
 
-fn Router.walkways(self, doors: [Entrance], paths: Paths, stops: [Int]) -> Walkways {
+fn Router.walkways(self, ends: [End], paths: Paths, stops: [Int]) -> Walkways {
   // A branch runs from a door or an earlier branch to a stop.
-  var branches = List<List<Int>>(), used = Set.of(doors.map(door => @grid.index(door.cell)))
+  var branches = List<List<Int>>(), used = Set.of(ends.map(end => @grid.index(end.entrance.cell)))
   for stop in stops {
     var branch: List<Int> = [stop], at = stop
     while not used.has(at) {
@@ -144,9 +161,12 @@ fn Router.walkways(self, doors: [Entrance], paths: Paths, stops: [Int]) -> Walkw
   }
 
   var waypoints = List<Waypoint>(), waypoint_at = Map<Int, Size>()
-  for door in doors {
-    waypoint_at[@grid.index(door.cell)] = waypoints.size
-    waypoints.push(Waypoint { at: @floor.position(door.cell), next: :door(door.door, door.aside) })
+  for End { door, entrance } in ends {
+    waypoint_at[@grid.index(entrance.cell)] = waypoints.size
+    waypoints.push(Waypoint {
+      at: @floor.position(entrance.cell),
+      next: :door(door, entrance.aside),
+    })
   }
 
   // A branch is straightened only between forks, so that the others still meet it.

@@ -104,16 +104,20 @@ fn expect_nothing_shut_off(plan: Plan, survey: Survey) {
   half_width = F64(event.walkway) / 2.0
   expect_clear_legs(event, in_the_way(plan), plan.thoroughfares, [event.kitchen])
   places = plan.thoroughfares.waypoints.map(waypoint => waypoint.at)
-  entrances = Access.of_empty_room(event)?.exits else panic("a plan with tables has a way out")
+  doorways = Access.of_empty_room(event)?.exits else panic("a plan with tables has a way out")
   for index, exit in event.exits {
     if not survey.reaches_door(exit) { continue }
 
     // The program may choose which part of the door to use.
-    entrance = entrances.first_where(found => found.door == index) else panic("an exit was missed")
-    front = event.doorstep(exit, entrance.aside)
-    nearest =
-      places.min_by(at => model.distance_to_segment(at, front, front)) else panic("there's no path")
-    expect_way_through(event, in_the_way(plan), nearest, exit, entrance.aside)
+    found = doorways.find_where(each => each.door == index) else panic("an exit was missed")
+    stop = places[plan.thoroughfares.stops[found]]
+    entrance = doorways[found].entrances.first_where(each => {
+      front = event.doorstep(exit, each.aside)
+      model.distance_to_segment(stop, front, front) < 110.0
+        and event.obstacles().all(other => gap_between(stroke(stop, front), other) >= half_width)
+    }) else panic("there's no path")
+
+    expect_way_through(event, in_the_way(plan), stop, exit, entrance.aside)
   }
 
   if event.dance_floor is some(floor) and survey.reaches_dance_floor() {
