@@ -731,3 +731,47 @@ test "a fixed table may close one way around a post at a door, but not both" wit
     ])) == CommandResult { exit_code: 2, stderr }
   })
 }
+
+test "an exit that fills a recess as wide as the walkway is counted, and kept open" with scenarios {
+  in_front = [("guests", "10"), ("fixed", `[{"kind": 1, "at": [5.45, 6.7]}]`)]
+  stderr = "banquet: \"fixed[0]\": shuts off exit 2 (\"exits[1]\")\n"
+  with_tool(() => {
+    result = run_command("-", input: samples.exit_in_recess([("guests", "50")]))
+    expect result.exit_code == 1 and result.stdout.contains("40 of 50 guests seated")
+    expect not result.stdout.contains("Exit 2")
+    expect run_command("-", input: samples.exit_in_recess(in_front))
+      == CommandResult { exit_code: 2, stderr }
+  })
+}
+
+test "guests are seated though the kitchen door and the only exit both fill recesses"
+    with scenarios {
+  input = samples.exit_in_recess([
+    ("guests", "10"),
+    (
+      "outline",
+      "[[0, 0], [10.5, 0], [10.5, 3.5], [12.5, 3.5], [12.5, 4.4], [10.5, 4.4], [10.5, 9], [5.9, 9], [5.9, 10], [5, 10], [5, 9], [0, 9]]",
+    ),
+    ("kitchen", `{"at": [12.5, 3.95], "width": 0.9}`),
+    ("exits", `[{"at": [5.45, 10], "width": 0.9}]`),
+  ])
+
+  stdout = """
+    Banquet room setup plan
+    Fits: 10 guests at 1 table.
+    The layout is straight, with a walkway between all tables.
+
+    Furniture
+         1  round 1.80 m, for 10 (of 5 in storage)
+        10  chairs
+
+    Guests seated by each layout that was tried
+        10  straight, with a walkway between all tables
+        10  staggered, with a walkway between all tables
+
+    """
+
+  with_tool(() => {
+    expect run_command("-", input: input) == CommandResult { stdout }
+  })
+}

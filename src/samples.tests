@@ -95,3 +95,14 @@ pub fn post_at_wide_door(is_kitchen: Bool, places: [Str]) -> Text {
     ("fixed", "[{places.map(at => "\{\"kind\": 1, \"at\": {at}}").join(", ")}]"),
   ])
 }
+
+// The file for a room whose second exit fills a recess, which is just as wide as the walkway.
+pub fn exit_in_recess(changes: [(Str, Str)]) -> Text {
+  file_with(
+    [
+      ("outline", "[[0, 0], [10.5, 0], [10.5, 9], [5.9, 9], [5.9, 10], [5, 10], [5, 9], [0, 9]]"),
+      ("exits", `[{"at": [10.5, 4], "width": 1.2}, {"at": [5.45, 10], "width": 0.9}]`),
+      ("tables", "[{rounds(5)}]"),
+    ] + changes
+  )
+}
