@@ -3,8 +3,10 @@ import random
 import ./event { Event, FixedTable, Seats }
 import ./event_file
 import ./furniture { Sides, Table }
-import ./geometry { point }
+import ./geometry { Point, point }
+import ./outline { Outline }
 import ./refusals
+import ./samples
 import ./search
 
 // Lengths are in centimetres, and places in hundredths of the room's width and height.
@@ -206,4 +208,28 @@ pub fn with_some_fixed(take event: Event, seed: Int) -> Event {
   }
 
   event
+}
+
+// One of the eight ways to turn or mirror a room of up to 30 m each way. Lengths are in millimetres.
+pub data Facing { flips_x: Bool, flips_y: Bool, swaps: Bool }
+
+pub fn Facing.place(self, x: Int, y: Int) -> Point {
+  at = point(if @flips_x { 30_000 - x } else { x }, if @flips_y { 30_000 - y } else { y })
+  if @swaps { point(at.y, at.x) } else { at }
+}
+
+// The usual event in another room. Each door is a middle and a width, and the kitchen's is first.
+pub fn Facing.event(self, corners: [(Int, Int)], doors: [((Int, Int), Int)]) -> Event {
+  outline = Outline(corners.map(((x, y)) => @place(x, y)))
+  placed = doors.map((((x, y), width)) => {
+    outline.door_at(@place(x, y), width) else panic("the door fits")
+  })
+
+  Event { ..samples.event_with([]), outline, kitchen: placed[0], exits: copy placed[1..] }
+}
+
+// That event's long table, of 2 by 0.8 m, along x with its chairs below it.
+pub fn Facing.head_table(self, x: Int, y: Int) -> Table {
+  sides: Sides = if @flips_y { :high } else { :low }
+  Table { kind: 1, centre: @place(x, y), is_turned: @swaps, sides }
 }

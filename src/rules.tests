@@ -194,7 +194,7 @@ fn with_fixed_as_pillars(event: Event) -> Event {
 pub fn measured_plan(room: Room) -> Plan { measured_plan_for(room.event()) }
 
 // Plans an event, and holds the plan to the rules.
-fn measured_plan_for(event: Event) -> Plan {
+pub fn measured_plan_for(event: Event) -> Plan {
   outcome = search.arrange(event)
   plan = outcome.plan
   expect_right_counts(plan)
