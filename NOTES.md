@@ -44,6 +44,8 @@ None.
 - Pulled-out chairs stay 6 cm from everything else. A walkway serves a round table or a stretch if it
   comes nearer than that to its chairs, at their backs or at the end of the row.
 - Paths are found on a 5 cm grid, so a gap may be missed unless it's 6 cm wider than the walkway.
+  One that's straight in from a door, along x or y, is found even with nothing to spare. If that's the
+  door's only way, tables leave that straight line clear as far as the open room.
   The way to a narrow exit is found even if it has nothing to spare, as in a recess that the door
   fills. Tables may then have to leave that path up to 12 cm more than its width.
 - A path goes straight through a door, as near to its middle as it can. A door is obstructed if no
@@ -53,6 +55,8 @@ None.
   the floor at a wide kitchen door, but a table or the dance floor counts as reached only from a part
   that has an exit too.
 - If something at the kitchen door splits the room, only the largest part that has an exit is used.
+  That may be beyond a tight gap that's straight in from the door, but not if the part before the gap
+  has an exit of its own, and room for a round table as wide as the walkway.
 - A door has to be in one straight wall, and may be given up to 5 cm off it. If it's no wider than
   that wall, and overhangs an end by less than 1 cm, it's moved along until it fits.
 - The floor that's kept clear at a door is 10 cm wider than the door on each side, and at least 15 cm

@@ -5,7 +5,7 @@ import ./floor { Cell, Floor, Patch }
 import ./furniture { Table, elbow_room }
 import ./geometry { Shape }
 import ./lanes { Lane }
-import ./reach { Doorway, half_width, step_margin }
+import ./reach { Doorway, Part, half_width, step_margin }
 
 pub type Access {
   pub readonly floor: Floor,  // only what can be reached from the kitchen and an exit is open
@@ -20,21 +20,7 @@ pub type Access {
 
 // Returns none if there's no path from the kitchen to an exit, even without tables.
 pub fn Access.of_empty_room(event: Event) -> Access? {
-  // Something that stands at the kitchen door may split the room. The largest part is used.
-  parts = reach.parts_from_kitchen(event, reach.empty_floor(event))
-  usable = parts.filter_map(((kitchen, part)) => Access.of_part(event, kitchen, part))
-  usable.max_by(access => access.floor.open_cell_count())
-}
-
-// `floor` is what can be reached by these ways from the kitchen. Returns none if it has no exit.
-fn Access.of_part(event: Event, kitchen: Doorway, floor: Floor) -> Access? {
-  var exits = List<Doorway>()
-  for door in 0..event.exits.size {
-    if reach.exit_from(event, door, floor) is some(exit) { exits.push(exit) }
-  }
-
-  if exits.is_empty() { return none }
-
+  Part { floor, kitchen, exits } = try reach.used_part(event)
   edge = event.dance_floor.map(shape => beside(event, floor, shape).cells()) else []
   dance_floor =
     edge.filter(cell => floor.is_open(cell) and event.faces_dance_floor(floor.position(cell)))
@@ -96,14 +82,17 @@ pub fn Access.add_until_cut_off(edit self, event: Event, tables: [Table]) -> Cut
 
 // Adds the whole group, unless it would cut something off.
 fn Access.add_together(edit self, event: Event, group: [Footprint]) -> CutOff? {
+  tables = group.map(each => each.table)
+  kitchen = @kitchen.past(event, tables)
+  exits = @exits.map(exit => exit.past(event, tables))
   var floor = copy @floor
   for each in group { floor.block(each.blocked) }
-  parts = floor.keep_reachable(@kitchen.cells())
-  if shut_exit(@exits, floor) is some(door) { return :exit(door) }
+  parts = floor.keep_reachable(kitchen.cells())
+  if shut_exit(exits, floor) is some(door) { return :exit(door) }
 
   // Tables may divide the floor at the kitchen door, and leave a part of it with no exit.
   if parts.size > 1 {
-    _ = floor.keep_reachable(@exits.flat_map(exit => exit.cells()))
+    _ = floor.keep_reachable(exits.flat_map(exit => exit.cells()))
   }
 
   if not @dance_floor.is_empty() and not @dance_floor.any(cell => floor.is_open(cell)) {
@@ -115,13 +104,14 @@ fn Access.add_together(edit self, event: Event, group: [Footprint]) -> CutOff? {
     return :stretch(at)
   }
 
-  tables = group.map(each => each.table)
   narrowed = @lanes.map(lane => lane.past(event, tables))
   for lane in narrowed {
     if shut_exit(lane.exits, lane.floor) is some(door) { return :exit(door) }
   }
 
   @floor = floor
+  @kitchen = kitchen
+  @exits = exits
   @lanes = narrowed
   @tables += tables
   for each in group { @stops += each.stops }

@@ -4,7 +4,7 @@ import ./event { Event }
 import ./floor { Floor, cell_size }
 import ./furniture { Table }
 import ./geometry { Shape, are_apart }
-import ./reach { Doorway, aisle_slack, step_margin }
+import ./reach { Doorway, aisle_slack, spaced_entrances, step_margin }
 
 // A door that's narrower than this gets no path.
 const narrowest_exit = 500
@@ -53,8 +53,16 @@ fn leading_to(event: Event, doors: [Size], width: Int, squeeze: Squeeze) -> List
     close_gaps(edit whole, event.obstacles(), narrowed.walkway, width)
   }
 
-  for (kitchen, floor) in reach.parts_from_kitchen(narrowed, whole) {
-    exits = doors.filter_map(door => reach.exit_from(narrowed, door, floor))
+  for (kitchen, floor) in reach.parts_from(
+    spaced_entrances(narrowed, event.kitchen, whole),
+    whole,
+  ) {
+    exits = doors
+      .map(door => Doorway {
+        door,
+        entrances: spaced_entrances(narrowed, event.exits[door], floor),
+      })
+      .filter(exit => not exit.entrances.is_empty())
     if not exits.is_empty() { lanes.push(Lane { width, squeeze, floor, kitchen, exits }) }
   }
 

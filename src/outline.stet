@@ -147,6 +147,9 @@ pub fn Outline.door_at(self, centre: Point, width: Int) -> Door? {
   best.map(((_, door)) => door)
 }
 
+// Whether its wall runs along x or y.
+pub fn Door.is_upright(self) -> Bool { @along.x == 0 or @along.y == 0 }
+
 // The point that's `sideways` from the door's middle along its wall, and `inward` into the room.
 pub fn Door.offset(self, sideways: Int, inward: Int) -> Point {
   step = scaled(@along, F64(sideways) / length_of(@along))

@@ -1,7 +1,8 @@
 // Where a path as wide as the walkway can go in the empty room, and how it gets through the doors.
 import ./event { Event }
 import ./floor { Cell, Floor, cell_size }
-import ./geometry { Point, Shape, are_apart, line }
+import ./furniture { Table }
+import ./geometry { Point, Shape, are_apart, line, point }
 import ./outline { Door }
 
 // A diagonal step between two open cells can pass this much closer to a corner than either cell
@@ -13,8 +14,17 @@ pub const step_margin = 3
 pub const aisle_slack = cell_size + 2 * step_margin + 4
 
 // A cell where a path through a door joins the grid. `aside` is how far from the door's middle it
-// goes through.
-pub data Entrance { aside: Int, cell: Cell }
+// goes through. The cell is beside the doorstep, unless there's a run to it.
+pub data Entrance { aside: Int, cell: Cell, run: StraightRun? = none }
+
+// A path that goes on from a doorstep, straight through a gap that's too tight for the grid, and
+// then steps onto a cell. Unlike a doorstep, it may be where a table could stand.
+pub data StraightRun { doorstep: Point, end: Point, onto: Point }
+
+fn StraightRun.clears(self, event: Event, other: Shape) -> Bool {
+  are_apart(line(@doorstep, @end), other, half_width(event))
+    and are_apart(line(@end, @onto), other, half_width(event))
+}
 
 // The ways through a door, with the best first. It's open while any of them is. `door` is an index
 // among the doors of its kind.
@@ -25,6 +35,17 @@ pub fn Doorway.cells(self) -> List<Cell> { @entrances.map(entrance => entrance.c
 pub fn Doorway.first_onto(self, floor: Floor) -> Entrance? {
   @entrances.first_where(entrance => floor.is_open(entrance.cell))
 }
+
+// Leaves out the runs that these tables stand in the way of.
+pub fn Doorway.past(self, event: Event, tables: [Table]) -> Doorway {
+  left = @entrances.filter(entrance => {
+    entrance.run is not some(run) or tables.all(table => run.clears(event, table.zone(event)))
+  })
+
+  Doorway { door: @door, entrances: left }
+}
+
+fn Doorway.has_doorstep(self) -> Bool { @entrances.any(entrance => entrance.run is none) }
 
 pub fn half_width(event: Event) -> Int { event.walkway.ceil_div(2) }
 
@@ -37,43 +58,157 @@ pub fn empty_floor(event: Event) -> Floor {
   floor
 }
 
-// The separate parts of a floor that can be reached from the kitchen door, each with its ways in.
-pub fn parts_from_kitchen(event: Event, floor: Floor) -> List<(Doorway, Floor)> {
-  all = entrances(event, event.kitchen, floor)
+// A connected part of the empty room's floor, with its ways to the kitchen and to the exits.
+pub data Part { floor: Floor, kitchen: Doorway, exits: List<Doorway> }
+
+// The part that tables are served from. Returns none if no path joins the kitchen to an exit.
+pub fn used_part(event: Event) -> Part? {
+  whole = empty_floor(event)
+  var parts = List<Part>()
+  for (kitchen, floor) in parts_from(entrances(event, event.kitchen, whole), whole) {
+    exits = List
+      .filled_by(event.exits.size, door => {
+        Doorway { door, entrances: entrances(event, event.exits[door], floor) }
+      })
+      .filter(exit => not exit.entrances.is_empty())
+    if not exits.is_empty() { parts.push(Part { floor, kitchen, exits }) }
+  }
+
+  // Something that stands at the kitchen door may split the room, and the largest part is used. But
+  // a hall with doors of its own isn't passed over for one that's beyond a tight gap.
+  parts.sort_by(part => -part.floor.open_cell_count())
+  hall = parts.first_where(part => {
+    part.kitchen.has_doorstep() and part.exits.any(exit => exit.has_doorstep())
+  })
+
+  if parts.size > 1 and hall is some(part) and has_room_for_a_table(event, part.floor) {
+    return part
+  }
+
+  parts.first()
+}
+
+// This goes by a round table that's as wide as the walkway, so that the part that's used doesn't
+// depend on what's in storage.
+fn has_room_for_a_table(event: Event, floor: Floor) -> Bool {
+  var centres = copy floor
+  for zone in event.no_table_zones() {
+    centres.block(centres.patch(zone, half_width(event) + event.chair_depth))
+  }
+
+  centres.open_cell_count() > 0
+}
+
+// The separate parts of a floor that these ways from the kitchen lead to, each with its own.
+pub fn parts_from(kitchen: [Entrance], floor: Floor) -> List<(Doorway, Floor)> {
   var parts = List<(Doorway, Floor)>()
-  for first in all {
+  for first in kitchen {
     if parts.any(((_, part)) => part.is_open(first.cell)) { continue }
     var part = copy floor
     _ = part.keep_reachable([first.cell])
-    parts.push((Doorway { door: 0, entrances: all.filter(each => part.is_open(each.cell)) }, part))
+    parts.push(
+      (Doorway { door: 0, entrances: kitchen.filter(each => part.is_open(each.cell)) }, part)
+    )
   }
 
   parts
 }
 
-// How far from a door's middle a path can go through it, with the nearest places first.
+// How far from a door's middle a path can go through it, with the best places first.
 pub fn ways_through(event: Event, door: Door) -> List<Int> {
-  obstacles = event.obstacles()
+  spaced_ways(event, door) + flush_ways(event, door)
+}
+
+// Those that are a whole number of cells from the middle.
+fn spaced_ways(event: Event, door: Door) -> List<Int> {
   steps = door.width / 2 / cell_size
-  List
-    .filled_by(2 * steps + 1, step => (step - steps) * cell_size)
-    .filter(aside => event.can_pass(door, aside, obstacles))
-    .sorted_by(aside => aside.abs())
+  passable(event, door, List.filled_by(2 * steps + 1, step => (step - steps) * cell_size))
 }
 
-// The ways from the open floor through the exit with this index, if there are any.
-pub fn exit_from(event: Event, door: Size, floor: Floor) -> Doorway? {
-  found = entrances(event, event.exits[door], floor)
-  if found.is_empty() { none } else { Doorway { door, entrances: found } }
+// The middle, and those where the path is flush with a side of the door, or of anything that it
+// passes if it goes straight on. A gap with nothing to spare has no others.
+fn flush_ways(event: Event, door: Door) -> List<Int> {
+  leeway = (door.width - event.walkway) / 2
+  var asides = Set.of([0, -leeway, leeway])
+  if door.is_upright() {
+    sideways = door.offset(1, 0).minus(door.centre)
+    for obstacle in event.obstacles() {
+      bounds = obstacle.bounds().grown(half_width(event))
+      asides.extend([bounds.low, bounds.high].map(side => side.minus(door.centre).dot(sideways)))
+    }
+  }
+
+  passable(event, door, asides.keys())
 }
 
-// Those ways through a door that join the open floor.
+fn passable(event: Event, door: Door, asides: [Int]) -> List<Int> {
+  obstacles = event.obstacles()
+  asides.filter(aside => event.can_pass(door, aside, obstacles)).sorted_by(aside => aside.abs())
+}
+
+// The ways through a door that join the open floor, even with nothing to spare.
 fn entrances(event: Event, door: Door, floor: Floor) -> List<Entrance> {
   obstacles = event.obstacles()
-  ways_through(event, door).filter_map(aside => {
+  var found = spaced_entrances(event, door, floor), runs = List<Entrance>()
+  for aside in flush_ways(event, door) {
+    cell = entrance_cell(event, event.doorstep(door, aside), obstacles, floor)
+    if cell is some(near) { found.push_unique(Entrance { aside, cell: near }) }
+    if door.is_upright() {
+      runs += straight_runs(event, door, aside, floor, cell is not none)
+    }
+  }
+
+  found + runs
+}
+
+// These are enough for a path that has `aisle_slack` to spare.
+pub fn spaced_entrances(event: Event, door: Door, floor: Floor) -> List<Entrance> {
+  obstacles = event.obstacles()
+  spaced_ways(event, door).filter_map(aside => {
     entrance_cell(event, event.doorstep(door, aside), obstacles, floor)
       .map(cell => Entrance { aside, cell })
   })
+}
+
+// Follows a path straight in from a doorstep, until something stops it. Wherever it comes out of a
+// gap that has no open cells, it joins the grid, in the nearest line of cells and those on each
+// side.
+fn straight_runs(
+  event: Event,
+  door: Door,
+  aside: Int,
+  floor: Floor,
+  starts_on_grid: Bool,
+) -> List<Entrance> {
+  obstacles = event.obstacles()
+  doorstep = event.doorstep(door, aside)
+  sideways = door.offset(cell_size, 0).minus(door.centre)
+  shifts: List<Point> = [point(0, 0), sideways, point(-sideways.x, -sideways.y)]
+  var end = doorstep, found = List<Entrance>()
+  var unjoined: List<Point> = if starts_on_grid { [] } else { copy shifts }
+  bounds = event.outline.bounds()
+  while bounds.square_distance_to(end) == 0 {
+    end = end.plus(sideways.turned_left())
+    if not shifts.any(shift => floor.is_open(floor.nearest_cell(end.plus(shift)))) {
+      unjoined = copy shifts
+    }
+
+    for shift in copy unjoined {
+      cell = floor.nearest_cell(end.plus(shift))
+      if not floor.is_open(cell) { continue }
+      if not obstacles.all(other => are_apart(line(doorstep, end), other, half_width(event))) {
+        return found
+      }
+
+      run = StraightRun { doorstep, end, onto: floor.position(cell) }
+      if obstacles.all(other => run.clears(event, other)) {
+        found.push(Entrance { aside, cell, run })
+        unjoined.retain(other => other != shift)
+      }
+    }
+  }
+
+  found
 }
 
 // An open cell beside a doorstep. It's well inside the door's zone, so no table can block it.

@@ -210,7 +210,8 @@ pub fn with_some_fixed(take event: Event, seed: Int) -> Event {
   event
 }
 
-// One of the eight ways to turn or mirror a room of up to 30 m each way. Lengths are in millimetres.
+// One of the eight ways to turn or mirror a room of up to 30 m each way. Lengths are in
+// millimetres.
 pub data Facing { flips_x: Bool, flips_y: Bool, swaps: Bool }
 
 pub fn Facing.place(self, x: Int, y: Int) -> Point {

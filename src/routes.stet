@@ -5,7 +5,7 @@ import ./floor { Cell, Floor, Patch }
 import ./furniture { Table }
 import ./geometry { Point, Shape, are_apart, disc, line }
 import ./lanes { Lane }
-import ./plan { Proposal, Walkways, Waypoint }
+import ./plan { Next, Proposal, Walkways, Waypoint }
 import ./reach { Doorway, Entrance }
 
 // A step costs more the nearer it is to anything, up to this many cells away. That keeps paths to
@@ -129,7 +129,20 @@ fn Router.to_kitchen(self, access: Access) -> (Walkways, Walkways) {
   paths = @grid.paths_to(kitchen)
   var others = @exit_stops(access.exits)
   if not access.dance_floor.is_empty() { others.push(@grid.cheapest_of(access.dance_floor, paths)) }
-  (@walkways(kitchen, paths, @table_stops(access, paths)), @walkways(kitchen, paths, others))
+  var thoroughfares = @walkways(kitchen, paths, others)
+
+  // A path to an exit stops where it can go straight out.
+  for index, exit in access.exits {
+    run = exit.first_onto(@floor)?.run else continue
+    thoroughfares.waypoints.push(Waypoint {
+      at: run.end,
+      next: :waypoint(thoroughfares.stops[index]),
+    })
+
+    thoroughfares.stops[index] = thoroughfares.waypoints.size - 1
+  }
+
+  (@walkways(kitchen, paths, @table_stops(access, paths)), thoroughfares)
 }
 
 fn Router.to_exits(self, access: Access) -> Walkways {
@@ -162,11 +175,14 @@ fn Router.walkways(self, ends: [End], paths: Paths, stops: [Int]) -> Walkways {
 
   var waypoints = List<Waypoint>(), waypoint_at = Map<Int, Size>()
   for End { door, entrance } in ends {
+    var next: Next = :door(door, entrance.aside)
+    if entrance.run is some(run) {
+      waypoints.push(Waypoint { at: run.end, next })
+      next = :waypoint(waypoints.size - 1)
+    }
+
     waypoint_at[@grid.index(entrance.cell)] = waypoints.size
-    waypoints.push(Waypoint {
-      at: @floor.position(entrance.cell),
-      next: :door(door, entrance.aside),
-    })
+    waypoints.push(Waypoint { at: @floor.position(entrance.cell), next })
   }
 
   // A branch is straightened only between forks, so that the others still meet it.

@@ -61,7 +61,9 @@ fn expect_way_through(event: Event, obstacles: [Shape], at: Point, door: Door, a
   half_width = F64(event.walkway) / 2.0
   sill = model.from_door(event.outline.corners, door.centre, aside, 0)
   expect F64(aside.abs()) + half_width <= F64(door.width) / 2.0
+  far_in = model.from_door(event.outline.corners, door.centre, aside, 200_000)
   expect model.distance_to_segment(sill, at, at) < half_width + 120.0
+    or model.distance_to_segment(at, sill, far_in) < 0.001
 
   // event.tests compares the doorstep with the model's.
   front = event.doorstep(door, aside)
@@ -113,7 +115,7 @@ fn expect_nothing_shut_off(plan: Plan, survey: Survey) {
     stop = places[plan.thoroughfares.stops[found]]
     entrance = doorways[found].entrances.first_where(each => {
       front = event.doorstep(exit, each.aside)
-      model.distance_to_segment(stop, front, front) < 110.0
+      (model.distance_to_segment(stop, front, front) < 110.0 or each.run?.end == stop)
         and event.obstacles().all(other => gap_between(stroke(stop, front), other) >= half_width)
     }) else panic("there's no path")
 
