@@ -775,3 +775,23 @@ test "guests are seated though the kitchen door and the only exit both fill rece
     expect run_command("-", input: input) == CommandResult { stdout }
   })
 }
+
+test "an exit around a bend as wide as the walkway isn't counted, but is kept open" with scenarios {
+  bend: List<(Str, Str)> = [
+    (
+      "outline",
+      "[[0, 0], [10.5, 0], [10.5, 9], [5.9, 9], [5.9, 10], [8, 10], [8, 10.9], [5, 10.9], [5, 9], [0, 9]]",
+    ),
+    ("exits", `[{"at": [10.5, 4], "width": 1.2}, {"at": [8, 10.45], "width": 0.9}]`),
+  ]
+
+  in_front = [("fixed", `[{"kind": 1, "at": [5.45, 6.7]}]`)]
+  stderr = "banquet: \"fixed[0]\": shuts off exit 2 (\"exits[1]\")\n"
+  with_tool(() => {
+    result = run_command("-", input: samples.exit_in_recess(bend + [("guests", "50")]))
+    expect result.exit_code == 1
+    expect result.stdout.contains("\nThe way to exit 2 is too tight, so it isn't counted.\n\n")
+    expect run_command("-", input: samples.exit_in_recess(bend + in_front))
+      == CommandResult { exit_code: 2, stderr }
+  })
+}
