@@ -1,6 +1,8 @@
-// The narrow exit is at the end of a passage, which is no wider than its door, or hardly.
+// An exit is at the end of a passage, which is no wider than the path to it, or hardly.
 import ./geometry { point }
 import ./outline { Outline }
+import ./report
+import ./rooms { Facing }
 import ./samples { event_with, rounds }
 import ./search
 
@@ -56,4 +58,62 @@ test "a passage that's a centimetre narrower than the door needn't be kept open"
 ) {
   narrower = Passage { ..passage, width: min(passage.width, 118), has_bend: true }
   expect seated(narrower.event(360, narrower.width + 1)) == 10
+}
+
+// How the second exit is reached, if it's no narrower than the walkway. None is straight along x.
+type Way = bend | side_door | slant | slanted_door | behind_a_post
+type Spare = Int where 0 <= it <= 5
+
+data TightWay { way: Way, walkway: Width, spare: Spare, depth: Depth, shift: Shift, facing: Facing }
+
+// A room like a Passage's, in which a round table leaves a gap of at most `beside` centimetres.
+fn TightWay.event(self, beside: Int) -> Event {
+  (width, low, height) = (10 * (@walkway + @spare), 1000 + 10 * @shift, 3360 + 10 * beside)
+  (high, end) = (low + width, 14_000 + 10 * @depth)
+  var passage: List<(Int, Int)> = [(end, low), (end, high), (12_000, high)]
+  var middle = (end - 900, high), door_width = width
+  match @way {
+    :bend => {
+      passage = [(end + width, low), (end + width, 4000), (end, 4000), (end, high), (12_000, high)]
+      middle = (end + width / 2, 4000)
+    }
+    :side_door => door_width += 300
+    :slant => {
+      // It runs 4 across for every 3 up.
+      (x, y) = (13_600 + 8 * @depth, low + 1200 + 6 * @depth)
+      passage = [(x, y), (x - width * 3 / 5, y + width * 4 / 5), (12_000, low + (width * 5).ceil_div(4))]
+      middle = (x - width * 3 / 10, y + width * 2 / 5)
+    }
+    :slanted_door => {
+      passage[1] = (end + width, high)
+      middle = (end + width / 2, low + width / 2)
+      door_width = width * 7 / 5
+    }
+    :behind_a_post => {
+      passage = []
+      middle = (12_000, low + 900)
+    }
+  }
+
+  var event = @facing.event(
+    [(0, 0), (12_000, 0), (12_000, low)] + passage + [(12_000, height), (0, height)],
+    [((0, 1800), 1400), ((1500, 0), 1600), (middle, door_width)],
+  )
+
+  // The post is as far from each side of the door as the door is wide.
+  if @way == :behind_a_post {
+    inward = ((width + 10).pow(2) - (width / 2).pow(2)).isqrt() + 1
+    event.pillars = [geometry.disc(@facing.place(12_000 - inward, middle.1), 10)]
+  }
+
+  storage = event_with([("tables", "[{rounds(1)}]")]).storage
+  Event { ..event, guests: 10, walkway: 10 * @walkway, storage }
+}
+
+test "any way to an exit that has the walkway's width is kept open" (tight: TightWay) {
+  set_time_limit(120s)
+  expect seated(tight.event(tight.walkway - 1)) == 0
+  outcome = search.arrange(tight.event(tight.walkway + 12))
+  expect outcome.plan.shortfall == 0
+  expect not report.summary(outcome).contains("cut off")
 }
