@@ -13,9 +13,9 @@ None.
 5. Every table and its pulled-out chairs are in the room, and clear of the walls, the pillars, the
    dance floor, the doors and each other.
 6. The drawing is to scale, and its numbers and measurements are those of the plan that was checked.
-7. Tables never shut off an exit, or the dance floor, that could be reached in the empty room. An
-   exit that's narrower than the walkway, but at least 50 cm wide, keeps a path to the kitchen that's
-   as wide as its door.
+7. Tables never shut off an exit, or the dance floor, that could be reached in the empty room. For
+   an exit, that holds even if the walkway reaches it with nothing to spare. One that's narrower than
+   the walkway, but at least 50 cm wide, keeps a path to the kitchen that's as wide as its door.
 8. A room seats the same number whatever the guest count: if it seats 180 of 200, it seats 180 or
    fewer in full, so long as there are guests enough for the fixed tables.
 9. In a room with up to 600 square metres of floor, and with one or two kinds of table, raising
@@ -26,6 +26,7 @@ None.
 11. Every fixed table is in the plan exactly as given: its kind, place, direction, side, number and
     any `chairs`. It's held to all of the rules above, and if it can't be, the event is refused.
 12. A saved plan, run unchanged, is always accepted, and gives the same tables, numbers and chairs.
+    One that an earlier version saved is refused if it breaks rule 7.
 13. With `--guests N`, N is the guest count in all of these rules, so the chairs and any shortfall add
     up to N, and a plan that's saved has N as its `guests`.
 14. `--guests` never changes the event file.
@@ -35,7 +36,7 @@ None.
 - A path doesn't cross the dance floor. It reaches it by coming nearer than 6 cm, with no wall or
   pillar in between.
 - A door that's narrower than the walkway doesn't count as a way out. It's still kept clear, and the
-  path that's left to it isn't drawn.
+  path that's left to it isn't drawn. Nor is the path to an exit that's too tight.
 - The kitchen door may be listed as an exit, even the only one.
 - One place of access to a round table is enough.
 - Each side of a long table is divided into the fewest equal stretches of at most 3 m. The drawn paths
@@ -49,8 +50,9 @@ None.
   The way to a narrow exit is found even if it has nothing to spare, as in a recess that the door
   fills. Tables may then have to leave that path up to 12 cm more than its width.
 - A path goes straight through a door, as near to its middle as it can. A door is obstructed if no
-  part of it has a clear step of the walkway's width. Likewise, a narrow exit keeps no path if
-  something stands more than 3 cm into the step straight through it.
+  part of it has a clear step of the walkway's width. If the walkway can turn through such an exit,
+  it's kept open all the same, and is called too tight unless there's 6 cm to spare. A narrow exit
+  keeps no path if something stands more than 3 cm into the step straight through it.
 - A door is open while a path of the required width goes through any part of it. So tables may divide
   the floor at a wide kitchen door, but a table or the dance floor counts as reached only from a part
   that has an exit too.

@@ -96,6 +96,18 @@ After a shortfall, a second search can sometimes fit another table among the sav
 file then also has `"full": true`, which keeps the plan as it was. Remove that to have tables added,
 and whenever you change the room or the tables.
 
+## Tight ways to a door
+A door is open while a path of the walkway's width goes through any part of it. An exit or the kitchen
+door counts if that width runs straight in from it, along x or y, to the open room. That holds with
+nothing to spare, and at any depth, as with a 90 cm door that fills a recess.
+
+Any other way to an exit that has under 6 cm to spare, such as one around a bend, is kept open too.
+But that exit may not count as any table's way out, and the summary then says "The way to exit 2 is too
+tight, so it isn't counted." A way that's up to 6 cm too narrow may be treated alike. If no exit
+counts, or the kitchen's own way is like that, nobody is seated.
+
+A fixed table that shuts off any of these exits is refused, even in a plan that was saved earlier.
+
 ## Exits that aren't protected
 Tables may wall off two kinds of exit. The summary says of each that it isn't counted.
 - One that's as wide as the walkway, but that only a narrower path reaches.
@@ -104,10 +116,6 @@ Tables may wall off two kinds of exit. The summary says of each that it isn't co
 
 Nor is a path kept to a door of under 50 cm, or to a narrow one that has no path of its own width
 even in the empty room.
-
-**A known bug** leaves one more unprotected. An exit that's as wide as the walkway can be missed if
-the way to it has under 6 cm to spare, as with a 90 cm door that fills a deep recess. The summary then
-says that it's "cut off even in the empty room", and tables may wall it off. See REVIEWS.md.
 
 ## Spare tables
 Give the true counts. Tables stay in storage if more guests can be seated without them. In a room
@@ -151,6 +159,8 @@ it ever proposed a plan that failed, the command would stop with no plan.
 - The same goes for a narrow exit, with a path as wide as its door. That's an exit of at least 50 cm
   that's narrower than the walkway. The full width is proved wherever the path passes a table or its
   chairs. Between walls, pillars and the dance floor, the last 6 cm of it are only tested.
+- It also goes for any other exit that isn't counted, if the program found a way to it. The walkway's
+  full width is proved between two tables. Elsewhere, the last 6 cm of it are only tested.
 
 **Where those proofs stop.** These parts are only tested.
 - Reading `--guests` and the file, including the fixed tables, the shapes of the pillars and the dance
@@ -158,7 +168,7 @@ it ever proposed a plan that failed, the command would stop with no plan.
 - Choosing which fixed table to refuse, and why.
 - Placing the clear floor in front of a door, and aiming a path straight through the door.
 - Finding the paths in the empty room, to each exit and to the dance floor. The proofs don't protect
-  one that's missed, and one of the walkway's width can be missed if it has under 6 cm to spare.
+  one that's missed. The dance floor can be missed if the way to it has under 6 cm to spare.
 - That the checks let a good plan through.
 
 **Only tested**

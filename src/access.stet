@@ -12,7 +12,7 @@ pub type Access {
   pub readonly kitchen: Doorway,
   pub readonly exits: List<Doorway>,
   pub readonly dance_floor: List<Cell>,  // where it could be stepped onto from, in the empty room
-  pub readonly lanes: List<Lane>,        // to the exits that are too narrow to be among `exits`
+  pub readonly lanes: List<Lane>,        // to the exits that aren't among `exits`
   pub readonly tables: List<Table> = [],
   // for each stretch of each table, the cells that it can be served from
   pub readonly stops: List<Patch> = [],

@@ -78,6 +78,34 @@ pub spec fn Event.is_listed_in(self, shapes: [Shape]) -> Bool {
     and (@dance_floor is not some(floor) or shapes.has(floor))
 }
 
+// Cuts the exit with this index, if any, out of its wall. `obstacles` begins with the walls. The
+// piece on the kitchen's side takes the wall's place, since the kitchen door may be in it.
+pub fn Event.with_exit_opened(self, take obstacles: List<Shape>, exit: Size?) -> List<Shape> {
+  claim if exit is some(index) {
+    @has_opened(result, obstacles, @exits[index])
+  } else {
+    result == obstacles
+  }
+
+  door = @exits[exit else return obstacles]
+  before = line(@outline.corners[door.wall], door.offset(-door.width / 2, 0))
+  after = line(door.offset(door.width / 2, 0), @outline.wall_end(door.wall))
+  is_kitchen_before = @kitchen.centre.minus(door.centre).dot(door.along) < 0
+  var opened = obstacles
+  opened[door.wall] = if is_kitchen_before { before } else { after }
+  opened.push(if is_kitchen_before { after } else { before })
+  opened
+}
+
+// All that's missing from the shapes is the door's own width of its wall.
+spec fn Event.has_opened(self, opened: [Shape], shapes: [Shape], door: Door) -> Bool {
+  (start, end) = (@outline.corners[door.wall], @outline.wall_end(door.wall))
+  opened.size > shapes.size
+    and every i, shape in shapes { i == door.wall or opened[i] == shape }
+    and opened.has(line(start, door.offset(-door.width / 2, 0)))
+    and opened.has(line(door.offset(door.width / 2, 0), end))
+}
+
 // The floor in front of a door, where people may walk but no furniture may stand.
 pub fn Event.door_zone(self, door: Door) -> Shape {
   // It's 10 cm wider than the door on each side. It's as deep as the file asks, and at least 15 cm

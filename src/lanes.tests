@@ -1,6 +1,8 @@
 // An exit is at the end of a passage, which is no wider than the path to it, or hardly.
+import ./event { FixedTable, TableKind }
 import ./geometry { point }
 import ./outline { Outline }
+import ./refusals
 import ./report
 import ./rooms { Facing }
 import ./samples { event_with, rounds }
@@ -81,13 +83,17 @@ fn TightWay.event(self, beside: Int) -> Event {
     :slant => {
       // It runs 4 across for every 3 up.
       (x, y) = (13_600 + 8 * @depth, low + 1200 + 6 * @depth)
-      passage = [(x, y), (x - width * 3 / 5, y + width * 4 / 5), (12_000, low + (width * 5).ceil_div(4))]
+      passage = [
+        (x, y),
+        (x - width * 3 / 5, y + width * 4 / 5),
+        (12_000, low + (width * 5).ceil_div(4)),
+      ]
       middle = (x - width * 3 / 10, y + width * 2 / 5)
     }
     :slanted_door => {
       passage[1] = (end + width, high)
       middle = (end + width / 2, low + width / 2)
-      door_width = width * 7 / 5
+      door_width = (2 * width * width).isqrt()
     }
     :behind_a_post => {
       passage = []
@@ -113,7 +119,37 @@ fn TightWay.event(self, beside: Int) -> Event {
 test "any way to an exit that has the walkway's width is kept open" (tight: TightWay) {
   set_time_limit(120s)
   expect seated(tight.event(tight.walkway - 1)) == 0
-  outcome = search.arrange(tight.event(tight.walkway + 12))
+  outcome = search.arrange(tight.event(tight.walkway + 6))
   expect outcome.plan.shortfall == 0
-  expect not report.summary(outcome).contains("cut off")
+
+  // It's counted, or else said to be too tight.
+  remarks = report.remarks(outcome).filter(remark => remark.contains("xit 2"))
+  expect remarks.all(remark => remark == "The way to exit 2 is too tight, so it isn't counted.")
+}
+
+test "an aisle between tables leads to such an exit if it has 6 cm to spare, and not if it's too narrow" (
+  tight: TightWay,
+) {
+  set_time_limit(120s)
+  for (aisle, is_refused) in [(tight.walkway + 6, false), (tight.walkway - 1, true)] {
+    event = tight.event(336 + aisle)
+    fixed = [1710, 5010 + 10 * aisle].map(y => FixedTable {
+      table: Table { kind: 0, centre: tight.facing.place(6000, y) },
+    })
+
+    both = Event {
+      ..event,
+      fixed,
+      storage: event.storage.map(kind => TableKind { ..kind, owned: 2 }),
+    }
+
+    expect (refusals.first(both) is not none) == is_refused
+    if not is_refused { expect seated(both) == 10 }
+  }
+}
+
+test "a way that's too narrow isn't taken for a tight one" (tight: TightWay) {
+  event = TightWay { ..tight, spare: 0 }.event(400)
+  outcome = search.arrange(Event { ..event, walkway: event.walkway + 70 })
+  expect not report.summary(outcome).contains("too tight")
 }

@@ -795,3 +795,19 @@ test "an exit around a bend as wide as the walkway isn't counted, but is kept op
       == CommandResult { exit_code: 2, stderr }
   })
 }
+
+test "an exit that takes a turn to reach, past a pillar, is obstructed but kept open"
+    with scenarios {
+  room = [
+    ("outline", "[[0, 0], [12, 0], [12, 8], [8, 8], [8, 15], [4.5, 15], [4.5, 8], [0, 8]]"),
+    ("exits", `[{"at": [12, 4], "width": 1}, {"at": [6.25, 15], "width": 1.6}]`),
+    ("pillars", `[{"at": [6.25, 14.1], "diameter": 0.3}]`),
+    ("guests", "8"),
+  ]
+
+  in_the_mouth = file_with(room[..] + [("fixed", `[{"kind": 1, "at": [6.25, 9]}]`)])
+  with_tool(() => {
+    expect run_command("-", input: file_with(room)).stdout.contains("Exit 2 is obstructed")
+    expect run_command("-", input: in_the_mouth).stderr.contains("shuts off exit 2")
+  })
+}

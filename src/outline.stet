@@ -156,6 +156,9 @@ pub fn Door.offset(self, sideways: Int, inward: Int) -> Point {
   @centre.plus(step).plus(scaled(@along.turned_left(), F64(inward) / length_of(@along)))
 }
 
+// The line across the door, from one side to the other.
+pub fn Door.sill(self) -> Shape { line(@offset(-@width / 2, 0), @offset(@width / 2, 0)) }
+
 fn length_of(step: Point) -> F64 { F64(step.dot(step)).sqrt() }
 
 fn scaled(step: Point, factor: F64) -> Point {

@@ -28,7 +28,7 @@ pub data Proposal {
   // Paths to the kitchen that show that nothing is shut off, and aren't drawn. They have a stop for
   // each exit that can be reached in the empty room, and then one for the dance floor if it can be.
   thoroughfares: Walkways = Walkways {},
-  // The same for each lane of the empty room, with a stop for each of its narrow exits.
+  // The same for each lane of the empty room, with a stop for each of its exits.
   lanes: List<Walkways> = [],
 }
 
@@ -75,7 +75,8 @@ pub type Plan {
   // Tables never shut off an exit, or the dance floor, that could be reached in the empty room.
   // - Finding which of them could be is only tested.
   claim @tables.is_empty() or all_stay_open(@event, @tables, @thoroughfares.waypoints)
-  // That goes for a narrow exit too, whose path is as wide as its door.
+  // That goes for a narrow exit too, whose path is as wide as its door, and for one that's hard
+  // to reach, whose path is as wide as the walkway.
   // - If the empty room leaves it nothing to spare, its width past the walls and fixtures is only
   //   proved to within 6 cm.
   claim @tables.is_empty() or all_lanes_stay_open(@event, @tables, @lanes)
@@ -394,15 +395,64 @@ fn leaves_all_open(event: Event, tables: [Table], ways: Walkways) -> Bool {
   empty_room.dance_floor.is_empty() or stops_at_dance_floor(event, ways, empty_room.exits.size)
 }
 
+// What the paths of a lane have to avoid. A squeezed path is 6 cm narrower. It has that much more
+// room from every table if it leads to a narrow exit, and otherwise half of that.
+pub fn in_the_lane(event: Event, tables: [Table], lane: Lane) -> List<Shape> {
+  margin = if lane.opened is none { Int(lane.squeeze) } else { lane.squeeze / 2 }
+  event.with_exit_opened(in_the_way(event, tables, margin), lane.opened)
+}
+
+// From some waypoint, a path of the full width goes straight to the sill, at any angle.
+spec fn reaches_sill(event: Event, points: [Waypoint], exit: Doorway, obstacles: [Shape]) -> Bool {
+  opaque
+  event.exits.get(exit.door) is some(door) and any stop in points {
+    any way in exit.entrances {
+      2 * way.aside.abs() <= door.width
+        and clears_all(
+          line(stop.at, door.offset(way.aside, 0)),
+          obstacles,
+          event.walkway.ceil_div(2),
+        )
+    }
+  }
+}
+
+fn stops_at_sill(
+  event: Event,
+  ways: Walkways,
+  index: Size,
+  exit: Doorway,
+  obstacles: [Shape],
+) -> Bool {
+  claim if result { reaches_sill(event, ways.waypoints, exit, obstacles) }
+
+  stop = ways.stop(index) else return false
+  door = event.exits[exit.door]
+  exit.entrances.any(way => {
+    2 * way.aside.abs() <= door.width
+      and is_apart_from_all(
+        line(stop.at, door.offset(way.aside, 0)),
+        obstacles,
+        event.walkway.ceil_div(2),
+      )
+  })
+}
+
 // The waypoints all lead to the kitchen, and reach each of the lane's exits, by paths as wide as
-// those doors. A squeezed path is 6 cm narrower, and has that much more room from every table.
+// those doors or the walkway, less any squeeze.
 spec fn lane_stays_open(event: Event, tables: [Table], lane: Lane, points: [Waypoint]) -> Bool {
   opaque
   narrowed = Event { ..event, walkway: lane.width - lane.squeeze }
-  obstacles = in_the_way(event, tables, lane.squeeze)
+  obstacles = in_the_lane(event, tables, lane)
   all_lead_on(narrowed, points, [event.kitchen], obstacles) and every exit in lane.exits {
-    event.exits.get(exit.door)?.width == lane.width
-      and reaches_exit(narrowed, points, exit, obstacles)
+    if lane.opened is some(door) {
+      exit.door == door
+        and lane.width == event.walkway
+        and reaches_sill(narrowed, points, exit, obstacles)
+    } else {
+      event.exits.get(exit.door)?.width == lane.width
+        and reaches_exit(narrowed, points, exit, obstacles)
+    }
   }
 }
 
@@ -410,11 +460,19 @@ fn leaves_lane_open(event: Event, tables: [Table], lane: Lane, ways: Walkways) -
   claim if result { lane_stays_open(event, tables, lane, ways.waypoints) }
 
   narrowed = Event { ..event, walkway: lane.width - lane.squeeze }
-  obstacles = in_the_way(event, tables, lane.squeeze)
+  obstacles = in_the_lane(event, tables, lane)
   if not has_clear_legs(narrowed, ways.waypoints, [event.kitchen], obstacles) { return false }
   for index, exit in lane.exits {
-    if event.exits[exit.door].width != lane.width { return false }
-    if not stops_at_exit(narrowed, ways, index, exit, obstacles) { return false }
+    is_reached = if lane.opened is some(door) {
+      exit.door == door
+        and lane.width == event.walkway
+        and stops_at_sill(narrowed, ways, index, exit, obstacles)
+    } else {
+      event.exits[exit.door].width == lane.width
+        and stops_at_exit(narrowed, ways, index, exit, obstacles)
+    }
+
+    if not is_reached { return false }
   }
 
   true

@@ -239,6 +239,25 @@ test "a squeezed path is refused unless a table leaves the whole width of the do
   expect not leaves_lanes_open(event, [round_at(6000, 5701)], [lane])
 }
 
+test "a path to an exit that's too tight is refused if it stops short, or passes too near a table" {
+  // The door is in the side of a passage, and the path goes along the top wall, 42 cm from it.
+  event = event_with([
+    ("outline", "[[0, 0], [12, 0], [12, 7.1], [15, 7.1], [15, 8], [0, 8]]"),
+    ("exits", `[{"at": [12, 4], "width": 1}, {"at": [14, 7.1], "width": 0.9}]`),
+  ])
+
+  var lane = straight_to([point(800, 4000)])
+  for index, at in [point(800, 7580), point(14_000, 7580)] {
+    lane.waypoints.push(Waypoint { at, next: :waypoint(index) })
+  }
+
+  lane.stops = [2]
+  expect leaves_lanes_open(event, [round_at(6000, 5630)], [lane])
+  expect not leaves_lanes_open(event, [round_at(6000, 5631)], [lane])
+  expect not leaves_lanes_open(event, [], [Walkways { ..lane, stops: [1] }])
+  expect not leaves_lanes_open(event, [], [])
+}
+
 test "what's shut off even in the empty room needn't be reached" {
   stage = ("pillars", `[{"at": [1.75, 11], "size": [3, 0.5]}]`)
   event = event_with([bay, stage, each(exit_in_bay, floor_in_bay)])

@@ -32,6 +32,8 @@ pub data Doorway { door: Size, entrances: List<Entrance> }
 
 pub fn Doorway.cells(self) -> List<Cell> { @entrances.map(entrance => entrance.cell) }
 
+pub fn Doorway.asides(self) -> List<Int> { @entrances.map(entrance => entrance.aside) }
+
 pub fn Doorway.first_onto(self, floor: Floor) -> Entrance? {
   @entrances.first_where(entrance => floor.is_open(entrance.cell))
 }
@@ -49,9 +51,9 @@ fn Doorway.has_doorstep(self) -> Bool { @entrances.any(entrance => entrance.run 
 
 pub fn half_width(event: Event) -> Int { event.walkway.ceil_div(2) }
 
-pub fn empty_floor(event: Event) -> Floor {
+pub fn floor_among(event: Event, obstacles: [Shape]) -> Floor {
   var floor = Floor(event.outline.bounds())
-  for obstacle in event.obstacles() {
+  for obstacle in obstacles {
     floor.block(floor.patch(obstacle, half_width(event) + step_margin))
   }
 
@@ -63,12 +65,13 @@ pub data Part { floor: Floor, kitchen: Doorway, exits: List<Doorway> }
 
 // The part that tables are served from. Returns none if no path joins the kitchen to an exit.
 pub fn used_part(event: Event) -> Part? {
-  whole = empty_floor(event)
+  obstacles = event.obstacles()
+  whole = floor_among(event, obstacles)
   var parts = List<Part>()
-  for (kitchen, floor) in parts_from(entrances(event, event.kitchen, whole), whole) {
+  for (kitchen, floor) in parts_from(entrances(event, event.kitchen, obstacles, whole), whole) {
     exits = List
       .filled_by(event.exits.size, door => {
-        Doorway { door, entrances: entrances(event, event.exits[door], floor) }
+        Doorway { door, entrances: entrances(event, event.exits[door], obstacles, floor) }
       })
       .filter(exit => not exit.entrances.is_empty())
     if not exits.is_empty() { parts.push(Part { floor, kitchen, exits }) }
@@ -116,45 +119,43 @@ pub fn parts_from(kitchen: [Entrance], floor: Floor) -> List<(Doorway, Floor)> {
 
 // How far from a door's middle a path can go through it, with the best places first.
 pub fn ways_through(event: Event, door: Door) -> List<Int> {
-  spaced_ways(event, door) + flush_ways(event, door)
+  obstacles = event.obstacles()
+  (spaced_places(door) + flush_places(event, door, obstacles)).filter(
+    aside => event.can_pass(door, aside, obstacles)
+  )
 }
 
-// Those that are a whole number of cells from the middle.
-fn spaced_ways(event: Event, door: Door) -> List<Int> {
+// The places across a door that are a whole number of cells from its middle.
+fn spaced_places(door: Door) -> List<Int> {
   steps = door.width / 2 / cell_size
-  passable(event, door, List.filled_by(2 * steps + 1, step => (step - steps) * cell_size))
+  List.filled_by(2 * steps + 1, step => (step - steps) * cell_size).sorted_by(aside => aside.abs())
 }
 
-// The middle, and those where the path is flush with a side of the door, or of anything that it
+// The middle, and the places where a path is flush with a side of the door, or of anything that it
 // passes if it goes straight on. A gap with nothing to spare has no others.
-fn flush_ways(event: Event, door: Door) -> List<Int> {
+fn flush_places(event: Event, door: Door, obstacles: [Shape]) -> List<Int> {
   leeway = (door.width - event.walkway) / 2
   var asides = Set.of([0, -leeway, leeway])
   if door.is_upright() {
     sideways = door.offset(1, 0).minus(door.centre)
-    for obstacle in event.obstacles() {
+    for obstacle in obstacles {
       bounds = obstacle.bounds().grown(half_width(event))
       asides.extend([bounds.low, bounds.high].map(side => side.minus(door.centre).dot(sideways)))
     }
   }
 
-  passable(event, door, asides.keys())
-}
-
-fn passable(event: Event, door: Door, asides: [Int]) -> List<Int> {
-  obstacles = event.obstacles()
-  asides.filter(aside => event.can_pass(door, aside, obstacles)).sorted_by(aside => aside.abs())
+  asides.keys().sorted_by(aside => aside.abs())
 }
 
 // The ways through a door that join the open floor, even with nothing to spare.
-fn entrances(event: Event, door: Door, floor: Floor) -> List<Entrance> {
-  obstacles = event.obstacles()
-  var found = spaced_entrances(event, door, floor), runs = List<Entrance>()
-  for aside in flush_ways(event, door) {
-    cell = entrance_cell(event, event.doorstep(door, aside), obstacles, floor)
-    if cell is some(near) { found.push_unique(Entrance { aside, cell: near }) }
+fn entrances(event: Event, door: Door, obstacles: [Shape], floor: Floor) -> List<Entrance> {
+  var found = spaced_entrances(event, door, obstacles, floor), runs = List<Entrance>()
+  for aside in flush_places(event, door, obstacles) {
+    if not event.can_pass(door, aside, obstacles) { continue }
+    near = by_doorstep(event, door, aside, obstacles, floor)
+    if near is some(entrance) { found.push_unique(entrance) }
     if door.is_upright() {
-      runs += straight_runs(event, door, aside, floor, cell is not none)
+      runs += straight_runs(event, door, aside, floor, near is not none)
     }
   }
 
@@ -162,11 +163,42 @@ fn entrances(event: Event, door: Door, floor: Floor) -> List<Entrance> {
 }
 
 // These are enough for a path that has `aisle_slack` to spare.
-pub fn spaced_entrances(event: Event, door: Door, floor: Floor) -> List<Entrance> {
-  obstacles = event.obstacles()
-  spaced_ways(event, door).filter_map(aside => {
-    entrance_cell(event, event.doorstep(door, aside), obstacles, floor)
-      .map(cell => Entrance { aside, cell })
+pub fn spaced_entrances(
+  event: Event,
+  door: Door,
+  obstacles: [Shape],
+  floor: Floor,
+) -> List<Entrance> {
+  spaced_places(door)
+    .filter(aside => event.can_pass(door, aside, obstacles))
+    .filter_map(aside => by_doorstep(event, door, aside, obstacles, floor))
+}
+
+fn by_doorstep(
+  event: Event,
+  door: Door,
+  aside: Int,
+  obstacles: [Shape],
+  floor: Floor,
+) -> Entrance? {
+  doorstep = event.doorstep(door, aside)
+  Entrance { aside, cell: try entrance_cell(event, doorstep, doorstep, obstacles, floor) }
+}
+
+// The ways through a door that's been cut out of its wall. These go from the sill to a cell just
+// inside it, and need no doorstep.
+pub fn sill_entrances(
+  event: Event,
+  door: Door,
+  obstacles: [Shape],
+  floor: Floor,
+) -> List<Entrance> {
+  spaced_places(door).filter_map(aside => {
+    inside = door.offset(aside, 2 * cell_size)
+    Entrance {
+      aside,
+      cell: try entrance_cell(event, door.offset(aside, 0), inside, obstacles, floor),
+    }
   })
 }
 
@@ -211,14 +243,21 @@ fn straight_runs(
   found
 }
 
-// An open cell beside a doorstep. It's well inside the door's zone, so no table can block it.
-fn entrance_cell(event: Event, doorstep: Point, obstacles: [Shape], floor: Floor) -> Cell? {
-  middle = floor.nearest_cell(doorstep)
+// An open cell beside `near`, with a clear step to it from `from`. Both are well inside the door's
+// zone, so no table can block that step.
+fn entrance_cell(
+  event: Event,
+  from: Point,
+  near: Point,
+  obstacles: [Shape],
+  floor: Floor,
+) -> Cell? {
+  middle = floor.nearest_cell(near)
   around =
     List.filled_by(9, i => Cell { column: middle.column + i % 3 - 1, row: middle.row + i / 3 - 1 })
 
-  for cell in around.sorted_by(cell => floor.position(cell).distance_to(doorstep)) {
-    leg = line(doorstep, floor.position(cell))
+  for cell in around.sorted_by(cell => floor.position(cell).distance_to(near)) {
+    leg = line(from, floor.position(cell))
     if floor.is_open(cell) and obstacles.all(other => are_apart(leg, other, half_width(event))) {
       return cell
     }

@@ -94,3 +94,19 @@ test "tables may divide the floor at the kitchen door, if each part that has a t
   expect answer(room + [("exits", "[{low}]")], tables)
     == "1 has chairs with no walkways to the kitchen and an exit"
 }
+
+test "a table may not close an exit's only way, for a gap at the door that's just too narrow" {
+  // The way past the first pier is 64 cm wide, and the way past the second is just wide enough.
+  room = [
+    ("walkway", "0.69"),
+    ("outline", "[[0, 0], [12, 0], [12, 12.21], [0, 12.21]]"),
+    ("exits", `[{"at": [12, 4], "width": 1.5}, {"at": [7.05, 12.21], "width": 1.79}]`),
+    (
+      "pillars",
+      `[{"at": [6.88, 11.8], "size": [0.21, 0.47]}, {"at": [7.62, 11.36], "size": [0.52, 0.32]}]`,
+    ),
+  ]
+
+  expect answer(room, [long_at(9300, 11_000)]) == `0 shuts off exit 2 ("exits[1]")`
+  expect answer(room, [long_at(4800, 11_000)]) == "accepted"
+}

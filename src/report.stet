@@ -2,6 +2,7 @@
 import printf
 import ./access { Access }
 import ./event { Event, TableKind }
+import ./lanes
 import ./outline { Door }
 import ./plan { Plan }
 import ./reach { ways_through }
@@ -64,9 +65,12 @@ pub fn remarks(outcome: Outcome) -> List<Text> {
   }
 
   for index, exit in event.exits {
-    if door_problem(event, exit) is some(problem) {
+    if access is some(found) and found.exits.any(each => each.door == index) { continue }
+    if lanes.is_too_tight(event, index, access?.kitchen) {
+      remarks.push("The way to exit {index + 1} is too tight, so it isn't counted.")
+    } else if door_problem(event, exit) is some(problem) {
       remarks.push("Exit {index + 1} {problem}, so it isn't counted.")
-    } else if access is some(found) and not found.exits.any(each => each.door == index) {
+    } else if access is not none {
       remarks.push("Exit {index + 1} is cut off even in the empty room, so it isn't counted.")
     }
   }

@@ -32,7 +32,7 @@ pub fn propose(event: Event, access: Access) -> Proposal {
 
 // The paths to the kitchen from a lane's exits.
 fn along_lane(event: Event, tables: [Table], lane: Lane) -> Walkways {
-  obstacles = plan.in_the_way(event, tables, lane.squeeze)
+  obstacles = plan.in_the_lane(event, tables, lane)
   grid = Grid(lane.floor)
   router = Router { floor: lane.floor, grid, obstacles, half_width: lane.half_width() }
   kitchen = ends_at([lane.kitchen], lane.floor)
