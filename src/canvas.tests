@@ -1,15 +1,18 @@
 // Reads the room's part of a drawing back, and says what can be seen at a point. It knows the few
 // SVG elements that are used there, leaves out chairs and names, and takes a text for a thick line.
-import ./geometry { Point }
+import ./geometry { Bounds, Point, Shape }
 import ./model { distance_to_segment, is_inside }
 
 // The paint is inside a polygon, or within `radius` of a line.
 pub type Area = polygon(List<Point>) | stroke(from: Point, to: Point, radius: F64)
 pub data Mark { colour: Text, area: Area, is_clipped: Bool }
 
-// The marks are in the order that they're painted. `scale` is the room's millimetres to the
-// paper's.
-pub data Canvas { marks: List<Mark>, room: List<Point>, scale: Int }
+// A text, and the box that a browser would give it.
+pub data Words { text: Text, box: Shape }
+
+// The marks are in the order that they're painted. Nothing outside the `view` is seen. `scale` is
+// the room's millimetres to the paper's.
+pub data Canvas { marks: List<Mark>, words: List<Words>, view: Bounds, room: List<Point>, scale: Int }
 
 type Attributes = Map<Text, Text>
 
@@ -38,7 +41,7 @@ pub fn legs_of(data: Str) -> List<(Point, Point)> {
 }
 
 pub fn Canvas.new(drawing: Str) -> Canvas {
-  var marks = List<Mark>(), groups: List<Attributes> = [Map()]
+  var marks = List<Mark>(), words = List<Words>(), groups: List<Attributes> = [Map()]
   groups[0]["fill"] = between(drawing, `fill="`, `"`)
   for element in between(drawing, "<svg x=", "</svg>").replace("'", `"`).split('<') {
     (tag, content) = element.cut('>')
@@ -56,10 +59,19 @@ pub fn Canvas.new(drawing: Str) -> Canvas {
       "/g" | "/clipPath" => { _ = groups.pop() }
       else => marks += marks_of(name, attributes, content else "")
     }
+
+    if name == "text" and content is some(text) and not text.is_empty() {
+      words.push(Words { text, box: box_of(attributes, text) })
+    }
   }
 
   room = points(between(between(drawing, "<clipPath", "</clipPath>"), `points="`, `"`))
-  Canvas { marks, room, scale: numbers(between(drawing, "Scale 1:", " "))[0] }
+  [left, top, width, height] = numbers(between(between(drawing, "<svg x=", ">"), `viewBox="`, `"`)) else {
+    panic("a view has four numbers")
+  }
+
+  view = Bounds { low: Point { x: left, y: -top - height }, high: Point { x: left + width, y: -top } }
+  Canvas { marks, words, view, room, scale: numbers(between(drawing, "Scale 1:", " "))[0] }
 }
 
 fn number(text: Str) -> F64 { text.to_float() else panic("{text} isn't a number") }
@@ -106,6 +118,37 @@ fn lettering(attributes: Attributes, text: Str) -> Area {
   half = size * 0.28 * F64(text.size - 1)
   step = Point { x: model.rounded(half * angle.cos()), y: model.rounded(half * angle.sin()) }
   :stroke(middle.minus(step), middle.plus(step), size * 0.35)
+}
+
+// In bold Helvetica, which reaches 0.91 of its size above the baseline and 0.22 below.
+fn box_of(attributes: Attributes, text: Str) -> Shape {
+  origin = points(between(attributes["transform"], "translate(", ")"))[0]
+  angle = -number(between(attributes["transform"], "rotate(", ")")).to_radians()
+  size = number(attributes["font-size"])
+  half = size * F64(text.bytes.sum(thousandths_wide)) / 2000.0
+  baseline = -number(attributes["y"])
+  (low, high) = (baseline - 0.22 * size, baseline + 0.91 * size)
+  at = [(-half, low), (half, low), (half, high), (-half, high)].map(((x, y)) => Point {
+    x: origin.x + model.rounded(x * angle.cos() - y * angle.sin()),
+    y: origin.y + model.rounded(x * angle.sin() + y * angle.cos()),
+  })
+
+  Shape { corners: [at[0], at[1], at[2], at[3]] }
+}
+
+fn thousandths_wide(letter: u8) -> Int {
+  match letter {
+    ' ' | '.' | 'I' => 278
+    'A'..='Z' => 722
+    else => 556
+  }
+}
+
+// The texts that reach out of the view.
+pub fn Canvas.cut_off(self) -> List<Text> {
+  @words
+    .filter(each => each.box.corners.any(at => @view.square_distance_to(at) > 0))
+    .map(each => each.text)
 }
 
 fn Area.covers(self, at: Point) -> Bool {

@@ -187,3 +187,27 @@ test "fixed tables look different from added ones, as the key shows if there are
   expect colours.size == 2
   expect not svg(search.arrange(event_with([]))).contains("ixed")
 }
+
+test "a ruler's numbers are whole on a sheet that the room just fills" {
+  named = event_with([
+    ("guests", "120"),
+    ("outline", "[[0, 0], [24.6, 0], [24.6, 16], [0, 16]]"),
+    ("kitchen", `{"at": [0, 8], "width": 1.4}`),
+    ("exits", `[{"at": [12, 0], "width": 2}]`),
+    ("tables", "[{samples.rounds(14)}, " + `{"size": [0.8, 0.8], "seats": 2, "count": 1}]`),
+    ("fixed", `[{"kind": 2, "at": [22, 3], "name": "Acompanhantes"}]`),
+  ])
+
+  small = event_with([
+    ("guests", "8"),
+    ("outline", "[[0, 0], [5.7, 0], [5.7, 4.5], [0, 4.5]]"),
+    ("kitchen", `{"at": [0, 1], "width": 1}`),
+    ("exits", `[{"at": [0, 3.5], "width": 1}]`),
+    ("tables", `[{"diameter": 1.5, "seats": 8, "count": 1}]`),
+  ])
+
+  (event, mark) = each((named, "12.26"), (small, "2.25"))
+  drawn = Canvas(svg(search.arrange(event)))
+  expect drawn.scale == 25 and drawn.words.any(each => each.text == mark)
+  expect drawn.cut_off().is_empty()
+}
