@@ -211,3 +211,21 @@ test "a ruler's numbers are whole on a sheet that the room just fills" {
   expect drawn.scale == 25 and drawn.words.any(each => each.text == mark)
   expect drawn.cut_off().is_empty()
 }
+
+test "at every scale, all lettering is in view, however nearly the room fills the sheet" {
+  // Beside one column of text, A3 takes a room of 228 by 171 mm.
+  scale = each(scales)
+  (width, height) = ((228 - each(0, 3, 50)) * scale / 10, (171 - each(0, 3)) * scale / 10)
+  (x, y) = (report.metres(10 * width), report.metres(10 * height))
+  at = "[{report.metres(10 * width - 1300)}, {report.metres(10 * height - 1300)}]"
+  drawn = Canvas(svg(search.arrange(event_with([
+    ("guests", "1"),
+    ("outline", "[[0, 0], [{x}, 0], [{x}, {y}], [0, {y}]]"),
+    ("kitchen", `{"at": [0, 0.5], "width": 1}`),
+    ("exits", `[{"at": [0.5, 0], "width": 1}]`),
+    ("tables", `[{"diameter": 0.8, "seats": 2, "count": 1}]`),
+    ("fixed", "[\{\"kind\": 1, \"at\": {at}}]"),
+  ]))))
+
+  expect drawn.scale == scale and drawn.cut_off().is_empty()
+}
