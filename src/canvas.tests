@@ -12,7 +12,13 @@ pub data Words { text: Text, box: Shape }
 
 // The marks are in the order that they're painted. Nothing outside the `view` is seen. `scale` is
 // the room's millimetres to the paper's.
-pub data Canvas { marks: List<Mark>, words: List<Words>, view: Bounds, room: List<Point>, scale: Int }
+pub data Canvas {
+  marks: List<Mark>,
+  words: List<Words>,
+  view: Bounds,
+  room: List<Point>,
+  scale: Int,
+}
 
 type Attributes = Map<Text, Text>
 
@@ -66,11 +72,17 @@ pub fn Canvas.new(drawing: Str) -> Canvas {
   }
 
   room = points(between(between(drawing, "<clipPath", "</clipPath>"), `points="`, `"`))
-  [left, top, width, height] = numbers(between(between(drawing, "<svg x=", ">"), `viewBox="`, `"`)) else {
+  [left, top, width, height] = numbers(
+    between(between(drawing, "<svg x=", ">"), `viewBox="`, `"`)
+  ) else {
     panic("a view has four numbers")
   }
 
-  view = Bounds { low: Point { x: left, y: -top - height }, high: Point { x: left + width, y: -top } }
+  view = Bounds {
+    low: Point { x: left, y: -top - height },
+    high: Point { x: left + width, y: -top },
+  }
+
   Canvas { marks, words, view, room, scale: numbers(between(drawing, "Scale 1:", " "))[0] }
 }
 

@@ -16,6 +16,12 @@ pub fn Point.distance_to(self, other: Point) -> Int {
   step.dot(step).isqrt()
 }
 
+// A step in the same direction as this one, which can't be zero. It's rounded toward zero.
+pub fn Point.with_length(self, length: Int) -> Point {
+  whole = @distance_to(point(0, 0))
+  point(@x * length / whole, @y * length / whole)
+}
+
 // An upright rectangle, which includes its edges.
 pub data Bounds { low: Point, high: Point }
 

@@ -2,9 +2,10 @@
 // drawn around the room.
 import markup
 import ./event { Event }
-import ./geometry { Point, Shape, are_apart, disc, keep_gap, line, point }
+import ./geometry { Bounds, Point, Shape, are_apart, disc, keep_gap, line, point }
+import ./lettering { Label }
 import ./outline { Outline }
-import ./picture { coordinates, faint_ink, label }
+import ./picture { coordinates, faint_ink }
 import ./plan { Plan }
 import ./report { metres }
 
@@ -80,47 +81,66 @@ pub fn position(outline: Outline, at: Point) -> Point { at.minus(outline.bounds(
 // The length of each wall, and a ruler below the room and one beside it that mark the tables'
 // centres. The units are those of `picture.room`, which has to be drawn over this, since the end
 // of a line may reach into another part of the room.
-pub fn dimensions(plan: Plan, scale: Int) -> Html {
-  outline = plan.event.outline
-  positions = plan.tables.map(table => position(outline, table.centre))
-  low = outline.bounds().low
-  extent = outline.bounds().extent()
-  walls = List.filled_by(outline.corners.size, wall => wall_length(outline, wall, scale))
-  below = ruler(low, point(1, 0), positions.map(at => at.x), extent.x, scale)
-  beside = ruler(low, point(0, 1), positions.map(at => at.y), extent.y, scale)
-  "<g fill='{faint_ink}'>{walls}</g>\n{below}\n{beside}"
+pub type Dimensions {
+  scale: Int,
+  lines: List<Shape> = [],
+  lengths: List<Label> = [],
+  marks: List<Label> = [],
+  axes: List<Label> = [],
 }
 
-fn wall_length(outline: Outline, wall: Size, scale: Int) -> Html {
+pub fn Dimensions.new(plan: Plan, scale: Int) -> Dimensions {
+  outline = plan.event.outline
+  var drawn = Dimensions { scale }
+  for wall in 0..outline.corners.size { drawn.add_length(outline, wall) }
+
+  positions = plan.tables.map(table => position(outline, table.centre))
+  drawn.add_ruler(outline.bounds(), point(1, 0), positions.map(at => at.x))
+  drawn.add_ruler(outline.bounds(), point(0, 1), positions.map(at => at.y))
+  drawn
+}
+
+// What has to be in view.
+pub fn Dimensions.bounds(self) -> Bounds {
+  shapes = @lines + (@lengths + @marks + @axes).map(label => label.area())
+  Bounds.of(shapes.flat_map(shape => copy shape.corners[..]))
+}
+
+pub fn Dimensions.draw(self) -> Html {
+  strokes = @lines.map(each => "M{coordinates(each.corners[0])}L{coordinates(each.corners[1])}")
+  """
+    <path d='{strokes.join("")}' fill='none' stroke='{faint_ink}' stroke-width='{@scale / 6}'/>
+    <g fill='{faint_ink}'>{@lengths.map(label => label.draw())}</g>
+    {@marks.map(label => label.draw())}
+    <g font-style='italic'>{@axes.map(label => label.draw())}</g>
+    """
+}
+
+fn Dimensions.add_length(edit self, outline: Outline, wall: Size) {
   (from, to) = (outline.corners[wall], outline.wall_end(wall))
   length = from.distance_to(to)
-  if length < 8 * scale { return "" }  // There's no room for the number.
+  if length < 8 * @scale { return }  // There's no room for the number.
 
   // The line is beyond the doors' names.
   along = to.minus(from)
-  start = from.plus(outside(along, picture.wall_thickness + 6 * scale))
+  start = from.plus(outside(along, picture.wall_thickness + 6 * @scale))
   end = start.plus(along)
-  tick = outside(along, scale)
-  middle = point((start.x + end.x) / 2, (start.y + end.y) / 2).plus(outside(along, 2 * scale))
+  tick = outside(along, @scale)
+  middle = point((start.x + end.x) / 2, (start.y + end.y) / 2).plus(outside(along, 2 * @scale))
 
   // Behind a partition or a narrow notch, there's more of the room where the number would go.
   // A digit is 1.4 mm wide.
-  number = disc(middle, metres(length).size * 7 * scale / 10)
+  number = disc(middle, metres(length).size * 7 * @scale / 10)
   is_clear = outline.walls().all(other => are_apart(number, other, picture.wall_thickness))
-  if outline.contains(middle) or not is_clear { return "" }
+  if outline.contains(middle) or not is_clear { return }
 
-  strokes = segment(start, end)
-    + segment(start.minus(tick), start.plus(tick))
-    + segment(end.minus(tick), end.plus(tick))
-
-  "{lines(strokes, scale)}{label(metres(length), middle, 5 * scale / 2, along)}\n"
+  @lines.push(line(start, end))
+  for at in [start, end] { @lines.push(line(at.minus(tick), at.plus(tick))) }
+  @lengths.push(Label { text: metres(length), at: middle, size: 5 * @scale / 2, along })
 }
 
 // A step of this length out of the room, through a wall that runs in the direction `along`.
-fn outside(along: Point, distance: Int) -> Point {
-  length = along.distance_to(point(0, 0))
-  point(along.y * distance / length, -along.x * distance / length)
-}
+fn outside(along: Point, distance: Int) -> Point { along.turned_left().with_length(-distance) }
 
 // Zero, and as many marks as have `spacing` for their numbers. Where two are too close, the one
 // that more tables share is kept. The schedule has them all.
@@ -135,36 +155,32 @@ fn legible(marks: [Int], spacing: Int) -> List<Int> {
 }
 
 // `axis` is a unit step along the ruler.
-fn ruler(origin: Point, axis: Point, marks: [Int], length: Int, scale: Int) -> Html {
-  sideways = point(axis.y, axis.x)
-  var strokes =
-    segment(ruler_point(origin, axis, 0, 13 * scale), ruler_point(origin, axis, length, 13 * scale))
-  var labels = List<Html>()
-  for mark in legible(marks, 3 * scale) {
-    strokes += segment(
-      ruler_point(origin, axis, mark, 23 * scale / 2),
-      ruler_point(origin, axis, mark, 14 * scale),
+fn Dimensions.add_ruler(edit self, room: Bounds, axis: Point, marks: [Int]) {
+  length = room.extent().dot(axis)
+  origin = ruler_point(room.low, axis, 0, picture.wall_thickness + 13 * @scale)
+  @lines.push(line(origin, ruler_point(origin, axis, length, 0)))
+  for mark in legible(marks, 3 * @scale) {
+    @lines.push(
+      line(
+        ruler_point(origin, axis, mark, -3 * @scale / 2),
+        ruler_point(origin, axis, mark, @scale),
+      )
     )
-    labels.push(
-      label(metres(mark), ruler_point(origin, axis, mark, 19 * scale), 5 * scale / 2, sideways)
-    )
+    @marks.push(Label {
+      text: metres(mark),
+      at: ruler_point(origin, axis, mark, 6 * @scale),
+      size: 5 * @scale / 2,
+      along: point(axis.y, axis.x),
+    })
   }
 
-  name = label(
-    if axis.x == 1 { "x" } else { "y" },
-    ruler_point(origin, axis, length + 2 * scale, 13 * scale),
-    3 * scale,
-  )
-  "{lines(strokes, scale)}{labels}<g font-style='italic'>{name}</g>"
+  @axes.push(Label {
+    text: if axis.x == 1 { "x" } else { "y" },
+    at: ruler_point(origin, axis, length + 2 * @scale, 0),
+    size: 3 * @scale,
+  })
 }
 
 fn ruler_point(origin: Point, axis: Point, along: Int, out: Int) -> Point {
-  beyond_wall = picture.wall_thickness + out
-  origin.plus(point(axis.x * along - axis.y * beyond_wall, axis.y * along - axis.x * beyond_wall))
-}
-
-fn segment(from: Point, to: Point) -> Text { "M{coordinates(from)}L{coordinates(to)}" }
-
-fn lines(strokes: Str, scale: Int) -> Html {
-  "<path d='{strokes}' fill='none' stroke='{faint_ink}' stroke-width='{scale / 6}'/>"
+  origin.plus(point(axis.x * along - axis.y * out, axis.y * along - axis.x * out))
 }

@@ -51,7 +51,7 @@ test "the walls' lengths are drawn, and a table's centre is marked from the room
   ])).plan
 
   expect plan.tables[0].centre == point(11_250, 5000)
-  drawn = dimensions(plan, 100)
+  drawn = Dimensions(plan, 100).draw()
   expect [">12.50<", ">8.00<", ">6.25<", ">4.00<"].map(text => drawn.text().count(text))
     == [2, 2, 1, 1]
 }
@@ -64,5 +64,5 @@ test "the sides of a notch get their lengths only if the whole numbers fit in it
   (right, count) = each(("5.01", 0), ("6.3", 0), ("7.5", 2))
   outline = "[[0, 0], [12, 0], [12, 8], [{right}, 8], [{right}, 4.7], [5, 4.7], [5, 8], [0, 8]]"
   plan = search.arrange(event_with([("outline", outline), ("tables", "[]")])).plan
-  expect dimensions(plan, 100).text().count(">3.30<") == count
+  expect Dimensions(plan, 100).draw().text().count(">3.30<") == count
 }

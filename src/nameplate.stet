@@ -2,10 +2,10 @@
 // paper at any scale, so it's the scale that gives way if there's too little room. The units are
 // those of `picture.room`.
 import markup
-import unicode
 import unicode/wrapping
 import ./event { Event }
 import ./geometry { Point, Shape, point, rectangle }
+import ./lettering { width_of }
 import ./picture { coordinates, fixed_colour, label }
 
 // `extent` is the size of all the lettering, with x along its lines. The number, which stays
@@ -71,22 +71,6 @@ fn Nameplate.area(self) -> Shape { rectangle(@centre, flipped(@extent, @is_turne
 // Converts between the room's axes and a table's, in either direction.
 fn flipped(at: Point, is_turned: Bool) -> Point {
   if is_turned { point(at.y, at.x) } else { at }
-}
-
-// The viewer picks the font, so this goes by Helvetica, and errs on the wide side.
-fn width_of(text: Str, size: Int) -> Int {
-  unicode.graphemes(text).map(letter => hundredths_wide(letter.char_list()[0])).sum() * size / 100
-}
-
-fn hundredths_wide(letter: Char) -> Int {
-  match letter {
-    ' ' | '.' | ',' | 'I' | 'f' | 'i' | 'j' | 'l' | 't' | 'í' => 28
-    '-' | 'r' => 34
-    '%' | '@' | 'M' | 'W' | 'm' | 'w' | 'Æ' | 'æ' => 102
-    '0'..='9' | 'a'..='z' | 'à'..='ÿ' => 58
-    '!'..='ß' => 78
-    else => 125
-  }
 }
 
 // The number and each line have a backing, in case they reach over the table's edge or a chair.

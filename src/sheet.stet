@@ -1,12 +1,12 @@
 // Puts the drawing on a sheet of paper, at a standard scale. The SVG units here are millimetres of
 // paper.
 import markup
-import ./event { Event }
-import ./geometry { Point, point }
-import ./measurements
+import ./geometry { Bounds, Point, point }
+import ./measurements { Dimensions }
 import ./nameplate
 import ./panel { Panel }
 import ./picture { faint_ink, ink }
+import ./plan { Plan }
 import ./report
 import ./search { Outcome }
 
@@ -17,7 +17,7 @@ const margin = 12
 const heading_height = 22
 const footer_height = 12
 
-// The space on each side of the room, for the doors' names and the measurements.
+// The least space on each side of the room, for the doors' names and the measurements.
 const border = 28
 
 // `doublings` counts up from A3.
@@ -40,10 +40,17 @@ fn Paper.name(self) -> Text {
 fn Paper.body_height(self) -> Int { @extent.y - 2 * margin - heading_height - footer_height }
 
 // `area` is the size of the part that's left for the room.
-data Page { paper: Paper, scale: Int, area: Point, columns: List<List<Html>> }
+data Page {
+  paper: Paper,
+  scale: Int,
+  area: Point,
+  columns: List<List<Html>>,
+  dimensions: Dimensions,
+}
 
 // The smallest paper that will do, and the largest scale that fits on it.
-fn choose_page(event: Event, text: Panel) -> Page {
+fn choose_page(plan: Plan, text: Panel) -> Page {
+  event = plan.event
   room = event.outline.bounds().extent()
   legible = scales.filter(scale => scale == scales[0] or nameplate.all_fit(event, scale))
   var paper = Paper {}
@@ -53,27 +60,44 @@ fn choose_page(event: Event, text: Panel) -> Page {
       point(paper.extent.x - 2 * margin - columns.size * text.column_width, paper.body_height())
     for scale in legible {
       fits = room.x <= (area.x - 2 * border) * scale and room.y <= (area.y - 2 * border) * scale
-      if fits { return Page { paper, scale, area, columns } }
+      if not fits { continue }
+      dimensions = Dimensions(plan, scale)
+      needed = in_view(plan, dimensions).extent()
+      if needed.x <= area.x * scale and needed.y <= area.y * scale {
+        return Page { paper, scale, area, columns, dimensions }
+      }
     }
 
     paper = paper.larger()
   }
 }
 
+// The room with its walls, and everything around it.
+fn in_view(plan: Plan, dimensions: Dimensions) -> Bounds {
+  (room, around) = (plan.event.outline.bounds().grown(picture.wall_thickness), dimensions.bounds())
+  Bounds.of([room.low, room.high, around.low, around.high])
+}
+
 pub fn svg(outcome: Outcome) -> Text {
   plan = outcome.plan
   bounds = plan.event.outline.bounds()
   text = Panel(outcome)
-  Page { paper, scale, area, columns } = choose_page(plan.event, text)
+  Page { paper, scale, area, columns, dimensions } = choose_page(plan, text)
   (width, height) = (paper.extent.x, paper.extent.y)
 
   // A long title is shrunk to fit. The widest letters are as wide as the font's size.
   title_size = min(7.0, F64(width - 2 * margin) / F64(plan.event.title.char_count() + 1))
   verdict_colour = if plan.shortfall == 0 { picture.exit_colour } else { "#c0271d" }
 
-  // The inner view shows `area` times the scale, in the room's millimetres, around its centre.
+  // The inner view shows `area` times the scale, in the room's millimetres. The room is in its
+  // middle, unless that would cut something off.
   view = point(area.x * scale, area.y * scale)
-  corner = bounds.centre().plus(point(-view.x / 2, view.y / 2))
+  shown = in_view(plan, dimensions)
+  corner = point(
+    (bounds.centre().x - view.x / 2).clamp(shown.high.x - view.x, shown.low.x),
+    (bounds.centre().y + view.y / 2).clamp(shown.high.y, shown.low.y + view.y),
+  )
+
   document: Html = """
     <svg xmlns="http://www.w3.org/2000/svg" width="{width}mm" height="{height}mm" viewBox="0 0 {width} {height}" font-family="Helvetica, Arial, sans-serif" fill="{ink}">
     <title>{plan.event.title}</title>
@@ -82,7 +106,7 @@ pub fn svg(outcome: Outcome) -> Text {
     <text x="{margin}" y="{margin + 14}" font-size="5" font-weight="bold" fill="{verdict_colour}">{report.headline(plan).join(" ")}</text>
     <path d="M{margin},{margin + 18}H{width - margin}" stroke="{ink}" stroke-width="0.3"/>
     <svg x="{margin}" y="{margin + heading_height}" width="{area.x}" height="{area.y}" viewBox="{corner.x} {-corner.y} {view.x} {view.y}">
-    {measurements.dimensions(plan, scale)}
+    {dimensions.draw()}
     {picture.room(plan, scale)}
     </svg>
     {text.draw(columns, margin + area.x, margin + heading_height)}
