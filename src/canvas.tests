@@ -163,6 +163,18 @@ pub fn Canvas.cut_off(self) -> List<Text> {
     .map(each => each.text)
 }
 
+// The pairs of texts that meet.
+pub fn Canvas.collisions(self) -> List<(Text, Text)> {
+  var pairs = List<(Text, Text)>()
+  for index, one in @words {
+    for other in @words[..index] {
+      if model.gap_between(one.box, other.box) <= 0.0 { pairs.push((other.text, one.text)) }
+    }
+  }
+
+  pairs
+}
+
 fn Area.covers(self, at: Point) -> Bool {
   match self {
     :polygon(corners) => is_inside(at, corners)

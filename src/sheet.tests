@@ -2,6 +2,7 @@ import ./canvas { Canvas, between, legs_of, numbers }
 import ./event_file
 import ./geometry
 import ./model
+import ./outline { Door }
 import ./rooms { Room }
 import ./samples { event_with }
 import ./search
@@ -228,4 +229,32 @@ test "at every scale, all lettering is in view, however nearly the room fills th
   ]))))
 
   expect drawn.scale == scale and drawn.cut_off().is_empty()
+}
+
+// The colours that are seen on the way out through a door, at its middle.
+fn colours_of(drawn: Canvas, door: Door) -> List<Text> {
+  List.filled_by(9, step => drawn.colour_at(door.offset(0, -20 - 20 * step)))
+}
+
+test "a kitchen door that's also an exit shows both names and both colours" {
+  event =
+    event_with([("exits", `[{"at": [0, 4], "width": 1.2}]`), ("tables", "[{samples.rounds(2)}]")])
+  drawn = Canvas(svg(search.arrange(event)))
+  expect drawn.collisions().is_empty()
+  expect ["KITCHEN", "EXIT 1", "8.00"].map(text => drawn.words.count(each => each.text == text))
+    == [1, 1, 2]
+  expect Set.of(colours_of(drawn, event.kitchen))
+    == Set.of([picture.kitchen_colour, picture.exit_colour].map(colour => copy colour))
+}
+
+test "the names of doors that are side by side don't meet" {
+  event = event_file.parse(samples.wedding(164, 14, 6, [
+    ("kitchen", `{"at": [0, 11.5], "width": 1.2}`),
+    (
+      "exits",
+      `[{"at": [14, 0], "width": 2}, {"at": [25, 15.5], "width": 1.6}, {"at": [0, 10.3], "width": 0.9}]`,
+    ),
+  ]))
+
+  expect Canvas(svg(search.arrange(event))).collisions().is_empty()
 }
