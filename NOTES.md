@@ -30,6 +30,8 @@ None.
 13. With `--guests N`, N is the guest count in all of these rules, so the chairs and any shortfall add
     up to N, and a plan that's saved has N as its `guests`.
 14. `--guests` never changes the event file.
+15. No measurement or door's name is cut off, or printed over by another.
+16. Any line or column in a message is the event file's.
 
 ## Other rules that a user would notice
 - The default walkway and chair depth aren't taken from any fire code.
@@ -92,4 +94,8 @@ None.
   table's name is 2.5 mm high on paper, and the scale is raised, as far as 1:25, until each name fits
   within its own table and chairs.
 - `--out` or `--save` is refused if it names the event file, or a file that holds the very same bytes.
-- A wall's length is drawn only if there's space for it outside the room, so a partition has none.
+- A wall's length is drawn only if there's space for it outside the room, clear of other lettering. So
+  a partition has none.
+- A door's name is outside its wall, in a further row if another name is in the way. If there's no
+  space outside, as at a partition, it's in the room. A kitchen door that's also an exit has the
+  kitchen's colour on its inner half.

@@ -64,6 +64,9 @@ test "wherever the doors are, each name is seen beside its door, and no letterin
     [written] = drawn.words.filter(each => each.text == name) else panic("{name} isn't there once")
     middle = written.box.bounds().centre()
     expect drawn.colour_at(middle) == colour
+    expect event.doors().all(other => {
+      model.gap_between(written.box, model.stroke(other.offset(0, 0), other.offset(0, -200))) > 0.0
+    })
 
     // Only the names of the doors around it may come between, and each takes 4 mm of paper.
     neighbours =

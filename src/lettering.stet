@@ -9,10 +9,22 @@ pub data Label { text: Text, at: Point, size: Int, along: Point = point(1, 0) }
 
 pub fn Label.draw(self) -> Html { picture.label(@text, @at, @size, @along) }
 
-// A box around the text, with a little space at each end.
+// The backing hides any line that would run through the text.
+pub fn Label.draw_on_white(self) -> Html {
+  half = @half_extent()
+  """
+    <rect transform="{picture.reading_along(@at, @along)}" x="{-half.x}" y="{-half.y}" width="{2 * half.x}" height="{2 * half.y}" fill="white"/>{@draw()}
+    """
+}
+
+// From the middle of the text to a little beyond its end, and to its top.
+fn Label.half_extent(self) -> Point {
+  point(width_of(@text, @size) / 2 + @size / 10, @size * 58 / 100)
+}
+
 pub fn Label.area(self) -> Shape {
-  forward = @along.with_length(width_of(@text, @size) / 2 + @size / 10)
-  up = @along.turned_left().with_length(@size * 58 / 100)
+  forward = @along.with_length(@half_extent().x)
+  up = @along.turned_left().with_length(@half_extent().y)
   (start, end) = (@at.minus(forward), @at.plus(forward))
   Shape { corners: [start.minus(up), end.minus(up), end.plus(up), start.plus(up)] }
 }

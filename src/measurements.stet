@@ -1,6 +1,7 @@
 // What the setup crew measures: each table's distances from the walls, and the dimensions that are
 // drawn around the room.
 import markup
+import ./doors { Name }
 import ./event { Event }
 import ./geometry { Bounds, Point, Shape, are_apart, disc, keep_gap, line, point }
 import ./lettering { Label }
@@ -83,6 +84,8 @@ pub fn position(outline: Outline, at: Point) -> Point { at.minus(outline.bounds(
 // of a line may reach into another part of the room.
 pub type Dimensions {
   scale: Int,
+  // These are drawn with the doors, but everything here has to keep clear of them.
+  names: List<Name>,
   lines: List<Shape> = [],
   lengths: List<Label> = [],
   marks: List<Label> = [],
@@ -91,18 +94,20 @@ pub type Dimensions {
 
 pub fn Dimensions.new(plan: Plan, scale: Int) -> Dimensions {
   outline = plan.event.outline
-  var drawn = Dimensions { scale }
+  var drawn = Dimensions { scale, names: doors.names(plan, scale) }
   for wall in 0..outline.corners.size { drawn.add_length(outline, wall) }
 
   positions = plan.tables.map(table => position(outline, table.centre))
-  drawn.add_ruler(outline.bounds(), point(1, 0), positions.map(at => at.x))
-  drawn.add_ruler(outline.bounds(), point(0, 1), positions.map(at => at.y))
+  (room, used) = (outline.bounds(), drawn.bounds().low)
+  drawn.add_ruler(room, point(1, 0), positions.map(at => at.x), room.low.y - used.y)
+  drawn.add_ruler(room, point(0, 1), positions.map(at => at.y), room.low.x - used.x)
   drawn
 }
 
 // What has to be in view.
 pub fn Dimensions.bounds(self) -> Bounds {
-  shapes = @lines + (@lengths + @marks + @axes).map(label => label.area())
+  shapes =
+    @lines + (@names.map(name => name.label) + @lengths + @marks + @axes).map(label => label.area())
   Bounds.of(shapes.flat_map(shape => copy shape.corners[..]))
 }
 
@@ -110,7 +115,7 @@ pub fn Dimensions.draw(self) -> Html {
   strokes = @lines.map(each => "M{coordinates(each.corners[0])}L{coordinates(each.corners[1])}")
   """
     <path d='{strokes.join("")}' fill='none' stroke='{faint_ink}' stroke-width='{@scale / 6}'/>
-    <g fill='{faint_ink}'>{@lengths.map(label => label.draw())}</g>
+    <g fill='{faint_ink}'>{@lengths.map(label => label.draw_on_white())}</g>
     {@marks.map(label => label.draw())}
     <g font-style='italic'>{@axes.map(label => label.draw())}</g>
     """
@@ -121,22 +126,44 @@ fn Dimensions.add_length(edit self, outline: Outline, wall: Size) {
   length = from.distance_to(to)
   if length < 8 * @scale { return }  // There's no room for the number.
 
-  // The line is beyond the doors' names.
+  // The line is beyond the names of the wall's doors, and farther out if its number would meet
+  // other lettering.
   along = to.minus(from)
-  start = from.plus(outside(along, picture.wall_thickness + 6 * @scale))
-  end = start.plus(along)
-  tick = outside(along, @scale)
-  middle = point((start.x + end.x) / 2, (start.y + end.y) / 2).plus(outside(along, 2 * @scale))
+  var out = picture.wall_thickness + 6 * @scale
+  for name in @names {
+    if name.door.wall == wall { out = max(out, name.outward + 7 * @scale / 2) }
+  }
 
-  // Behind a partition or a narrow notch, there's more of the room where the number would go.
-  // A digit is 1.4 mm wide.
-  number = disc(middle, metres(length).size * 7 * @scale / 10)
-  is_clear = outline.walls().all(other => are_apart(number, other, picture.wall_thickness))
-  if outline.contains(middle) or not is_clear { return }
+  taken = (@names.map(name => name.label) + @lengths).map(label => label.area())
+  loop {
+    start = from.plus(outside(along, out))
+    numbers = [2, 1, 3].map(quarters => {
+      on_line = start.plus(point(along.x * quarters / 4, along.y * quarters / 4))
+      at = on_line.plus(outside(along, 2 * @scale))
+      Label { text: metres(length), at, size: 5 * @scale / 2, along }
+    })
 
-  @lines.push(line(start, end))
-  for at in [start, end] { @lines.push(line(at.minus(tick), at.plus(tick))) }
-  @lengths.push(Label { text: metres(length), at: middle, size: 5 * @scale / 2, along })
+    if not @is_outside(outline, numbers[0]) { return }
+    free = numbers.first_where(number => {
+      @is_outside(outline, number) and taken.all(other => are_apart(number.area(), other, 1))
+    })
+
+    if free is some(number) {
+      (end, tick) = (start.plus(along), outside(along, @scale))
+      @lines.push(line(start, end))
+      for at in [start, end] { @lines.push(line(at.minus(tick), at.plus(tick))) }
+      return @lengths.push(number)
+    }
+
+    out += doors.row_height(@scale)
+  }
+}
+
+// Behind a partition or a narrow notch, there's more of the room where a number would go.
+fn Dimensions.is_outside(self, outline: Outline, number: Label) -> Bool {
+  around = disc(number.at, number.text.size * 7 * @scale / 10)  // A digit is 1.4 mm wide.
+  not outline.contains(number.at)
+    and outline.walls().all(other => are_apart(around, other, picture.wall_thickness))
 }
 
 // A step of this length out of the room, through a wall that runs in the direction `along`.
@@ -154,10 +181,11 @@ fn legible(marks: [Int], spacing: Int) -> List<Int> {
   kept
 }
 
-// `axis` is a unit step along the ruler.
-fn Dimensions.add_ruler(edit self, room: Bounds, axis: Point, marks: [Int]) {
+// `axis` is a unit step along the ruler. Other lettering takes up `used` of the space on its side.
+fn Dimensions.add_ruler(edit self, room: Bounds, axis: Point, marks: [Int], used: Int) {
   length = room.extent().dot(axis)
-  origin = ruler_point(room.low, axis, 0, picture.wall_thickness + 13 * @scale)
+  origin =
+    ruler_point(room.low, axis, 0, max(picture.wall_thickness + 13 * @scale, used + 2 * @scale))
   @lines.push(line(origin, ruler_point(origin, axis, length, 0)))
   for mark in legible(marks, 3 * @scale) {
     @lines.push(

@@ -2,6 +2,7 @@
 // negated so that it runs up the page. `scale` is how many of them make a millimetre of paper.
 import markup
 import math { tau }
+import ./doors
 import ./event { Event }
 import ./furniture { Table }
 import ./geometry { Point, Shape, point }
@@ -51,13 +52,13 @@ pub fn room(plan: Plan, scale: Int) -> Html {
     <path id="kitchen-paths" d="{kitchen_paths}" stroke="{kitchen_colour}" stroke-width="{scale * 3 / 10}"/>
     <path id="exit-paths" d="{exit_paths}" stroke="{exit_colour}" stroke-width="{scale * 4 / 10}" stroke-dasharray="{scale} {scale}"/>
     </g>
-    {doors(event, scale)}
     {tables}
+    {doors.draw(plan, scale)}
     """
 }
 
 pub fn coordinates(at: Point) -> Text { "{at.x},{-at.y}" }
-fn point_list(points: [Point]) -> Text { points.map(coordinates).join(" ") }
+pub fn point_list(points: [Point]) -> Text { points.map(coordinates).join(" ") }
 
 // Everything that's drawn is either a disc or a polygon with sharp corners.
 fn shape(drawn: Shape) -> Html {
@@ -68,12 +69,16 @@ fn shape(drawn: Shape) -> Html {
 // Text that's centred on a point, and runs in the given direction or its opposite, whichever
 // isn't upside down.
 pub fn label(text: Str, at: Point, size: Int, along: Point = point(1, 0)) -> Html {
+  """
+    <text transform="{reading_along(at, along)}" y="{size * 35 / 100}" font-size="{size}" text-anchor="middle">{text}</text>
+    """
+}
+
+pub fn reading_along(at: Point, along: Point) -> Text {
   is_upright = along.x > 0 or (along.x == 0 and along.y > 0)
   forward = if is_upright { along } else { point(-along.x, -along.y) }
   degrees = F64(-forward.y).atan2(F64(forward.x)).to_degrees().to_fixed(1)
-  """
-    <text transform="translate({coordinates(at)}) rotate({degrees})" y="{size * 35 / 100}" font-size="{size}" text-anchor="middle">{text}</text>
-    """
+  "translate({coordinates(at)}) rotate({degrees})"
 }
 
 fn path_data(event: Event, ways: Walkways, through: [Door]) -> Text {
@@ -102,24 +107,6 @@ fn dance_floor(event: Event, scale: Int) -> Html {
     <g fill="#e9dff2" stroke="#8668a6" stroke-width="{scale * 3 / 10}">{shape(floor)}</g>
     <g fill="#654a82">{label("Dance floor", floor.bounds().centre(), size)}</g>
     """
-}
-
-fn doors(event: Event, scale: Int) -> List<Html> {
-  var drawn: List<Html> = [door(event.kitchen, "KITCHEN", kitchen_colour, scale)]
-  for index, exit in event.exits {
-    drawn.push(door(exit, "EXIT {index + 1}", exit_colour, scale))
-  }
-
-  drawn
-}
-
-fn door(opening: Door, name: Str, colour: Str, scale: Int) -> Html {
-  half = opening.width / 2
-  leaf = [(-half, 0), (half, 0), (half, -wall_thickness - 20), (-half, -wall_thickness - 20)]
-  corners = leaf.map(((sideways, inward)) => opening.offset(sideways, inward))
-  caption =
-    label(name, opening.offset(0, -wall_thickness - 5 * scale / 2), 3 * scale, opening.along)
-  "<g fill='{colour}' font-weight='bold'><polygon points='{point_list(corners)}'/>{caption}</g>\n"
 }
 
 fn table(plan: Plan, index: Int, scale: Int) -> Html {
