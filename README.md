@@ -28,6 +28,14 @@ The exit code is 0 if everyone is seated, 1 for a shortfall, 2 for bad input and
 couldn't be written. With a shortfall, the best plan that was found is still drawn.
 `--out /dev/stdout` prints the drawing, and sends the answer to standard error.
 
+**Take care**
+- `--out` replaces any file but the event that's being read, even one that holds another event. If you
+  change an event on its way through a pipe, the file that it came from counts as another.
+- A bar or a stage gets no walkway. It's given as a pillar, so tables may stand all around it. To keep
+  floor clear in front of one, give it a larger size.
+- Enter a slanted room with its main walls along x and y. Rows and long tables follow those axes, so
+  the same room entered at a slant may seat far fewer.
+
 A layout's name describes its main rows. A table that fills a gap may stand between two of them.
 
 A tape is measured from the nearer wall, or from the opposite one if a pillar is in the way. A `*`
@@ -57,7 +65,7 @@ each from 0 to 200. Long tables are set parallel to those axes.
 | `tables` | The kinds in storage, the preferred one first. Each has `seats` (up to 100), `count`, and a `diameter` if it's round or a `size` of `[length, width]` if it's long. |
 | `fixed` | Optional. Tables that you place yourself, as below. |
 | `full` | Optional. If true, no tables are added to the fixed ones, and no layouts are tried or listed. `--save` may write it. |
-| `pillars` | Optional. Each has `at`, its centre, and a `diameter` or a `size` of `[x, y]`. Give a stage or a bar as a pillar. |
+| `pillars` | Optional. Each has `at`, its centre, and a `diameter` or a `size` of `[x, y]`. Give a stage or a bar as a pillar, which gets no walkway. |
 | `dance_floor` | Optional, and given like a pillar. |
 | `walkway` | The least width of a path, from 0.5 to 10. The default is 0.9. |
 | `chair_depth` | How far a pulled-out chair reaches from the table, from 0.4 to 10. The default is 0.75. |
@@ -97,14 +105,15 @@ file then also has `"full": true`, which keeps the plan as it was. Remove that t
 and whenever you change the room or the tables.
 
 ## Tight ways to a door
-A door is open while a path of the walkway's width goes through any part of it. An exit or the kitchen
-door counts if that width runs straight in from it, along x or y, to the open room. That holds with
-nothing to spare, and at any depth, as with a 90 cm door that fills a recess.
+A door is open while a path of the walkway's width goes through any part of it. An exit or the
+kitchen door counts if that width runs straight in from it, along x or y, to the open room. That
+holds with nothing to spare, and at any depth, as with a 90 cm door that fills a recess.
 
-Any other way to an exit that has under 6 cm to spare, such as one around a bend, is kept open too.
-But that exit may not count as any table's way out, and the summary then says "The way to exit 2 is too
-tight, so it isn't counted." A way that's up to 6 cm too narrow may be treated alike. If no exit
-counts, or the kitchen's own way is like that, nobody is seated.
+Any other way to an exit that has the walkway's width, with under 6 cm to spare, is kept open too,
+such as one around a bend. But that exit may not count as any table's way out, and the summary then
+says "The way to exit 2 is too tight, so it isn't counted." A way that's up to 6 cm too narrow may be
+treated alike. If that leaves no exit that counts, nobody is seated. That can also happen if the
+kitchen's only way in is tight and isn't straight.
 
 A fixed table that shuts off any of these exits is refused, even in a plan that was saved earlier.
 
@@ -168,11 +177,13 @@ it ever proposed a plan that failed, the command would stop with no plan.
 - Choosing which fixed table to refuse, and why.
 - Placing the clear floor in front of a door, and aiming a path straight through the door.
 - Finding the paths in the empty room, to each exit and to the dance floor. The proofs don't protect
-  one that's missed. The dance floor can be missed if the way to it has under 6 cm to spare.
+  one that's missed. The tests have recesses, piers, posts, bends and slants with nothing to spare
+  on the way to an exit. The dance floor can be missed if the way to it has under 6 cm to spare.
 - That the checks let a good plan through.
 
 **Only tested**
-- The drawing, its measurements, the printed summary and the exit code.
+- The drawing, its measurements, the printed summary, the messages and the exit code. That includes
+  that no measurement or door's name is cut off or printed over, going by the widths of Helvetica.
 - The search, on generated rooms whose plans are measured by separate geometry. It's a heuristic, so
   a shortfall means that it found no better plan, and not that there is none. It has to seat as many
   as a plain grid with a walkway around every table, and in 40 crowded rooms, as many as are on record.
@@ -189,5 +200,6 @@ nearly 600 square metres. Trying every count is slow if such a room is overfille
 tables: two kinds of four-seat table, 300 of each, take 25 to 45 s, and thousands of the smallest
 tables that the file allows take over five minutes. 10,000 guests take about 4 s in a hall of 200 by
 200 m, and 15 s crowded into one of 120 by 100 m. Ten thousand one-seat tables can take minutes.
-Each different width of narrow exit adds a second or so, to a full room or to the largest hall.
+Each different width of narrow exit adds a second or so, to a full room or to the largest hall, and
+each exit that's too tight adds two or three to that hall.
 Ten thousand fixed tables take about 9 s. After a shortfall, `--save` searches a second time.

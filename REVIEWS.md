@@ -1,4 +1,5 @@
 # Reviews
+These describe the commits that they name. Bugs 1 to 4 have since been fixed.
 
 ## 2027-01-08, of commit 8db6618
 Two bugs were found, both at doors. None was found in `--guests`.
