@@ -1,13 +1,5 @@
 # Notes
 
-## Open questions about the spec
-- **What is "the open room" if a tight gap divides it, straight in from the kitchen door?** Tables are
-  served from one side only. The kitchen's side is taken for a mere passage, and the larger side is
-  used, unless it has an exit and room for a round table as wide as the walkway. So a plan that an
-  earlier version saved with smaller tables in such a passage is now refused.
-- **Does a way run "straight in" from a door in a slanted wall?** It's taken to mean at right angles
-  to the door, so it doesn't. If such an exit has nothing to spare, it's kept open but may not count.
-
 ## Rules that must always hold
 1. Every guest has a chair, and no chair is spare, or else the plan says how many guests have none.
 2. Every table in a plan has a guest, and none is given more than it seats.
@@ -31,7 +23,8 @@
 11. Every fixed table is in the plan exactly as given: its kind, place, direction, side, number and
     any `chairs`. It's held to all of the rules above, and if it can't be, the event is refused.
 12. A saved plan, run unchanged, is always accepted, and gives the same tables, numbers and chairs.
-    One that an earlier version saved is refused if it breaks rule 7, or as the first question says.
+    One that an earlier version saved is refused if it breaks rule 7, or has a table in a part of
+    the room that isn't used.
 13. With `--guests N`, N is the guest count in all of these rules, so the chairs and any shortfall add
     up to N, and a plan that's saved has N as its `guests`.
 14. `--guests` never changes the event file.
@@ -64,6 +57,11 @@
   the floor at a wide kitchen door, but a table or the dance floor counts as reached only from a part
   that has an exit too.
 - If something at the kitchen door splits the room, only the largest part that has an exit is used.
+- If a tight gap divides the room, straight in from the kitchen door, tables stand on one side only.
+  That's the kitchen's side if it has an exit and room for a round table as wide as the walkway, and
+  otherwise the larger side.
+- A way runs "straight in" if it's at right angles to its door, and along x or y. So an exit in a
+  slanted wall that has nothing to spare is kept open, but may not count.
 - A door has to be in one straight wall, and may be given up to 5 cm off it. If it's no wider than
   that wall, and overhangs an end by less than 1 cm, it's moved along until it fits.
 - The floor that's kept clear at a door is 10 cm wider than the door on each side, and at least 15 cm
