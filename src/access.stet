@@ -29,7 +29,7 @@ pub fn Access.of_empty_room(event: Event) -> Access? {
 
 // The cells from which a walkway comes up to a shape.
 fn beside(event: Event, floor: Floor, shape: Shape) -> Patch {
-  floor.patch(shape, half_width(event) + elbow_room - 1)
+  floor.patch(shape, half_width(event.walkway) + elbow_room - 1)
 }
 
 // A table, with the cells that it blocks and those that each stretch can be served from.
@@ -38,7 +38,7 @@ data Footprint { table: Table, blocked: Patch, stops: List<Patch> }
 fn Footprint.new(event: Event, floor: Floor, table: Table) -> Footprint {
   Footprint {
     table,
-    blocked: floor.patch(table.zone(event), half_width(event) + step_margin),
+    blocked: floor.patch(table.zone(event), half_width(event.walkway) + step_margin),
     stops: table.stretches(event).map(stretch => beside(event, floor, stretch)),
   }
 }

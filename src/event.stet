@@ -140,36 +140,6 @@ pub fn Event.no_table_zones(self) -> List<Shape> {
   @obstacles() + @doors().map(door => @door_zone(door))
 }
 
-// Where a path through this door has come far enough in to be clear of the door's wall. Here and
-// below, `aside` is how far along that wall the path is from the door's middle.
-pub fn Event.doorstep(self, door: Door, aside: Int) -> Point {
-  door.offset(aside, @walkway / 2 + 10)
-}
-
-// The walkway is between the door's sides, and the step from the door to the doorstep keeps half of
-// its width from everything but the wall that it goes through. `obstacles` begins with the walls.
-pub spec fn Event.is_clear_doorway(self, door: Door, aside: Int, obstacles: [Shape]) -> Bool {
-  way_in = line(door.offset(aside, 0), @doorstep(door, aside))
-  -door.width <= 2 * aside - @walkway
-    and 2 * aside + @walkway <= door.width
-    and every index, obstacle in obstacles {
-      index == door.wall or keep_gap(way_in, obstacle, @walkway.ceil_div(2))
-    }
-}
-
-// Whether a path of the required width can come straight in through this part of a door.
-pub fn Event.can_pass(self, door: Door, aside: Int, obstacles: [Shape]) -> Bool {
-  claim if result { @is_clear_doorway(door, aside, obstacles) }
-
-  if door.width < @walkway + 2 * aside.abs() { return false }
-  way_in = line(door.offset(aside, 0), @doorstep(door, aside))
-  for index, obstacle in obstacles {
-    if index != door.wall and not are_apart(way_in, obstacle, @walkway.ceil_div(2)) { return false }
-  }
-
-  true
-}
-
 // No wall or pillar is between the two points.
 pub spec fn Event.is_in_sight(self, from: Point, to: Point) -> Bool {
   every other in @outline.walls() + @pillars { keep_gap(line(from, to), other, 1) }

@@ -1,5 +1,6 @@
 import ./geometry { Bounds, point }
 import ./model
+import ./reach { can_pass, doorstep_of }
 import ./samples { event_with }
 
 test "the floor is kept clear in front of a door, and for at least the width of a walkway" {
@@ -9,18 +10,6 @@ test "the floor is kept clear in front of a door, and for at least the width of 
 
   shallow = event_with([("door_clearance", "0")])
   expect shallow.door_zone(shallow.kitchen).bounds().high.x == 1050
-}
-
-fn can_leave_kitchen(name: Str, value: Str) -> Bool {
-  event = event_with([(name, value)])
-  event.can_pass(event.kitchen, 0, event.obstacles())
-}
-
-test "a door can be passed if it's as wide as the walkway, and nothing is in the way" {
-  expect can_leave_kitchen("walkway", "1.2")
-  expect not can_leave_kitchen("walkway", "1.21")
-  expect can_leave_kitchen("pillars", `[{"at": [0, 4.55], "size": [0.2, 0.2]}]`)
-  expect not can_leave_kitchen("pillars", `[{"at": [0, 4.54], "size": [0.2, 0.2]}]`)
 }
 
 // Lengths are in centimetres.
@@ -48,19 +37,19 @@ test "in a wall at any slant, a door's clear floor and its doorstep are square t
       door = event.outline.door_at(wall.bounds().centre(), width * 10) else panic("the door fits")
       (zone, expected) = (event.door_zone(door), model.clear_floor(event, door))
       for i in 0..4 { expect is_same_place(zone.corners[i], expected.corners[i]) }
-      expect event.doorstep(door, 0)
+      expect doorstep_of(event.walkway, door, 0)
         == model.from_door(corners, door.centre, 0, event.walkway / 2 + 10)
-      expect event.can_pass(door, 0, event.obstacles()) == (width >= walkway)
+      expect can_pass(event.walkway, door, 0, event.obstacles()) == (width >= walkway)
 
       // A path may go along either side of the door, and no farther out.
       for sign in [-1, 1] {
         aside = sign * (width - walkway).abs() * 5
         expect is_same_place(
-          event.doorstep(door, aside),
+          doorstep_of(event.walkway, door, aside),
           model.from_door(corners, door.centre, aside, event.walkway / 2 + 10),
         )
-        expect event.can_pass(door, aside, event.obstacles()) == (width >= walkway)
-        expect not event.can_pass(door, aside + sign, event.obstacles())
+        expect can_pass(event.walkway, door, aside, event.obstacles()) == (width >= walkway)
+        expect not can_pass(event.walkway, door, aside + sign, event.obstacles())
       }
     }
   }

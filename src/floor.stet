@@ -22,7 +22,7 @@ pub fn Patch.cells(self) -> List<Cell> {
 }
 
 pub type Floor {
-  origin: Point,
+  pub readonly bounds: Bounds,
   pub readonly columns: Int,
   pub readonly rows: List<List<Run>>,  // each in order, with gaps between its runs
 }
@@ -32,30 +32,30 @@ pub fn Floor.new(bounds: Bounds) -> Floor {
   columns = bounds.extent().x / cell_size + 1
   whole_row: List<Run> = [Run { from: 0, to: columns }]
   rows = List.filled(bounds.extent().y / cell_size + 1, whole_row)
-  Floor { origin: bounds.low, columns, rows }
+  Floor { bounds, columns, rows }
 }
 
 pub fn Floor.position(self, cell: Cell) -> Point {
-  @origin.plus(point(cell.column * cell_size, cell.row * cell_size))
+  @bounds.low.plus(point(cell.column * cell_size, cell.row * cell_size))
 }
 
 pub fn Floor.nearest_cell(self, at: Point) -> Cell {
-  offset = at.minus(@origin).plus(point(cell_size / 2, cell_size / 2))
+  offset = at.minus(@bounds.low).plus(point(cell_size / 2, cell_size / 2))
   Cell { column: offset.x.floor_div(cell_size), row: offset.y.floor_div(cell_size) }
 }
 
 // The cells within `distance` of a shape.
 pub fn Floor.patch(self, shape: Shape, distance: Int) -> Patch {
-  bounds = shape.bounds().grown(distance)
-  first_row = max((bounds.low.y - @origin.y).ceil_div(cell_size), 0)
-  end_row = min((bounds.high.y - @origin.y).floor_div(cell_size) + 1, @rows.size)
+  covered = shape.bounds().grown(distance)
+  first_row = max((covered.low.y - @bounds.low.y).ceil_div(cell_size), 0)
+  end_row = min((covered.high.y - @bounds.low.y).floor_div(cell_size) + 1, @rows.size)
   var runs = List<Run>()
   for row in first_row..end_row {
-    (left, right) = cross_section(shape, distance, @origin.y + row * cell_size)
+    (left, right) = cross_section(shape, distance, @bounds.low.y + row * cell_size)
 
     // The part that's off the grid is cut away.
-    from = ((left - F64(@origin.x)) / F64(cell_size)).ceil().to_int_clamped(0, @columns)
-    last = ((right - F64(@origin.x)) / F64(cell_size)).floor().to_int_clamped(-1, @columns - 1)
+    from = ((left - F64(@bounds.low.x)) / F64(cell_size)).ceil().to_int_clamped(0, @columns)
+    last = ((right - F64(@bounds.low.x)) / F64(cell_size)).floor().to_int_clamped(-1, @columns - 1)
     runs.push(Run { from, to: max(from, last + 1) })
   }
 

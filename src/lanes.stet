@@ -5,7 +5,7 @@ import ./event { Event }
 import ./floor { Floor, cell_size }
 import ./furniture { Table }
 import ./geometry { Shape, are_apart, line }
-import ./reach { Doorway, aisle_slack, spaced_entrances, step_margin, ways_through }
+import ./reach { Doorway, aisle_slack, half_width, spaced_entrances, step_margin, ways_through }
 
 // A door that's narrower than this gets no path.
 const narrowest_exit = 500
@@ -35,7 +35,7 @@ pub type Lane {
   pub readonly exits: List<Doorway>,
 }
 
-pub fn Lane.half_width(self) -> Int { (@width - @squeeze).ceil_div(2) }
+pub fn Lane.squeezed_width(self) -> Int { @width - @squeeze }
 
 // Between them, these have each narrow exit that a path as wide as its door can reach, and each
 // other exit that the walkway can reach but that isn't counted.
@@ -55,7 +55,7 @@ pub fn of_empty_room(event: Event) -> List<Lane> {
 }
 
 fn to_narrow_exits(event: Event, width: Int) -> List<Lane> {
-  starts = ways_through(Event { ..event, walkway: width }, event.kitchen)
+  starts = ways_through(width, event.kitchen, event.obstacles())
   doors = List
     .filled_by(event.exits.size, door => Size(door))
     .filter(door => event.exits[door].width == width)
@@ -67,7 +67,10 @@ fn to_narrow_exits(event: Event, width: Int) -> List<Lane> {
 
 // If the room is split at the kitchen door, a way from the part that's used comes before any other.
 fn to_wide_exit(event: Event, door: Size, used: Doorway?) -> List<Lane> {
-  for starts in [used?.asides() else [], ways_through(event, event.kitchen)] {
+  for starts in [
+    used?.asides() else [],
+    ways_through(event.walkway, event.kitchen, event.obstacles()),
+  ] {
     for squeeze in [0, aisle_slack] {
       found = leading_to(event, starts, [door], event.walkway, squeeze, opened: door)
       if not found.is_empty() { return found }
@@ -81,11 +84,11 @@ fn to_wide_exit(event: Event, door: Size, used: Doorway?) -> List<Lane> {
 // that's used, if any is.
 pub fn is_too_tight(event: Event, door: Size, used: Doorway?) -> Bool {
   exit = event.exits[door]
-  starts = used?.asides() else ways_through(event, event.kitchen)
+  starts = used?.asides() else ways_through(event.walkway, event.kitchen, event.obstacles())
   if exit.width < event.walkway or not has_way(event, starts, door, event.walkway) { return false }
 
   // A door with no straight step through it, but with plenty of room to turn, is just obstructed.
-  not (ways_through(event, exit).is_empty()
+  not (ways_through(event.walkway, exit, event.obstacles()).is_empty()
     and has_way(event, starts, door, event.walkway + aisle_slack))
 }
 
@@ -103,14 +106,16 @@ fn leading_to(
   squeeze: Squeeze,
   opened: Size? = none,
 ) -> List<Lane> {
-  narrowed = Event { ..event, walkway: width - squeeze }
+  squeezed = width - squeeze
   obstacles = event.with_exit_opened(event.obstacles(), opened)
   is_rounded = opened is some(door) and not event.exits[door].is_upright()
   least = if is_rounded { width - rounding } else { width }
-  var whole = reach.floor_among(narrowed, obstacles), bars = List<Shape>(), lanes = List<Lane>()
+  var whole = reach.floor_among(squeezed, event.outline.bounds(), obstacles)
+  var bars = List<Shape>()
+  var lanes = List<Lane>()
   if squeeze > 0 {
     for index, shape in obstacles {
-      bars += too_narrow(shape, obstacles[..index], narrowed.walkway, least)
+      bars += too_narrow(shape, obstacles[..index], squeezed, least)
     }
   }
 
@@ -121,15 +126,15 @@ fn leading_to(
     whole.block(whole.patch(event.exits[door].sill(), cell_size))
   }
 
-  ways_in = spaced_entrances(narrowed, event.kitchen, obstacles, whole)
+  ways_in = spaced_entrances(squeezed, event.kitchen, obstacles, whole)
     .filter(entrance => starts.any(start => 2 * (entrance.aside - start).abs() <= cell_size))
   for (kitchen, floor) in reach.parts_from(ways_in, whole) {
     exits = doors.filter_map(door => {
       exit = event.exits[door]
       entrances = if opened is none {
-        spaced_entrances(narrowed, exit, obstacles, floor)
+        spaced_entrances(squeezed, exit, obstacles, floor)
       } else {
-        reach.sill_entrances(narrowed, exit, obstacles, floor).filter(entrance => {
+        reach.sill_entrances(squeezed, exit, obstacles, floor).filter(entrance => {
           step = line(exit.offset(entrance.aside, 0), floor.position(entrance.cell))
           bars.all(other => are_apart(step, other, 1))
         })
@@ -164,14 +169,14 @@ pub fn Lane.past(self, event: Event, tables: [Table]) -> Lane {
   zones = tables.map(table => table.zone(event))
   if @opened is none or @squeeze == 0 {
     for zone in zones {
-      floor.block(floor.patch(zone, @half_width() + @squeeze + step_margin))
+      floor.block(floor.patch(zone, half_width(@squeezed_width()) + @squeeze + step_margin))
     }
   } else {
     // With the whole squeeze as a margin, this lane would miss the aisles that walkways use.
     obstacles = event.obstacles()
     for zone in zones {
-      floor.block(floor.patch(zone, reach.half_width(event) + step_margin))
-      bar(edit floor, too_narrow(zone, obstacles, @width - @squeeze, @width))
+      floor.block(floor.patch(zone, half_width(@width) + step_margin))
+      bar(edit floor, too_narrow(zone, obstacles, @squeezed_width(), @width))
     }
   }
 

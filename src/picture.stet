@@ -9,6 +9,7 @@ import ./geometry { Point, Shape, point }
 import ./nameplate
 import ./outline { Door }
 import ./plan { Plan, Walkways }
+import ./reach { doorstep_of }
 
 pub const ink = "#27303a"
 pub const faint_ink = "#6b7480"
@@ -86,7 +87,8 @@ fn path_data(event: Event, ways: Walkways, through: [Door]) -> Text {
   for index, waypoint in ways.waypoints {
     match waypoint.next {
       :door(door, aside) => {
-        (sill, doorstep) = (through[door].offset(aside, 0), event.doorstep(through[door], aside))
+        sill = through[door].offset(aside, 0)
+        doorstep = doorstep_of(event.walkway, through[door], aside)
         data += "M{coordinates(sill)}L{coordinates(doorstep)}"
       }
 

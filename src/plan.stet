@@ -6,7 +6,7 @@ import ./furniture { Table, elbow_room }
 import ./geometry { Point, Shape, are_apart, keep_gap, line }
 import ./lanes { Lane }
 import ./outline { Door }
-import ./reach { Doorway }
+import ./reach { Doorway, can_pass, doorstep_of, half_width, is_clear_doorway }
 import ./seating
 
 // From a waypoint, a path goes out through a door, or straight on to an earlier waypoint. `aside`
@@ -234,54 +234,48 @@ pub fn in_the_way(event: Event, tables: [Table], margin: Int = 0) -> List<Shape>
 
 // From this point, a path of the full width goes straight to the doorstep, and out through the
 // door.
-spec fn leads_out(event: Event, at: Point, door: Door, aside: Int, obstacles: [Shape]) -> Bool {
-  event.is_clear_doorway(door, aside, obstacles)
-    and clears_all(line(at, event.doorstep(door, aside)), obstacles, event.walkway.ceil_div(2))
+spec fn leads_out(width: Int, at: Point, door: Door, aside: Int, obstacles: [Shape]) -> Bool {
+  is_clear_doorway(width, door, aside, obstacles)
+    and clears_all(line(at, doorstep_of(width, door, aside)), obstacles, width.ceil_div(2))
 }
 
-fn can_walk_out(event: Event, at: Point, door: Door, aside: Int, obstacles: [Shape]) -> Bool {
-  claim if result { leads_out(event, at, door, aside, obstacles) }
+fn can_walk_out(width: Int, at: Point, door: Door, aside: Int, obstacles: [Shape]) -> Bool {
+  claim if result { leads_out(width, at, door, aside, obstacles) }
 
-  event.can_pass(door, aside, obstacles)
-    and is_apart_from_all(
-      line(at, event.doorstep(door, aside)),
-      obstacles,
-      event.walkway.ceil_div(2),
-    )
+  can_pass(width, door, aside, obstacles)
+    and is_apart_from_all(line(at, doorstep_of(width, door, aside)), obstacles, half_width(width))
 }
 
 // The path from this waypoint goes out through a door, or to an earlier waypoint, so it can't go in
 // a circle. On the way it keeps half of its width from every obstacle.
 spec fn leads_on(
-  event: Event,
+  width: Int,
   points: [Waypoint],
   index: Int,
   doors: [Door],
   obstacles: [Shape],
 ) -> Bool {
-  half_width = event.walkway.ceil_div(2)
   match points[index].next {
     :door(door, aside) =>
-      door < doors.size and leads_out(event, points[index].at, doors[door], aside, obstacles)
-    :waypoint(next) =>
-      next < index and clears_all(line(points[index].at, points[next].at), obstacles, half_width)
+      door < doors.size and leads_out(width, points[index].at, doors[door], aside, obstacles)
+    :waypoint(next) => next < index
+      and clears_all(line(points[index].at, points[next].at), obstacles, width.ceil_div(2))
   }
 }
 
-spec fn all_lead_on(event: Event, points: [Waypoint], doors: [Door], obstacles: [Shape]) -> Bool {
-  every i in 0..points.size { leads_on(event, points, i, doors, obstacles) }
+spec fn all_lead_on(width: Int, points: [Waypoint], doors: [Door], obstacles: [Shape]) -> Bool {
+  every i in 0..points.size { leads_on(width, points, i, doors, obstacles) }
 }
 
-fn has_clear_legs(event: Event, points: [Waypoint], doors: [Door], obstacles: [Shape]) -> Bool {
-  claim if result { all_lead_on(event, points, doors, obstacles) }
+fn has_clear_legs(width: Int, points: [Waypoint], doors: [Door], obstacles: [Shape]) -> Bool {
+  claim if result { all_lead_on(width, points, doors, obstacles) }
 
-  half_width = event.walkway.ceil_div(2)
   for index, from in points {
     is_clear = match from.next {
       :door(door, aside) =>
-        door < doors.size and can_walk_out(event, from.at, doors[door], aside, obstacles)
-      :waypoint(next) =>
-        next < index and is_apart_from_all(line(from.at, points[next].at), obstacles, half_width)
+        door < doors.size and can_walk_out(width, from.at, doors[door], aside, obstacles)
+      :waypoint(next) => next < index
+        and is_apart_from_all(line(from.at, points[next].at), obstacles, half_width(width))
     }
 
     if not is_clear { return false }
@@ -294,7 +288,7 @@ fn has_clear_legs(event: Event, points: [Waypoint], doors: [Door], obstacles: [S
 fn comes_up_to(event: Event, at: Point, shape: Shape) -> Bool {
   claim if result { shape.comes_within(at, event.walkway.ceil_div(2) + 60) }
 
-  shape.is_near(at, event.walkway.ceil_div(2) + elbow_room)
+  shape.is_near(at, half_width(event.walkway) + elbow_room)
 }
 
 fn all_stretches(event: Event, tables: [Table]) -> List<Shape> {
@@ -314,13 +308,16 @@ spec fn all_connect(event: Event, tables: [Table], ways: Walkways, doors: [Door]
       stop < ways.waypoints.size
         and stretches[i].comes_within(ways.waypoints[stop].at, event.walkway.ceil_div(2) + 60)
     }
-    and all_lead_on(event, ways.waypoints, doors, in_the_way(event, tables))
+    and all_lead_on(event.walkway, ways.waypoints, doors, in_the_way(event, tables))
 }
 
 fn serves_every_table(event: Event, tables: [Table], ways: Walkways, doors: [Door]) -> Bool {
   claim if result { all_connect(event, tables, ways, doors) }
 
-  if not has_clear_legs(event, ways.waypoints, doors, in_the_way(event, tables)) { return false }
+  if not has_clear_legs(event.walkway, ways.waypoints, doors, in_the_way(event, tables)) {
+    return false
+  }
+
   stretches = all_stretches(event, tables)
   if ways.stops.size != stretches.size { return false }
   for index, stretch in stretches {
@@ -331,25 +328,32 @@ fn serves_every_table(event: Event, tables: [Table], ways: Walkways, doors: [Doo
   true
 }
 
-spec fn reaches_exit(event: Event, points: [Waypoint], exit: Doorway, obstacles: [Shape]) -> Bool {
+spec fn reaches_exit(
+  event: Event,
+  width: Int,
+  points: [Waypoint],
+  exit: Doorway,
+  obstacles: [Shape],
+) -> Bool {
   opaque
   event.exits.get(exit.door) is some(door) and any stop in points {
-    any way in exit.entrances { leads_out(event, stop.at, door, way.aside, obstacles) }
+    any way in exit.entrances { leads_out(width, stop.at, door, way.aside, obstacles) }
   }
 }
 
 fn stops_at_exit(
   event: Event,
+  width: Int,
   ways: Walkways,
   index: Size,
   exit: Doorway,
   obstacles: [Shape],
 ) -> Bool {
-  claim if result { reaches_exit(event, ways.waypoints, exit, obstacles) }
+  claim if result { reaches_exit(event, width, ways.waypoints, exit, obstacles) }
 
   stop = ways.stop(index) else return false
   exit.entrances.any(
-    way => can_walk_out(event, stop.at, event.exits[exit.door], way.aside, obstacles)
+    way => can_walk_out(width, stop.at, event.exits[exit.door], way.aside, obstacles)
   )
 }
 
@@ -376,8 +380,10 @@ fn stops_at_dance_floor(event: Event, ways: Walkways, index: Size) -> Bool {
 spec fn all_stay_open(event: Event, tables: [Table], points: [Waypoint]) -> Bool {
   empty_room = Access.of_empty_room(event) else return true
   obstacles = in_the_way(event, tables)
-  all_lead_on(event, points, [event.kitchen], obstacles)
-    and every exit in empty_room.exits { reaches_exit(event, points, exit, obstacles) }
+  all_lead_on(event.walkway, points, [event.kitchen], obstacles)
+    and every exit in empty_room.exits {
+      reaches_exit(event, event.walkway, points, exit, obstacles)
+    }
     and (empty_room.dance_floor.is_empty() or reaches_dance_floor(event, points))
 }
 
@@ -387,9 +393,9 @@ fn leaves_all_open(event: Event, tables: [Table], ways: Walkways) -> Bool {
   // The empty room is explored afresh, so that a proposal can't choose what it has to reach.
   empty_room = Access.of_empty_room(event) else return true
   obstacles = in_the_way(event, tables)
-  if not has_clear_legs(event, ways.waypoints, [event.kitchen], obstacles) { return false }
+  if not has_clear_legs(event.walkway, ways.waypoints, [event.kitchen], obstacles) { return false }
   for index, exit in empty_room.exits {
-    if not stops_at_exit(event, ways, index, exit, obstacles) { return false }
+    if not stops_at_exit(event, event.walkway, ways, index, exit, obstacles) { return false }
   }
 
   empty_room.dance_floor.is_empty() or stops_at_dance_floor(event, ways, empty_room.exits.size)
@@ -403,38 +409,37 @@ pub fn in_the_lane(event: Event, tables: [Table], lane: Lane) -> List<Shape> {
 }
 
 // From some waypoint, a path of the full width goes straight to the sill, at any angle.
-spec fn reaches_sill(event: Event, points: [Waypoint], exit: Doorway, obstacles: [Shape]) -> Bool {
+spec fn reaches_sill(
+  event: Event,
+  width: Int,
+  points: [Waypoint],
+  exit: Doorway,
+  obstacles: [Shape],
+) -> Bool {
   opaque
   event.exits.get(exit.door) is some(door) and any stop in points {
     any way in exit.entrances {
       2 * way.aside.abs() <= door.width
-        and clears_all(
-          line(stop.at, door.offset(way.aside, 0)),
-          obstacles,
-          event.walkway.ceil_div(2),
-        )
+        and clears_all(line(stop.at, door.offset(way.aside, 0)), obstacles, width.ceil_div(2))
     }
   }
 }
 
 fn stops_at_sill(
   event: Event,
+  width: Int,
   ways: Walkways,
   index: Size,
   exit: Doorway,
   obstacles: [Shape],
 ) -> Bool {
-  claim if result { reaches_sill(event, ways.waypoints, exit, obstacles) }
+  claim if result { reaches_sill(event, width, ways.waypoints, exit, obstacles) }
 
   stop = ways.stop(index) else return false
   door = event.exits[exit.door]
   exit.entrances.any(way => {
     2 * way.aside.abs() <= door.width
-      and is_apart_from_all(
-        line(stop.at, door.offset(way.aside, 0)),
-        obstacles,
-        event.walkway.ceil_div(2),
-      )
+      and is_apart_from_all(line(stop.at, door.offset(way.aside, 0)), obstacles, half_width(width))
   })
 }
 
@@ -442,16 +447,16 @@ fn stops_at_sill(
 // those doors or the walkway, less any squeeze.
 spec fn lane_stays_open(event: Event, tables: [Table], lane: Lane, points: [Waypoint]) -> Bool {
   opaque
-  narrowed = Event { ..event, walkway: lane.width - lane.squeeze }
+  width = lane.width - lane.squeeze
   obstacles = in_the_lane(event, tables, lane)
-  all_lead_on(narrowed, points, [event.kitchen], obstacles) and every exit in lane.exits {
+  all_lead_on(width, points, [event.kitchen], obstacles) and every exit in lane.exits {
     if lane.opened is some(door) {
       exit.door == door
         and lane.width == event.walkway
-        and reaches_sill(narrowed, points, exit, obstacles)
+        and reaches_sill(event, width, points, exit, obstacles)
     } else {
       event.exits.get(exit.door)?.width == lane.width
-        and reaches_exit(narrowed, points, exit, obstacles)
+        and reaches_exit(event, width, points, exit, obstacles)
     }
   }
 }
@@ -459,17 +464,17 @@ spec fn lane_stays_open(event: Event, tables: [Table], lane: Lane, points: [Wayp
 fn leaves_lane_open(event: Event, tables: [Table], lane: Lane, ways: Walkways) -> Bool {
   claim if result { lane_stays_open(event, tables, lane, ways.waypoints) }
 
-  narrowed = Event { ..event, walkway: lane.width - lane.squeeze }
+  width = lane.squeezed_width()
   obstacles = in_the_lane(event, tables, lane)
-  if not has_clear_legs(narrowed, ways.waypoints, [event.kitchen], obstacles) { return false }
+  if not has_clear_legs(width, ways.waypoints, [event.kitchen], obstacles) { return false }
   for index, exit in lane.exits {
     is_reached = if lane.opened is some(door) {
       exit.door == door
         and lane.width == event.walkway
-        and stops_at_sill(narrowed, ways, index, exit, obstacles)
+        and stops_at_sill(event, width, ways, index, exit, obstacles)
     } else {
       event.exits[exit.door].width == lane.width
-        and stops_at_exit(narrowed, ways, index, exit, obstacles)
+        and stops_at_exit(event, width, ways, index, exit, obstacles)
     }
 
     if not is_reached { return false }

@@ -1,8 +1,9 @@
-// Where a path as wide as the walkway can go in the empty room, and how it gets through the doors.
+// Where a path can go in the empty room, and how it gets through the doors. Throughout, `width` is
+// the path's, and `aside` is how far along the wall it is from a door's middle.
 import ./event { Event }
 import ./floor { Cell, Floor, cell_size }
 import ./furniture { Table }
-import ./geometry { Point, Shape, are_apart, line, point }
+import ./geometry { Bounds, Point, Shape, are_apart, keep_gap, line, point }
 import ./outline { Door }
 
 // A diagonal step between two open cells can pass this much closer to a corner than either cell
@@ -21,9 +22,9 @@ pub data Entrance { aside: Int, cell: Cell, run: StraightRun? = none }
 // then steps onto a cell. Unlike a doorstep, it may be where a table could stand.
 pub data StraightRun { doorstep: Point, end: Point, onto: Point }
 
-fn StraightRun.clears(self, event: Event, other: Shape) -> Bool {
-  are_apart(line(@doorstep, @end), other, half_width(event))
-    and are_apart(line(@end, @onto), other, half_width(event))
+fn StraightRun.clears(self, width: Int, other: Shape) -> Bool {
+  are_apart(line(@doorstep, @end), other, half_width(width))
+    and are_apart(line(@end, @onto), other, half_width(width))
 }
 
 // The ways through a door, with the best first. It's open while any of them is. `door` is an index
@@ -41,7 +42,8 @@ pub fn Doorway.first_onto(self, floor: Floor) -> Entrance? {
 // Leaves out the runs that these tables stand in the way of.
 pub fn Doorway.past(self, event: Event, tables: [Table]) -> Doorway {
   left = @entrances.filter(entrance => {
-    entrance.run is not some(run) or tables.all(table => run.clears(event, table.zone(event)))
+    entrance.run is not some(run)
+      or tables.all(table => run.clears(event.walkway, table.zone(event)))
   })
 
   Doorway { door: @door, entrances: left }
@@ -49,12 +51,42 @@ pub fn Doorway.past(self, event: Event, tables: [Table]) -> Doorway {
 
 fn Doorway.has_doorstep(self) -> Bool { @entrances.any(entrance => entrance.run is none) }
 
-pub fn half_width(event: Event) -> Int { event.walkway.ceil_div(2) }
+// How far the middle of a path has to be from anything.
+pub fn half_width(width: Int) -> Int { width.ceil_div(2) }
 
-pub fn floor_among(event: Event, obstacles: [Shape]) -> Floor {
-  var floor = Floor(event.outline.bounds())
+// Where a path through this door has come far enough in to be clear of the door's wall.
+pub fn doorstep_of(width: Int, door: Door, aside: Int) -> Point {
+  door.offset(aside, width / 2 + 10)
+}
+
+// The path is between the door's sides, and the step from the door to the doorstep keeps half of
+// its width from everything but the wall that it goes through. `obstacles` begins with the walls.
+pub spec fn is_clear_doorway(width: Int, door: Door, aside: Int, obstacles: [Shape]) -> Bool {
+  way_in = line(door.offset(aside, 0), doorstep_of(width, door, aside))
+  -door.width <= 2 * aside - width
+    and 2 * aside + width <= door.width
+    and every index, obstacle in obstacles {
+      index == door.wall or keep_gap(way_in, obstacle, width.ceil_div(2))
+    }
+}
+
+// Whether a path can come straight in through this part of a door.
+pub fn can_pass(width: Int, door: Door, aside: Int, obstacles: [Shape]) -> Bool {
+  claim if result { is_clear_doorway(width, door, aside, obstacles) }
+
+  if door.width < width + 2 * aside.abs() { return false }
+  way_in = line(door.offset(aside, 0), doorstep_of(width, door, aside))
+  for index, obstacle in obstacles {
+    if index != door.wall and not are_apart(way_in, obstacle, half_width(width)) { return false }
+  }
+
+  true
+}
+
+pub fn floor_among(width: Int, room: Bounds, obstacles: [Shape]) -> Floor {
+  var floor = Floor(room)
   for obstacle in obstacles {
-    floor.block(floor.patch(obstacle, half_width(event) + step_margin))
+    floor.block(floor.patch(obstacle, half_width(width) + step_margin))
   }
 
   floor
@@ -65,13 +97,13 @@ pub data Part { floor: Floor, kitchen: Doorway, exits: List<Doorway> }
 
 // The part that tables are served from. Returns none if no path joins the kitchen to an exit.
 pub fn used_part(event: Event) -> Part? {
-  obstacles = event.obstacles()
-  whole = floor_among(event, obstacles)
+  (width, obstacles) = (event.walkway, event.obstacles())
+  whole = floor_among(width, event.outline.bounds(), obstacles)
   var parts = List<Part>()
-  for (kitchen, floor) in parts_from(entrances(event, event.kitchen, obstacles, whole), whole) {
+  for (kitchen, floor) in parts_from(entrances(width, event.kitchen, obstacles, whole), whole) {
     exits = List
       .filled_by(event.exits.size, door => {
-        Doorway { door, entrances: entrances(event, event.exits[door], obstacles, floor) }
+        Doorway { door, entrances: entrances(width, event.exits[door], obstacles, floor) }
       })
       .filter(exit => not exit.entrances.is_empty())
     if not exits.is_empty() { parts.push(Part { floor, kitchen, exits }) }
@@ -96,7 +128,7 @@ pub fn used_part(event: Event) -> Part? {
 fn has_room_for_a_table(event: Event, floor: Floor) -> Bool {
   var centres = copy floor
   for zone in event.no_table_zones() {
-    centres.block(centres.patch(zone, half_width(event) + event.chair_depth))
+    centres.block(centres.patch(zone, half_width(event.walkway) + event.chair_depth))
   }
 
   centres.open_cell_count() > 0
@@ -118,10 +150,9 @@ pub fn parts_from(kitchen: [Entrance], floor: Floor) -> List<(Doorway, Floor)> {
 }
 
 // How far from a door's middle a path can go through it, with the best places first.
-pub fn ways_through(event: Event, door: Door) -> List<Int> {
-  obstacles = event.obstacles()
-  (spaced_places(door) + flush_places(event, door, obstacles)).filter(
-    aside => event.can_pass(door, aside, obstacles)
+pub fn ways_through(width: Int, door: Door, obstacles: [Shape]) -> List<Int> {
+  (spaced_places(door) + flush_places(width, door, obstacles)).filter(
+    aside => can_pass(width, door, aside, obstacles)
   )
 }
 
@@ -133,13 +164,13 @@ fn spaced_places(door: Door) -> List<Int> {
 
 // The middle, and the places where a path is flush with a side of the door, or of anything that it
 // passes if it goes straight on. A gap with nothing to spare has no others.
-fn flush_places(event: Event, door: Door, obstacles: [Shape]) -> List<Int> {
-  leeway = (door.width - event.walkway) / 2
+fn flush_places(width: Int, door: Door, obstacles: [Shape]) -> List<Int> {
+  leeway = (door.width - width) / 2
   var asides = Set.of([0, -leeway, leeway])
   if door.is_upright() {
     sideways = door.offset(1, 0).minus(door.centre)
     for obstacle in obstacles {
-      bounds = obstacle.bounds().grown(half_width(event))
+      bounds = obstacle.bounds().grown(half_width(width))
       asides.extend([bounds.low, bounds.high].map(side => side.minus(door.centre).dot(sideways)))
     }
   }
@@ -148,14 +179,14 @@ fn flush_places(event: Event, door: Door, obstacles: [Shape]) -> List<Int> {
 }
 
 // The ways through a door that join the open floor, even with nothing to spare.
-fn entrances(event: Event, door: Door, obstacles: [Shape], floor: Floor) -> List<Entrance> {
-  var found = spaced_entrances(event, door, obstacles, floor), runs = List<Entrance>()
-  for aside in flush_places(event, door, obstacles) {
-    if not event.can_pass(door, aside, obstacles) { continue }
-    near = by_doorstep(event, door, aside, obstacles, floor)
+fn entrances(width: Int, door: Door, obstacles: [Shape], floor: Floor) -> List<Entrance> {
+  var found = spaced_entrances(width, door, obstacles, floor), runs = List<Entrance>()
+  for aside in flush_places(width, door, obstacles) {
+    if not can_pass(width, door, aside, obstacles) { continue }
+    near = by_doorstep(width, door, aside, obstacles, floor)
     if near is some(entrance) { found.push_unique(entrance) }
     if door.is_upright() {
-      runs += straight_runs(event, door, aside, floor, near is not none)
+      runs += straight_runs(width, door, aside, obstacles, floor, near is not none)
     }
   }
 
@@ -164,40 +195,29 @@ fn entrances(event: Event, door: Door, obstacles: [Shape], floor: Floor) -> List
 
 // These are enough for a path that has `aisle_slack` to spare.
 pub fn spaced_entrances(
-  event: Event,
+  width: Int,
   door: Door,
   obstacles: [Shape],
   floor: Floor,
 ) -> List<Entrance> {
   spaced_places(door)
-    .filter(aside => event.can_pass(door, aside, obstacles))
-    .filter_map(aside => by_doorstep(event, door, aside, obstacles, floor))
+    .filter(aside => can_pass(width, door, aside, obstacles))
+    .filter_map(aside => by_doorstep(width, door, aside, obstacles, floor))
 }
 
-fn by_doorstep(
-  event: Event,
-  door: Door,
-  aside: Int,
-  obstacles: [Shape],
-  floor: Floor,
-) -> Entrance? {
-  doorstep = event.doorstep(door, aside)
-  Entrance { aside, cell: try entrance_cell(event, doorstep, doorstep, obstacles, floor) }
+fn by_doorstep(width: Int, door: Door, aside: Int, obstacles: [Shape], floor: Floor) -> Entrance? {
+  doorstep = doorstep_of(width, door, aside)
+  Entrance { aside, cell: try entrance_cell(width, doorstep, doorstep, obstacles, floor) }
 }
 
 // The ways through a door that's been cut out of its wall. These go from the sill to a cell just
 // inside it, and need no doorstep.
-pub fn sill_entrances(
-  event: Event,
-  door: Door,
-  obstacles: [Shape],
-  floor: Floor,
-) -> List<Entrance> {
+pub fn sill_entrances(width: Int, door: Door, obstacles: [Shape], floor: Floor) -> List<Entrance> {
   spaced_places(door).filter_map(aside => {
     inside = door.offset(aside, 2 * cell_size)
     Entrance {
       aside,
-      cell: try entrance_cell(event, door.offset(aside, 0), inside, obstacles, floor),
+      cell: try entrance_cell(width, door.offset(aside, 0), inside, obstacles, floor),
     }
   })
 }
@@ -206,20 +226,19 @@ pub fn sill_entrances(
 // gap that has no open cells, it joins the grid, in the nearest line of cells and those on each
 // side.
 fn straight_runs(
-  event: Event,
+  width: Int,
   door: Door,
   aside: Int,
+  obstacles: [Shape],
   floor: Floor,
   starts_on_grid: Bool,
 ) -> List<Entrance> {
-  obstacles = event.obstacles()
-  doorstep = event.doorstep(door, aside)
+  doorstep = doorstep_of(width, door, aside)
   sideways = door.offset(cell_size, 0).minus(door.centre)
   shifts: List<Point> = [point(0, 0), sideways, point(-sideways.x, -sideways.y)]
   var end = doorstep, found = List<Entrance>()
   var unjoined: List<Point> = if starts_on_grid { [] } else { copy shifts }
-  bounds = event.outline.bounds()
-  while bounds.square_distance_to(end) == 0 {
+  while floor.bounds.square_distance_to(end) == 0 {
     end = end.plus(sideways.turned_left())
     if not shifts.any(shift => floor.is_open(floor.nearest_cell(end.plus(shift)))) {
       unjoined = copy shifts
@@ -228,12 +247,12 @@ fn straight_runs(
     for shift in copy unjoined {
       cell = floor.nearest_cell(end.plus(shift))
       if not floor.is_open(cell) { continue }
-      if not obstacles.all(other => are_apart(line(doorstep, end), other, half_width(event))) {
+      if not obstacles.all(other => are_apart(line(doorstep, end), other, half_width(width))) {
         return found
       }
 
       run = StraightRun { doorstep, end, onto: floor.position(cell) }
-      if obstacles.all(other => run.clears(event, other)) {
+      if obstacles.all(other => run.clears(width, other)) {
         found.push(Entrance { aside, cell, run })
         unjoined.retain(other => other != shift)
       }
@@ -245,20 +264,14 @@ fn straight_runs(
 
 // An open cell beside `near`, with a clear step to it from `from`. Both are well inside the door's
 // zone, so no table can block that step.
-fn entrance_cell(
-  event: Event,
-  from: Point,
-  near: Point,
-  obstacles: [Shape],
-  floor: Floor,
-) -> Cell? {
+fn entrance_cell(width: Int, from: Point, near: Point, obstacles: [Shape], floor: Floor) -> Cell? {
   middle = floor.nearest_cell(near)
   around =
     List.filled_by(9, i => Cell { column: middle.column + i % 3 - 1, row: middle.row + i / 3 - 1 })
 
   for cell in around.sorted_by(cell => floor.position(cell).distance_to(near)) {
     leg = line(from, floor.position(cell))
-    if floor.is_open(cell) and obstacles.all(other => are_apart(leg, other, half_width(event))) {
+    if floor.is_open(cell) and obstacles.all(other => are_apart(leg, other, half_width(width))) {
       return cell
     }
   }

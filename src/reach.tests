@@ -1,4 +1,3 @@
-// Rooms in which the walkway runs straight in from a door, with little or nothing to spare.
 import ./event { FixedTable }
 import ./geometry { Bounds, disc }
 import ./refusals
@@ -8,6 +7,19 @@ import ./rules { measured_plan_for }
 import ./samples { event_with }
 import ./search
 
+fn can_leave_kitchen(name: Str, value: Str) -> Bool {
+  event = event_with([(name, value)])
+  can_pass(event.walkway, event.kitchen, 0, event.obstacles())
+}
+
+test "a door can be passed if it's as wide as the walkway, and nothing is in the way" {
+  expect can_leave_kitchen("walkway", "1.2")
+  expect not can_leave_kitchen("walkway", "1.21")
+  expect can_leave_kitchen("pillars", `[{"at": [0, 4.55], "size": [0.2, 0.2]}]`)
+  expect not can_leave_kitchen("pillars", `[{"at": [0, 4.54], "size": [0.2, 0.2]}]`)
+}
+
+// In the rooms below, the walkway runs straight in from a door, with little or nothing to spare.
 // Lengths are in centimetres.
 type Width = Int where 50 <= it <= 150
 type Spare = Int where 0 <= it <= 5

@@ -80,7 +80,7 @@ pub fn remarks(outcome: Outcome) -> List<Text> {
 
 fn door_problem(event: Event, door: Door) -> Str? {
   if door.width < event.walkway { return "is narrower than the walkway" }
-  if ways_through(event, door).is_empty() { return "is obstructed" }
+  if ways_through(event.walkway, door, event.obstacles()).is_empty() { return "is obstructed" }
   none
 }
 

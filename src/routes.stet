@@ -6,7 +6,7 @@ import ./furniture { Table }
 import ./geometry { Point, Shape, are_apart, disc, line }
 import ./lanes { Lane }
 import ./plan { Next, Proposal, Walkways, Waypoint }
-import ./reach { Doorway, Entrance }
+import ./reach { Doorway, Entrance, half_width }
 
 // A step costs more the nearer it is to anything, up to this many cells away. That keeps paths to
 // the middle of the aisles, where they merge.
@@ -19,7 +19,7 @@ const straightening = 150
 pub fn propose(event: Event, access: Access) -> Proposal {
   grid = Grid(access.floor)
   obstacles = plan.in_the_way(event, access.tables)
-  router = Router { floor: access.floor, grid, obstacles, half_width: event.walkway.ceil_div(2) }
+  router = Router { floor: access.floor, grid, obstacles, width: event.walkway }
   (to_kitchen, thoroughfares) = router.to_kitchen(access)
   Proposal {
     tables: access.tables,
@@ -34,7 +34,7 @@ pub fn propose(event: Event, access: Access) -> Proposal {
 fn along_lane(event: Event, tables: [Table], lane: Lane) -> Walkways {
   obstacles = plan.in_the_lane(event, tables, lane)
   grid = Grid(lane.floor)
-  router = Router { floor: lane.floor, grid, obstacles, half_width: lane.half_width() }
+  router = Router { floor: lane.floor, grid, obstacles, width: lane.squeezed_width() }
   kitchen = ends_at([lane.kitchen], lane.floor)
   router.walkways(kitchen, router.grid.paths_to(kitchen), router.exit_stops(lane.exits))
 }
@@ -119,7 +119,7 @@ fn Grid.cheapest_of(self, cells: [Cell], paths: Paths) -> Int {
     else panic("there's somewhere to stop")
 }
 
-data Router { floor: Floor, grid: Grid, obstacles: List<Shape>, half_width: Int }
+data Router { floor: Floor, grid: Grid, obstacles: List<Shape>, width: Int }
 
 fn Router.position(self, index: Int) -> Point { @floor.position(@grid.cell(index)) }
 
@@ -210,7 +210,9 @@ fn Router.straightened(self, path: [Point]) -> List<Point> {
   leg = line(first, last)
   if path.size == 2 { return [last] }
   is_near = path.all(at => not are_apart(disc(at, 0), leg, straightening))
-  if is_near and @obstacles.all(other => are_apart(leg, other, @half_width)) { return [last] }
+  if is_near and @obstacles.all(other => are_apart(leg, other, half_width(@width))) {
+    return [last]
+  }
 
   // The path is split where it's farthest from the straight line.
   inner = path[1..path.size - 1]

@@ -9,6 +9,7 @@ import ./lanes
 import ./model { gap_between, stroke, walls_and_fixtures, with_chairs_out }
 import ./outline { Door }
 import ./plan { Plan, Walkways }
+import ./reach { doorstep_of }
 import ./refusals
 import ./rooms { BackExit, DoorPost, Kind, Pillar, Room }
 import ./samples
@@ -57,8 +58,15 @@ fn in_the_way(plan: Plan) -> List<Shape> {
 }
 
 // Walks from a point to the front of a door, and straight out through it, `aside` from its middle.
-fn expect_way_through(event: Event, obstacles: [Shape], at: Point, door: Door, aside: Int) {
-  half_width = F64(event.walkway) / 2.0
+fn expect_way_through(
+  event: Event,
+  width: Int,
+  obstacles: [Shape],
+  at: Point,
+  door: Door,
+  aside: Int,
+) {
+  half_width = F64(width) / 2.0
   sill = model.from_door(event.outline.corners, door.centre, aside, 0)
   expect F64(aside.abs()) + half_width <= F64(door.width) / 2.0
   far_in = model.from_door(event.outline.corners, door.centre, aside, 200_000)
@@ -66,7 +74,7 @@ fn expect_way_through(event: Event, obstacles: [Shape], at: Point, door: Door, a
     or model.distance_to_segment(at, sill, far_in) < 0.001
 
   // event.tests compares the doorstep with the model's.
-  front = event.doorstep(door, aside)
+  front = doorstep_of(width, door, aside)
   expect obstacles.all(other => gap_between(stroke(at, front), other) > half_width - 0.001)
 
   // All that's in the way is the wall that the door is in.
@@ -75,8 +83,8 @@ fn expect_way_through(event: Event, obstacles: [Shape], at: Point, door: Door, a
 }
 
 // Walks every leg, and so from any waypoint out through one of the doors.
-fn expect_clear_legs(event: Event, obstacles: [Shape], ways: Walkways, doors: [Door]) {
-  half_width = F64(event.walkway) / 2.0
+fn expect_clear_legs(event: Event, width: Int, obstacles: [Shape], ways: Walkways, doors: [Door]) {
+  half_width = F64(width) / 2.0
   for number, waypoint in ways.waypoints {
     expect model.is_inside(waypoint.at, event.outline.corners)
     match waypoint.next {
@@ -85,13 +93,14 @@ fn expect_clear_legs(event: Event, obstacles: [Shape], ways: Walkways, doors: [D
         expect next < number
         expect obstacles.all(other => gap_between(leg, other) > half_width - 0.001)
       }
-      :door(which, aside) => expect_way_through(event, obstacles, waypoint.at, doors[which], aside)
+      :door(which, aside) =>
+        expect_way_through(event, width, obstacles, waypoint.at, doors[which], aside)
     }
   }
 }
 
 fn expect_walkways(plan: Plan, ways: Walkways, doors: [Door]) {
-  expect_clear_legs(plan.event, in_the_way(plan), ways, doors)
+  expect_clear_legs(plan.event, plan.event.walkway, in_the_way(plan), ways, doors)
   stretches = plan.tables.flat_map(table => model.stretches(plan.event, table))
   for index, stretch in stretches {
     start = ways.waypoints[ways.stops[index]].at
@@ -104,7 +113,7 @@ fn expect_nothing_shut_off(plan: Plan, survey: Survey) {
   if plan.tables.is_empty() { return }
   event = plan.event
   half_width = F64(event.walkway) / 2.0
-  expect_clear_legs(event, in_the_way(plan), plan.thoroughfares, [event.kitchen])
+  expect_clear_legs(event, event.walkway, in_the_way(plan), plan.thoroughfares, [event.kitchen])
   places = plan.thoroughfares.waypoints.map(waypoint => waypoint.at)
   doorways = Access.of_empty_room(event)?.exits else panic("a plan with tables has a way out")
   for index, exit in event.exits {
@@ -114,12 +123,12 @@ fn expect_nothing_shut_off(plan: Plan, survey: Survey) {
     found = doorways.find_where(each => each.door == index) else panic("an exit was missed")
     stop = places[plan.thoroughfares.stops[found]]
     entrance = doorways[found].entrances.first_where(each => {
-      front = event.doorstep(exit, each.aside)
+      front = doorstep_of(event.walkway, exit, each.aside)
       (model.distance_to_segment(stop, front, front) < 110.0 or each.run?.end == stop)
         and event.obstacles().all(other => gap_between(stroke(stop, front), other) >= half_width)
     }) else panic("there's no path")
 
-    expect_way_through(event, in_the_way(plan), stop, exit, entrance.aside)
+    expect_way_through(event, event.walkway, in_the_way(plan), stop, exit, entrance.aside)
   }
 
   if event.dance_floor is some(floor) and survey.reaches_dance_floor() {
@@ -135,20 +144,21 @@ fn expect_nothing_shut_off(plan: Plan, survey: Survey) {
 // Each narrow exit that the survey reaches at its own width still has a path that wide.
 fn expect_narrow_exits_open(plan: Plan) {
   if plan.tables.is_empty() { return }
-  for index, exit in plan.event.exits {
-    narrowed = Event { ..plan.event, walkway: exit.width, exits: [exit] }
-    if not (500 <= exit.width < plan.event.walkway and Survey(narrowed).reaches_door(exit)) {
+  event = plan.event
+  for index, exit in event.exits {
+    width = exit.width
+    if not (500 <= width < event.walkway and Survey.at_width(event, width).reaches_door(exit)) {
       continue
     }
 
     found =
-      lanes.of_empty_room(plan.event).find_where(lane => lane.exits.any(each => each.door == index))
+      lanes.of_empty_room(event).find_where(lane => lane.exits.any(each => each.door == index))
     ways = plan.lanes[found else panic("a narrow exit was missed")]
-    expect_clear_legs(narrowed, in_the_way(plan), ways, [narrowed.kitchen])
-    front = narrowed.doorstep(exit, 0)
+    expect_clear_legs(event, width, in_the_way(plan), ways, [event.kitchen])
+    front = doorstep_of(width, exit, 0)
     nearest = ways.waypoints.min_by(each => model.distance_to_segment(each.at, front, front))
       else panic("there's no path")
-    expect_way_through(narrowed, in_the_way(plan), nearest.at, exit, 0)
+    expect_way_through(event, width, in_the_way(plan), nearest.at, exit, 0)
   }
 }
 

@@ -3,6 +3,7 @@ import ./event_file
 import ./geometry
 import ./model
 import ./outline { Door }
+import ./reach { doorstep_of }
 import ./rooms { Room }
 import ./samples { event_with }
 import ./search
@@ -45,8 +46,9 @@ test "the paths that are drawn are those that were checked, leg for leg" {
     match waypoint.next {
       :waypoint(next) => checked.push((ways.waypoints[next].at, waypoint.at))
       :door(door, aside) => {
-        checked.push((doors[door].offset(aside, 0), event.doorstep(doors[door], aside)))
-        checked.push((event.doorstep(doors[door], aside), waypoint.at))
+        doorstep = doorstep_of(event.walkway, doors[door], aside)
+        checked.push((doors[door].offset(aside, 0), doorstep))
+        checked.push((doorstep, waypoint.at))
       }
     }
   }

@@ -12,22 +12,25 @@ const step = 100
 // step.
 const to_spare = 35
 
-pub type Survey { event: Event, reached: Set<Point> }
+// `width` is that of the path.
+pub type Survey { event: Event, width: Int, reached: Set<Point> }
+
+pub fn Survey.new(event: Event) -> Survey { Survey.at_width(event, event.walkway) }
 
 // If something at the kitchen door splits the room, this is the largest part that has an exit.
-pub fn Survey.new(event: Event) -> Survey {
-  var parts: List<Survey> = [Survey { event, reached: Set() }]
-  for start in in_front_of(event, event.kitchen) {
-    if not parts.any(part => part.reaches(start)) { parts.push(flood(event, start)) }
+pub fn Survey.at_width(event: Event, width: Int) -> Survey {
+  var parts: List<Survey> = [Survey { event, width, reached: Set() }]
+  for start in in_front_of(event, width, event.kitchen) {
+    if not parts.any(part => part.reaches(start)) { parts.push(flood(event, width, start)) }
   }
 
   parts.max_by(part => (event.exits.any(exit => part.reaches_door(exit)), part.reached.size))
     else panic("there's the empty part")
 }
 
-fn flood(event: Event, start: Point) -> Survey {
+fn flood(event: Event, width: Int, start: Point) -> Survey {
   obstacles = walls_and_fixtures(event)
-  needed = F64(event.walkway / 2 + to_spare)
+  needed = F64(width / 2 + to_spare)
   var reached = Set<Point>(), pending: List<Point> = [start]
   while pending.pop() is some(at) {
     if reached.has(at) { continue }
@@ -38,7 +41,7 @@ fn flood(event: Event, start: Point) -> Survey {
     }
   }
 
-  Survey { event, reached }
+  Survey { event, width, reached }
 }
 
 fn on_grid(at: Point) -> Point {
@@ -46,16 +49,16 @@ fn on_grid(at: Point) -> Point {
 }
 
 // The points of the grid in front of any part of a door, but for where the way through is doubtful.
-fn in_front_of(event: Event, door: Door) -> List<Point> {
+fn in_front_of(event: Event, width: Int, door: Door) -> List<Point> {
   var points = List<Point>()
-  leeway = (door.width - event.walkway) / 2
+  leeway = (door.width - width) / 2
   for aside in -leeway..=leeway by 5 {
     // Near a jamb, there has to be room to spare as well.
     if aside != 0 and aside.abs() > leeway - to_spare { continue }
     sill = model.from_door(event.outline.corners, door.centre, aside, 0)
-    at = model.from_door(event.outline.corners, door.centre, aside, event.walkway / 2 + step)
+    at = model.from_door(event.outline.corners, door.centre, aside, width / 2 + step)
     near = walls_and_fixtures(event).count(other => {
-      gap_between(stroke(sill, at), other) < F64(event.walkway / 2 + to_spare)
+      gap_between(stroke(sill, at), other) < F64(width / 2 + to_spare)
     })
 
     if near == 1 { points.push_unique(on_grid(at)) }
@@ -67,14 +70,14 @@ fn in_front_of(event: Event, door: Door) -> List<Point> {
 pub fn Survey.reaches(self, at: Point) -> Bool { @reached.has(on_grid(at)) }
 
 pub fn Survey.reaches_door(self, door: Door) -> Bool {
-  in_front_of(@event, door).any(at => @reaches(at))
+  in_front_of(@event, @width, door).any(at => @reaches(at))
 }
 
 // Whether it gets within a step of the dance floor, at a place where nothing else is near.
 pub fn Survey.reaches_dance_floor(self) -> Bool {
   floor = @event.dance_floor else return false
   others = walls_and_fixtures(Event { ..@event, dance_floor: none })
-  near = F64(@event.walkway / 2 + to_spare + step)
+  near = F64(@width / 2 + to_spare + step)
   @reached.any(at => {
     gap_between(stroke(at, at), floor) <= near
       and others.all(other => gap_between(stroke(at, at), other) > near + F64(step))
