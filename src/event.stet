@@ -78,16 +78,12 @@ pub spec fn Event.is_listed_in(self, shapes: [Shape]) -> Bool {
     and (@dance_floor is not some(floor) or shapes.has(floor))
 }
 
-// Cuts the exit with this index, if any, out of its wall. `obstacles` begins with the walls. The
+// Cuts the exit with this index out of its wall. `obstacles` begins with the walls. The
 // piece on the kitchen's side takes the wall's place, since the kitchen door may be in it.
-pub fn Event.with_exit_opened(self, take obstacles: List<Shape>, exit: Size?) -> List<Shape> {
-  claim if exit is some(index) {
-    @has_opened(result, obstacles, @exits[index])
-  } else {
-    result == obstacles
-  }
+pub fn Event.with_exit_opened(self, take obstacles: List<Shape>, exit: Size) -> List<Shape> {
+  claim @has_opened(result, obstacles, @exits[exit])
 
-  door = @exits[exit else return obstacles]
+  door = @exits[exit]
   before = line(@outline.corners[door.wall], door.offset(-door.width / 2, 0))
   after = line(door.offset(door.width / 2, 0), @outline.wall_end(door.wall))
   is_kitchen_before = @kitchen.centre.minus(door.centre).dot(door.along) < 0

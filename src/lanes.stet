@@ -5,7 +5,10 @@ import ./event { Event }
 import ./floor { Floor, cell_size }
 import ./furniture { Table }
 import ./geometry { Shape, are_apart, line }
-import ./reach { Doorway, aisle_slack, half_width, spaced_entrances, step_margin, ways_through }
+import ./outline { Door }
+import ./reach {
+  Doorway, Entrance, aisle_slack, half_width, spaced_entrances, step_margin, ways_through,
+}
 
 // A door that's narrower than this gets no path.
 const narrowest_exit = 500
@@ -17,25 +20,47 @@ const half_diagonal = cell_size * 3 / 4
 // narrower.
 const rounding = 3
 
-pub type Squeeze = Int where it == 0 or it == 60
+// The grid misses a gap that's only just wide enough, such as a recess that the door fills. So a
+// path may be sought that's this much narrower than it has to be.
+pub type Squeeze = Int where it == 0 or it == aisle_slack
 
-// Where a path of this width can go from the kitchen. It leads to some narrow exits, whose doors
-// are all that wide, or else it's as wide as the walkway, and leads to the exit that's `opened`.
-// That door is taken out of its wall, so that the path may turn as it goes through.
-//
-// The grid misses a gap that's only just wide enough, such as a recess that the door fills. The
-// path is then `squeeze` narrower than its width, but any gap that tables leave it still has the
-// whole width.
+// What a Plan promises of a squeezed path falls short of the whole width by at most 6 cm.
+claim every squeeze: Squeeze { squeeze <= 60 }
+
+pub type Goal =
+  // Exits of one width, which is less than the walkway's. The path is as wide as their doors, and
+  // goes straight through them.
+  | narrow_exits
+  // The exit with this index, which is wide enough but hard to reach. The path is as wide as the
+  // walkway, and the door is cut out of its wall, so that the path may turn as it goes through.
+  | tight_exit(door: Size)
+
+// Where a path of this width can go from the kitchen, on the way to its goal. Even if the path is
+// squeezed, any gap that tables leave it has the whole width.
 pub type Lane {
+  pub readonly goal: Goal,
   pub readonly width: Size,
   pub readonly squeeze: Squeeze,
-  pub readonly opened: Size?,
   pub readonly floor: Floor,  // only what can be reached from the kitchen is open
   pub readonly kitchen: Doorway,
   pub readonly exits: List<Doorway>,
 }
 
 pub fn Lane.squeezed_width(self) -> Int { @width - @squeeze }
+
+// How much more room a squeezed path is given by every table, to make up its width.
+pub fn Lane.table_margin(self) -> Int {
+  // The whole width is left between two tables, and on the way to a narrow exit, beside any one.
+  claim 2 * result >= @squeeze
+  claim if @goal is :narrow_exits { result >= @squeeze }
+
+  match @goal {
+    :narrow_exits => @squeeze
+
+    // With the whole squeeze as a margin, this lane would miss the aisles that walkways use.
+    :tight_exit(_) => @squeeze / 2
+  }
+}
 
 // Between them, these have each narrow exit that a path as wide as its door can reach, and each
 // other exit that the walkway can reach but that isn't counted.
@@ -47,7 +72,7 @@ pub fn of_empty_room(event: Event) -> List<Lane> {
   for door, exit in event.exits {
     is_counted = used is some(part) and part.exits.any(each => each.door == door)
     if exit.width >= event.walkway and not is_counted {
-      lanes += to_wide_exit(event, door, used?.kitchen)
+      lanes += to_tight_exit(event, door, used?.kitchen)
     }
   }
 
@@ -59,20 +84,20 @@ fn to_narrow_exits(event: Event, width: Int) -> List<Lane> {
   doors = List
     .filled_by(event.exits.size, door => Size(door))
     .filter(door => event.exits[door].width == width)
-  found = leading_to(event, starts, doors, width, 0)
+  found = narrow_lanes(event, starts, doors, width, 0)
   missed = doors.filter(door => not found.any(lane => lane.exits.any(exit => exit.door == door)))
   if missed.is_empty() { return found }
-  found + leading_to(event, starts, missed, width, aisle_slack)
+  found + narrow_lanes(event, starts, missed, width, aisle_slack)
 }
 
 // If the room is split at the kitchen door, a way from the part that's used comes before any other.
-fn to_wide_exit(event: Event, door: Size, used: Doorway?) -> List<Lane> {
+fn to_tight_exit(event: Event, door: Size, used: Doorway?) -> List<Lane> {
   for starts in [
     used?.asides() else [],
     ways_through(event.walkway, event.kitchen, event.obstacles()),
   ] {
     for squeeze in [0, aisle_slack] {
-      found = leading_to(event, starts, [door], event.walkway, squeeze, opened: door)
+      found = tight_lanes(event, starts, door, event.walkway, squeeze)
       if not found.is_empty() { return found }
     }
   }
@@ -93,90 +118,111 @@ pub fn is_too_tight(event: Event, door: Size, used: Doorway?) -> Bool {
 }
 
 fn has_way(event: Event, starts: [Int], door: Size, width: Int) -> Bool {
-  not leading_to(event, starts, [door], width, aisle_slack, opened: door).is_empty()
+  not tight_lanes(event, starts, door, width, aisle_slack).is_empty()
 }
 
-// `starts` are places in the kitchen door that have the whole width. There's more than one lane
-// only if something there splits the room.
-fn leading_to(
+// Here and below, `starts` are places in the kitchen door that have the whole width. There's more
+// than one lane only if something there splits the room.
+fn narrow_lanes(
   event: Event,
   starts: [Int],
   doors: [Size],
   width: Int,
   squeeze: Squeeze,
-  opened: Size? = none,
 ) -> List<Lane> {
-  squeezed = width - squeeze
-  obstacles = event.with_exit_opened(event.obstacles(), opened)
-  is_rounded = opened is some(door) and not event.exits[door].is_upright()
-  least = if is_rounded { width - rounding } else { width }
-  var whole = reach.floor_among(squeezed, event.outline.bounds(), obstacles)
-  var bars = List<Shape>()
+  ground = Ground(event, event.obstacles(), width - squeeze, least_gap: width)
   var lanes = List<Lane>()
-  if squeeze > 0 {
-    for index, shape in obstacles {
-      bars += too_narrow(shape, obstacles[..index], squeezed, least)
+  for (kitchen, floor) in ground.parts_from(event.kitchen, starts) {
+    var exits = List<Doorway>()
+    for door in doors {
+      entrances = spaced_entrances(ground.width, event.exits[door], ground.obstacles, floor)
+      if not entrances.is_empty() { exits.push(Doorway { door, entrances }) }
     }
-  }
 
-  bar(edit whole, bars)
-
-  // A path stops just short of an opened door, and doesn't leave the room.
-  if opened is some(door) {
-    whole.block(whole.patch(event.exits[door].sill(), cell_size))
-  }
-
-  ways_in = spaced_entrances(squeezed, event.kitchen, obstacles, whole)
-    .filter(entrance => starts.any(start => 2 * (entrance.aside - start).abs() <= cell_size))
-  for (kitchen, floor) in reach.parts_from(ways_in, whole) {
-    exits = doors.filter_map(door => {
-      exit = event.exits[door]
-      entrances = if opened is none {
-        spaced_entrances(squeezed, exit, obstacles, floor)
-      } else {
-        reach.sill_entrances(squeezed, exit, obstacles, floor).filter(entrance => {
-          step = line(exit.offset(entrance.aside, 0), floor.position(entrance.cell))
-          bars.all(other => are_apart(step, other, 1))
-        })
-      }
-
-      if entrances.is_empty() { none } else { Doorway { door, entrances } }
-    })
-
-    if not exits.is_empty() {
-      lanes.push(Lane { width, squeeze, opened, floor, kitchen, exits })
-    }
+    if exits.is_empty() { continue }
+    lanes.push(Lane { goal: :narrow_exits, width, squeeze, floor, kitchen, exits })
   }
 
   lanes
 }
 
-// A line across each gap between a shape and others that the squeezed path would get through, and
-// the whole one wouldn't.
-fn too_narrow(shape: Shape, others: [Shape], squeezed: Int, whole: Int) -> List<Shape> {
+fn tight_lanes(
+  event: Event,
+  starts: [Int],
+  door: Size,
+  width: Int,
+  squeeze: Squeeze,
+) -> List<Lane> {
+  exit = event.exits[door]
+  obstacles = event.with_exit_opened(event.obstacles(), door)
+  least_gap = if exit.is_upright() { width } else { width - rounding }
+  var ground = Ground(event, obstacles, width - squeeze, least_gap), lanes = List<Lane>()
+
+  // The path stops just short of the opened door, and doesn't leave the room.
+  ground.floor.block(ground.floor.patch(exit.sill(), cell_size))
+  for (kitchen, floor) in ground.parts_from(event.kitchen, starts) {
+    entrances = ground.unbarred_sill_entrances(exit, floor)
+    if entrances.is_empty() { continue }
+    exits: List<Doorway> = [Doorway { door, entrances }]
+    lanes.push(Lane { goal: :tight_exit(door), width, squeeze, floor, kitchen, exits })
+  }
+
+  lanes
+}
+
+// The empty room, as it is for a path that's been squeezed to this width. The bars close each gap
+// that only the squeeze would let it through.
+data Ground { width: Int, obstacles: List<Shape>, bars: List<Shape>, floor: Floor }
+
+fn Ground.new(event: Event, take obstacles: List<Shape>, width: Int, least_gap: Int) -> Ground {
+  var floor = reach.floor_among(width, event.outline.bounds(), obstacles), bars = List<Shape>()
+  for index, shape in obstacles {
+    bars += bars_between(shape, obstacles[..index], width, least_gap)
+  }
+
+  block_bars(edit floor, bars)
+  Ground { width, obstacles, bars, floor }
+}
+
+// The separate parts of the floor that these places in the kitchen door lead to.
+fn Ground.parts_from(self, kitchen: Door, starts: [Int]) -> List<(Doorway, Floor)> {
+  entrances = spaced_entrances(@width, kitchen, @obstacles, @floor)
+    .filter(entrance => starts.any(start => 2 * (entrance.aside - start).abs() <= cell_size))
+  reach.parts_from(entrances, @floor)
+}
+
+fn Ground.unbarred_sill_entrances(self, exit: Door, part: Floor) -> List<Entrance> {
+  reach.sill_entrances(@width, exit, @obstacles, part).filter(entrance => {
+    step = line(exit.offset(entrance.aside, 0), part.position(entrance.cell))
+    @bars.all(bar => are_apart(step, bar, 1))
+  })
+}
+
+// A line across each gap between a shape and others that a path of this width would get through,
+// but that's narrower than `least_gap`.
+fn bars_between(shape: Shape, others: [Shape], width: Int, least_gap: Int) -> List<Shape> {
+  if width >= least_gap { return [] }
   others
-    .filter(other => not are_apart(shape, other, whole) and are_apart(shape, other, squeezed))
+    .filter(other => not are_apart(shape, other, least_gap) and are_apart(shape, other, width))
     .map(other => geometry.shortest_link(shape, other))
 }
 
-fn bar(edit floor: Floor, lines: [Shape]) {
-  for each in lines { floor.block(floor.patch(each, half_diagonal)) }
+fn block_bars(edit floor: Floor, bars: [Shape]) {
+  for bar in bars { floor.block(floor.patch(bar, half_diagonal)) }
 }
 
 // What's left of the lane with these tables added. They may shut off some of its exits.
 pub fn Lane.past(self, event: Event, tables: [Table]) -> Lane {
   var floor = copy @floor
   zones = tables.map(table => table.zone(event))
-  if @opened is none or @squeeze == 0 {
-    for zone in zones {
-      floor.block(floor.patch(zone, half_width(@squeezed_width()) + @squeeze + step_margin))
-    }
-  } else {
-    // With the whole squeeze as a margin, this lane would miss the aisles that walkways use.
+  distance = half_width(@squeezed_width()) + @table_margin() + step_margin
+  for zone in zones { floor.block(floor.patch(zone, distance)) }
+
+  // A margin that's less than the squeeze isn't enough between a table and anything else.
+  if @table_margin() < @squeeze {
     obstacles = event.obstacles()
     for zone in zones {
-      floor.block(floor.patch(zone, half_width(@width) + step_margin))
-      bar(edit floor, too_narrow(zone, obstacles, @squeezed_width(), @width))
+      block_bars(edit floor, bars_between(zone, obstacles, @squeezed_width(), @width))
     }
   }
 

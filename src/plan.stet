@@ -401,11 +401,13 @@ fn leaves_all_open(event: Event, tables: [Table], ways: Walkways) -> Bool {
   empty_room.dance_floor.is_empty() or stops_at_dance_floor(event, ways, empty_room.exits.size)
 }
 
-// What the paths of a lane have to avoid. A squeezed path is 6 cm narrower. It has that much more
-// room from every table if it leads to a narrow exit, and otherwise half of that.
+// What the paths of a lane have to avoid.
 pub fn in_the_lane(event: Event, tables: [Table], lane: Lane) -> List<Shape> {
-  margin = if lane.opened is none { Int(lane.squeeze) } else { lane.squeeze / 2 }
-  event.with_exit_opened(in_the_way(event, tables, margin), lane.opened)
+  obstacles = in_the_way(event, tables, lane.table_margin())
+  match lane.goal {
+    :narrow_exits => obstacles
+    :tight_exit(door) => event.with_exit_opened(obstacles, door)
+  }
 }
 
 // From some waypoint, a path of the full width goes straight to the sill, at any angle.
@@ -450,13 +452,12 @@ spec fn lane_stays_open(event: Event, tables: [Table], lane: Lane, points: [Wayp
   width = lane.width - lane.squeeze
   obstacles = in_the_lane(event, tables, lane)
   all_lead_on(width, points, [event.kitchen], obstacles) and every exit in lane.exits {
-    if lane.opened is some(door) {
-      exit.door == door
+    match lane.goal {
+      :narrow_exits => event.exits.get(exit.door)?.width == lane.width
+        and reaches_exit(event, width, points, exit, obstacles)
+      :tight_exit(door) => exit.door == door
         and lane.width == event.walkway
         and reaches_sill(event, width, points, exit, obstacles)
-    } else {
-      event.exits.get(exit.door)?.width == lane.width
-        and reaches_exit(event, width, points, exit, obstacles)
     }
   }
 }
@@ -468,13 +469,12 @@ fn leaves_lane_open(event: Event, tables: [Table], lane: Lane, ways: Walkways) -
   obstacles = in_the_lane(event, tables, lane)
   if not has_clear_legs(width, ways.waypoints, [event.kitchen], obstacles) { return false }
   for index, exit in lane.exits {
-    is_reached = if lane.opened is some(door) {
-      exit.door == door
+    is_reached = match lane.goal {
+      :narrow_exits => event.exits[exit.door].width == lane.width
+        and stops_at_exit(event, width, ways, index, exit, obstacles)
+      :tight_exit(door) => exit.door == door
         and lane.width == event.walkway
         and stops_at_sill(event, width, ways, index, exit, obstacles)
-    } else {
-      event.exits[exit.door].width == lane.width
-        and stops_at_exit(event, width, ways, index, exit, obstacles)
     }
 
     if not is_reached { return false }
