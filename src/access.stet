@@ -1,11 +1,12 @@
 // Keeps track of where a server can walk while tables are added, and turns away any table that
 // would cut off a stretch of its own chairs or of another table's, an exit or the dance floor.
+import ./empty_room { Part }
 import ./event { Event }
 import ./floor { Cell, Floor, Patch }
 import ./furniture { Table, elbow_room }
 import ./geometry { Shape }
 import ./lanes { Lane }
-import ./reach { Doorway, Part, half_width, step_margin }
+import ./reach { Doorway, half_width, step_margin }
 
 pub type Access {
   pub readonly floor: Floor,  // only what can be reached from the kitchen and an exit is open
@@ -20,7 +21,7 @@ pub type Access {
 
 // Returns none if there's no path from the kitchen to an exit, even without tables.
 pub fn Access.of_empty_room(event: Event) -> Access? {
-  Part { floor, kitchen, exits } = try reach.used_part(event)
+  Part { floor, kitchen, exits } = try empty_room.used_part(event)
   edge = event.dance_floor.map(shape => beside(event, floor, shape).cells()) else []
   dance_floor =
     edge.filter(cell => floor.is_open(cell) and event.faces_dance_floor(floor.position(cell)))

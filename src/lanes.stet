@@ -1,13 +1,14 @@
 // Keeps a way from the kitchen to each exit that isn't counted, because it's narrower than the
 // walkway or hard to reach. Such an exit isn't any table's way out, but guests will still run for
 // it.
+import ./empty_room
 import ./event { Event }
 import ./floor { Floor, cell_size }
 import ./furniture { Table }
 import ./geometry { Shape, are_apart, line }
 import ./outline { Door }
 import ./reach {
-  Doorway, Entrance, aisle_slack, half_width, spaced_entrances, step_margin, ways_through,
+  Doorway, Entrance, aisle_slack, half_width, entrances_with_slack, step_margin, passable_places,
 }
 
 // A door that's narrower than this gets no path.
@@ -68,7 +69,7 @@ pub fn of_empty_room(event: Event) -> List<Lane> {
   widths =
     event.exits.map(exit => exit.width).filter(width => narrowest_exit <= width < event.walkway)
   var lanes = Set.of(widths).keys().flat_map(width => to_narrow_exits(event, width))
-  used = reach.used_part(event)
+  used = empty_room.used_part(event)
   for door, exit in event.exits {
     is_counted = used is some(part) and part.exits.any(each => each.door == door)
     if exit.width >= event.walkway and not is_counted {
@@ -80,7 +81,7 @@ pub fn of_empty_room(event: Event) -> List<Lane> {
 }
 
 fn to_narrow_exits(event: Event, width: Int) -> List<Lane> {
-  starts = ways_through(width, event.kitchen, event.obstacles())
+  starts = passable_places(width, event.kitchen, event.obstacles())
   doors = List
     .filled_by(event.exits.size, door => Size(door))
     .filter(door => event.exits[door].width == width)
@@ -94,7 +95,7 @@ fn to_narrow_exits(event: Event, width: Int) -> List<Lane> {
 fn to_tight_exit(event: Event, door: Size, used: Doorway?) -> List<Lane> {
   for starts in [
     used?.asides() else [],
-    ways_through(event.walkway, event.kitchen, event.obstacles()),
+    passable_places(event.walkway, event.kitchen, event.obstacles()),
   ] {
     for squeeze in [0, aisle_slack] {
       found = tight_lanes(event, starts, door, event.walkway, squeeze)
@@ -109,11 +110,11 @@ fn to_tight_exit(event: Event, door: Size, used: Doorway?) -> List<Lane> {
 // that's used, if any is.
 pub fn is_too_tight(event: Event, door: Size, used: Doorway?) -> Bool {
   exit = event.exits[door]
-  starts = used?.asides() else ways_through(event.walkway, event.kitchen, event.obstacles())
+  starts = used?.asides() else passable_places(event.walkway, event.kitchen, event.obstacles())
   if exit.width < event.walkway or not has_way(event, starts, door, event.walkway) { return false }
 
   // A door with no straight step through it, but with plenty of room to turn, is just obstructed.
-  not (ways_through(event.walkway, exit, event.obstacles()).is_empty()
+  not (passable_places(event.walkway, exit, event.obstacles()).is_empty()
     and has_way(event, starts, door, event.walkway + aisle_slack))
 }
 
@@ -135,7 +136,7 @@ fn narrow_lanes(
   for (kitchen, floor) in ground.parts_from(event.kitchen, starts) {
     var exits = List<Doorway>()
     for door in doors {
-      entrances = spaced_entrances(ground.width, event.exits[door], ground.obstacles, floor)
+      entrances = entrances_with_slack(ground.width, event.exits[door], ground.obstacles, floor)
       if not entrances.is_empty() { exits.push(Doorway { door, entrances }) }
     }
 
@@ -186,7 +187,7 @@ fn Ground.new(event: Event, take obstacles: List<Shape>, width: Int, least_gap: 
 
 // The separate parts of the floor that these places in the kitchen door lead to.
 fn Ground.parts_from(self, kitchen: Door, starts: [Int]) -> List<(Doorway, Floor)> {
-  entrances = spaced_entrances(@width, kitchen, @obstacles, @floor)
+  entrances = entrances_with_slack(@width, kitchen, @obstacles, @floor)
     .filter(entrance => starts.any(start => 2 * (entrance.aside - start).abs() <= cell_size))
   reach.parts_from(entrances, @floor)
 }

@@ -1,5 +1,8 @@
 // Where a path can go in the empty room, and how it gets through the doors. Throughout, `width` is
 // the path's, and `aside` is how far along the wall it is from a door's middle.
+//
+// A place is such an aside, and it's passable if the step straight through the door is clear there.
+// An entrance takes more than that, since it also has to join an open cell of the floor.
 import ./event { Event }
 import ./floor { Cell, Floor, cell_size }
 import ./furniture { Table }
@@ -49,7 +52,8 @@ pub fn Doorway.past(self, event: Event, tables: [Table]) -> Doorway {
   Doorway { door: @door, entrances: left }
 }
 
-fn Doorway.has_doorstep(self) -> Bool { @entrances.any(entrance => entrance.run is none) }
+// Whether the floor is reached from the door only through a gap that's too tight for the grid.
+pub fn Doorway.needs_a_run(self) -> Bool { @entrances.all(entrance => entrance.run is not none) }
 
 // How far the middle of a path has to be from anything.
 pub fn half_width(width: Int) -> Int { width.ceil_div(2) }
@@ -92,48 +96,6 @@ pub fn floor_among(width: Int, room: Bounds, obstacles: [Shape]) -> Floor {
   floor
 }
 
-// A connected part of the empty room's floor, with its ways to the kitchen and to the exits.
-pub data Part { floor: Floor, kitchen: Doorway, exits: List<Doorway> }
-
-// The part that tables are served from. Returns none if no path joins the kitchen to an exit.
-pub fn used_part(event: Event) -> Part? {
-  (width, obstacles) = (event.walkway, event.obstacles())
-  whole = floor_among(width, event.outline.bounds(), obstacles)
-  var parts = List<Part>()
-  for (kitchen, floor) in parts_from(entrances(width, event.kitchen, obstacles, whole), whole) {
-    exits = List
-      .filled_by(event.exits.size, door => {
-        Doorway { door, entrances: entrances(width, event.exits[door], obstacles, floor) }
-      })
-      .filter(exit => not exit.entrances.is_empty())
-    if not exits.is_empty() { parts.push(Part { floor, kitchen, exits }) }
-  }
-
-  // Something that stands at the kitchen door may split the room, and the largest part is used. But
-  // a hall with doors of its own isn't passed over for one that's beyond a tight gap.
-  parts.sort_by(part => -part.floor.open_cell_count())
-  hall = parts.first_where(part => {
-    part.kitchen.has_doorstep() and part.exits.any(exit => exit.has_doorstep())
-  })
-
-  if parts.size > 1 and hall is some(part) and has_room_for_a_table(event, part.floor) {
-    return part
-  }
-
-  parts.first()
-}
-
-// This goes by a round table that's as wide as the walkway, so that the part that's used doesn't
-// depend on what's in storage.
-fn has_room_for_a_table(event: Event, floor: Floor) -> Bool {
-  var centres = copy floor
-  for zone in event.no_table_zones() {
-    centres.block(centres.patch(zone, half_width(event.walkway) + event.chair_depth))
-  }
-
-  centres.open_cell_count() > 0
-}
-
 // The separate parts of a floor that these ways from the kitchen lead to, each with its own.
 pub fn parts_from(kitchen: [Entrance], floor: Floor) -> List<(Doorway, Floor)> {
   var parts = List<(Doorway, Floor)>()
@@ -149,8 +111,9 @@ pub fn parts_from(kitchen: [Entrance], floor: Floor) -> List<(Doorway, Floor)> {
   parts
 }
 
-// How far from a door's middle a path can go through it, with the best places first.
-pub fn ways_through(width: Int, door: Door, obstacles: [Shape]) -> List<Int> {
+// The places where a path can go straight through a door, whatever lies beyond the doorstep. The
+// best come first.
+pub fn passable_places(width: Int, door: Door, obstacles: [Shape]) -> List<Int> {
   (spaced_places(door) + flush_places(width, door, obstacles)).filter(
     aside => can_pass(width, door, aside, obstacles)
   )
@@ -178,23 +141,8 @@ fn flush_places(width: Int, door: Door, obstacles: [Shape]) -> List<Int> {
   asides.keys().sorted_by(aside => aside.abs())
 }
 
-// The ways through a door that join the open floor, even with nothing to spare.
-fn entrances(width: Int, door: Door, obstacles: [Shape], floor: Floor) -> List<Entrance> {
-  var found = spaced_entrances(width, door, obstacles, floor), runs = List<Entrance>()
-  for aside in flush_places(width, door, obstacles) {
-    if not can_pass(width, door, aside, obstacles) { continue }
-    near = by_doorstep(width, door, aside, obstacles, floor)
-    if near is some(entrance) { found.push_unique(entrance) }
-    if door.is_upright() {
-      runs += straight_runs(width, door, aside, obstacles, floor, near is not none)
-    }
-  }
-
-  found + runs
-}
-
-// These are enough for a path that has `aisle_slack` to spare.
-pub fn spaced_entrances(
+// The entrances at the spaced places, which are enough if there's `aisle_slack` to spare.
+pub fn entrances_with_slack(
   width: Int,
   door: Door,
   obstacles: [Shape],
@@ -202,10 +150,38 @@ pub fn spaced_entrances(
 ) -> List<Entrance> {
   spaced_places(door)
     .filter(aside => can_pass(width, door, aside, obstacles))
-    .filter_map(aside => by_doorstep(width, door, aside, obstacles, floor))
+    .filter_map(aside => entrance_at_place(width, door, aside, obstacles, floor))
 }
 
-fn by_doorstep(width: Int, door: Door, aside: Int, obstacles: [Shape], floor: Floor) -> Entrance? {
+// Those, and then the entrances at the flush places, and the runs from there. These need nothing to
+// spare.
+pub fn entrances_even_if_flush(
+  width: Int,
+  door: Door,
+  obstacles: [Shape],
+  floor: Floor,
+) -> List<Entrance> {
+  var found = entrances_with_slack(width, door, obstacles, floor), runs = List<Entrance>()
+  for aside in flush_places(width, door, obstacles) {
+    if not can_pass(width, door, aside, obstacles) { continue }
+    near = entrance_at_place(width, door, aside, obstacles, floor)
+    if near is some(entrance) { found.push_unique(entrance) }
+    if door.is_upright() {
+      runs += straight_runs(width, door, aside, obstacles, floor, starts_on_grid: near is not none)
+    }
+  }
+
+  found + runs
+}
+
+// The entrance at one passable place, if there's an open cell beside its doorstep.
+fn entrance_at_place(
+  width: Int,
+  door: Door,
+  aside: Int,
+  obstacles: [Shape],
+  floor: Floor,
+) -> Entrance? {
   doorstep = doorstep_of(width, door, aside)
   Entrance { aside, cell: try entrance_cell(width, doorstep, doorstep, obstacles, floor) }
 }
@@ -237,14 +213,17 @@ fn straight_runs(
   sideways = door.offset(cell_size, 0).minus(door.centre)
   shifts: List<Point> = [point(0, 0), sideways, point(-sideways.x, -sideways.y)]
   var end = doorstep, found = List<Entrance>()
-  var unjoined: List<Point> = if starts_on_grid { [] } else { copy shifts }
+
+  // These are the lines of cells that the path has yet to step onto since it was last in a gap.
+  // Each gets one entrance after each gap, since the grid takes the path on from there.
+  var shifts_to_join: List<Point> = if starts_on_grid { [] } else { copy shifts }
   while floor.bounds.square_distance_to(end) == 0 {
     end = end.plus(sideways.turned_left())
     if not shifts.any(shift => floor.is_open(floor.nearest_cell(end.plus(shift)))) {
-      unjoined = copy shifts
+      shifts_to_join = copy shifts
     }
 
-    for shift in copy unjoined {
+    for shift in copy shifts_to_join {
       cell = floor.nearest_cell(end.plus(shift))
       if not floor.is_open(cell) { continue }
       if not obstacles.all(other => are_apart(line(doorstep, end), other, half_width(width))) {
@@ -254,7 +233,7 @@ fn straight_runs(
       run = StraightRun { doorstep, end, onto: floor.position(cell) }
       if obstacles.all(other => run.clears(width, other)) {
         found.push(Entrance { aside, cell, run })
-        unjoined.retain(other => other != shift)
+        shifts_to_join.retain(other => other != shift)
       }
     }
   }

@@ -5,7 +5,7 @@ import ./event { Event, TableKind }
 import ./lanes
 import ./outline { Door }
 import ./plan { Plan }
-import ./reach { ways_through }
+import ./reach { passable_places }
 import ./search { Attempt, Outcome }
 
 // A length in metres, to the nearest centimetre.
@@ -80,7 +80,7 @@ pub fn remarks(outcome: Outcome) -> List<Text> {
 
 fn door_problem(event: Event, door: Door) -> Str? {
   if door.width < event.walkway { return "is narrower than the walkway" }
-  if ways_through(event.walkway, door, event.obstacles()).is_empty() { return "is obstructed" }
+  if passable_places(event.walkway, door, event.obstacles()).is_empty() { return "is obstructed" }
   none
 }
 
