@@ -1,7 +1,6 @@
 // Keeps a way from the kitchen to each exit that isn't counted, because it's narrower than the
 // walkway or hard to reach. Such an exit isn't any table's way out, but guests will still run for
 // it.
-import ./empty_room
 import ./event { Event }
 import ./floor { Floor, cell_size }
 import ./furniture { Table }
@@ -10,9 +9,6 @@ import ./outline { Door }
 import ./reach {
   Doorway, Entrance, aisle_slack, half_width, entrances_with_slack, step_margin, passable_places,
 }
-
-// A door that's narrower than this gets no path.
-const narrowest_exit = 500
 
 // Any step that crosses a line has one of its ends this near to it.
 const half_diagonal = cell_size * 3 / 4
@@ -63,36 +59,18 @@ pub fn Lane.table_margin(self) -> Int {
   }
 }
 
-// Between them, these have each narrow exit that a path as wide as its door can reach, and each
-// other exit that the walkway can reach but that isn't counted.
-pub fn of_empty_room(event: Event) -> List<Lane> {
-  widths =
-    event.exits.map(exit => exit.width).filter(width => narrowest_exit <= width < event.walkway)
-  var lanes = Set.of(widths).keys().flat_map(width => to_narrow_exits(event, width))
-  used = empty_room.used_part(event)
-  for door, exit in event.exits {
-    is_counted = used is some(part) and part.exits.any(each => each.door == door)
-    if exit.width >= event.walkway and not is_counted {
-      lanes += to_tight_exit(event, door, used?.kitchen)
-    }
-  }
-
-  lanes
-}
-
-fn to_narrow_exits(event: Event, width: Int) -> List<Lane> {
+// Between them, these lanes lead to each of the doors that can be reached. All have this width.
+pub fn to_narrow_exits(event: Event, doors: [Size], width: Int) -> List<Lane> {
   starts = passable_places(width, event.kitchen, event.obstacles())
-  doors = List
-    .filled_by(event.exits.size, door => Size(door))
-    .filter(door => event.exits[door].width == width)
   found = narrow_lanes(event, starts, doors, width, 0)
   missed = doors.filter(door => not found.any(lane => lane.exits.any(exit => exit.door == door)))
   if missed.is_empty() { return found }
   found + narrow_lanes(event, starts, missed, width, aisle_slack)
 }
 
-// If the room is split at the kitchen door, a way from the part that's used comes before any other.
-fn to_tight_exit(event: Event, door: Size, used: Doorway?) -> List<Lane> {
+// Here and in `has_way`, `used` has the kitchen's ways into the part of the room that's used, if
+// any is. A way from that part comes before any other.
+pub fn to_tight_exit(event: Event, door: Size, used: Doorway?) -> List<Lane> {
   for starts in [
     used?.asides() else [],
     passable_places(event.walkway, event.kitchen, event.obstacles()),
@@ -106,19 +84,9 @@ fn to_tight_exit(event: Event, door: Size, used: Doorway?) -> List<Lane> {
   []
 }
 
-// Whether that's why an exit isn't counted. `used` has the kitchen's ways into the part of the room
-// that's used, if any is.
-pub fn is_too_tight(event: Event, door: Size, used: Doorway?) -> Bool {
-  exit = event.exits[door]
+// Whether a path of this width reaches an exit from the part that's used, however tight its way is.
+pub fn has_way(event: Event, door: Size, used: Doorway?, width: Int) -> Bool {
   starts = used?.asides() else passable_places(event.walkway, event.kitchen, event.obstacles())
-  if exit.width < event.walkway or not has_way(event, starts, door, event.walkway) { return false }
-
-  // A door with no straight step through it, but with plenty of room to turn, is just obstructed.
-  not (passable_places(event.walkway, exit, event.obstacles()).is_empty()
-    and has_way(event, starts, door, event.walkway + aisle_slack))
-}
-
-fn has_way(event: Event, starts: [Int], door: Size, width: Int) -> Bool {
   not tight_lanes(event, starts, door, width, aisle_slack).is_empty()
 }
 

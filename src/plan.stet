@@ -1,6 +1,7 @@
 // The rules that an arrangement has to meet. The search only proposes tables and paths, and
 // nothing is reported or drawn until `accept` has made a Plan of them.
 import ./access { Access }
+import ./empty_room { lanes_to_keep, used_part }
 import ./event { Event }
 import ./furniture { Table, elbow_room }
 import ./geometry { Point, Shape, are_apart, keep_gap, line }
@@ -484,7 +485,7 @@ fn leaves_lane_open(event: Event, tables: [Table], lane: Lane, ways: Walkways) -
 }
 
 spec fn all_lanes_stay_open(event: Event, tables: [Table], ways: [Walkways]) -> Bool {
-  wanted = lanes.of_empty_room(event)
+  wanted = lanes_to_keep(event, used_part(event))
   ways.size == wanted.size
     and every i, lane in wanted { lane_stays_open(event, tables, lane, ways[i].waypoints) }
 }
@@ -492,7 +493,7 @@ spec fn all_lanes_stay_open(event: Event, tables: [Table], ways: [Walkways]) -> 
 fn leaves_lanes_open(event: Event, tables: [Table], ways: [Walkways]) -> Bool {
   claim if result { all_lanes_stay_open(event, tables, ways) }
 
-  wanted = lanes.of_empty_room(event)
+  wanted = lanes_to_keep(event, used_part(event))
   if ways.size != wanted.size { return false }
   for index, lane in wanted {
     invariant every i in 0..index { lane_stays_open(event, tables, wanted[i], ways[i].waypoints) }

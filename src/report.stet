@@ -1,11 +1,8 @@
 // The plan in words, for the coordinator. The drawing uses the same sentences.
 import printf
-import ./access { Access }
+import ./empty_room { Problem }
 import ./event { Event, TableKind }
-import ./lanes
-import ./outline { Door }
 import ./plan { Plan }
-import ./reach { passable_places }
 import ./search { Attempt, Outcome }
 
 // A length in metres, to the nearest centimetre.
@@ -47,8 +44,8 @@ pub fn remarks(outcome: Outcome) -> List<Text> {
     remarks.push("The tables in storage only seat {in_storage.with_commas()}.")
   }
 
-  access = Access.of_empty_room(event)
-  if access is none {
+  doors = outcome.door_problems
+  if not doors.has_way_out {
     remarks.push("No walkway {metres(event.walkway)} m wide joins the kitchen to an exit.")
   } else if outcome.plan.chairs.sum() < min(in_storage, event.guests) {
     remarks.push(
@@ -60,28 +57,22 @@ pub fn remarks(outcome: Outcome) -> List<Text> {
     )
   }
 
-  if door_problem(event, event.kitchen) is some(problem) {
-    remarks.push("The kitchen door {problem}.")
-  }
-
-  for index, exit in event.exits {
-    if access is some(found) and found.exits.any(each => each.door == index) { continue }
-    if lanes.is_too_tight(event, index, access?.kitchen) {
-      remarks.push("The way to exit {index + 1} is too tight, so it isn't counted.")
-    } else if door_problem(event, exit) is some(problem) {
-      remarks.push("Exit {index + 1} {problem}, so it isn't counted.")
-    } else if access is not none {
-      remarks.push("Exit {index + 1} is cut off even in the empty room, so it isn't counted.")
-    }
+  if doors.kitchen is some(problem) { remarks.push("The kitchen door is {in_words(problem)}.") }
+  for (index, problem) in doors.exits {
+    // With no way out at all, it's already been said that the exits are cut off.
+    if problem == :cut_off and not doors.has_way_out { continue }
+    subject = if problem == :too_tight { "The way to exit" } else { "Exit" }
+    remarks.push("{subject} {index + 1} is {in_words(problem)}, so it isn't counted.")
   }
 
   remarks
 }
 
-fn door_problem(event: Event, door: Door) -> Str? {
-  if door.width < event.walkway { return "is narrower than the walkway" }
-  if passable_places(event.walkway, door, event.obstacles()).is_empty() { return "is obstructed" }
-  none
+table in_words(problem: Problem) -> Str {
+  :narrow     => "narrower than the walkway"
+  :obstructed => "obstructed"
+  :too_tight  => "too tight"
+  :cut_off    => "cut off even in the empty room"
 }
 
 pub fn kind_name(kind: TableKind) -> Text {

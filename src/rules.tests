@@ -2,10 +2,10 @@
 // model, with none of the program's geometry.
 import random
 import ./access { Access }
+import ./empty_room { lanes_to_keep, used_part }
 import ./event { Event, FixedTable, TableKind }
 import ./event_file
 import ./geometry { Point, Shape }
-import ./lanes
 import ./model { gap_between, stroke, walls_and_fixtures, with_chairs_out }
 import ./outline { Door }
 import ./plan { Plan, Walkways }
@@ -151,8 +151,8 @@ fn expect_narrow_exits_open(plan: Plan) {
       continue
     }
 
-    found =
-      lanes.of_empty_room(event).find_where(lane => lane.exits.any(each => each.door == index))
+    found = lanes_to_keep(event, used_part(event))
+      .find_where(lane => lane.exits.any(each => each.door == index))
     ways = plan.lanes[found else panic("a narrow exit was missed")]
     expect_clear_legs(event, width, in_the_way(plan), ways, [event.kitchen])
     front = doorstep_of(width, exit, 0)

@@ -26,7 +26,7 @@ pub fn file(source: [u8], plan: Plan) -> Text {
 fn would_grow(plan: Plan) -> Bool {
   if plan.shortfall == 0 { return false }
   added = plan.tables[plan.event.fixed.size..].map(table => FixedTable { table })
-  search.arrange(Event { ..plan.event, fixed: plan.event.fixed + added }).plan.tables != plan.tables
+  search.would_add_tables(Event { ..plan.event, fixed: plan.event.fixed + added })
 }
 
 // Every centre is on whole centimetres, so nothing is rounded.

@@ -4,6 +4,7 @@ import parallel
 import ./access { Access }
 import ./counts
 import ./draft { Draft, spread }
+import ./empty_room { DoorProblems }
 import ./event { Event }
 import ./furniture { Table }
 import ./lattice { Pattern, Spacing, Style }
@@ -21,7 +22,12 @@ const most_area_for_all_counts = 600 * 1000 * 1000
 pub data Attempt { pattern: Pattern, spacing: Spacing, seated: Int }
 
 // There's no chosen attempt if no tables were added to the fixed ones.
-pub data Outcome { plan: Plan, chosen: Attempt?, attempts: List<Attempt> }
+pub data Outcome {
+  plan: Plan,
+  chosen: Attempt?,
+  attempts: List<Attempt>,
+  door_problems: DoorProblems,
+}
 
 data Arrangement {
   style: Style,
@@ -34,9 +40,14 @@ data Arrangement {
 pub fn arrange(event: Event) -> Outcome {
   claim result.plan.chairs.sum() + result.plan.shortfall == event.guests
 
+  door_problems = empty_room.door_problems(event)
   no_tables = Proposal { tables: [], to_kitchen: Walkways {}, to_exits: Walkways {} }
-  var access = Access.of_empty_room(event)
-    else return Outcome { plan: checked(event, no_tables), chosen: none, attempts: [] }
+  var access = Access.of_empty_room(event) else return Outcome {
+    plan: checked(event, no_tables),
+    chosen: none,
+    attempts: [],
+    door_problems,
+  }
 
   access.add_all(event, event.fixed.map(fixed => fixed.table))
   finalists = best_of_each_layout(event, access)
@@ -51,7 +62,15 @@ pub fn arrange(event: Event) -> Outcome {
     plan: checked(event, proposal),
     chosen,
     attempts: finalists.map(each => each.attempt()),
+    door_problems,
   }
+}
+
+// Whether `arrange` would add any table to the fixed ones.
+pub fn would_add_tables(event: Event) -> Bool {
+  var access = Access.of_empty_room(event) else return false
+  access.add_all(event, event.fixed.map(fixed => fixed.table))
+  best_of_each_layout(event, access).any(each => not each.added.is_empty())
 }
 
 fn checked(event: Event, proposal: Proposal) -> Plan {
