@@ -21,13 +21,11 @@ pub type Access {
 
 // Returns none if there's no path from the kitchen to an exit, even without tables.
 pub fn Access.of_empty_room(event: Event) -> Access? {
-  used = try empty_room.used_part(event)
-  lanes = empty_room.lanes_to_keep(event, used)
-  Part { floor, kitchen, exits } = take used
+  Part { floor, kitchen, exits } = try empty_room.used_part(event)
   edge = event.dance_floor.map(shape => beside(event, floor, shape).cells()) else []
   dance_floor =
     edge.filter(cell => floor.is_open(cell) and event.faces_dance_floor(floor.position(cell)))
-  Access { floor, kitchen, exits, dance_floor, lanes }
+  Access { floor, kitchen, exits, dance_floor, lanes: empty_room.lanes_to_keep(event) }
 }
 
 // The cells from which a walkway comes up to a shape.

@@ -68,7 +68,8 @@ fn uncounted_exits(event: Event, used: Part?) -> List<Size> {
 
 // Between them, these have each narrow exit that a path as wide as its door can reach, and each
 // other exit that the walkway can reach but that isn't counted.
-pub fn lanes_to_keep(event: Event, used: Part?) -> List<Lane> {
+pub fn lanes_to_keep(event: Event) -> List<Lane> {
+  used = used_part(event)
   var narrow_by_width = Map<Int, List<Size>>(), tight = List<Lane>()
   for door in uncounted_exits(event, used) {
     exit = event.exits[door]

@@ -2,7 +2,7 @@
 // model, with none of the program's geometry.
 import random
 import ./access { Access }
-import ./empty_room { lanes_to_keep, used_part }
+import ./empty_room { lanes_to_keep }
 import ./event { Event, FixedTable, TableKind }
 import ./event_file
 import ./geometry { Point, Shape }
@@ -151,8 +151,7 @@ fn expect_narrow_exits_open(plan: Plan) {
       continue
     }
 
-    found = lanes_to_keep(event, used_part(event))
-      .find_where(lane => lane.exits.any(each => each.door == index))
+    found = lanes_to_keep(event).find_where(lane => lane.exits.any(each => each.door == index))
     ways = plan.lanes[found else panic("a narrow exit was missed")]
     expect_clear_legs(event, width, in_the_way(plan), ways, [event.kitchen])
     front = doorstep_of(width, exit, 0)
