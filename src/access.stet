@@ -16,7 +16,7 @@ pub type Access {
   pub readonly lanes: List<Lane>,        // to the exits that aren't among `exits`
   pub readonly tables: List<Table> = [],
   // for each stretch of each table, the cells that it can be served from
-  pub readonly stops: List<Patch> = [],
+  pub readonly serving_areas: List<Patch> = [],
 }
 
 // Returns none if there's no path from the kitchen to an exit, even without tables.
@@ -34,18 +34,18 @@ fn beside(event: Event, floor: Floor, shape: Shape) -> Patch {
 }
 
 // A table, with the cells that it blocks and those that each stretch can be served from.
-data Footprint { table: Table, blocked: Patch, stops: List<Patch> }
+data Footprint { table: Table, blocked: Patch, serving_areas: List<Patch> }
 
 fn Footprint.new(event: Event, floor: Floor, table: Table) -> Footprint {
   Footprint {
     table,
     blocked: floor.patch(table.zone(event), half_width(event.walkway) + step_margin),
-    stops: table.stretches(event).map(stretch => beside(event, floor, stretch)),
+    serving_areas: table.stretches(event).map(stretch => beside(event, floor, stretch)),
   }
 }
 
 fn Footprint.is_served(self, floor: Floor) -> Bool {
-  @stops.all(stops => floor.has_open_cell_in(stops))
+  @serving_areas.all(area => floor.has_open_cell_in(area))
 }
 
 // Adds each table in turn, unless it would cut something off. Their zones have to be clear.
@@ -70,7 +70,7 @@ fn Access.add_by_halves(edit self, event: Event, group: [Footprint]) {
 }
 
 // What a table would cut off: its own chairs, a stretch of an earlier table's, by its index in
-// `stops`, the exit with this index in the event, or the dance floor.
+// `serving_areas`, the exit with this index in the event, or the dance floor.
 pub type CutOff = itself | stretch(Size) | exit(Size) | dance_floor
 
 // Adds the tables in turn, as far as the first that would cut something off, and says what that is.
@@ -101,7 +101,7 @@ fn Access.add_together(edit self, event: Event, group: [Footprint]) -> CutOff? {
   }
 
   if not group.all(each => each.is_served(floor)) { return :itself }
-  if @stops.find_where(stops => not floor.has_open_cell_in(stops)) is some(at) {
+  if @serving_areas.find_where(area => not floor.has_open_cell_in(area)) is some(at) {
     return :stretch(at)
   }
 
@@ -115,7 +115,7 @@ fn Access.add_together(edit self, event: Event, group: [Footprint]) -> CutOff? {
   @exits = exits
   @lanes = narrowed
   @tables += tables
-  for each in group { @stops += each.stops }
+  for each in group { @serving_areas += each.serving_areas }
   none
 }
 

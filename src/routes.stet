@@ -36,7 +36,7 @@ fn along_lane(event: Event, tables: [Table], lane: Lane) -> Walkways {
   grid = Grid(lane.floor)
   router = Router { floor: lane.floor, grid, obstacles, width: lane.squeezed_width() }
   kitchen = ends_at([lane.kitchen], lane.floor)
-  router.walkways(kitchen, router.grid.paths_to(kitchen), router.exit_stops(lane.exits))
+  router.walkways(kitchen, router.grid.paths_to(kitchen), router.exit_cells(lane.exits))
 }
 
 // Where paths end, at the door with this index.
@@ -116,7 +116,7 @@ fn Grid.paths_to(self, ends: [End]) -> Paths {
 
 fn Grid.cheapest_of(self, cells: [Cell], paths: Paths) -> Int {
   cells.map(cell => @index(cell)).min_by(at => paths.cost[at])
-    else panic("there's somewhere to stop")
+    else panic("there's a cell to choose")
 }
 
 data Router { floor: Floor, grid: Grid, obstacles: List<Shape>, width: Int }
@@ -127,7 +127,7 @@ fn Router.position(self, index: Int) -> Point { @floor.position(@grid.cell(index
 fn Router.to_kitchen(self, access: Access) -> (Walkways, Walkways) {
   kitchen = ends_at([access.kitchen], @floor)
   paths = @grid.paths_to(kitchen)
-  var others = @exit_stops(access.exits)
+  var others = @exit_cells(access.exits)
   if not access.dance_floor.is_empty() { others.push(@grid.cheapest_of(access.dance_floor, paths)) }
   var thoroughfares = @walkways(kitchen, paths, others)
 
@@ -142,28 +142,29 @@ fn Router.to_kitchen(self, access: Access) -> (Walkways, Walkways) {
     thoroughfares.stops[index] = thoroughfares.waypoints.size - 1
   }
 
-  (@walkways(kitchen, paths, @table_stops(access, paths)), thoroughfares)
+  (@walkways(kitchen, paths, @serving_cells(access, paths)), thoroughfares)
 }
 
 fn Router.to_exits(self, access: Access) -> Walkways {
   exits = ends_at(access.exits, @floor)
   paths = @grid.paths_to(exits)
-  @walkways(exits, paths, @table_stops(access, paths))
+  @walkways(exits, paths, @serving_cells(access, paths))
 }
 
-fn Router.exit_stops(self, exits: [Doorway]) -> List<Int> {
+fn Router.exit_cells(self, exits: [Doorway]) -> List<Int> {
   exits.map(exit => @grid.index(exit.first_onto(@floor)?.cell else panic("no exit is shut off")))
 }
 
-fn Router.table_stops(self, access: Access, paths: Paths) -> List<Int> {
-  access.stops.map(patch => @grid.cheapest_of(patch.cells(), paths))
+fn Router.serving_cells(self, access: Access, paths: Paths) -> List<Int> {
+  access.serving_areas.map(area => @grid.cheapest_of(area.cells(), paths))
 }
 
-fn Router.walkways(self, ends: [End], paths: Paths, stops: [Int]) -> Walkways {
-  // A branch runs from a door or an earlier branch to a stop.
+// A path begins at each of `first_cells`, which are indexes in the grid.
+fn Router.walkways(self, ends: [End], paths: Paths, first_cells: [Int]) -> Walkways {
+  // A branch runs from a door or an earlier branch to one of those.
   var branches = List<List<Int>>(), used = Set.of(ends.map(end => @grid.index(end.entrance.cell)))
-  for stop in stops {
-    var branch: List<Int> = [stop], at = stop
+  for cell in first_cells {
+    var branch: List<Int> = [cell], at = cell
     while not used.has(at) {
       used.add(at)
       at = paths.next[at]
@@ -201,7 +202,7 @@ fn Router.walkways(self, ends: [End], paths: Paths, stops: [Int]) -> Walkways {
     }
   }
 
-  Walkways { waypoints, stops: stops.map(stop => waypoint_at[stop]) }
+  Walkways { waypoints, stops: first_cells.map(cell => waypoint_at[cell]) }
 }
 
 // The points after the first at which a path has to turn or end.
