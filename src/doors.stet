@@ -1,10 +1,10 @@
 // Draws the doors, and finds a place beside each where its name can be read. The units are those of
-// `picture.room`.
+// pen.stet.
 import markup
 import ./geometry { Shape, are_apart }
 import ./lettering { Label }
 import ./outline { Door }
-import ./picture { exit_colour, kitchen_colour, point_list, wall_thickness }
+import ./pen { exit_colour, kitchen_colour, point_list, wall_thickness }
 import ./plan { Plan }
 
 // A door is drawn a little thicker than its wall, so that none of the wall shows behind it.

@@ -4,7 +4,7 @@ import ./event { Event }
 import ./geometry { point }
 import ./model
 import ./outline { Outline }
-import ./picture
+import ./pen
 import ./samples { event_with }
 import ./search
 import ./sheet
@@ -60,7 +60,7 @@ test "wherever the doors are, each name is seen beside its door, and no letterin
   expect drawn.collisions().is_empty() and drawn.cut_off().is_empty()
   for index, door in event.doors() {
     name = if index == 0 { "KITCHEN" } else { "EXIT {index}" }
-    colour = if index == 0 { picture.kitchen_colour } else { picture.exit_colour }
+    colour = if index == 0 { pen.kitchen_colour } else { pen.exit_colour }
     [written] = drawn.words.filter(each => each.text == name) else panic("{name} isn't there once")
     middle = written.box.bounds().centre()
     expect drawn.colour_at(middle) == colour

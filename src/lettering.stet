@@ -1,20 +1,32 @@
-// Text around the room, and the space that it takes. The units are those of `picture.room`.
+// Text in and around the room, and the space that it takes. The units are those of pen.stet.
 import markup
 import unicode
 import ./geometry { Point, Shape, point }
-import ./picture
+import ./pen { coordinates }
 
-// Text that's centred on a point, and runs along a direction.
+// Text that's centred on a point, and runs along a direction or its opposite, whichever isn't
+// upside down.
 pub data Label { text: Text, at: Point, size: Int, along: Point = point(1, 0) }
 
-pub fn Label.draw(self) -> Html { picture.label(@text, @at, @size, @along) }
+pub fn Label.draw(self) -> Html {
+  """
+    <text transform="{@transform()}" y="{@size * 35 / 100}" font-size="{@size}" text-anchor="middle">{@text}</text>
+    """
+}
 
 // The backing hides any line that would run through the text.
 pub fn Label.draw_on_white(self) -> Html {
   half = @half_extent()
   """
-    <rect transform="{picture.reading_along(@at, @along)}" x="{-half.x}" y="{-half.y}" width="{2 * half.x}" height="{2 * half.y}" fill="white"/>{@draw()}
+    <rect transform="{@transform()}" x="{-half.x}" y="{-half.y}" width="{2 * half.x}" height="{2 * half.y}" fill="white"/>{@draw()}
     """
+}
+
+fn Label.transform(self) -> Text {
+  is_upright = @along.x > 0 or (@along.x == 0 and @along.y > 0)
+  forward = if is_upright { @along } else { point(-@along.x, -@along.y) }
+  degrees = F64(-forward.y).atan2(F64(forward.x)).to_degrees().to_fixed(1)
+  "translate({coordinates(@at)}) rotate({degrees})"
 }
 
 // From the middle of the text to a little beyond its end, and to its top.

@@ -6,7 +6,7 @@ import ./event { Event }
 import ./geometry { Bounds, Point, Shape, are_apart, disc, keep_gap, line, point }
 import ./lettering { Label }
 import ./outline { Outline }
-import ./picture { coordinates, faint_ink }
+import ./pen { coordinates, faint_ink, wall_thickness }
 import ./plan { Plan }
 import ./report { metres }
 
@@ -80,7 +80,7 @@ fn to_walls(corners: [Point], at: Point) -> (Int, Int) {
 pub fn position(outline: Outline, at: Point) -> Point { at.minus(outline.bounds().low) }
 
 // The length of each wall, and a ruler below the room and one beside it that mark the tables'
-// centres. The units are those of `picture.room`, which has to be drawn over this, since the end
+// centres. The units are those of pen.stet. The room has to be drawn over this, since the end
 // of a line may reach into another part of the room.
 pub type Dimensions {
   scale: Int,
@@ -129,7 +129,7 @@ fn Dimensions.add_length(edit self, outline: Outline, wall: Size) {
   // The line is beyond the names of the wall's doors, and farther out if its number would meet
   // other lettering.
   along = to.minus(from)
-  var out = picture.wall_thickness + 6 * @scale
+  var out = wall_thickness + 6 * @scale
   for name in @names {
     if name.door.wall == wall { out = max(out, name.outward + 7 * @scale / 2) }
   }
@@ -163,7 +163,7 @@ fn Dimensions.add_length(edit self, outline: Outline, wall: Size) {
 fn Dimensions.is_outside(self, outline: Outline, number: Label) -> Bool {
   around = disc(number.at, number.text.size * 7 * @scale / 10)  // A digit is 1.4 mm wide.
   not outline.contains(number.at)
-    and outline.walls().all(other => are_apart(around, other, picture.wall_thickness))
+    and outline.walls().all(other => are_apart(around, other, wall_thickness))
 }
 
 // A step of this length out of the room, through a wall that runs in the direction `along`.
@@ -184,8 +184,7 @@ fn legible(marks: [Int], spacing: Int) -> List<Int> {
 // `axis` is a unit step along the ruler. Other lettering takes up `used` of the space on its side.
 fn Dimensions.add_ruler(edit self, room: Bounds, axis: Point, marks: [Int], used: Int) {
   length = room.extent().dot(axis)
-  origin =
-    ruler_point(room.low, axis, 0, max(picture.wall_thickness + 13 * @scale, used + 2 * @scale))
+  origin = ruler_point(room.low, axis, 0, max(wall_thickness + 13 * @scale, used + 2 * @scale))
   @lines.push(line(origin, ruler_point(origin, axis, length, 0)))
   for mark in legible(marks, 3 * @scale) {
     @lines.push(

@@ -1,12 +1,12 @@
 // Sets a named table's number and name on it, along its length. The lettering has the same size on
 // paper at any scale, so it's the scale that gives way if there's too little room. The units are
-// those of `picture.room`.
+// those of pen.stet.
 import markup
 import unicode/wrapping
 import ./event { Event }
 import ./geometry { Point, Shape, point, rectangle }
-import ./lettering { width_of }
-import ./picture { coordinates, fixed_colour, label }
+import ./lettering { Label, width_of }
+import ./pen { coordinates, fixed_colour }
 
 // `extent` is the size of all the lettering, with x along its lines. The number, which stays
 // upright, takes `number_extent` of that.
@@ -86,10 +86,11 @@ pub fn Nameplate.draw(self) -> Html {
 
   rise = (@extent.y - @number_extent.y) / 2
   (degrees, to_number) = if @is_turned { (-90, point(-rise, 0)) } else { (0, point(0, rise)) }
+  number = Label { text: @number, at: @centre.plus(to_number), size: number_size(@scale) }
   """
     <g transform="translate({coordinates(@centre)}) rotate({degrees})"><g fill="{fixed_colour}">{backings}</g>
     <text font-size="{size}" font-weight="normal" text-anchor="middle">{spans}</text></g>
-    {label(@number, @centre.plus(to_number), number_size(@scale))}
+    {number.draw()}
     """
 }
 

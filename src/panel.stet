@@ -6,7 +6,7 @@ import unicode/wrapping
 import ./event { Event }
 import ./furniture { Table, side_name }
 import ./measurements { Tape }
-import ./picture { faint_ink }
+import ./pen { faint_ink }
 import ./plan { Plan }
 import ./report { metres }
 import ./search { Outcome }
@@ -118,21 +118,21 @@ fn key(plan: Plan) -> List<Html> {
   event = plan.event
   var rows = List<Html>()
   if not event.fixed.is_empty() {
-    rows.push(key_table(picture.fixed_colour, 0.6, "Table fixed in place"))
+    rows.push(key_table(pen.fixed_colour, 0.6, "Table fixed in place"))
     rows.push(key_table("white", 0.2, "Table added around the fixed ones"))
   }
 
   rows + [
-    key_area(picture.chair_zone_colour, "Chairs, pulled out {metres(event.chair_depth)} m"),
-    key_area(picture.walkway_colour, "Walkway, {metres(event.walkway)} m wide"),
-    key_area(picture.door_zone_colour, "Kept clear at a door"),
-    key_line(picture.kitchen_colour, "none", "Path from the kitchen"),
-    key_line(picture.exit_colour, "1 1", "Path to an exit"),
+    key_area(pen.chair_zone_colour, "Chairs, pulled out {metres(event.chair_depth)} m"),
+    key_area(pen.walkway_colour, "Walkway, {metres(event.walkway)} m wide"),
+    key_area(pen.door_zone_colour, "Kept clear at a door"),
+    key_line(pen.kitchen_colour, "none", "Path from the kitchen"),
+    key_line(pen.exit_colour, "1 1", "Path to an exit"),
   ]
 }
 
-fn key_table(colour: Str, pen: F64, meaning: Str) -> Html {
-  "<rect y='-2.8' width='8' height='3.4' fill='{colour}' stroke='{picture.ink}' stroke-width='{pen}'/>{words(11, meaning)}"
+fn key_table(colour: Str, edge: F64, meaning: Str) -> Html {
+  "<rect y='-2.8' width='8' height='3.4' fill='{colour}' stroke='{pen.ink}' stroke-width='{edge}'/>{words(11, meaning)}"
 }
 
 fn key_area(colour: Str, meaning: Str) -> Html {

@@ -1,26 +1,20 @@
-// Draws the room and what's in it. The SVG units here are the room's own millimetres, with y
-// negated so that it runs up the page. `scale` is how many of them make a millimetre of paper.
+// Draws the room and what's in it. The units are those of pen.stet.
 import markup
 import math { tau }
 import ./doors
 import ./event { Event }
 import ./furniture { Table }
-import ./geometry { Point, Shape, point }
+import ./geometry { Shape }
+import ./lettering { Label }
 import ./nameplate
 import ./outline { Door }
+import ./pen {
+  chair_zone_colour, coordinates, door_zone_colour, exit_colour, fixed_colour, ink, kitchen_colour,
+  point_list, walkway_colour, wall_thickness,
+}
 import ./plan { Plan, Walkways }
 import ./reach { doorstep_of }
 
-pub const ink = "#27303a"
-pub const faint_ink = "#6b7480"
-pub const kitchen_colour = "#c9661a"
-pub const exit_colour = "#1d8a52"
-pub const walkway_colour = "#dfeaf4"
-pub const chair_zone_colour = "#f6eedd"
-pub const door_zone_colour = "#f7dcd7"
-pub const fixed_colour = "#ffe08a"
-
-pub const wall_thickness = 200
 const chair_size = 380
 
 pub fn room(plan: Plan, scale: Int) -> Html {
@@ -58,28 +52,10 @@ pub fn room(plan: Plan, scale: Int) -> Html {
     """
 }
 
-pub fn coordinates(at: Point) -> Text { "{at.x},{-at.y}" }
-pub fn point_list(points: [Point]) -> Text { points.map(coordinates).join(" ") }
-
 // Everything that's drawn is either a disc or a polygon with sharp corners.
 fn shape(drawn: Shape) -> Html {
   if drawn.radius == 0 { return "<polygon points='{point_list(drawn.corners)}'/>" }
   "<circle cx='{drawn.corners[0].x}' cy='{-drawn.corners[0].y}' r='{drawn.radius}'/>"
-}
-
-// Text that's centred on a point, and runs in the given direction or its opposite, whichever
-// isn't upside down.
-pub fn label(text: Str, at: Point, size: Int, along: Point = point(1, 0)) -> Html {
-  """
-    <text transform="{reading_along(at, along)}" y="{size * 35 / 100}" font-size="{size}" text-anchor="middle">{text}</text>
-    """
-}
-
-pub fn reading_along(at: Point, along: Point) -> Text {
-  is_upright = along.x > 0 or (along.x == 0 and along.y > 0)
-  forward = if is_upright { along } else { point(-along.x, -along.y) }
-  degrees = F64(-forward.y).atan2(F64(forward.x)).to_degrees().to_fixed(1)
-  "translate({coordinates(at)}) rotate({degrees})"
 }
 
 fn path_data(event: Event, ways: Walkways, through: [Door]) -> Text {
@@ -105,9 +81,10 @@ fn path_data(event: Event, ways: Walkways, through: [Door]) -> Text {
 fn dance_floor(event: Event, scale: Int) -> Html {
   floor = event.dance_floor else return ""
   size = min(4 * scale, floor.bounds().extent().x / 8)
+  label = Label { text: "Dance floor", at: floor.bounds().centre(), size }
   """
     <g fill="#e9dff2" stroke="#8668a6" stroke-width="{scale * 3 / 10}">{shape(floor)}</g>
-    <g fill="#654a82">{label("Dance floor", floor.bounds().centre(), size)}</g>
+    <g fill="#654a82">{label.draw()}</g>
     """
 }
 
@@ -117,7 +94,7 @@ fn table(plan: Plan, index: Int, scale: Int) -> Html {
   extent = top.bounds().extent()
   number_size = min(min(extent.x / 2, extent.y * 3 / 4), 650)
   lettering = nameplate.of_table(plan.event, index, scale).map(plate => plate.draw())
-    else label("{index + 1}", placed.centre, number_size)
+    else Label { text: "{index + 1}", at: placed.centre, size: number_size }.draw()
 
   """
     <g id="table-{index + 1}" stroke="{ink}" stroke-width="{scale / 5}">

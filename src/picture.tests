@@ -1,5 +1,6 @@
 import ./canvas { between, numbers }
 import ./furniture { Sides }
+import ./geometry { Point, point }
 import ./model
 import ./samples { event_with }
 

@@ -5,7 +5,8 @@ import ./geometry { Bounds, Point, point }
 import ./measurements { Dimensions }
 import ./nameplate
 import ./panel { Panel }
-import ./picture { faint_ink, ink }
+import ./pen { faint_ink, ink }
+import ./picture
 import ./plan { Plan }
 import ./report
 import ./search { Outcome }
@@ -74,7 +75,7 @@ fn choose_page(plan: Plan, text: Panel) -> Page {
 
 // The room with its walls, and everything around it.
 fn in_view(plan: Plan, dimensions: Dimensions) -> Bounds {
-  (room, around) = (plan.event.outline.bounds().grown(picture.wall_thickness), dimensions.bounds())
+  (room, around) = (plan.event.outline.bounds().grown(pen.wall_thickness), dimensions.bounds())
   Bounds.of([room.low, room.high, around.low, around.high])
 }
 
@@ -87,7 +88,7 @@ pub fn svg(outcome: Outcome) -> Text {
 
   // A long title is shrunk to fit. The widest letters are as wide as the font's size.
   title_size = min(7.0, F64(width - 2 * margin) / F64(plan.event.title.char_count() + 1))
-  verdict_colour = if plan.shortfall == 0 { picture.exit_colour } else { "#c0271d" }
+  verdict_colour = if plan.shortfall == 0 { pen.exit_colour } else { "#c0271d" }
 
   // The inner view shows `area` times the scale, in the room's millimetres. The room is in its
   // middle, unless that would cut something off.

@@ -246,7 +246,7 @@ test "a kitchen door that's also an exit shows both names and both colours" {
   expect ["KITCHEN", "EXIT 1", "8.00"].map(text => drawn.words.count(each => each.text == text))
     == [1, 1, 2]
   expect Set.of(colours_of(drawn, event.kitchen))
-    == Set.of([picture.kitchen_colour, picture.exit_colour].map(colour => copy colour))
+    == Set.of([pen.kitchen_colour, pen.exit_colour].map(colour => copy colour))
 }
 
 test "the names of doors that are side by side don't meet" {
