@@ -1,6 +1,7 @@
 // Draws the doors, and finds a place beside each where its name can be read. The units are those of
 // pen.stet.
 import markup
+import ./event { Event }
 import ./geometry { Shape, are_apart }
 import ./lettering { Label }
 import ./outline { Door }
@@ -10,36 +11,52 @@ import ./plan { Plan }
 // A door is drawn a little thicker than its wall, so that none of the wall shows behind it.
 const leaf_thickness = wall_thickness + 20
 
+// An exit has its index among the event's exits.
+pub type Role = kitchen | exit(index: Size)
+
+fn Role.caption(self) -> Text {
+  match self {
+    :kitchen => "KITCHEN"
+    :exit(index) => "EXIT {index + 1}"
+  }
+}
+
+table colour_of(role: Role) -> Str {
+  :kitchen => kitchen_colour
+  :exit(_) => exit_colour
+}
+
 // `outward` is how far the middle of the label is beyond the door's sill. It's negative in the
 // room.
-pub data Name { door: Door, label: Label, outward: Int }
+pub data Name { door: Door, role: Role, label: Label, outward: Int }
 
 // Names stand in rows along their wall, which are this far apart.
 pub fn row_height(scale: Int) -> Int { 18 * scale / 5 }
 
 // The kitchen's name, and then the exits'. No two of them meet.
-pub fn names(plan: Plan, scale: Int) -> List<Name> {
+pub fn place_names(plan: Plan, scale: Int) -> List<Name> {
   event = plan.event
-  leaves = event.doors().map(door => leaf(door, wall_thickness))
-  var space = Space { plan, scale, taken: leaves }, placed = List<Name>()
-  for index, door in event.doors() {
-    name = space.place(door, if index == 0 { "KITCHEN" } else { "EXIT {index}" })
-    space.taken.push(name.label.area())
-    placed.push(name)
-  }
-
+  var space = Space { plan, scale, taken: event.doors().map(door => leaf(door, wall_thickness)) }
+  var placed: List<Name> = [space.take_place(event.kitchen, :kitchen)]
+  for index, exit in event.exits { placed.push(space.take_place(exit, :exit(index))) }
   placed
 }
 
 // `taken` has the doors, and the areas of the names so far.
 data Space { plan: read Plan, scale: Int, taken: List<Shape> }
 
-fn Space.place(self, door: Door, text: Str) -> Name {
+fn Space.take_place(edit self, door: Door, role: Role) -> Name {
+  name = @best_place(door, role)
+  @taken.push(name.label.area())
+  name
+}
+
+fn Space.best_place(self, door: Door, role: Role) -> Name {
   // A name is best in front of its door, but a corner may push it along until its end is there.
-  half_name = lettering.width_of(text, 3 * @scale) / 2
+  half_name = lettering.width_of(role.caption(), 3 * @scale) / 2
   for is_inside in [false, true] {
     for slide in [door.width / 3, door.width / 2 + half_name] {
-      if @in_clear_space(door, text, is_inside, slide) is some(name) { return name }
+      if @in_clear_space(door, role, is_inside, slide) is some(name) { return name }
     }
   }
 
@@ -55,7 +72,7 @@ fn Space.place(self, door: Door, text: Str) -> Name {
 
   var row = 0
   loop {
-    places = [true, false].flat_map(is_inside => @in_row(door, text, is_inside, row, half_name))
+    places = [true, false].flat_map(is_inside => @in_row(door, role, is_inside, row, half_name))
     if places.first_where(name => name.clears(lettered, 1)) is some(name) { return name }
     row += 1
   }
@@ -63,12 +80,12 @@ fn Space.place(self, door: Door, text: Str) -> Name {
 
 // The first row on one side of the wall that has room, unless something other than a name fills a
 // row before it.
-fn Space.in_clear_space(self, door: Door, text: Str, is_inside: Bool, slide: Int) -> Name? {
+fn Space.in_clear_space(self, door: Door, role: Role, is_inside: Bool, slide: Int) -> Name? {
   event = @plan.event
   solids = if is_inside { plan.in_the_way(event, @plan.tables) } else { event.outline.walls() }
   var row = 0
   loop {
-    places = @in_row(door, text, is_inside, row, slide).filter(name => {
+    places = @in_row(door, role, is_inside, row, slide).filter(name => {
       event.outline.contains(name.label.at) == is_inside
         and name.clears(solids, if is_inside { 1 } else { wall_thickness })
     })
@@ -80,12 +97,13 @@ fn Space.in_clear_space(self, door: Door, text: Str, is_inside: Bool, slide: Int
 }
 
 // Places in a row, from the door's middle to `slide` on either side of it.
-fn Space.in_row(self, door: Door, text: Str, is_inside: Bool, row: Int, slide: Int) -> List<Name> {
+fn Space.in_row(self, door: Door, role: Role, is_inside: Bool, row: Int, slide: Int) -> List<Name> {
   from_wall = 5 * @scale / 2 + row * row_height(@scale)
   outward = if is_inside { -from_wall } else { wall_thickness + from_wall }
+  text = role.caption()
   [0, 1, -1, 2, -2, 3, -3, 4, -4].map(quarters => {
     at = door.offset(slide * quarters / 4, -outward)
-    Name { door, label: Label { text, at, size: 3 * @scale, along: door.along }, outward }
+    Name { door, role, label: Label { text, at, size: 3 * @scale, along: door.along }, outward }
   })
 }
 
@@ -94,10 +112,10 @@ fn Name.clears(self, shapes: [Shape], gap: Int) -> Bool {
   shapes.all(other => are_apart(area, other, gap))
 }
 
-pub fn draw(plan: Plan, scale: Int) -> List<Html> {
+pub fn draw(event: Event, names: [Name]) -> List<Html> {
   var drawn = List<Html>()
-  for index, name in names(plan, scale) {
-    colour = if index == 0 { kitchen_colour } else { exit_colour }
+  for name in names {
+    colour = colour_of(name.role)
     corners = point_list(leaf(name.door, leaf_thickness).corners)
     drawn.push(
       "<g fill='{colour}' font-weight='bold'><polygon points='{corners}'/>{name.label.draw_on_white()}</g>\n"
@@ -105,8 +123,8 @@ pub fn draw(plan: Plan, scale: Int) -> List<Html> {
   }
 
   // Where the kitchen door is an exit too, each colour has half of its thickness.
-  kitchen = plan.event.kitchen
-  if plan.event.exits.any(exit => overlap(exit, kitchen)) {
+  kitchen = event.kitchen
+  if event.exits.any(exit => overlap(exit, kitchen)) {
     corners = point_list(leaf(kitchen, leaf_thickness / 2).corners)
     drawn.push("<g fill='{kitchen_colour}'><polygon points='{corners}'/></g>\n")
   }

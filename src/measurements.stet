@@ -92,9 +92,9 @@ pub type Dimensions {
   axes: List<Label> = [],
 }
 
-pub fn Dimensions.new(plan: Plan, scale: Int) -> Dimensions {
+pub fn Dimensions.new(plan: Plan, names: [Name], scale: Int) -> Dimensions {
   outline = plan.event.outline
-  var drawn = Dimensions { scale, names: doors.names(plan, scale) }
+  var drawn = Dimensions { scale, names }
   for wall in 0..outline.corners.size { drawn.add_length(outline, wall) }
 
   positions = plan.tables.map(table => position(outline, table.centre))

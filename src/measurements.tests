@@ -42,6 +42,10 @@ test "a pillar behind the wall doesn't stop a tape" {
   expect tapes(event, point(4000, 5000)).0 == Tape { side: :right, length: 2000 }
 }
 
+fn drawn_for(plan: Plan) -> Text {
+  Dimensions(plan, doors.place_names(plan, 100), 100).draw().text()
+}
+
 test "the walls' lengths are drawn, and a table's centre is marked from the room's corner" {
   plan = search.arrange(event_with([
     ("guests", "8"),
@@ -51,9 +55,8 @@ test "the walls' lengths are drawn, and a table's centre is marked from the room
   ])).plan
 
   expect plan.tables[0].centre == point(11_250, 5000)
-  drawn = Dimensions(plan, 100).draw()
-  expect [">12.50<", ">8.00<", ">6.25<", ">4.00<"].map(text => drawn.text().count(text))
-    == [2, 2, 1, 1]
+  drawn = drawn_for(plan)
+  expect [">12.50<", ">8.00<", ">6.25<", ">4.00<"].map(text => drawn.count(text)) == [2, 2, 1, 1]
 }
 
 test "a stray table's mark doesn't take the place of a whole row's" {
@@ -64,5 +67,5 @@ test "the sides of a notch get their lengths only if the whole numbers fit in it
   (right, count) = each(("5.01", 0), ("6.3", 0), ("7.5", 2))
   outline = "[[0, 0], [12, 0], [12, 8], [{right}, 8], [{right}, 4.7], [5, 4.7], [5, 8], [0, 8]]"
   plan = search.arrange(event_with([("outline", outline), ("tables", "[]")])).plan
-  expect Dimensions(plan, 100).draw().text().count(">3.30<") == count
+  expect drawn_for(plan).count(">3.30<") == count
 }

@@ -17,7 +17,7 @@ import ./reach { doorstep_of }
 
 const chair_size = 380
 
-pub fn room(plan: Plan, scale: Int) -> Html {
+pub fn room(plan: Plan, door_names: [doors.Name], scale: Int) -> Html {
   event = plan.event
   corners = point_list(event.outline.corners)
   door_zones = event.doors().map(door => shape(event.door_zone(door)))
@@ -48,7 +48,7 @@ pub fn room(plan: Plan, scale: Int) -> Html {
     <path id="exit-paths" d="{exit_paths}" stroke="{exit_colour}" stroke-width="{scale * 4 / 10}" stroke-dasharray="{scale} {scale}"/>
     </g>
     {tables}
-    {doors.draw(plan, scale)}
+    {doors.draw(event, door_names)}
     """
 }
 

@@ -1,6 +1,7 @@
 // Puts the drawing on a sheet of paper, at a standard scale. The SVG units here are millimetres of
 // paper.
 import markup
+import ./doors
 import ./geometry { Bounds, Point, point }
 import ./measurements { Dimensions }
 import ./nameplate
@@ -46,6 +47,7 @@ data Page {
   scale: Int,
   area: Point,
   columns: List<List<Html>>,
+  door_names: List<doors.Name>,
   dimensions: Dimensions,
 }
 
@@ -62,10 +64,11 @@ fn choose_page(plan: Plan, text: Panel) -> Page {
     for scale in legible {
       fits = room.x <= (area.x - 2 * border) * scale and room.y <= (area.y - 2 * border) * scale
       if not fits { continue }
-      dimensions = Dimensions(plan, scale)
+      door_names = doors.place_names(plan, scale)
+      dimensions = Dimensions(plan, door_names, scale)
       needed = in_view(plan, dimensions).extent()
       if needed.x <= area.x * scale and needed.y <= area.y * scale {
-        return Page { paper, scale, area, columns, dimensions }
+        return Page { paper, scale, area, columns, door_names, dimensions }
       }
     }
 
@@ -83,7 +86,7 @@ pub fn svg(outcome: Outcome) -> Text {
   plan = outcome.plan
   bounds = plan.event.outline.bounds()
   text = Panel(outcome)
-  Page { paper, scale, area, columns, dimensions } = choose_page(plan, text)
+  Page { paper, scale, area, columns, door_names, dimensions } = choose_page(plan, text)
   (width, height) = (paper.extent.x, paper.extent.y)
 
   // A long title is shrunk to fit. The widest letters are as wide as the font's size.
@@ -108,7 +111,7 @@ pub fn svg(outcome: Outcome) -> Text {
     <path d="M{margin},{margin + 18}H{width - margin}" stroke="{ink}" stroke-width="0.3"/>
     <svg x="{margin}" y="{margin + heading_height}" width="{area.x}" height="{area.y}" viewBox="{corner.x} {-corner.y} {view.x} {view.y}">
     {dimensions.draw()}
-    {picture.room(plan, scale)}
+    {picture.room(plan, door_names, scale)}
     </svg>
     {text.draw(columns, margin + area.x, margin + heading_height)}
     {scale_bar(paper, scale)}
