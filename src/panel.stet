@@ -3,13 +3,14 @@
 // millimetres of paper.
 import markup
 import unicode/wrapping
+import ./dimensions
 import ./event { Event }
 import ./furniture { Table, side_name }
-import ./measurements { Tape }
 import ./pen { faint_ink }
 import ./plan { Plan }
 import ./report { metres }
 import ./search { Outcome }
+import ./tapes { Tape, tapes_to }
 
 const plain_column_width = 112
 const runs_width = 12  // If there are long tables, the schedule says which way they run.
@@ -43,7 +44,7 @@ pub fn Panel.new(outcome: Outcome) -> Panel {
     )
   }
 
-  tapes = plan.tables.map(table => measurements.tapes(plan.event, table.centre))
+  tapes = plan.tables.map(table => tapes_to(plan.event, table.centre))
   if tapes.any(((across, up)) => across.is_blocked or up.is_blocked) {
     notes.push(
       words(0, "{blocked_mark} The tape meets a pillar from this wall, and from the opposite one.")
@@ -104,7 +105,7 @@ fn heading(text: Str) -> List<Html> {
 fn dance_floor(event: Event) -> Text? {
   floor = try event.dance_floor
   extent = floor.bounds().extent()
-  at = measurements.position(event.outline, floor.bounds().centre())
+  at = dimensions.position(event.outline, floor.bounds().centre())
   size = if floor.radius > 0 {
     "Round {metres(extent.x)}"
   } else {
@@ -171,7 +172,7 @@ fn schedule_header(extra: Int) -> Html {
 // A table's name and its side, if it has them, each get a row below its own.
 fn schedule_rows(plan: Plan, index: Int, tapes: (Tape, Tape), extra: Int) -> List<Html> {
   table = plan.tables[index]
-  at = measurements.position(plan.event.outline, table.centre)
+  at = dimensions.position(plan.event.outline, table.centre)
   var cells: List<Html> = [
     number(7, "{index + 1}"),
     words(9, report.kind_name(plan.event.storage[table.kind])),

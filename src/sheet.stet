@@ -1,9 +1,9 @@
 // Puts the drawing on a sheet of paper, at a standard scale. The SVG units here are millimetres of
 // paper.
 import markup
+import ./dimensions { Dimensions }
 import ./doors
 import ./geometry { Bounds, Point, point }
-import ./measurements { Dimensions }
 import ./nameplate
 import ./panel { Panel }
 import ./pen { faint_ink, ink }
