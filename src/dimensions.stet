@@ -8,6 +8,27 @@ import ./pen { coordinates, faint_ink, wall_thickness }
 import ./plan { Plan }
 import ./report { metres }
 
+fn number_size(scale: Int) -> Int { 5 * scale / 2 }
+fn digits_width(count: Int, scale: Int) -> Int { count * 14 * scale / 10 }
+fn tick_length(scale: Int) -> Int { scale }
+
+// Going out from a wall, there are its doors' names, a line, and the number for its length. A
+// distance to or from a text is measured at the text's middle.
+fn wall_to_line(scale: Int) -> Int { 6 * scale }
+fn name_to_line(scale: Int) -> Int { 7 * scale / 2 }
+fn line_to_number(scale: Int) -> Int { 2 * scale }
+fn shortest_measured_wall(scale: Int) -> Int { 8 * scale }  // A number needs this much room.
+
+// A ruler is beyond all of those. Its ticks are longer toward the room, and its numbers are
+// outside.
+fn wall_to_ruler(scale: Int) -> Int { 13 * scale }
+fn gap_before_ruler(scale: Int) -> Int { 2 * scale }
+fn inward_tick_length(scale: Int) -> Int { 3 * scale / 2 }
+fn ruler_to_number(scale: Int) -> Int { 6 * scale }
+fn least_mark_spacing(scale: Int) -> Int { 3 * scale }
+fn ruler_to_axis_name(scale: Int) -> Int { 2 * scale }
+fn axis_name_size(scale: Int) -> Int { 3 * scale }
+
 // A table's centre, from the leftmost and the lowest points of the room.
 pub fn position(outline: Outline, at: Point) -> Point { at.minus(outline.bounds().low) }
 
@@ -46,7 +67,7 @@ pub fn Dimensions.bounds(self) -> Bounds {
 pub fn Dimensions.draw(self) -> Html {
   strokes = @lines.map(each => "M{coordinates(each.corners[0])}L{coordinates(each.corners[1])}")
   """
-    <path d='{strokes.join("")}' fill='none' stroke='{faint_ink}' stroke-width='{@scale / 6}'/>
+    <path d='{strokes.join("")}' fill='none' stroke='{faint_ink}' stroke-width='{pen.hairline(@scale)}'/>
     <g fill='{faint_ink}'>{@lengths.map(label => label.draw_on_white())}</g>
     {@marks.map(label => label.draw())}
     <g font-style='italic'>{@axes.map(label => label.draw())}</g>
@@ -56,14 +77,14 @@ pub fn Dimensions.draw(self) -> Html {
 fn Dimensions.add_length(edit self, outline: Outline, wall: Size) {
   (from, to) = (outline.corners[wall], outline.wall_end(wall))
   length = from.distance_to(to)
-  if length < 8 * @scale { return }  // There's no room for the number.
+  if length < shortest_measured_wall(@scale) { return }
 
   // The line is beyond the names of the wall's doors, and farther out if its number would meet
   // other lettering.
   along = to.minus(from)
-  var out = wall_thickness + 6 * @scale
+  var out = wall_thickness + wall_to_line(@scale)
   for name in @names {
-    if name.door.wall == wall { out = max(out, name.outward + 7 * @scale / 2) }
+    if name.door.wall == wall { out = max(out, name.outward + name_to_line(@scale)) }
   }
 
   taken = (@names.map(name => name.label) + @lengths).map(label => label.area())
@@ -71,8 +92,8 @@ fn Dimensions.add_length(edit self, outline: Outline, wall: Size) {
     start = from.plus(outside(along, out))
     numbers = [2, 1, 3].map(quarters => {
       on_line = start.plus(point(along.x * quarters / 4, along.y * quarters / 4))
-      at = on_line.plus(outside(along, 2 * @scale))
-      Label { text: metres(length), at, size: 5 * @scale / 2, along }
+      at = on_line.plus(outside(along, line_to_number(@scale)))
+      Label { text: metres(length), at, size: number_size(@scale), along }
     })
 
     if not @is_outside(outline, numbers[0]) { return }
@@ -81,7 +102,7 @@ fn Dimensions.add_length(edit self, outline: Outline, wall: Size) {
     })
 
     if free is some(number) {
-      (end, tick) = (start.plus(along), outside(along, @scale))
+      (end, tick) = (start.plus(along), outside(along, tick_length(@scale)))
       @lines.push(line(start, end))
       for at in [start, end] { @lines.push(line(at.minus(tick), at.plus(tick))) }
       return @lengths.push(number)
@@ -93,7 +114,7 @@ fn Dimensions.add_length(edit self, outline: Outline, wall: Size) {
 
 // Behind a partition or a narrow notch, there's more of the room where a number would go.
 fn Dimensions.is_outside(self, outline: Outline, number: Label) -> Bool {
-  around = disc(number.at, number.text.size * 7 * @scale / 10)  // A digit is 1.4 mm wide.
+  around = disc(number.at, digits_width(number.text.size, @scale) / 2)
   not outline.contains(number.at)
     and outline.walls().all(other => are_apart(around, other, wall_thickness))
 }
@@ -116,27 +137,32 @@ fn legible(marks: [Int], spacing: Int) -> List<Int> {
 // `axis` is a unit step along the ruler. Other lettering takes up `used` of the space on its side.
 fn Dimensions.add_ruler(edit self, room: Bounds, axis: Point, marks: [Int], used: Int) {
   length = room.extent().dot(axis)
-  origin = ruler_point(room.low, axis, 0, max(wall_thickness + 13 * @scale, used + 2 * @scale))
+  origin = ruler_point(
+    room.low,
+    axis,
+    0,
+    max(wall_thickness + wall_to_ruler(@scale), used + gap_before_ruler(@scale)),
+  )
   @lines.push(line(origin, ruler_point(origin, axis, length, 0)))
-  for mark in legible(marks, 3 * @scale) {
+  for mark in legible(marks, least_mark_spacing(@scale)) {
     @lines.push(
       line(
-        ruler_point(origin, axis, mark, -3 * @scale / 2),
-        ruler_point(origin, axis, mark, @scale),
+        ruler_point(origin, axis, mark, -inward_tick_length(@scale)),
+        ruler_point(origin, axis, mark, tick_length(@scale)),
       )
     )
     @marks.push(Label {
       text: metres(mark),
-      at: ruler_point(origin, axis, mark, 6 * @scale),
-      size: 5 * @scale / 2,
+      at: ruler_point(origin, axis, mark, ruler_to_number(@scale)),
+      size: number_size(@scale),
       along: point(axis.y, axis.x),
     })
   }
 
   @axes.push(Label {
     text: if axis.x == 1 { "x" } else { "y" },
-    at: ruler_point(origin, axis, length + 2 * @scale, 0),
-    size: 3 * @scale,
+    at: ruler_point(origin, axis, length + ruler_to_axis_name(@scale), 0),
+    size: axis_name_size(@scale),
   })
 }
 

@@ -30,7 +30,10 @@ table colour_of(role: Role) -> Str {
 // room.
 pub data Name { door: Door, role: Role, label: Label, outward: Int }
 
-// Names stand in rows along their wall, which are this far apart.
+fn name_size(scale: Int) -> Int { 3 * scale }
+
+// Names stand in rows along their wall. These are measured to the middle of a row.
+fn wall_to_first_row(scale: Int) -> Int { 5 * scale / 2 }
 pub fn row_height(scale: Int) -> Int { 18 * scale / 5 }
 
 // The kitchen's name, and then the exits'. No two of them meet.
@@ -53,7 +56,7 @@ fn Space.take_place(edit self, door: Door, role: Role) -> Name {
 
 fn Space.best_place(self, door: Door, role: Role) -> Name {
   // A name is best in front of its door, but a corner may push it along until its end is there.
-  half_name = lettering.width_of(role.caption(), 3 * @scale) / 2
+  half_name = lettering.width_of(role.caption(), name_size(@scale)) / 2
   for is_inside in [false, true] {
     for slide in [door.width / 3, door.width / 2 + half_name] {
       if @in_clear_space(door, role, is_inside, slide) is some(name) { return name }
@@ -98,12 +101,17 @@ fn Space.in_clear_space(self, door: Door, role: Role, is_inside: Bool, slide: In
 
 // Places in a row, from the door's middle to `slide` on either side of it.
 fn Space.in_row(self, door: Door, role: Role, is_inside: Bool, row: Int, slide: Int) -> List<Name> {
-  from_wall = 5 * @scale / 2 + row * row_height(@scale)
+  from_wall = wall_to_first_row(@scale) + row * row_height(@scale)
   outward = if is_inside { -from_wall } else { wall_thickness + from_wall }
   text = role.caption()
   [0, 1, -1, 2, -2, 3, -3, 4, -4].map(quarters => {
     at = door.offset(slide * quarters / 4, -outward)
-    Name { door, role, label: Label { text, at, size: 3 * @scale, along: door.along }, outward }
+    Name {
+      door,
+      role,
+      label: Label { text, at, size: name_size(@scale), along: door.along },
+      outward,
+    }
   })
 }
 

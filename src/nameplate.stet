@@ -23,6 +23,8 @@ pub type Nameplate {
 fn name_size(scale: Int) -> Int { (5 * scale).ceil_div(2) }
 fn line_height(scale: Int) -> Int { 11 * scale / 4 }
 fn number_size(scale: Int) -> Int { 7 * scale / 2 }
+fn number_height(scale: Int) -> Int { 3 * scale }
+fn number_padding(scale: Int) -> Int { scale }
 
 // Returns none unless the table with this index is fixed, and has a name.
 pub fn of_table(event: Event, index: Size, scale: Int) -> Nameplate? {
@@ -34,7 +36,8 @@ pub fn of_table(event: Event, index: Size, scale: Int) -> Nameplate? {
   })
 
   number = "{index + 1}"
-  digits = flipped(point(width_of(number, number_size(scale)) + scale, 3 * scale), table.is_turned)
+  number_width = width_of(number, number_size(scale)) + number_padding(scale)
+  digits = flipped(point(number_width, number_height(scale)), table.is_turned)
   var extent = digits
   for line in lines {
     extent = point(max(extent.x, width_of(line, name_size(scale))), extent.y + line_height(scale))

@@ -14,5 +14,12 @@ pub const fixed_colour = "#ffe08a"
 
 pub const wall_thickness = 200
 
+// The widths of lines, from the finest to the heaviest.
+pub fn hairline(scale: Int) -> Int { scale / 6 }
+pub fn thin_line(scale: Int) -> Int { scale / 5 }
+pub fn medium_line(scale: Int) -> Int { 3 * scale / 10 }
+pub fn thick_line(scale: Int) -> Int { 4 * scale / 10 }
+pub fn heavy_line(scale: Int) -> Int { 6 * scale / 10 }
+
 pub fn coordinates(at: Point) -> Text { "{at.x},{-at.y}" }
 pub fn point_list(points: [Point]) -> Text { points.map(coordinates).join(" ") }

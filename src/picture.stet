@@ -17,6 +17,10 @@ import ./reach { doorstep_of }
 
 const chair_size = 380
 
+// A table's number and the dance floor's caption are smaller if they wouldn't fit.
+const largest_number_size = 650
+fn largest_caption_size(scale: Int) -> Int { 4 * scale }
+
 pub fn room(plan: Plan, door_names: [doors.Name], scale: Int) -> Html {
   event = plan.event
   corners = point_list(event.outline.corners)
@@ -30,7 +34,7 @@ pub fn room(plan: Plan, door_names: [doors.Name], scale: Int) -> Html {
   """
     <clipPath id="room"><polygon points="{corners}"/></clipPath>
     <pattern id="metres" x="{event.outline.bounds().low.x}" y="{-event.outline.bounds().low.y}" width="1000" height="1000" patternUnits="userSpaceOnUse">
-    <rect width="1000" height="1000" fill="none" stroke="{ink}" stroke-opacity="0.13" stroke-width="{scale / 5}"/></pattern>
+    <rect width="1000" height="1000" fill="none" stroke="{ink}" stroke-opacity="0.13" stroke-width="{pen.thin_line(scale)}"/></pattern>
     <polygon points="{corners}" fill="none" stroke="{ink}" stroke-width="{2 * wall_thickness}"/>
     <polygon points="{corners}" fill="white"/>
     <g clip-path="url(#room)">
@@ -39,13 +43,13 @@ pub fn room(plan: Plan, door_names: [doors.Name], scale: Int) -> Html {
     <polygon points="{corners}" fill="url(#metres)"/>
     </g>
     {dance_floor(event, scale)}
-    <g stroke="{ink}" stroke-width="{scale * 3 / 10}">
+    <g stroke="{ink}" stroke-width="{pen.medium_line(scale)}">
     <polygon points="{corners}" fill="none"/>
     <g clip-path="url(#room)" fill="{ink}">{event.pillars.map(shape)}</g>
     </g>
     <g fill="none" stroke-linejoin="round">
-    <path id="kitchen-paths" d="{kitchen_paths}" stroke="{kitchen_colour}" stroke-width="{scale * 3 / 10}"/>
-    <path id="exit-paths" d="{exit_paths}" stroke="{exit_colour}" stroke-width="{scale * 4 / 10}" stroke-dasharray="{scale} {scale}"/>
+    <path id="kitchen-paths" d="{kitchen_paths}" stroke="{kitchen_colour}" stroke-width="{pen.medium_line(scale)}"/>
+    <path id="exit-paths" d="{exit_paths}" stroke="{exit_colour}" stroke-width="{pen.thick_line(scale)}" stroke-dasharray="{scale} {scale}"/>
     </g>
     {tables}
     {doors.draw(event, door_names)}
@@ -80,10 +84,10 @@ fn path_data(event: Event, ways: Walkways, through: [Door]) -> Text {
 
 fn dance_floor(event: Event, scale: Int) -> Html {
   floor = event.dance_floor else return ""
-  size = min(4 * scale, floor.bounds().extent().x / 8)
+  size = min(largest_caption_size(scale), floor.bounds().extent().x / 8)
   label = Label { text: "Dance floor", at: floor.bounds().centre(), size }
   """
-    <g fill="#e9dff2" stroke="#8668a6" stroke-width="{scale * 3 / 10}">{shape(floor)}</g>
+    <g fill="#e9dff2" stroke="#8668a6" stroke-width="{pen.medium_line(scale)}">{shape(floor)}</g>
     <g fill="#654a82">{label.draw()}</g>
     """
 }
@@ -92,12 +96,12 @@ fn table(plan: Plan, index: Int, scale: Int) -> Html {
   placed = plan.tables[index]
   top = placed.top(plan.event)
   extent = top.bounds().extent()
-  number_size = min(min(extent.x / 2, extent.y * 3 / 4), 650)
+  number_size = min(min(extent.x / 2, extent.y * 3 / 4), largest_number_size)
   lettering = nameplate.of_table(plan.event, index, scale).map(plate => plate.draw())
     else Label { text: "{index + 1}", at: placed.centre, size: number_size }.draw()
 
   """
-    <g id="table-{index + 1}" stroke="{ink}" stroke-width="{scale / 5}">
+    <g id="table-{index + 1}" stroke="{ink}" stroke-width="{pen.thin_line(scale)}">
     <g fill="{chair_zone_colour}" stroke="#cdbb94">{shape(placed.zone(plan.event))}</g>
     <g fill="#b89b6a" stroke="none">{chairs(plan.event, placed, plan.chairs[index])}</g>
     {table_top(top, index < plan.event.fixed.size, scale)}
@@ -110,7 +114,7 @@ fn table(plan: Plan, index: Int, scale: Int) -> Html {
 // A fixed table has a heavy edge, so that it shows without colour too.
 fn table_top(top: Shape, is_fixed: Bool, scale: Int) -> Html {
   if not is_fixed { return "<g fill=\"white\">{shape(top)}</g>" }
-  "<g fill='{fixed_colour}' stroke-width='{scale * 6 / 10}'>{shape(top)}</g>"
+  "<g fill='{fixed_colour}' stroke-width='{pen.heavy_line(scale)}'>{shape(top)}</g>"
 }
 
 // Each chair is drawn in the middle of the space that it has to be pulled out in.
