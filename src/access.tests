@@ -1,9 +1,6 @@
 import ./floor { cell_size }
-import ./geometry { point }
 import ./reach { aisle_slack }
-import ./samples { event_with }
-
-fn round_at(x: Int, y: Int) -> Table { Table { kind: 0, centre: point(x, y) } }
+import ./samples { alcove, event_with, long_at, round_at }
 
 fn added(event: Event, tables: [Table]) -> List<Table> {
   var access = Access.of_empty_room(event) else panic("the empty room has a way through")
@@ -25,8 +22,7 @@ test "an aisle with the slack to spare is found, wherever the grid falls" {
 
 test "a table is turned away if it would shut in an earlier one, or can't be reached itself" {
   // The alcove at the top has room for two tables, one behind the other.
-  outline = "[[0, 0], [12, 0], [12, 8], [8, 8], [8, 15], [4.5, 15], [4.5, 8], [0, 8]]"
-  event = event_with([("outline", outline)])
+  event = event_with([alcove])
   (back, front) = (round_at(6250, 13_000), round_at(6250, 9000))
   expect added(event, [back, front]) == [back]
   expect added(event, [front, back]) == [front]
@@ -34,11 +30,10 @@ test "a table is turned away if it would shut in an earlier one, or can't be rea
 
 test "a long table is turned away if either side would be boxed in, or it would box one in" {
   event = event_with([])
-  long = Table { kind: 1, centre: point(6000, 1210) }
+  long = long_at(6000, 1210)
 
   // Its lower chairs have their backs to the wall, so they're served from an end of the row.
-  (left, right) =
-    (Table { ..long, centre: point(3940, 1210) }, Table { ..long, centre: point(8060, 1210) })
+  (left, right) = (long_at(3940, 1210), long_at(8060, 1210))
   expect added(event, [long, left, right]) == [long, left]
   expect added(event, [left, right, long]) == [left, right]
 }
@@ -54,7 +49,6 @@ test "a room has no access if a door is too narrow, or the dance floor splits it
 }
 
 test "a table is turned away if it would wall off one of two exits, or the dance floor" {
-  alcove = ("outline", "[[0, 0], [12, 0], [12, 8], [8, 8], [8, 15], [4.5, 15], [4.5, 8], [0, 8]]")
   at_the_back: (Str, Str) = each(
     ("exits", `[{"at": [12, 4], "width": 1}, {"at": [6, 15], "width": 1}]`),
     ("dance_floor", `{"at": [6.25, 13.5], "size": [3, 3]}`),
@@ -65,8 +59,6 @@ test "a table is turned away if it would wall off one of two exits, or the dance
 }
 
 test "a table is turned away if it would wall off a narrow exit that has a path of its own width" {
-  alcove = ("outline", "[[0, 0], [12, 0], [12, 8], [8, 8], [8, 15], [4.5, 15], [4.5, 8], [0, 8]]")
-
   // A screen across the alcove leaves a gap of 90, 80 or 70 cm.
   (width, screen, is_kept): (Str, Str, Bool) = each(
     ("0.89", "[]", true),
@@ -85,6 +77,7 @@ test "a table is turned away if it would wall off a narrow exit that has a path 
 }
 
 test "each narrow exit needs just its own width, past a table that leaves 70 cm" {
+  // This alcove is 30 cm wider than the usual one.
   outline = "[[0, 0], [12, 0], [12, 8], [8.3, 8], [8.3, 15], [4.5, 15], [4.5, 8], [0, 8]]"
   (first, second, is_added) =
     each(("0.6", "0.6", true), ("0.5", "0.6", true), ("0.6", "0.71", false))
@@ -96,7 +89,7 @@ test "each narrow exit needs just its own width, past a table that leaves 70 cm"
 
 test "a table is turned away if it would wall off a double exit with a post in its middle" {
   event = event_with([
-    ("outline", "[[0, 0], [12, 0], [12, 8], [8, 8], [8, 15], [4.5, 15], [4.5, 8], [0, 8]]"),
+    alcove,
     ("exits", `[{"at": [12, 4], "width": 1}, {"at": [6.25, 15], "width": 2.4}]`),
     ("pillars", `[{"at": [6.25, 15], "size": [0.1, 0.1]}]`),
   ])

@@ -1,5 +1,7 @@
-// Reads the room's part of a drawing back, and says what can be seen at a point. It knows the few
-// SVG elements that are used there, leaves out chairs and names, and takes a text for a thick line.
+// Reads the room's part of a drawing back. It says what colour is seen at a point, for which a text
+// is taken as a thick line, and which texts meet or are cut off, for which each has its box in
+// Helvetica. It knows the few SVG elements that are used there, and leaves out the chairs, the
+// tables' names and the backings behind lettering.
 import ./geometry { Bounds, Point, Shape }
 import ./model { distance_to_segment, is_inside }
 

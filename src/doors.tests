@@ -3,7 +3,7 @@ import ./canvas { Canvas }
 import ./event { Event }
 import ./geometry { point }
 import ./model
-import ./outline { Outline }
+import ./outline { Door, Outline }
 import ./pen
 import ./samples { event_with }
 import ./search
@@ -36,7 +36,7 @@ fn room_with_many_doors(seed: Int) -> Event {
   ]
 
   outline = Outline(corners.map(((x, y)) => point(x, y)))
-  var doors = [outline.door_at(point(0, 2000), 1200) else panic("the door fits")].map(door => door)
+  var doors: List<Door> = [outline.door_at(point(0, 2000), 1200) else panic("the door fits")]
   while doors.size < 2 + seed % 8 {
     wall = outline.wall(rng.below(corners.size)).corners
     along = wall[1].minus(wall[0])

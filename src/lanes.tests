@@ -1,7 +1,5 @@
 // An exit is at the end of a passage, which is no wider than the path to it, or hardly.
 import ./event { FixedTable, TableKind }
-import ./geometry { point }
-import ./outline { Outline }
 import ./refusals
 import ./report
 import ./rooms { Facing }
@@ -13,11 +11,20 @@ type Width = Int where 50 <= it <= 119
 type Depth = Int where 1 <= it <= 300
 type Shift = Int where 0 <= it <= 9
 
-data Passage { width: Width, depth: Depth, shift: Shift, has_bend: Bool }
+// The kitchen door and the first exit, which are both at the room's left end.
+const near_doors: List<((Int, Int), Int)> = [((0, 1800), 1400), ((1500, 0), 1600)]
+
+fn for_one_table(event: Event, walkway: Int) -> Event {
+  storage = event_with([("tables", "[{rounds(1)}]")]).storage
+  Event { ..event, guests: 10, walkway, storage }
+}
+
+// The passage to a second exit that's narrower than the walkway, which is 1.2 m.
+data NarrowWay { width: Width, depth: Depth, shift: Shift, has_bend: Bool }
 
 // A room of 12 m by `height`, with the passage in its right wall. A round table leaves a gap of
 // `height` less 3.36 m, at most, beside it.
-fn Passage.event(self, height: Int, door_width: Int) -> Event {
+fn NarrowWay.event(self, height: Int, door_width: Int) -> Event {
   (low, high, end) = (100 + @shift, 100 + @shift + @width, 1200 + @depth)
   (passage, middle): (List<(Int, Int)>, (Int, Int)) = if @has_bend {
     (
@@ -29,36 +36,25 @@ fn Passage.event(self, height: Int, door_width: Int) -> Event {
   }
 
   corners = [(0, 0), (1200, 0), (1200, low)] + passage + [(1200, high), (1200, height), (0, height)]
-  var event = event_with([
-    ("guests", "10"),
-    ("walkway", "1.2"),
-    ("kitchen", `{"at": [0, 1.8], "width": 1.4}`),
-    ("exits", `[{"at": [1.5, 0], "width": 1.6}]`),
-    ("tables", "[{rounds(1)}]"),
-  ])
+  event = rooms.unturned.event(
+    corners.map(((x, y)) => (10 * x, 10 * y)),
+    near_doors + [(middle, 10 * door_width)],
+  )
 
-  event.outline = Outline(corners.map(((x, y)) => point(10 * x, 10 * y)))
-  doors = [
-    (point(0, 1800), 1400),
-    (point(1500, 0), 1600),
-    (point(middle.0, middle.1), 10 * door_width),
-  ].map(((at, width)) => event.outline.door_at(at, width) else panic("the door fits"))
-  Event { ..event, kitchen: doors[0], exits: copy doors[1..] }
+  for_one_table(event, walkway: 1200)
 }
 
 fn seated(event: Event) -> Int { search.arrange(event).plan.chairs.sum() }
 
 test "a passage that's just as wide as the door keeps a way to it of the whole width" (
-  passage: Passage,
+  way: NarrowWay,
 ) {
-  expect seated(passage.event(336 + passage.width - 1, passage.width)) == 0
-  expect seated(passage.event(336 + passage.width + 12, passage.width)) == 10
+  expect seated(way.event(336 + way.width - 1, way.width)) == 0
+  expect seated(way.event(336 + way.width + 12, way.width)) == 10
 }
 
-test "a passage that's a centimetre narrower than the door needn't be kept open" (
-  passage: Passage,
-) {
-  narrower = Passage { ..passage, width: min(passage.width, 118), has_bend: true }
+test "a passage that's a centimetre narrower than the door needn't be kept open" (way: NarrowWay) {
+  narrower = NarrowWay { ..way, width: min(way.width, 118), has_bend: true }
   expect seated(narrower.event(360, narrower.width + 1)) == 10
 }
 
@@ -68,7 +64,7 @@ type Spare = Int where 0 <= it <= 5
 
 data TightWay { way: Way, walkway: Width, spare: Spare, depth: Depth, shift: Shift, facing: Facing }
 
-// A room like a Passage's, in which a round table leaves a gap of at most `beside` centimetres.
+// A room like a NarrowWay's, in which a round table leaves a gap of at most `beside` centimetres.
 fn TightWay.event(self, beside: Int) -> Event {
   (width, low, height) = (10 * (@walkway + @spare), 1000 + 10 * @shift, 3360 + 10 * beside)
   (high, end) = (low + width, 14_000 + 10 * @depth)
@@ -103,7 +99,7 @@ fn TightWay.event(self, beside: Int) -> Event {
 
   var event = @facing.event(
     [(0, 0), (12_000, 0), (12_000, low)] + passage + [(12_000, height), (0, height)],
-    [((0, 1800), 1400), ((1500, 0), 1600), (middle, door_width)],
+    near_doors + [(middle, door_width)],
   )
 
   // The post is as far from each side of the door as the door is wide.
@@ -112,8 +108,7 @@ fn TightWay.event(self, beside: Int) -> Event {
     event.pillars = [geometry.disc(@facing.place(12_000 - inward, middle.1), 10)]
   }
 
-  storage = event_with([("tables", "[{rounds(1)}]")]).storage
-  Event { ..event, guests: 10, walkway: 10 * @walkway, storage }
+  for_one_table(event, walkway: 10 * @walkway)
 }
 
 test "any way to an exit that has the walkway's width is kept open" (tight: TightWay) {

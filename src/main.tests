@@ -799,7 +799,7 @@ test "an exit around a bend as wide as the walkway isn't counted, but is kept op
 test "an exit that takes a turn to reach, past a pillar, is obstructed but kept open"
     with scenarios {
   room = [
-    ("outline", "[[0, 0], [12, 0], [12, 8], [8, 8], [8, 15], [4.5, 15], [4.5, 8], [0, 8]]"),
+    samples.alcove,
     ("exits", `[{"at": [12, 4], "width": 1}, {"at": [6.25, 15], "width": 1.6}]`),
     ("pillars", `[{"at": [6.25, 14.1], "diameter": 0.3}]`),
     ("guests", "8"),

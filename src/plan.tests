@@ -1,9 +1,7 @@
 // The search shouldn't ever propose a bad arrangement, so these are made by hand.
 import ./event { FixedTable, Seats }
 import ./geometry { point }
-import ./samples { event_with }
-
-fn round_at(x: Int, y: Int) -> Table { Table { kind: 0, centre: point(x, y) } }
+import ./samples { event_with, round_at }
 
 // One straight path from the door to a stop for each table.
 fn straight_to(stops: [Point]) -> Walkways {

@@ -32,7 +32,7 @@ type Neck = recess | piers | posts
 type Purpose = exit | kitchen | both
 
 // The door is at the end of a passage, which leaves the top wall of a room that's 12 m square.
-data Passage {
+data StraightWay {
   walkway: Width,
   spare: Spare,
   depth: Depth,
@@ -41,7 +41,7 @@ data Passage {
   facing: Facing,
 }
 
-fn Passage.event(self, purpose: Purpose) -> Event {
+fn StraightWay.event(self, purpose: Purpose) -> Event {
   left = 5000 + 10 * @shift
   right = left + 10 * (@walkway + @spare)
   (low, high) = if @neck == :recess { (left, right) } else { (left - 400, right + 130) }
@@ -72,24 +72,24 @@ fn Passage.event(self, purpose: Purpose) -> Event {
 }
 
 test "a door counts if the walkway runs straight in from it, and no table may stand in the way" (
-  passage: Passage,
+  way: StraightWay,
   purpose: Purpose,
 ) {
   set_time_limit(120s)
-  event = passage.event(purpose)
+  event = way.event(purpose)
   plan = measured_plan_for(event)
   expect plan.shortfall == 0
   expect not report.remarks(search.arrange(event)).any(remark => remark.contains("xit"))
 
   // This table has its bare edge 30 cm from the mouth, or else 2 m.
   for (y, is_refused) in [(11_300, true), (9600, false)] {
-    table = passage.facing.head_table(5450, y)
+    table = way.facing.head_table(5450, y)
     expect (refusals.first(Event { ..event, fixed: [FixedTable { table }] }) is not none)
       == is_refused
   }
 }
 
-test "a passage that's a centimetre narrower than the walkway doesn't count" (passage: Passage) {
-  event = Event { ..passage.event(:exit), walkway: 10 * (passage.walkway + passage.spare + 1) }
+test "a passage that's a centimetre narrower than the walkway doesn't count" (way: StraightWay) {
+  event = Event { ..way.event(:exit), walkway: 10 * (way.walkway + way.spare + 1) }
   expect report.remarks(search.arrange(event)).any(remark => remark.contains("xit 2"))
 }

@@ -1,10 +1,7 @@
 import ./event { FixedTable }
 import ./geometry { point }
 import ./rooms { Room }
-import ./samples { event_with }
-
-fn round_at(x: Int, y: Int) -> Table { Table { kind: 0, centre: point(x, y) } }
-fn long_at(x: Int, y: Int) -> Table { Table { kind: 1, centre: point(x, y) } }
+import ./samples { alcove, event_with, long_at, round_at }
 
 // What's said of these fixed tables, in the bare room with these changes.
 fn answer(changes: [(Str, Str)], tables: [Table]) -> Text {
@@ -12,9 +9,6 @@ fn answer(changes: [(Str, Str)], tables: [Table]) -> Text {
   refusal = first(event) else return "accepted"
   "{refusal.entry} {refusal.reason}"
 }
-
-const alcove =
-  ("outline", "[[0, 0], [12, 0], [12, 8], [8, 8], [8, 15], [4.5, 15], [4.5, 8], [0, 8]]")
 
 test "a table that doesn't stand clear is told what it's too near" {
   fixtures = [

@@ -214,6 +214,8 @@ pub fn with_some_fixed(take event: Event, seed: Int) -> Event {
 // millimetres.
 pub data Facing { flips_x: Bool, flips_y: Bool, swaps: Bool }
 
+pub const unturned = Facing { flips_x: false, flips_y: false, swaps: false }
+
 pub fn Facing.place(self, x: Int, y: Int) -> Point {
   at = point(if @flips_x { 30_000 - x } else { x }, if @flips_y { 30_000 - y } else { y })
   if @swaps { point(at.y, at.x) } else { at }

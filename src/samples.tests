@@ -1,6 +1,8 @@
 // Events for the tests.
 import ./event { Event }
 import ./event_file
+import ./furniture { Table }
+import ./geometry { point }
 
 // A bare room of 12 by 8 m. The kitchen is in the left wall, and the exit is in the right one.
 const plain_fields: List<(Text, Text)> = [
@@ -22,6 +24,15 @@ pub fn file_with(changes: [(Str, Str)]) -> Text {
 }
 
 pub fn event_with(changes: [(Str, Str)]) -> Event { event_file.parse(file_with(changes)) }
+
+// Tables of the bare room's two kinds.
+pub fn round_at(x: Int, y: Int) -> Table { Table { kind: 0, centre: point(x, y) } }
+pub fn long_at(x: Int, y: Int) -> Table { Table { kind: 1, centre: point(x, y) } }
+
+// Gives the bare room an alcove in its top wall, 3.5 m wide and 7 m deep. One round table closes
+// it.
+pub const alcove =
+  ("outline", "[[0, 0], [12, 0], [12, 8], [8, 8], [8, 15], [4.5, 15], [4.5, 8], [0, 8]]")
 
 // The entries of "tables" for the hotel's usual kinds.
 pub fn rounds(count: Int) -> Text { "\{\"diameter\": 1.8, \"seats\": 10, \"count\": {count}}" }
