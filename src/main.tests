@@ -1,6 +1,7 @@
 // These tests run the real main on a simulated machine.
 import server/scenarios { CommandResult, read_file, run_command }
 import ./samples { ballroom_with, file_with, longs, rounds, wedding }
+import ./summaries { longs_used, rounds_used, row, straight_layout, summary }
 
 // Runs a test's commands on a machine that has the bare room in event.json.
 fn with_tool(scene: fn()) {
@@ -8,21 +9,15 @@ fn with_tool(scene: fn()) {
 }
 
 test "an event that fits gets its furniture count, and exit code 0" with scenarios {
-  stdout = """
-    Banquet room setup plan
-    Fits: 14 guests at 2 tables.
-    The layout is straight, with a walkway between all tables.
-
-    Furniture
-         2  round 1.50 m, for 8 (of 4 in storage)
-         0  long 2.00 × 0.80 m, for 6 (of 2 in storage)
-        14  chairs
-
-    Guests seated by each layout that was tried
-        14  straight, with a walkway between all tables
-        14  staggered, with a walkway between all tables
-
-    """
+  stdout = summary(
+    ["Fits: 14 guests at 2 tables.", straight_layout],
+    [
+      row(2, "round 1.50 m, for 8 (of 4 in storage)"),
+      row(0, "long 2.00 × 0.80 m, for 6 (of 2 in storage)"),
+    ],
+    chairs: 14,
+    tried: :roomy_layouts,
+  )
 
   with_tool(() => {
     expect run_command("-", input: file_with([("guests", "14")])) == CommandResult { stdout }
@@ -207,22 +202,16 @@ test "once every table in storage is set out, no other layout is tried" with sce
     ("tables", "[{rounds(2)}, {longs(1)}]"),
   ])
 
-  stdout = """
-    Banquet room setup plan
-    Short by 2 seats: 28 of 30 guests seated.
-    The layout is straight, with a walkway between all tables.
-    The tables in storage only seat 28.
-
-    Furniture
-         2  round 1.80 m, for 10 (of 2 in storage)
-         1  long 2.40 × 0.90 m, for 8 (of 1 in storage)
-        28  chairs
-
-    Guests seated by each layout that was tried
-        28  straight, with a walkway between all tables
-        28  staggered, with a walkway between all tables
-
-    """
+  stdout = summary(
+    [
+      "Short by 2 seats: 28 of 30 guests seated.",
+      straight_layout,
+      "The tables in storage only seat 28.",
+    ],
+    [rounds_used(2, of: 2), longs_used(1, of: 1)],
+    chairs: 28,
+    tried: :roomy_layouts,
+  )
 
   with_tool(() => {
     expect run_command("-", input: input) == CommandResult { exit_code: 1, stdout }
@@ -233,20 +222,12 @@ test "a door that fills its wall is accepted, but not one that's wider" with sce
   recess =
     ("outline", "[[0, 0], [12, 0], [12, 4], [13, 4], [13, 5.25], [12, 5.25], [12, 9], [0, 9]]")
   room = [recess, ("kitchen", `{"at": [0, 4.5], "width": 1.4}`), ("tables", "[{rounds(2)}]")]
-  stdout = """
-    Banquet room setup plan
-    Fits: 20 guests at 2 tables.
-    The layout is straight, with a walkway between all tables.
-
-    Furniture
-         2  round 1.80 m, for 10 (of 2 in storage)
-        20  chairs
-
-    Guests seated by each layout that was tried
-        20  straight, with a walkway between all tables
-        20  staggered, with a walkway between all tables
-
-    """
+  stdout = summary(
+    ["Fits: 20 guests at 2 tables.", straight_layout],
+    [rounds_used(2, of: 2)],
+    chairs: 20,
+    tried: :roomy_layouts,
+  )
 
   stderr = "banquet: \"exits[0]\": isn't all in one wall (\"at\" is its middle)\n"
   fills = file_with(room + [("exits", `[{"at": [13, 4.62], "width": 1.25}]`)])
@@ -268,30 +249,13 @@ fn gallery(width: Str, middle: Str, table_length: Int, guests: Int) -> Text {
   ])
 }
 
-// The end of a summary in which no layout seats anyone.
-const none_seated = """
-  Guests seated by each layout that was tried
-       0  straight, with a walkway between all tables
-       0  staggered, with a walkway between all tables
-       0  straight, with a walkway between rows
-       0  staggered, with a walkway between rows
-       0  straight, with a walkway between pairs of rows
-       0  staggered, with a walkway between pairs of rows
-
-  """
-
 test "a 10 m table isn't set where only one side has a walkway" with scenarios {
-  stdout = """
-    Banquet room setup plan
-    Short by 32 seats: 0 of 32 guests seated.
-    No room was found for more tables.
-
-    Furniture
-         0  long 10.00 × 1.00 m, for 32 (of 1 in storage)
-         0  chairs
-
-    {none_seated}
-    """
+  stdout = summary(
+    ["Short by 32 seats: 0 of 32 guests seated.", "No room was found for more tables."],
+    [row(0, "long 10.00 × 1.00 m, for 32 (of 1 in storage)")],
+    chairs: 0,
+    tried: :all_layouts,
+  )
 
   with_tool(() => {
     expect run_command("-", input: gallery("3.8", "1.9", 10, 32))
@@ -301,20 +265,12 @@ test "a 10 m table isn't set where only one side has a walkway" with scenarios {
 
 test "a 10 m table fits between two walkways, and a 6 m one beside one" with scenarios {
   (width, middle, length, guests) = each(("4.6", "2.3", 10, 32), ("3.8", "1.9", 6, 20))
-  stdout = """
-    Banquet room setup plan
-    Fits: {guests} guests at 1 table.
-    The layout is straight, with a walkway between all tables.
-
-    Furniture
-         1  long {length}.00 × 1.00 m, for {guests} (of 1 in storage)
-        {guests}  chairs
-
-    Guests seated by each layout that was tried
-        {guests}  straight, with a walkway between all tables
-        {guests}  staggered, with a walkway between all tables
-
-    """
+  stdout = summary(
+    ["Fits: {guests} guests at 1 table.", straight_layout],
+    [row(1, "long {length}.00 × 1.00 m, for {guests} (of 1 in storage)")],
+    chairs: guests,
+    tried: :roomy_layouts,
+  )
 
   with_tool(() => {
     expect run_command("-", input: gallery(width, middle, length, guests))
@@ -336,18 +292,16 @@ fn with_narrow_exit(width: Str) -> Text {
 }
 
 test "a table isn't set where it would wall off a narrow exit" with scenarios {
-  stdout = """
-    Banquet room setup plan
-    Short by 10 seats: 0 of 10 guests seated.
-    No room was found for more tables.
-    Exit 2 is narrower than the walkway, so it isn't counted.
-
-    Furniture
-         0  round 1.80 m, for 10 (of 1 in storage)
-         0  chairs
-
-    {none_seated}
-    """
+  stdout = summary(
+    [
+      "Short by 10 seats: 0 of 10 guests seated.",
+      "No room was found for more tables.",
+      "Exit 2 is narrower than the walkway, so it isn't counted.",
+    ],
+    [rounds_used(0, of: 1)],
+    chairs: 0,
+    tried: :all_layouts,
+  )
 
   with_tool(() => {
     expect run_command("-", input: with_narrow_exit("3.6"))
@@ -356,21 +310,16 @@ test "a table isn't set where it would wall off a narrow exit" with scenarios {
 }
 
 test "the path to a narrow exit needn't be as wide as the walkway" with scenarios {
-  stdout = """
-    Banquet room setup plan
-    Fits: 10 guests at 1 table.
-    The layout is straight, with a walkway between all tables.
-    Exit 2 is narrower than the walkway, so it isn't counted.
-
-    Furniture
-         1  round 1.80 m, for 10 (of 1 in storage)
-        10  chairs
-
-    Guests seated by each layout that was tried
-        10  straight, with a walkway between all tables
-        10  staggered, with a walkway between all tables
-
-    """
+  stdout = summary(
+    [
+      "Fits: 10 guests at 1 table.",
+      straight_layout,
+      "Exit 2 is narrower than the walkway, so it isn't counted.",
+    ],
+    [rounds_used(1, of: 1)],
+    chairs: 10,
+    tried: :roomy_layouts,
+  )
 
   with_tool(() => {
     expect run_command("-", input: with_narrow_exit("4.3")) == CommandResult { stdout }
@@ -399,18 +348,16 @@ fn facing_the_floor(y: Str) -> Text {
 }
 
 test "a fixed table counts at its chairs, or else at what it seats" with scenarios {
-  stdout = """
-    Banquet room setup plan
-    Short by 4 seats: 11 of 15 guests seated.
-    Fixed in place: 2 tables.
-    The tables in storage only seat 11.
-
-    Furniture
-         1  round 1.80 m, for 10 (of 1 in storage)
-         1  long 2.40 × 0.90 m, for 7 (of 1 in storage)
-        11  chairs
-
-    """
+  stdout = summary(
+    [
+      "Short by 4 seats: 11 of 15 guests seated.",
+      "Fixed in place: 2 tables.",
+      "The tables in storage only seat 11.",
+    ],
+    [rounds_used(1, of: 1), row(1, "long 2.40 × 0.90 m, for 7 (of 1 in storage)")],
+    chairs: 11,
+    tried: :no_layouts,
+  )
 
   with_tool(() => {
     expect run_command("-", input: facing_the_floor("11.51"))
@@ -427,25 +374,16 @@ test "if no table can be added, no layout is named, but all are listed" with sce
     ("fixed", `[{"kind": 1, "at": [4, 1.75]}]`),
   ])
 
-  stdout = """
-    Banquet room setup plan
-    Short by 10 seats: 10 of 20 guests seated.
-    Fixed in place: 1 table.
-    No room was found for more tables.
-
-    Furniture
-         1  round 1.80 m, for 10 (of 2 in storage)
-        10  chairs
-
-    Guests seated by each layout that was tried
-        10  straight, with a walkway between all tables
-        10  staggered, with a walkway between all tables
-        10  straight, with a walkway between rows
-        10  staggered, with a walkway between rows
-        10  straight, with a walkway between pairs of rows
-        10  staggered, with a walkway between pairs of rows
-
-    """
+  stdout = summary(
+    [
+      "Short by 10 seats: 10 of 20 guests seated.",
+      "Fixed in place: 1 table.",
+      "No room was found for more tables.",
+    ],
+    [rounds_used(1, of: 2)],
+    chairs: 10,
+    tried: :all_layouts,
+  )
 
   with_tool(() => {
     expect run_command("-", input: input) == CommandResult { exit_code: 1, stdout }
@@ -497,34 +435,19 @@ test "a saved plan is run again with all of its tables fixed" with scenarios {
     ("fixed", `[{"kind": 2, "at": [10, 11.5], "side": "top", "name": "Noivos"}]`),
   ])
 
-  first = """
-    Banquet room setup plan
-    Fits: 36 guests at 5 tables.
-    Fixed in place: 1 table.
-    The layout is straight, with a walkway between all tables.
+  first = summary(
+    ["Fits: 36 guests at 5 tables.", "Fixed in place: 1 table.", straight_layout],
+    [rounds_used(4, of: 5), longs_used(1, of: 1)],
+    chairs: 36,
+    tried: :roomy_layouts,
+  )
 
-    Furniture
-         4  round 1.80 m, for 10 (of 5 in storage)
-         1  long 2.40 × 0.90 m, for 8 (of 1 in storage)
-        36  chairs
-
-    Guests seated by each layout that was tried
-        36  straight, with a walkway between all tables
-        36  staggered, with a walkway between all tables
-
-    """
-
-  second = """
-    Banquet room setup plan
-    Fits: 36 guests at 5 tables.
-    Fixed in place: 5 tables.
-
-    Furniture
-         4  round 1.80 m, for 10 (of 5 in storage)
-         1  long 2.40 × 0.90 m, for 8 (of 1 in storage)
-        36  chairs
-
-    """
+  second = summary(
+    ["Fits: 36 guests at 5 tables.", "Fixed in place: 5 tables."],
+    [rounds_used(4, of: 5), longs_used(1, of: 1)],
+    chairs: 36,
+    tried: :no_layouts,
+  )
 
   with_tool(() => {
     scenarios.write_file("event.json", event)
@@ -583,23 +506,9 @@ fn booked_for(guests: Int) -> Text {
   ballroom_with([("guests", "{guests}"), ("tables", "[{rounds(5)}]")])
 }
 
-// What that event prints. Any `remark` is a whole line.
-fn booked_summary(verdict: Str, tables: Int, chairs: Int, remark: Str = "") -> Text {
-  seated = "{chairs}".pad_start(6)
-  """
-    Banquet room setup plan
-    {verdict}
-    The layout is straight, with a walkway between all tables.
-    {remark}
-    Furniture
-         {tables}  round 1.80 m, for 10 (of 5 in storage)
-    {seated}  {if chairs == 1 { "chair" } else { "chairs" }}
-
-    Guests seated by each layout that was tried
-    {seated}  straight, with a walkway between all tables
-    {seated}  staggered, with a walkway between all tables
-
-    """
+// What that event prints if it fits.
+fn booked_summary(verdict: Str, tables: Int, chairs: Int) -> Text {
+  summary([verdict, straight_layout], [rounds_used(tables, of: 5)], chairs, tried: :roomy_layouts)
 }
 
 test "--guests plans for another number, and the file keeps its own" with scenarios {
@@ -616,11 +525,15 @@ test "--guests plans for another number, and the file keeps its own" with scenar
 
 test "--guests goes from 1 to 10,000, and works with standard input" with scenarios {
   fits = booked_summary("Fits: 1 guest at 1 table.", 1, 1)
-  short = booked_summary(
-    "Short by 9,950 seats: 50 of 10,000 guests seated.",
-    5,
-    50,
-    "The tables in storage only seat 50.\n",
+  short = summary(
+    [
+      "Short by 9,950 seats: 50 of 10,000 guests seated.",
+      straight_layout,
+      "The tables in storage only seat 50.",
+    ],
+    [rounds_used(5, of: 5)],
+    chairs: 50,
+    tried: :roomy_layouts,
   )
 
   with_tool(() => {
@@ -671,17 +584,16 @@ test "with \"full\", the summary and the sheet say that no tables were added" wi
     ("full", "true"),
   ])
 
-  stdout = """
-    Banquet room setup plan
-    Short by 10 seats: 10 of 20 guests seated.
-    Fixed in place: 1 table.
-    No tables were added, since "full" is true.
-
-    Furniture
-         1  round 1.80 m, for 10 (of 5 in storage)
-        10  chairs
-
-    """
+  stdout = summary(
+    [
+      "Short by 10 seats: 10 of 20 guests seated.",
+      "Fixed in place: 1 table.",
+      `No tables were added, since "full" is true.`,
+    ],
+    [rounds_used(1, of: 5)],
+    chairs: 10,
+    tried: :no_layouts,
+  )
 
   stderr = "banquet: \"full\" is true, so no tables were added. Remove it to look for more room.\n"
   with_tool(() => {
@@ -711,16 +623,12 @@ test "a misspelt field of a fixed table is reported at its line in the file" wit
 
 test "a fixed table may close one way around a post at a door, but not both" with scenarios {
   is_kitchen = each(false, true)
-  stdout = """
-    Banquet room setup plan
-    Fits: 10 guests at 1 table.
-    Fixed in place: 1 table.
-
-    Furniture
-         1  round 1.80 m, for 10 (of 5 in storage)
-        10  chairs
-
-    """
+  stdout = summary(
+    ["Fits: 10 guests at 1 table.", "Fixed in place: 1 table."],
+    [rounds_used(1, of: 5)],
+    chairs: 10,
+    tried: :no_layouts,
+  )
 
   stderr = "banquet: \"fixed[1]\": shuts off exit 1 (\"exits[0]\")\n"
   with_tool(() => {
@@ -756,20 +664,12 @@ test "guests are seated though the kitchen door and the only exit both fill rece
     ("exits", `[{"at": [5.45, 10], "width": 0.9}]`),
   ])
 
-  stdout = """
-    Banquet room setup plan
-    Fits: 10 guests at 1 table.
-    The layout is straight, with a walkway between all tables.
-
-    Furniture
-         1  round 1.80 m, for 10 (of 5 in storage)
-        10  chairs
-
-    Guests seated by each layout that was tried
-        10  straight, with a walkway between all tables
-        10  staggered, with a walkway between all tables
-
-    """
+  stdout = summary(
+    ["Fits: 10 guests at 1 table.", straight_layout],
+    [rounds_used(1, of: 5)],
+    chairs: 10,
+    tried: :roomy_layouts,
+  )
 
   with_tool(() => {
     expect run_command("-", input: input) == CommandResult { stdout }
