@@ -3,20 +3,17 @@ import ./samples { event_with }
 import ./search
 
 test "a larger hall beyond a tight gap is used, unless the nearer one has an exit and room for a table" {
-  (wall, exit, is_far_hall_used, tight): (Str, Str, Bool, List<u8>) = each(
-    ("6", `{"at": [1, 0], "width": 1}`, false, ['2']),
-    ("6", `{"at": [20, 4], "width": 1}`, true, []),
-    ("2", `{"at": [1, 0], "width": 1}`, true, ['1']),
+  (wall, exit, is_far_hall_used, tight): (Int, Str, Bool, List<u8>) = each(
+    (6, `{"at": [1, 0], "width": 1}`, false, ['2']),
+    (6, `{"at": [20, 4], "width": 1}`, true, []),
+    (2, `{"at": [1, 0], "width": 1}`, true, ['1']),
   )
 
   outcome = search.arrange(event_with([
     ("guests", "6"),
     ("outline", "[[0, 0], [20, 0], [20, 8], [0, 8]]"),
     ("exits", "[{exit}, " + `{"at": [19, 0], "width": 1}]`),
-    (
-      "pillars",
-      "[\{\"at\": [{wall}, 0], \"size\": [0.2, 7.1]}, \{\"at\": [{wall}, 8], \"size\": [0.2, 7.1]}]",
-    ),
+    ("pillars", samples.wall_with_tight_gap(wall)),
   ]))
 
   expect outcome.plan.tables.map(table => table.centre.x > 6000) == [is_far_hall_used]

@@ -197,3 +197,61 @@ test "an exit that takes a turn to reach, past a pillar, is obstructed but kept 
     expect run_command("-", input: in_the_mouth).stderr.contains("shuts off exit 2")
   })
 }
+
+// In the ballroom with these changes, a table that's fixed at this place seats all ten guests.
+fn expect_remarks(changes: [(Str, Str)], at: Str, remarks: [Str]) {
+  fixed = "[\{\"kind\": 1, \"at\": {at}}]"
+  input = samples.ballroom_with(
+    [("guests", "10"), ("tables", "[{rounds(2)}]"), ("fixed", fixed)] + changes
+  )
+  stdout = summary(
+    ["Fits: 10 guests at 1 table.", "Fixed in place: 1 table."] + remarks,
+    [rounds_used(1, of: 2)],
+    chairs: 10,
+    tried: :no_layouts,
+  )
+  with_tool(() => {
+    expect run_command("-", input: input) == CommandResult { stdout }
+  })
+}
+
+test "an exit around a tight bend is the only one that gets a remark" with scenarios {
+  room = [
+    (
+      "outline",
+      "[[0, 0], [20, 0], [20, 14], [5.9, 14], [5.9, 15], [8, 15], [8, 15.9], [5, 15.9], [5, 14], [0, 14]]",
+    ),
+    ("exits", `[{"at": [20, 7], "width": 1.6}, {"at": [8, 15.45], "width": 0.9}]`),
+  ]
+
+  expect_remarks(room, "[10, 4]", ["The way to exit 2 is too tight, so it isn't counted."])
+}
+
+test "exits that are no use are pointed out even if no layout is tried" with scenarios {
+  room = [
+    (
+      "exits",
+      `[{"at": [3, 0], "width": 1.6}, {"at": [3, 14], "width": 0.8}, {"at": [14, 0], "width": 1}, {"at": [20, 7], "width": 1.6}]`,
+    ),
+    ("pillars", `[{"at": [14, 0.5], "diameter": 0.4}, {"at": [17, 7], "size": [0.4, 13]}]`),
+  ]
+
+  expect_remarks(room, "[8, 7]", [
+    "Exit 2 is narrower than the walkway, so it isn't counted.",
+    "Exit 3 is obstructed, so it isn't counted.",
+    "Exit 4 is cut off even in the empty room, so it isn't counted.",
+  ])
+}
+
+test "if a tight gap divides the room, the exit on the unused side is too tight" with scenarios {
+  (wall, at, exit) = each((8, "[4.5, 6.2]", 2), (2, "[11, 6.2]", 1))
+  pillars = samples.wall_with_tight_gap(wall)
+  room: List<(Str, Str)> = [
+    ("outline", "[[0, 0], [20, 0], [20, 8], [0, 8]]"),
+    ("kitchen", `{"at": [0, 4], "width": 1.2}`),
+    ("exits", `[{"at": [1, 0], "width": 1}, {"at": [19, 0], "width": 1}]`),
+    ("pillars", pillars),
+  ]
+
+  expect_remarks(room, at, ["The way to exit {exit} is too tight, so it isn't counted."])
+}

@@ -90,7 +90,16 @@ test "a fixed table that breaks a rule gets exit code 2, and no file is written"
     ),
   ])
 
+  before_the_floor = ballroom_with([
+    ("guests", "10"),
+    ("outline", "[[0, 0], [20, 0], [20, 14], [12, 14], [12, 22], [8, 22], [8, 14], [0, 14]]"),
+    ("tables", "[{rounds(2)}]"),
+    ("dance_floor", `{"at": [10, 20], "size": [3, 3]}`),
+    ("fixed", `[{"kind": 1, "at": [10, 15]}]`),
+  ])
+
   (input, message) = each(
+    (before_the_floor, `"fixed[0]": shuts off the dance floor`),
     (facing_the_floor("11.5"), `"fixed[1]": is too near the dance floor`),
     (across_the_room, `"fixed[1]": shuts off exit 1 ("exits[0]")`),
     (

@@ -15,8 +15,9 @@ test "the drawing is saved, even with a shortfall" with scenarios {
 
 test "the drawing never replaces the event, and one that can't be saved gets exit code 3"
     with scenarios {
+  name = each("event.json", "./event.json")
   with_tool(() => {
-    expect run_command("event.json --out ./event.json")
+    expect run_command("event.json --out {name}")
       == CommandResult { exit_code: 2, stderr: "banquet: --out would overwrite the event file\n" }
     expect read_file("event.json") == file_with([])
     expect run_command("event.json --out missing/plan.svg").exit_code == 3
@@ -45,6 +46,7 @@ test "a saved plan never replaces the event or the drawing, and one that's lost 
   (command, message) = each(
     ("event.json --out plan --save ./event.json", "--save would overwrite the event file"),
     ("- --out plan --save event.json", "--save would overwrite the event file"),
+    ("event.json --out plan --save plan", "--out and --save name the same file"),
     ("event.json --out plan --save ./plan", "--out and --save name the same file"),
   )
 

@@ -117,3 +117,9 @@ pub fn exit_in_recess(changes: [(Str, Str)]) -> Text {
     ] + changes
   )
 }
+
+// The "pillars" for a wall across a room that's 8 m deep. Its gap is straight in from the bare
+// room's kitchen door, and just as wide as the walkway.
+pub fn wall_with_tight_gap(x: Int) -> Text {
+  "[\{\"at\": [{x}, 0], \"size\": [0.2, 7.1]}, \{\"at\": [{x}, 8], \"size\": [0.2, 7.1]}]"
+}
