@@ -1,5 +1,5 @@
 // Where a server can surely walk in the empty room, by a flood that shares nothing with the
-// program's. It only goes where there's 6 cm to spare, which is what NOTES.md says is enough.
+// program's. It only goes where there's 6 cm to spare, which is what README.md says is enough.
 import ./event { Event }
 import ./geometry { Point }
 import ./model { gap_between, stroke, walls_and_fixtures }
