@@ -45,6 +45,8 @@
   the chairs' backs or at the end of the row.
 - A path goes straight through a door, as near to its middle as it can. The floor that's kept clear
   there is 10 cm wider than the door on each side, and at least 15 cm deeper than the walkway is wide.
+- A way runs "straight in" only if it's at right angles to its door, as well as along x or y. So an
+  exit in a slanted wall that has nothing to spare is kept open, but may not count.
 - A way with nothing to spare costs more floor. If it's a door's only way, and runs straight in,
   tables leave that line clear as far as the open room. If it leads to a narrow exit, they may have
   to leave up to 12 cm more than its width.

@@ -137,9 +137,9 @@ not be the event file. The two can't name the same file.
 ## Doors and exits
 A door is open while a path of the required width goes through any part of it. An exit *counts* as a
 way out for the tables if a walkway joins it to the kitchen in the empty room. The way to an exit or
-to the kitchen door needs nothing to spare if it runs straight in, which means at right angles to the
-door and along x or y. So a 90 cm door that fills a recess of any depth counts. Any other way, such
-as one around a bend or through a slanted wall, is sure to count only if it has 6 cm to spare.
+to the kitchen door needs nothing to spare if it runs straight in, along x or y. So a 90 cm door
+that fills a recess of any depth counts. Any other way, such as one around a bend, is sure to count
+only if it has 6 cm to spare.
 
 Tables never shut off an exit that counts. If none counts, nobody is seated. The summary says why
 any other exit isn't counted, and a path to the kitchen is still kept open for most of them.
